@@ -1,0 +1,65 @@
+// The text record that comes with each image.
+import zone { Zone }
+import ./times
+
+pub type Exposure = dark | normal | bright
+pub type Counter = u32
+pub data Record { camera: Text, counter: Counter, time: Moment, exposure: Exposure }
+
+pub table Field | expected: Str {
+  camera        | "a name"
+  counter       | "a whole number from 0 to 4294967295"
+  time          | "a time such as 2027-01-08 10:15:02"
+  exposure      | "dark, normal, bright or a number of stops"
+}
+
+pub type BadRecord = not_text | missing(Field) | repeated(Field) | invalid(Field)
+
+pub fn BadRecord.message(self) -> Text {
+  match self {
+    :not_text => "the record isn't UTF-8 text"
+    :missing(field) => "the record has no {field.name}"
+    :repeated(field) => "the record gives its {field.name} twice"
+    :invalid(field) => "the record's {field.name} must be {field.expected}"
+  }
+}
+
+// Reads lines of the form `key: value`. Any line that isn't one of the four fields is passed over.
+pub fn parse(contents: [u8], local: Zone) -> Record {
+  text = contents.utf8() else fail BadRecord.not_text
+  lines = text.trim_prefix("\u{feff}").lines()
+  Record {
+    camera: read_field(lines, :camera, parse_camera),
+    counter: read_field(lines, :counter, value => Counter.of(try value.to_u64())),
+    time: read_field(lines, :time, value => times.parse(value, local)),
+    exposure: read_field(lines, :exposure, parse_exposure),
+  }
+}
+
+fn read_field<T: Owned>(lines: [Str], field: Field, convert: fn(Str) -> T?) -> T {
+  var found: T? = none
+  for line in lines {
+    (key, some(value)) = line.cut(':') else continue
+    if not key.trim().equals_no_case_ascii(field.name) { continue }
+    if found is not none { fail BadRecord.repeated(field) }
+    found = some(convert(value.trim()) else fail BadRecord.invalid(field))
+  }
+
+  found else fail BadRecord.missing(field)
+}
+
+// People type cameras into the calendar, so their names are kept in one case.
+pub fn parse_camera(text: Str) -> Text? {
+  if text.is_empty() { none } else { text.upper_ascii() }
+}
+
+// Reads an exposure's name, or its compensation in stops, such as -2, +0.7 EV or -2/3.
+fn parse_exposure(text: Str) -> Exposure? {
+  lower = text.lower_ascii()
+  if Exposure.from_name(lower) is some(named) { return named }
+  (number, divisor) = lower.trim_suffix("ev").trim().cut('/')
+  if divisor is some(digits) and (try digits.to_u64()) == 0 { return none }
+  stops = try number.to_float()
+  if not stops.is_finite() { return none }
+  if stops < 0.0 { :dark } else if stops > 0.0 { :bright } else { :normal }
+}
