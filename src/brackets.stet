@@ -1,0 +1,131 @@
+// Groups images into sets, which the code calls brackets. The grouping depends only on which images
+// there are, and not on the order in which they arrived.
+import ./counters
+import ./images { Image }
+import ./records { Counter, Exposure }
+
+const full_size = 3
+
+// Most cameras record whole seconds, so two equal spans of time can seem to differ by this much.
+const clock_rounding = 2s
+
+// The images of one view, in the order that they were shot. Some exposures may be missing.
+pub type Bracket { pub readonly images: List<Image> }
+  claim 1 <= @images.size <= 3
+  claim every i in 0..@images.size {
+    every j in 0..i {
+      @images[i].record.camera == @images[j].record.camera
+        and @images[i].format == @images[j].format
+        and @images[i].record.exposure != @images[j].record.exposure
+    }
+  }
+
+pub fn Bracket.camera(self) -> Str { @images[0].record.camera }
+pub fn Bracket.format(self) -> Str { @images[0].format }
+pub fn Bracket.time(self) -> Moment { @images[0].record.time }
+
+pub fn Bracket.is_complete(self) -> Bool {
+  claim result == (@has(:dark) and @has(:normal) and @has(:bright))
+
+  @images.size == full_size
+}
+
+spec fn Bracket.has(self, exposure: Exposure) -> Bool {
+  any image in @images { image.record.exposure == exposure }
+}
+
+pub fn Bracket.lacking(self) -> List<Exposure> {
+  claim every exposure: Exposure { result.has(exposure) == not @has(exposure) }
+
+  Exposure.all.filter(exposure => @images.all(image => image.record.exposure != exposure))
+}
+
+// `gap` is the longest pause between two frames of a set.
+pub fn group(all: [Image], gap: Duration) -> List<Bracket> {
+  // Each image is in exactly one bracket.
+  claim is_permutation(result.flat_map(bracket => bracket.images), all)
+
+  ordered = in_shooting_order(all)
+  var found = List<Bracket>(), at = 0
+  while at < ordered.size {
+    invariant 0 <= at <= ordered.size
+    invariant found.flat_map(bracket => bracket.images) == ordered[..at]
+
+    bracket = first_bracket(ordered[at..], gap)
+    at += bracket.images.size
+    found.push(bracket)
+  }
+
+  found
+}
+
+// Sorts each camera's images of each format by time, and those of the same time by counter.
+fn in_shooting_order(all: [Image]) -> List<Image> {
+  claim is_permutation(result, all)
+
+  var highest = Map<(Text, Moment), Counter>()
+  for image in all {
+    edit counter = highest.get_or_insert((image.record.camera, image.record.time), 0)
+    counter = max(counter, image.record.counter)
+  }
+
+  all.sorted_by(image => {
+    record = image.record
+    top = highest.get((record.camera, record.time)) else panic("every time was noted above")
+    has_wrapped = counters.has_wrapped(record.counter, top)
+    (record.camera[..], image.format[..], record.time, has_wrapped, record.counter)
+  })
+}
+
+// Takes as many images from the front as could be one set, but leaves any that begins a better one.
+fn first_bracket(run: [Image], gap: Duration) -> Bracket {
+  require run.size > 0
+  claim result.images.size <= run.size and result.images == run[..result.images.size]
+
+  longest = longest_attempt(run, gap)
+  for size in 1..longest.size {
+    if is_better(longest_attempt(run[size..], gap), than: longest) {
+      return Bracket { images: longest[..size] }
+    }
+  }
+
+  Bracket { images: longest }
+}
+
+fn longest_attempt(run: [Image], gap: Duration) -> [Image] {
+  require run.size > 0
+  claim 1 <= result.size <= min(run.size, 3) and result == run[..result.size]
+  claim every i in 0..result.size {
+    every j in 0..i { can_share_set(result[j], result[i]) }
+  }
+
+  if run.size < 2 { return run[..1] }
+  first_step = counter_step(run[0], run[1], gap) else return run[..1]
+  if run.size < 3 or not can_share_set(run[0], run[2]) { return run[..2] }
+  if first_step == 1 and counter_step(run[1], run[2], gap) == 1 { run[..3] } else { run[..2] }
+}
+
+fn can_share_set(one: Image, other: Image) -> Bool {
+  one.record.camera == other.record.camera
+    and one.format == other.format
+    and one.record.exposure != other.record.exposure
+}
+
+// Returns how far the counter moved from one image to the next, if both could be in one set.
+fn counter_step(earlier: Image, later: Image, gap: Duration) -> Int? {
+  if not can_share_set(earlier, later) or later.record.time - earlier.record.time > gap {
+    return none
+  }
+
+  counters.distance(earlier.record.counter, later.record.counter)
+}
+
+// When two attempts want the same image, a complete one wins, and then one that was clearly shot in
+// less time. So what's left of one view doesn't take frames from the next.
+fn is_better(rival: [Image], than: [Image]) -> Bool {
+  rival.size == full_size and (than.size < full_size or span(rival) + clock_rounding < span(than))
+}
+
+fn span(attempt: [Image]) -> Duration {
+  attempt[attempt.size - 1].record.time - attempt[0].record.time
+}

@@ -1,0 +1,82 @@
+import random
+import ./samples { shot, shots }
+
+fn counters_of(all: [Image]) -> Text {
+  group(all, 10s)
+    .map(bracket => bracket.images.map(image => "{image.record.counter}").join(" "))
+    .join(" | ")
+}
+
+fn grouped(words: Str) -> Text { counters_of(shots(words)) }
+
+test "three exposures in a row make a set, in whichever order the camera shoots them" {
+  expect grouped("") == ""
+  expect grouped("b6@32 d1@0 n5@31 b3@2 n2@1 d4@30") == "1 2 3 | 4 5 6"
+  expect grouped("n1@0 d2@0 b3@0 n4@0 d5@1 b6@1") == "1 2 3 | 4 5 6"
+}
+
+test "an abandoned attempt takes nothing from the retake" {
+  expect grouped("d1@0 n2@1 d3@2 n4@3 b5@4") == "1 2 | 3 4 5"
+  expect grouped("d1@0 d2@1 n3@2 b4@3") == "1 | 2 3 4"
+  expect grouped("n1@0 d2@1 n3@2 b4@3") == "1 | 2 3 4"
+  expect grouped("b1@0 d2@6 n3@6 b4@7") == "1 | 2 3 4"
+}
+
+test "the remains of two views don't break up the one between them" {
+  expect grouped("n2@0 b3@1 d4@8 n5@8 b6@9 d7@16") == "2 3 | 4 5 6 | 7"
+}
+
+test "a set doesn't span a long pause, or frames that are missing" {
+  expect grouped("d1@0 n2@10 b3@20") == "1 2 3"
+  expect grouped("d1@0 n2@10 b3@21") == "1 2 | 3"
+  expect grouped("d1@0 n5@1 b6@2") == "1 | 5 6"
+  expect grouped("d1@0 n2@1 b4@2") == "1 2 | 4"
+}
+
+test "a set may span a wrap, even within one second" {
+  expect grouped("d9998@0 n9999@1 b1@2") == "9998 9999 1"
+  expect grouped("d9999@0 n1@0 b2@0") == "9999 1 2"
+  expect grouped("d65535@0 n0@0 b1@0") == "65535 0 1"
+}
+
+test "frames that had the same counters before a wrap are kept apart" {
+  expect grouped("d1@0 n2@1 d1@90000 n2@90001 b3@90002") == "1 2 | 1 2 3"
+}
+
+test "cameras and formats are grouped separately" {
+  expect counters_of(shots("d1@0 n2@1") + shots("b3@2", "B")) == "1 2 | 3"
+  jpegs = shots("d1@0 n2@1 b3@2")
+  expect counters_of(jpegs + jpegs.map(jpeg => Image { ..jpeg, format: "cr3" })) == "1 2 3 | 1 2 3"
+}
+
+test "an incomplete set knows what it lacks" {
+  expect group(shots("d1@0 b3@2"), 10s).map(bracket => bracket.lacking()) == [[:normal]]
+  expect group(shots("n1@0"), 10s).map(bracket => bracket.lacking()) == [[:dark, :bright]]
+}
+
+type FrameCount = Int where 1 <= it <= 3
+data Attempt { uses_second_camera: Bool, frames: FrameCount, is_fast: Bool, pause: u8 }
+
+test "a shuffled shoot is grouped as it was shot" (attempts: List<Attempt>, seed: u32) {
+  var rng = random.new(seed), order: List<Exposure> = [:dark, :normal, :bright]
+  rng.shuffle(edit order)
+
+  var views = List<List<Image>>(), last_counters = [9995, 9997], second = 0
+  for attempt in attempts {
+    camera = if attempt.uses_second_camera { 1 } else { 0 }
+    var view = List<Image>()
+    for exposure in order[..attempt.frames] {
+      last_counters[camera] = last_counters[camera] % 9999 + 1
+      view.push(shot(exposure, last_counters[camera], second, "{camera}"))
+      if not attempt.is_fast { second += 1 }
+    }
+
+    views.push(view)
+    second += attempt.pause
+  }
+
+  var card = views.flat_map(view => view)
+  rng.shuffle(edit card)
+  found = group(card, 10s)
+  expect found.size == views.size and found.all(bracket => views.has(bracket.images))
+}

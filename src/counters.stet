@@ -1,0 +1,42 @@
+// Cameras' frame counters, which wrap. No record says where, and one inbox may serve cameras that
+// differ, so a counter may wrap after any of the usual last values.
+import ./records { Counter }
+
+const lowest_last_value = 255
+
+// Whether a counter may end here, as at 255, 999, 9999 or 65535.
+fn may_be_last(counter: Int) -> Bool {
+  counter >= lowest_last_value
+    and ((counter + 1).is_power_of_two() or "{counter}".bytes.all(digit => digit == '9'))
+}
+
+// After a wrap, some cameras start again at 0 and others at 1.
+fn is_next(earlier: Int, later: Int) -> Bool {
+  later == earlier + 1 or (later <= 1 and may_be_last(earlier))
+}
+
+// Returns how many frames `later` is after `earlier`, if they're close enough to be in one set.
+pub fn distance(earlier: Counter, later: Counter) -> Int? {
+  if is_next(earlier, later) { return 1 }
+  if is_next(Int(earlier) + 1, later) or (later == 2 and may_be_last(earlier)) { return 2 }
+  none
+}
+
+// Among frames that have the same time, one whose counter is far below the highest came after a
+// wrap.
+pub fn has_wrapped(counter: Counter, highest: Counter) -> Bool {
+  Int(highest) - Int(counter) > lowest_last_value / 2
+}
+
+test "a counter counts up" {
+  expect distance(7, 8) == 1 and distance(7, 9) == 2 and distance(999, 1000) == 1
+  expect distance(7, each(1, 6, 7, 10)) is none
+}
+
+test "a counter wraps to 0 or 1 after a usual last value, and nowhere else" {
+  last: Counter = each(255, 999, 9999, 65535, 4294967295)
+  expect distance(last, 0) == 1 and distance(last, 1) == 1
+  expect distance(last - 1, 1) == 2 and distance(last, 2) == 2
+  expect distance(last - 2, 1) is none and distance(last, 3) is none
+  expect distance(5000, 1) is none
+}
