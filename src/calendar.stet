@@ -1,0 +1,117 @@
+// The booking calendar, and which appointment a set was shot at.
+import csv
+import zone { Zone }
+import ./records
+import ./times
+
+// Both of these name folders.
+pub data Appointment { booking: Text, editor: Text }
+
+// One camera's time at an appointment, which doesn't include `end`.
+pub data Slot { appointment: Appointment, camera: Text, start: Moment, end: Moment }
+
+pub type Match = booked(Appointment) | unbooked | ambiguous(List<Appointment>)
+
+pub type Calendar {
+  slots: Map<Text, List<Slot>> = Map(),  // by camera
+  editors: Map<Text, Text> = Map(),      // by booking
+}
+
+pub data BadCalendar { message: Text }
+
+data Row { booking: Text, camera: Text, start: Text, end: Text, editor: Text }
+Row is csv.Csv
+
+// This is Linux's limit.
+const max_name_bytes = 255
+
+pub fn parse(text: Str, local: Zone) -> Calendar {
+  read_rows(text, local) catch e {
+    fail match e {
+      BadCalendar(bad) => bad
+      csv.ParseError(cause) => BadCalendar { message: "{cause}" }
+      csv.RecordError(cause) => BadCalendar { message: "{cause}" }
+    }
+  }
+}
+
+fn read_rows(text: Str, local: Zone) -> Calendar {
+  var rows = csv.named_reader(text, ','), calendar = Calendar {}
+  rows.rename_columns(name => name.trim().lower_ascii())
+  for column in csv.column_names<Row>() {
+    if not rows.names.has(column) { fail BadCalendar { message: "there's no {column} column" } }
+  }
+
+  while rows.next() {
+    row = rows.decode<Row>(csv.RecordOptions { trim_cells: true })
+    calendar.add(row, local) catch e {
+      fail BadCalendar { message: "line {rows.line}: {e.message}" }
+    }
+  }
+
+  calendar
+}
+
+table BadRow | message: Str {
+  name       | "the booking and the editor must be usable as folder names"
+  camera     | "the camera is blank"
+  time       | "the start and the end must be times such as 2027-01-08 10:00"
+  order      | "the end must be after the start"
+  editor     | "an earlier line gives this booking another editor"
+}
+
+fn Calendar.add(edit self, row: Row, local: Zone) {
+  if not (is_folder_name(row.booking) and is_folder_name(row.editor)) { fail BadRow.name }
+  camera = records.parse_camera(row.camera) else fail BadRow.camera
+  start = times.parse(row.start, local) else fail BadRow.time
+  end = times.parse(row.end, local) else fail BadRow.time
+  if end <= start { fail BadRow.order }
+  if @editors.get_or_insert(row.booking, row.editor) != row.editor { fail BadRow.editor }
+
+  appointment = Appointment { booking: row.booking, editor: row.editor }
+  @slots.get_or_insert(camera, []).push(Slot { appointment, camera, start, end })
+}
+
+fn is_folder_name(name: Str) -> Bool {
+  1 <= name.size <= max_name_bytes
+    and not name.starts_with(".")
+    and name.chars.all(char => char != '/' and not char.is_unsafe_to_print())
+}
+
+pub fn Calendar.has_booking(self, booking: Str) -> Bool { @editors.has(booking) }
+
+// Finds the camera's appointment at that time, or else its nearest one within `slack`.
+pub fn Calendar.find(self, camera: Str, time: Moment, slack: Duration) -> Match {
+  nearest(@slots.get(camera) else return :unbooked, time, slack)
+}
+
+spec fn Slot.covers(self, time: Moment) -> Bool { @start <= time < @end }
+
+fn nearest(slots: [Slot], time: Moment, slack: Duration) -> Match {
+  require slack >= 0s
+
+  // A set only goes to an appointment that was on, give or take the slack.
+  claim if result is :booked(chosen) {
+    any slot in slots {
+      slot.appointment == chosen and slot.start - time <= slack and time - slot.end <= slack
+    }
+  }
+
+  // One that was shot during an appointment is never unbooked, and never goes to another.
+  claim every slot in slots {
+    if slot.covers(time) {
+      result == :booked(slot.appointment) or result is :ambiguous(_)
+    }
+  }
+
+  near = slots.filter(slot => slot.distance(time) <= slack)
+  best = near.min_by(slot => slot.distance(time)) else return :unbooked
+  tied = near.filter(slot => slot.distance(time) == best.distance(time))
+  if tied.all(slot => slot.appointment == best.appointment) { return :booked(best.appointment) }
+  :ambiguous(tied.map(slot => slot.appointment))
+}
+
+fn Slot.distance(self, time: Moment) -> Duration {
+  last_instant = @end - 1us
+  max(max(@start - time, time - last_instant), 0s)
+}
