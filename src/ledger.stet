@@ -1,0 +1,105 @@
+// Which sets the editors have. A set keeps its images until its withdrawal is finished, so a
+// replacement can't be entered before then.
+import ./brackets { Bracket }
+import ./calendar { Appointment }
+import ./images { Digest, Image }
+
+pub type SetNumber = Int
+
+pub fn set_name(number: SetNumber) -> Text { "set-{number.zero_pad(6)}" }
+
+pub data Delivery {
+  number: SetNumber,
+  appointment: Appointment,
+  bracket: Bracket,
+  replaces: List<SetNumber>,
+}
+
+pub table Reason | message: Str {
+  regrouped      | "its images have changed or been regrouped"
+  rebooked       | "the calendar no longer assigns it here"
+}
+
+pub type Ledger {
+  pub readonly sets: Map<SetNumber, Delivery> = Map(),
+  // The sets whose withdrawal has been decided, but may not have reached the editor yet.
+  pub readonly withdrawing: Map<SetNumber, Reason> = Map(),
+  // The last set that each image was in, which may since have been withdrawn.
+  latest_set: Map<Digest, SetNumber> = Map(),
+  next_number: SetNumber = 1,
+}
+  claim every number, set in @sets { number < @next_number and set.bracket.is_complete() }
+  claim every number, set in @sets {
+    every image in set.bracket.images { @latest_set.get(image.digest) == number }
+  }
+
+pub proof fn no_image_is_in_two_sets(ledger: Ledger, first: SetNumber, second: SetNumber) {
+  require first != second
+  claim if ledger.sets.get(first) is some(one) and ledger.sets.get(second) is some(other) {
+    every image in one.bracket.images {
+      every rival in other.bracket.images { image.digest != rival.digest }
+    }
+  }
+}
+
+pub fn Ledger.new() -> Ledger { Ledger {} }
+
+pub fn Ledger.set(self, number: SetNumber) -> read Delivery {
+  @sets.get(number) else panic("the set is in the ledger")
+}
+
+// Finds the delivery of exactly these images, unless it's being withdrawn.
+pub fn Ledger.delivery_of(self, bracket: Bracket) -> read Delivery? {
+  number = try @latest_set.get(bracket.images[0].digest)
+  set = try @sets.get(number)
+  if set.bracket != bracket or @withdrawing.has(number) { return none }
+  set
+}
+
+fn Ledger.is_free(self, image: Image) -> Bool {
+  not (@latest_set.get(image.digest) is some(number) and @sets.has(number))
+}
+
+// A replacement may have better copies of all the old set's images, and so share only their frames.
+fn Ledger.is_being_withdrawn(self, image: Image) -> Bool {
+  @withdrawing.any((number, _) => {
+    @set(number).bracket.images.any(other => other.frame() == image.frame())
+  })
+}
+
+pub spec fn Ledger.accepts(self, set: Delivery) -> Bool {
+  set.number == @next_number
+    and set.bracket.is_complete()
+    and every image in set.bracket.images { @is_free(image) }
+}
+
+// Describes the next delivery, or returns none if a withdrawal has to be finished first.
+pub fn Ledger.draft(self, bracket: Bracket, appointment: Appointment) -> Delivery? {
+  require bracket.is_complete()
+  claim if result is some(set) { @accepts(set) and set.bracket == bracket }
+
+  if bracket.images.any(image => not @is_free(image) or @is_being_withdrawn(image)) { return none }
+  var replaces = bracket.images.filter_map(image => @latest_set.get(image.digest)).sorted()
+  replaces.dedup()
+  Delivery { number: @next_number, appointment, bracket, replaces }
+}
+
+pub fn Ledger.add(edit self, set: Delivery) {
+  proved require @accepts(set)
+  claim not (old @sets).has(set.number) and @sets.get(set.number) == set
+
+  for image in set.bracket.images { @latest_set[image.digest] = set.number }
+  @sets[set.number] = set
+  @next_number += 1
+}
+
+pub fn Ledger.begin_withdrawal(edit self, number: SetNumber, reason: Reason) {
+  require @sets.has(number)
+
+  @withdrawing[number] = reason
+}
+
+pub fn Ledger.finish_withdrawal(edit self, number: SetNumber) {
+  _ = @withdrawing.swap_remove(number)
+  _ = @sets.swap_remove(number)
+}

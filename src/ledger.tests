@@ -1,0 +1,36 @@
+import ./samples { shots }
+
+const elm = Appointment { booking: "elm", editor: "maya" }
+
+fn bracket_of(all: [Image]) -> Bracket { brackets.group(all, 10s)[0] }
+
+fn Ledger.deliver(edit self, bracket: Bracket) -> Delivery? {
+  set = try @draft(bracket, elm)
+  @add(set)
+  set
+}
+
+test "a set is delivered once" {
+  var ledger = Ledger.new()
+  bracket = bracket_of(shots("d1@0 n2@1 b3@2"))
+  expect ledger.deliver(bracket)?.number == 1
+  expect ledger.deliver(bracket) is none and ledger.delivery_of(bracket)?.number == 1
+}
+
+test "a replacement waits until the withdrawal is finished, and other sets don't" {
+  var ledger = Ledger.new()
+  first = shots("n2@1 b3@2 d4@5")
+  better_copies = first.map(image => Image { ..image, digest: [u8(image.record.counter); 32] })
+  shares_images = each(true, false)
+  replacement = bracket_of(if shares_images { shots("d1@0 n2@1 b3@2") } else { better_copies })
+
+  _ = ledger.deliver(bracket_of(first))
+  ledger.begin_withdrawal(1, :regrouped)
+  expect ledger.deliver(replacement) is none and ledger.delivery_of(bracket_of(first)) is none
+  expect ledger.deliver(bracket_of(shots("d7@60 n8@61 b9@62")))?.number == 2
+
+  ledger.finish_withdrawal(1)
+  expect ledger.deliver(replacement) is some(set)
+    and set.number == 3
+    and set.replaces.has(1) == shares_images
+}
