@@ -1,0 +1,50 @@
+import zone { Zone }
+import ./samples { shots }
+
+const elm = "elm,a,2027-01-08 10:00,2027-01-08 11:00,maya\n"
+const oak = "oak,a,2027-01-08 10:00,2027-01-08 11:00,raj\n"
+const view = "n2@1 b3@2 d4@8"
+
+fn plan_for(words: Str, rows: Str, delivered: Ledger = Ledger.new()) -> Plan {
+  bookings = calendar.parse("booking,camera,start,end,editor\n{rows}", Zone.new_utc())
+  make(brackets.group(shots(words), 10s), bookings, delivered, 30m)
+}
+
+// Says what has to be done once `view` has been delivered for elm.
+fn changes(words: Str, rows: Str) -> Text {
+  var delivered = Ledger.new()
+  for (bracket, appointment) in plan_for(view, elm).deliveries {
+    delivered.add(delivered.draft(bracket, appointment) else panic("the ledger is empty"))
+  }
+
+  plan = plan_for(words, rows, delivered)
+  withdrawals = plan.withdrawals.map((_, reason) => "{reason.name}")
+  deliveries = plan.deliveries.map(((_, to)) => "to {to.editor}/{to.booking}")
+  (withdrawals + deliveries).join(", ")
+}
+
+test "only a complete set with one appointment is delivered" {
+  plan = plan_for("d1@0 n2@1 b3@2 d4@60 d5@9000 n6@9001 b7@9002", elm)
+  expect plan.deliveries.size == 1 and plan.incomplete.size == 1 and plan.unassigned.size == 1
+
+  doubled = plan_for(view, elm + oak)
+  expect doubled.deliveries.is_empty() and doubled.unassigned[0].candidates.size == 2
+}
+
+test "a late image withdraws a set only if it changes that set" {
+  expect changes(view, elm) == ""
+  expect changes("{view} d9@60", elm) == ""
+  expect changes("{view} d1@0", elm) == "regrouped, to maya/elm"
+}
+
+test "a set follows a change to its booking" {
+  expect changes(view, elm.replace("maya", "raj")) == "rebooked, to raj/elm"
+  expect changes(view, elm.replace("01-08", "01-09")) == "rebooked"
+  expect changes(view, oak) == "rebooked, to raj/oak"
+}
+
+test "a set stays when its booking is cleared out, or gains a rival" {
+  expect changes(view, "") == ""
+  expect changes(view, oak.replace("10:00", "10:05")) == ""
+  expect changes(view, elm + oak) == ""
+}
