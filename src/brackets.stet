@@ -1,5 +1,6 @@
 // Groups images into sets, which the code calls brackets. The grouping depends only on which images
 // there are, and not on the order in which they arrived.
+import bytes { Bytes }
 import ./counters
 import ./images { Image }
 import ./records { Counter, Exposure }
@@ -19,6 +20,8 @@ pub type Bracket { pub readonly images: List<Image> }
         and @images[i].record.exposure != @images[j].record.exposure
     }
   }
+
+pub Bracket is Bytes
 
 pub fn Bracket.camera(self) -> Str { @images[0].record.camera }
 pub fn Bracket.format(self) -> Str { @images[0].format }

@@ -1,8 +1,11 @@
 // Every image that has been taken in. It outlasts the uploads, so a card is recognized whenever it
 // comes again.
+import bytes { Bytes }
 import ./images { Digest, Frame, Image }
 
 pub type Catalog { images: Map<Digest, Image> = Map(), by_frame: Map<Frame, Digest> = Map() }
+
+pub Catalog is Bytes
 
 // The last two cases hold the image in the catalog that the offered one contradicts.
 pub type Verdict = new | duplicate | other_record(Image) | other_contents(Image)

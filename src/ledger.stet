@@ -1,5 +1,6 @@
 // Which sets the editors have. A set keeps its images until its withdrawal is finished, so a
 // replacement can't be entered before then.
+import bytes { Bytes }
 import ./brackets { Bracket }
 import ./calendar { Appointment }
 import ./images { Digest, Image }
@@ -32,6 +33,8 @@ pub type Ledger {
   claim every number, set in @sets {
     every image in set.bracket.images { @latest_set.get(image.digest) == number }
   }
+
+pub Ledger is Bytes
 
 pub proof fn no_image_is_in_two_sets(ledger: Ledger, first: SetNumber, second: SetNumber) {
   require first != second

@@ -1,0 +1,122 @@
+// Takes settled uploads into the catalog. The inbox is only ever read.
+import io
+import sha256
+import zone { Zone }
+import ./catalog { Catalog }
+import ./images { Digest, Image }
+import ./inbox { Problem, Settling, Upload }
+import ./records
+import ./store { Examined, Stamp, State, Store }
+import ./times
+
+pub data Intake {
+  folder: read io.Folder,
+  files: read Settling,
+  store: read Store,
+  local: read Zone,
+}
+
+pub data Outcome {
+  has_changed_state: Bool = false,
+  // What stays wrong until the inbox changes.
+  problems: List<Problem> = [],
+  // What's worth trying again.
+  failures: List<Problem> = [],
+}
+
+// The upload is no use as it is.
+data Refused { message: Text }
+
+// The upload is being written after all.
+data Unsettled {}
+
+pub fn Intake.run(self, edit state: State) -> Outcome {
+  pairing = inbox.pair(@files.names())
+  var outcome = Outcome {
+    problems: pairing.unpaired.filter(problem => @files.settled(problem.subject) is not none),
+  }
+
+  for upload in pairing.uploads {
+    @examine(upload, edit state, edit outcome) catch e {
+      message = match e {
+        Unsettled(_) => "it's still being written"
+        io.Error(cause) => cause.unquoted()
+      }
+
+      outcome.failures.push(Problem { subject: upload.image, message })
+      if e is io.Error { reason: :full, .. } { break }
+    }
+  }
+
+  present = Set.of(pairing.uploads.map(upload => upload.image))
+  state.examined.retain((name, _) => present.has(name))
+  outcome
+}
+
+fn Intake.examine(self, upload: Upload, edit state: State, edit outcome: Outcome) {
+  image = Stamp(@files.settled(upload.image) else return)
+  record = Stamp(@files.settled(upload.record) else return)
+  is_known =
+    state.examined.get(upload.image) is some(last) and last.image == image and last.record == record
+  if not is_known {
+    var refusal: Text? = none
+    @take_in(upload, edit state.catalog) catch Refused(e) { refusal = e.message }
+    state.examined[upload.image] = Examined { image, record, refusal }
+    outcome.has_changed_state = true
+  }
+
+  if state.examined.get(upload.image)?.refusal is some(message) {
+    outcome.problems.push(Problem { subject: upload.image, message })
+  }
+}
+
+// What's in the catalog wins over an upload that contradicts it. While a new card is copied over
+// the last one's files, each new image is beside an old record for a time, or the reverse.
+fn Intake.take_in(self, upload: Upload, edit known: Catalog) {
+  image = Image {
+    record: @read_record(upload.record),
+    digest: @digest(upload.image),
+    format: upload.format,
+  }
+
+  match known.judge(image) {
+    :new => {}
+    :duplicate => return
+    :other_record(kept) => {
+      fail Refused { message: "this image came earlier as {@describe(kept)}" }
+    }
+    :other_contents(kept) => {
+      fail Refused { message: "a different image came earlier as {@describe(kept)}" }
+    }
+  }
+
+  @store.out.save_with(store.original(image.digest), add => @read_settled(upload.image, add))
+  known.put(image)
+}
+
+fn Intake.describe(self, image: Image) -> Text {
+  record = image.record
+  "{record.camera} #{record.counter}, {record.exposure}, {times.format(record.time, @local)}"
+}
+
+fn Intake.read_record(self, name: Str) -> records.Record {
+  var contents = List<u8>()
+  @read_settled(name, chunk => contents.extend(chunk))
+  records.parse(contents, @local) catch e { fail Refused { message: e.message() } }
+}
+
+fn Intake.digest(self, name: Str) -> Digest {
+  var hash = sha256.Sha256.new()
+  @read_settled(name, chunk => hash.add(chunk))
+  if hash.size() == 0 { fail Refused { message: "the image is empty" } }
+  hash.digest()
+}
+
+// Passes on a file's bytes, and then fails unless they were those of the file that had settled.
+fn Intake.read_settled(self, name: Str, add: fn([u8]) fails io.Error) {
+  // A stalled upload looks settled, but its writer still has it open.
+  if @folder.is_open_for_writing(name) == true { fail Unsettled {} }
+  file = @folder.open(name)
+  file.read_with(add)
+  if file.stat() != @files.settled(name) { fail Unsettled {} }
+}

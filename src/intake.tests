@@ -1,0 +1,82 @@
+import system { FakeDisk }
+
+with Fs, Disk, FileInfo, FileControl = FakeDisk.new()
+
+fn upload(name: Str, pixels: Str, counter: Int) {
+  io.make_folders("in")
+  io.save("in/{name}.jpg", pixels)
+  io.save("in/{name}.txt", "camera: a\ncounter: {counter}\ntime: 2027-01-08 10:00\nexposure: 0")
+}
+
+// Runs an intake from the saved state. `meanwhile` comes between the listing and the reading.
+fn take_all_with(meanwhile: fn() fails io.Error) -> Outcome {
+  folder = io.Folder.open_to_read("in")
+  var files = Settling.new(0s), problems = List<Problem>()
+  files.observe(inbox.list(folder, edit problems), Clock.monotonic())
+  meanwhile()
+
+  opened = Store.open("out")
+  local = Zone.new_utc()
+  var state = opened.load()
+  outcome = Intake { folder, files, store: opened, local }.run(edit state)
+  opened.save(state)
+  outcome
+}
+
+fn take_all() -> Outcome {
+  take_all_with(() => {})
+}
+
+fn refusals() -> List<Text> { take_all().problems.map(problem => problem.message) }
+
+fn kept() -> List<Text> {
+  opened = Store.open("out")
+  opened.load().catalog.all().map(image => opened.out.read_text(store.original(image.digest)))
+}
+
+test "an image is kept once, whatever it's called, and outlasts its upload" {
+  upload("1", "kitchen", 1)
+  upload("copy of 1", "kitchen", 1)
+  expect take_all() == Outcome { has_changed_state: true }
+  expect take_all() == Outcome {}
+  io.remove_tree("in")
+  expect kept() == ["kitchen"]
+}
+
+test "a new card that overwrites the last isn't paired with what's left of it" {
+  upload("1", "kitchen", 1)
+  _ = take_all()
+  if each(true, false) {
+    upload("1", "garden", 1)
+    expect refusals() == ["a different image came earlier as A #1, normal, 2027-01-08 10:00:00"]
+  } else {
+    upload("1", "kitchen", 2)
+    expect refusals() == ["this image came earlier as A #1, normal, 2027-01-08 10:00:00"]
+  }
+
+  upload("1", "garden", 2)
+  expect refusals().is_empty() and kept() == ["kitchen", "garden"]
+}
+
+test "a refusal is reported until the upload is mended" {
+  upload("1", "", 1)
+  expect refusals() == ["the image is empty"] and refusals() == ["the image is empty"]
+  upload("1", "kitchen", -1)
+  expect refusals() == ["the record's counter must be a whole number from 0 to 4294967295"]
+  upload("1", "kitchen", 1)
+  expect refusals().is_empty() and kept() == ["kitchen"]
+}
+
+test "an image that changes after it has settled is left for later" {
+  upload("1", "kit", 1)
+  expect take_all_with(() => io.save("in/1.jpg", "kitchen")).failures.size == 1
+  expect kept().is_empty()
+}
+
+test "a state that's damaged or lost isn't taken for an empty one" {
+  opened = Store.open("out")
+  io.make_folders("out/editors")
+  expect opened.load() fails store.Unusable.state_lost
+  io.save("out/.exposures/state", "nonsense")
+  expect opened.load() fails store.Unusable.state_damaged
+}

@@ -1,0 +1,71 @@
+// The watcher's own part of the output folder: its state, and a copy of every image. With those
+// copies a set can be made again after the inbox has been cleared or overwritten.
+import bytes { Bytes }
+import codec
+import io
+import system
+import ./catalog { Catalog }
+import ./images { Digest }
+import ./ledger { Ledger }
+
+pub const editors_folder = "editors"
+pub const staging_folder = ".exposures/staging"
+const own_folder = ".exposures"
+const originals_folder = ".exposures/originals"
+const state_file = ".exposures/state"
+
+pub data State {
+  catalog: Catalog,
+  ledger: Ledger,
+  // The uploads that are still in the inbox and needn't be read again, by their images' paths.
+  examined: Map<Text, Examined>,
+}
+
+State is Bytes { is_saved = true }
+
+pub data Examined { image: Stamp, record: Stamp, refusal: Text? }
+
+// Tells whether a file has changed. It leaves out the device, whose number a reboot can change.
+pub data Stamp { size: Int, modified: system.FileTime, inode: Int }
+
+pub fn Stamp.new(stat: io.Stat) -> Stamp {
+  Stamp { size: stat.size, modified: stat.modified, inode: stat.inode }
+}
+
+pub table Unusable | message: LogLine {
+  in_use           | "another watcher is using the output folder"
+  state_lost       | "the output folder has editors/, but no .exposures/state to say what's in it"
+  state_damaged    | "the output folder's .exposures/state is damaged"
+}
+
+pub Unusable is Shown {
+  fn text(self) -> LogLine { @message }
+}
+
+// The system releases the lock however the process ends, so it's never left stale.
+pub type Store { pub readonly out: io.Folder, _lock: io.Lock }
+
+pub fn Store.open(path: Path) -> Store {
+  out = io.Folder.open_or_create(path)
+  lock = out.lock(wait: 0s) catch io.Error { reason: :busy, .. } { fail Unusable.in_use }
+  out.make_folders(originals_folder)
+  out.make_folders(staging_folder)
+  Store { out, _lock: lock }
+}
+
+pub fn Store.load(self) -> State {
+  saved = @out.read(state_file) catch io.Error { reason: :missing, .. } {
+    // Starting afresh here would deliver everything a second time.
+    if @out.exists(editors_folder) { fail Unusable.state_lost }
+    return State { catalog: Catalog.new(), ledger: Ledger.new(), examined: Map() }
+  }
+
+  // A save that was interrupted can be visible before it's durable, and nothing may rest on that.
+  @out.sync(own_folder)
+  bytes.try_decode<State>(saved) else fail Unusable.state_damaged
+}
+
+pub fn Store.save(self, state: State) { @out.save(state_file, bytes.encode(state)) }
+
+// Returns where the copy of an image is, below the output folder.
+pub fn original(digest: Digest) -> Text { "{originals_folder}/{codec.hex(digest)}" }
