@@ -13,6 +13,7 @@ const clock_rounding = 2s
 // The images of one view, in the order that they were shot. Some exposures may be missing.
 pub type Bracket { pub readonly images: List<Image> }
   claim 1 <= @images.size <= 3
+  // allow(slow-guard): there are at most three images.
   claim every i in 0..@images.size {
     every j in 0..i {
       @images[i].record.camera == @images[j].record.camera

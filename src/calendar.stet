@@ -1,5 +1,6 @@
 // The booking calendar, and which appointment a set was shot at.
 import csv
+import system
 import zone { Zone }
 import ./records
 import ./times
@@ -18,6 +19,10 @@ pub type Calendar {
 }
 
 pub data BadCalendar { message: Text }
+
+pub BadCalendar is Shown {
+  fn text(self) -> LogLine { "the calendar is faulty: {system.unquoted_line(@message)}" }
+}
 
 data Row { booking: Text, camera: Text, start: Text, end: Text, editor: Text }
 Row is csv.Csv

@@ -1,11 +1,18 @@
 // Which files are in the inbox, which of them have settled, and which record goes with each image.
 import io
+import system
 
 // An image and its record, by their paths below the inbox.
 pub data Upload { image: Text, record: Text, format: Text }
 
 // Something that a person may have to see to. `subject` is a file or a set.
 pub data Problem { subject: Text, message: Text }
+
+pub Problem is Shown {
+  fn text(self) -> LogLine {
+    "{system.unquoted_line(@subject)}: {system.unquoted_line(@message)}"
+  }
+}
 
 // A file has settled once it has looked the same for a while. That's timed from when it was first
 // seen so, since uploaders often set a file's own time back to the camera's.

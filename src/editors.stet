@@ -1,0 +1,102 @@
+// Makes the editors' folders agree with the ledger.
+//
+// A set is built in the staging folder, saved in the ledger, and then renamed into place. So after
+// a crash, a set in the ledger is still owed exactly if it's still staged. Nothing depends on
+// finding it in the editor's folder, from which the editor is free to move it.
+import codec
+import io
+import zone { Zone }
+import ./brackets { Bracket }
+import ./calendar { Appointment }
+import ./images { Image }
+import ./inbox { Problem }
+import ./ledger { Delivery, Ledger, SetNumber, set_name }
+import ./store { State, Store }
+import ./times
+
+// A set that can't be delivered is added to `failures`, and doesn't hold up the rest.
+pub fn deliver(
+  opened: Store,
+  edit state: State,
+  deliveries: [(Bracket, Appointment)],
+  local: Zone,
+  edit failures: List<Problem>,
+) {
+  var owed = recover_staged(opened.out, state.ledger)
+  for (bracket, appointment) in deliveries {
+    set = state.ledger.draft(bracket, appointment) else continue
+    stage(opened.out, set, local) catch e {
+      failures.push(Problem { subject: folder_of(set), message: "can't deliver: {e.unquoted()}" })
+      opened.out.remove_tree(staged_path(set.number))
+      continue
+    }
+
+    state.ledger.add(set)
+    owed.push(set.number)
+  }
+
+  if owed.is_empty() { return }
+  opened.out.sync_tree(store.staging_folder)
+  opened.save(state)
+  for number in owed {
+    publish(opened.out, state.ledger.set(number)) catch e {
+      failures.push(Problem { subject: set_name(number), message: "can't deliver: {e.unquoted()}" })
+    }
+  }
+}
+
+// Returns the staged sets that are still owed, and removes those that aren't in the ledger.
+fn recover_staged(out: io.Folder, delivered: Ledger) -> List<SetNumber> {
+  var owed = List<SetNumber>()
+  for name in out.list_names(store.staging_folder) {
+    number = name.to_int() else continue
+    if not delivered.sets.has(number) {
+      out.remove_tree(staged_path(number))
+    } else if not delivered.withdrawing.has(number) {
+      owed.push(number)
+    }
+  }
+
+  owed
+}
+
+fn stage(out: io.Folder, set: Delivery, local: Zone) {
+  folder = staged_path(set.number)
+  out.make_folders(folder, durable: false)
+  for image in set.bracket.images {
+    out.copy_file(store.original(image.digest), "{folder}/{file_name(image)}", durable: false)
+  }
+
+  out.save("{folder}/set.txt", manifest(set, local), durable: false)
+}
+
+fn publish(out: io.Folder, set: Delivery) {
+  out.make_folders(folder_of(set))
+  out.rename_new(staged_path(set.number), path_of(set))
+  Log.line("delivered {path_of(set)}")
+}
+
+fn staged_path(number: SetNumber) -> Text { "{store.staging_folder}/{number}" }
+
+fn folder_of(set: Delivery) -> Text {
+  "{store.editors_folder}/{set.appointment.editor}/{set.appointment.booking}"
+}
+
+fn path_of(set: Delivery) -> Text { "{folder_of(set)}/{set_name(set.number)}" }
+
+fn file_name(image: Image) -> Text {
+  exposure = image.record.exposure
+  if image.format.is_empty() { "{exposure}" } else { "{exposure}.{image.format}" }
+}
+
+fn manifest(set: Delivery, local: Zone) -> Text {
+  var text = "booking: {set.appointment.booking}\ncamera: {set.bracket.camera()}\n"
+  for image in set.bracket.images {
+    time = times.format(image.record.time, local)
+    digest = codec.hex(image.digest)
+    text.add("{file_name(image)}: #{image.record.counter}, {time}, SHA-256 {digest}\n")
+  }
+
+  for number in set.replaces { text.add("replaces: {set_name(number)}\n") }
+  text
+}

@@ -1,0 +1,46 @@
+// Helpers for the tests that run the real main on a simulated machine.
+import server/scenarios { main_host, read_file, run_command, write_file }
+import ./samples { shots }
+
+pub const arguments = "--inbox in --calendar bookings.csv --out out"
+
+pub const bookings = """
+  booking,camera,start,end,editor
+  elm,a,2027-01-08 10:00,2027-01-08 11:00,maya
+  oak,a,2027-01-08 13:00,2027-01-08 14:00,raj
+  fir,b,2027-01-08 10:00,2027-01-08 11:00,raj
+  """
+
+// Each image's contents are its camera and counter, such as A7.
+pub fn upload(card: Str, words: Str, camera: Str = "A") {
+  for image in shots(words, camera) {
+    record = image.record
+    write_file("in/{card}/IMG_{record.counter}.JPG", "{camera}{record.counter}")
+    write_file(
+      "in/{card}/IMG_{record.counter}.txt",
+      "camera: {camera}\ncounter: {record.counter}\n"
+        + "time: {record.time}\nexposure: {record.exposure}\n",
+    )
+  }
+}
+
+// Runs the program until it has dealt with the inbox, and returns its log.
+pub fn run_once() -> Text {
+  result = run_command(arguments)
+  expect (result.exit_code, result.stderr) is (0, _)
+  result.stderr
+}
+
+pub fn files_below(folder: Str) -> List<Text> {
+  all = main_host().edit_disk(disk => disk.files.keys())
+  all.filter(path => path.starts_with("{folder}/")).sorted()
+}
+
+// Lists the sets that the editors have, each with its dark, normal and bright images.
+pub fn delivered() -> List<Text> {
+  folders = files_below("out/editors").filter_map(path => Text(try path.strip_suffix("/set.txt")))
+  folders.map(folder => {
+    images = ["dark", "normal", "bright"].map(name => read_file("{folder}/{name}.jpg") else "-")
+    "{folder.trim_prefix("out/editors/")}: {images.join(" ")}"
+  })
+}
