@@ -10,9 +10,53 @@ import ./brackets { Bracket }
 import ./calendar { Appointment }
 import ./images { Image }
 import ./inbox { Problem }
-import ./ledger { Delivery, Ledger, SetNumber, set_name }
+import ./ledger { Delivery, Ledger, Reason, SetNumber, set_name }
 import ./store { State, Store }
 import ./times
+
+// Begins these withdrawals, and finishes them along with any that were interrupted. One that fails
+// is added to `failures`, and holds up only its own replacements.
+pub fn withdraw(
+  opened: Store,
+  edit state: State,
+  withdrawals: Map<SetNumber, Reason>,
+  edit failures: List<Problem>,
+) {
+  // A set's images are only released once it has been recalled.
+  claim before Ledger.finish_withdrawal(_, released) { recall(number: released) returned _ }
+
+  for number, reason in withdrawals { state.ledger.begin_withdrawal(number, reason) }
+  if state.ledger.withdrawing.is_empty() { return }
+  opened.save(state)
+  for number, reason in copy state.ledger.withdrawing {
+    recall(opened.out, state.ledger, number, reason) catch e {
+      message = "can't withdraw: {e.unquoted()}"
+      failures.push(Problem { subject: set_name(number), message })
+      continue
+    }
+
+    state.ledger.finish_withdrawal(number)
+  }
+
+  opened.save(state)
+}
+
+// Leaves a notice in the set's place. The set is moved and not removed, since the editor may have
+// saved work in it. This is safe to repeat.
+fn recall(out: io.Folder, delivered: Ledger, number: SetNumber, reason: Reason) {
+  if out.exists(staged_path(number)) { return }  // The editor never saw it.
+  set = delivered.set(number)
+  out.make_folders(folder_of(set))
+  out.save(
+    "{path_of(set)}.WITHDRAWN.txt",
+    "Stop work on {set_name(number)}. It's withdrawn, because {reason.message}.\n",
+  )
+
+  out.make_folders(store.withdrawn_folder)
+  moved = "{store.withdrawn_folder}/{set_name(number)}"
+  out.rename_new(path_of(set), moved) catch io.Error { reason: :missing, .. } {}
+  Log.line("withdrew {path_of(set)}")
+}
 
 // A set that can't be delivered is added to `failures`, and doesn't hold up the rest.
 pub fn deliver(

@@ -1,6 +1,6 @@
 // These tests run the real main on a simulated machine.
 import server/scenarios { CommandResult, read_file, remove_file, run_command, write_file }
-import ./studio { arguments, bookings, delivered, files_below, run_once, upload }
+import ./studio { arguments, bookings, delivered, files_below, remove_folder, run_once, upload }
 
 with scenarios
 
@@ -47,6 +47,71 @@ test "a set is completed after its first images have left the inbox" {
     upload("two", "n2@1")
     _ = run_once()
     expect delivered() == ["maya/elm/set-000001: A1 A2 A3"]
+  })
+}
+
+test "a late image withdraws the old set before its replacement appears" {
+  in_studio(() => {
+    upload("one", "n2@1 b3@2 d4@8")
+    _ = run_once()
+    write_file("out/editors/maya/elm/set-000001/merged.psd", "an hour's work")
+
+    upload("one", "d1@0")
+    expect run_once()
+      == "withdrew editors/maya/elm/set-000001\ndelivered editors/maya/elm/set-000002\n"
+    expect delivered() == ["maya/elm/set-000002: A1 A2 A3"]
+    expect read_file("out/editors/maya/elm/set-000001.WITHDRAWN.txt")
+      == "Stop work on set-000001. It's withdrawn, because its images have changed or been regrouped.\n"
+    expect read_file("out/editors/maya/elm/set-000002/set.txt")?.lines().last()
+      == "replaces: set-000001"
+    expect read_file("out/withdrawn/set-000001/merged.psd") == "an hour's work"
+  })
+}
+
+test "an editor who has taken a set away is still told that it's withdrawn" {
+  in_studio(() => {
+    upload("one", "d1@0 n2@1 b3@2")
+    _ = run_once()
+    remove_folder("out/editors/maya")
+    write_file("bookings.csv", bookings.replace("maya", "raj"))
+    _ = run_once()
+    expect files_below("out/editors/maya") == ["out/editors/maya/elm/set-000001.WITHDRAWN.txt"]
+    expect delivered() == ["raj/elm/set-000002: A1 A2 A3"]
+  })
+}
+
+test "a withdrawal that fails holds up its replacement, and nothing else" {
+  in_studio(() => {
+    upload("one", "n2@1 b3@2 d4@8")
+    _ = run_once()
+    write_file("out/withdrawn", "a file that's in the way")
+    upload("one", "d1@0 d7@60 n8@61 b9@62")
+    expect run_command(arguments).exit_code == 1
+    expect delivered() == ["maya/elm/set-000001: A4 A2 A3", "maya/elm/set-000002: A7 A8 A9"]
+
+    remove_file("out/withdrawn")
+    _ = run_once()
+    expect delivered() == ["maya/elm/set-000002: A7 A8 A9", "maya/elm/set-000003: A1 A2 A3"]
+  })
+}
+
+test "a delivery that fails is made later, or goes to another editor without a notice" {
+  in_studio(() => {
+    upload("one", "d1@0 n2@1")
+    _ = run_once()
+    write_file("out/editors/maya", "a file that's in the way")
+    upload("one", "b3@2")
+    expect run_command(arguments).exit_code == 1
+
+    if each(true, false) {
+      remove_file("out/editors/maya")
+      expect run_once() == "delivered editors/maya/elm/set-000001\n"
+    } else {
+      write_file("bookings.csv", bookings.replace("maya", "raj"))
+      expect run_once() == "delivered editors/raj/elm/set-000002\n"
+    }
+
+    expect files_below("out/.exposures/staging").is_empty()
   })
 }
 

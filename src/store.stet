@@ -9,6 +9,7 @@ import ./images { Digest }
 import ./ledger { Ledger }
 
 pub const editors_folder = "editors"
+pub const withdrawn_folder = "withdrawn"
 pub const staging_folder = ".exposures/staging"
 const own_folder = ".exposures"
 const originals_folder = ".exposures/originals"

@@ -1,4 +1,5 @@
 // Helpers for the tests that run the real main on a simulated machine.
+import io
 import server/scenarios { main_host, read_file, run_command, write_file }
 import ./samples { shots }
 
@@ -34,6 +35,11 @@ pub fn run_once() -> Text {
 pub fn files_below(folder: Str) -> List<Text> {
   all = main_host().edit_disk(disk => disk.files.keys())
   all.filter(path => path.starts_with("{folder}/")).sorted()
+}
+
+pub fn remove_folder(folder: Path) {
+  main_host()
+    .run_function(() => io.remove_tree(folder) catch e { panic("it can't be removed: {e}") })
 }
 
 // Lists the sets that the editors have, each with its dark, normal and bright images.

@@ -54,6 +54,7 @@ fn Watcher.pass(edit self) -> List<Problem> {
 
   grouped = brackets.group(state.catalog.all(), @settings.gap)
   work = plan.make(grouped, @bookings, state.ledger, @settings.slack)
+  editors.withdraw(@store, edit state, work.withdrawals, edit failures)
   editors.deliver(@store, edit state, work.deliveries, @settings.local, edit failures)
   failures
 }
