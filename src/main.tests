@@ -115,6 +115,28 @@ test "a delivery that fails is made later, or goes to another editor without a n
   })
 }
 
+test "whatever isn't delivered is listed, until it is" {
+  in_studio(() => {
+    upload("one", "d1@0 b3@2 d4@60 d5@7200 n6@7201 b7@7202")
+    write_file("in/one/odd\nname.JPG", "pixels")
+    _ = run_once()
+    expect read_file("out/incomplete.txt") == """
+      2027-01-08 10:01:00 A jpg #4 (elm): lacks normal and bright
+      2027-01-08 10:00:00 A jpg #1 #3 (elm): lacks normal
+
+      """
+    expect read_file("out/unassigned.txt") == "2027-01-08 12:00:00 A jpg #5 #6 #7 (no booking)\n"
+    expect read_file("out/problems.txt") == "one/odd\u{fffd}name.JPG: this image has no record\n"
+
+    upload("one", "n2@1")
+    write_file("bookings.csv", "{bookings}\nash,a,2027-01-08 12:00,2027-01-08 12:30,raj")
+    remove_file("in/one/odd\nname.JPG")
+    _ = run_once()
+    expect delivered().size == 2 and read_file("out/incomplete.txt")?.lines().size == 1
+    expect read_file("out/unassigned.txt") == "" and read_file("out/problems.txt") == ""
+  })
+}
+
 fn refusal(message: Str) -> CommandResult {
   CommandResult { exit_code: 2, stderr: "exposures: {message}\n" }
 }

@@ -1,36 +1,34 @@
 // Compares the sets that the editors should have with those that they do have.
 import ./brackets { Bracket }
-import ./calendar { Appointment, Calendar }
+import ./calendar { Appointment, Calendar, Match }
 import ./ledger { Delivery, Ledger, Reason, SetNumber }
 
 pub data Plan {
   withdrawals: Map<SetNumber, Reason> = Map(),
   deliveries: List<(Bracket, Appointment)> = [],
-  incomplete: List<Bracket> = [],
-  unassigned: List<Unassigned> = [],
+  incomplete: List<Waiting> = [],
+  // The complete sets that match no appointment, or more than one.
+  unassigned: List<Waiting> = [],
 }
 
-// A complete set that matches no appointment, or more than one.
-pub data Unassigned { bracket: Bracket, candidates: List<Appointment> }
+pub data Waiting { bracket: Bracket, appointment: Match }
 
 pub fn make(all: [Bracket], bookings: Calendar, delivered: Ledger, slack: Duration) -> Plan {
   var plan = Plan {}, still_grouped = Set<SetNumber>()
   for bracket in all {
-    if not bracket.is_complete() {
-      plan.incomplete.push(bracket)
-      continue
-    }
-
     if delivered.delivery_of(bracket) is some(set) {
       still_grouped.add(set.number)
       if can_stay(set, bookings, slack) { continue }
       plan.withdrawals[set.number] = :rebooked
     }
 
-    match bookings.find(bracket.camera(), bracket.time(), slack) {
-      :booked(appointment) => plan.deliveries.push((bracket, appointment))
-      :unbooked => plan.unassigned.push(Unassigned { bracket, candidates: [] })
-      :ambiguous(candidates) => plan.unassigned.push(Unassigned { bracket, candidates })
+    found = bookings.find(bracket.camera(), bracket.time(), slack)
+    if not bracket.is_complete() {
+      plan.incomplete.push(Waiting { bracket, appointment: found })
+    } else if found is :booked(appointment) {
+      plan.deliveries.push((bracket, appointment))
+    } else {
+      plan.unassigned.push(Waiting { bracket, appointment: found })
     }
   }
 

@@ -28,7 +28,7 @@ test "only a complete set with one appointment is delivered" {
   expect plan.deliveries.size == 1 and plan.incomplete.size == 1 and plan.unassigned.size == 1
 
   doubled = plan_for(view, elm + oak)
-  expect doubled.deliveries.is_empty() and doubled.unassigned[0].candidates.size == 2
+  expect doubled.deliveries.is_empty() and doubled.unassigned[0].appointment is :ambiguous([_, _])
 }
 
 test "a late image withdraws a set only if it changes that set" {

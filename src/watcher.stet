@@ -8,6 +8,7 @@ import ./calendar { Calendar }
 import ./editors
 import ./inbox { Problem, Settling }
 import ./intake { Intake }
+import ./lists
 import ./plan
 import ./store { Store }
 
@@ -56,5 +57,6 @@ fn Watcher.pass(edit self) -> List<Problem> {
   work = plan.make(grouped, @bookings, state.ledger, @settings.slack)
   editors.withdraw(@store, edit state, work.withdrawals, edit failures)
   editors.deliver(@store, edit state, work.deliveries, @settings.local, edit failures)
+  lists.save(@store.out, work, failures + taken.problems, @settings.local)
   failures
 }
