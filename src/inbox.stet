@@ -18,19 +18,26 @@ pub Problem is Shown {
 // seen so, since uploaders often set a file's own time back to the camera's.
 pub type Settling { time: Duration, files: Map<Text, Sighting> = Map() }
 
-data Sighting { stat: io.Stat, since: MonotonicTime, is_settled: Bool }
+data Sighting { stat: io.Stat, since: MonotonicTime, is_settled: Bool = false }
 
 pub fn Settling.new(time: Duration) -> Settling { Settling { time } }
 
-// Takes a listing of all the files that there are now.
-pub fn Settling.observe(edit self, listing: Map<Text, io.Stat>, now: MonotonicTime) {
-  var files = Map<Text, Sighting>()
+// Takes a listing of all the files that there are now, and returns whether any has just settled or
+// gone.
+pub fn Settling.observe(edit self, listing: Map<Text, io.Stat>, now: MonotonicTime) -> Bool {
+  size_before = @files.size
+  @files.retain((name, _) => listing.has(name))
+  var has_news = @files.size < size_before
   for name, stat in listing {
-    since = if @files.get(name) is some(last) and last.stat == stat { last.since } else { now }
-    files[name] = Sighting { stat, since, is_settled: now - since >= @time }
+    edit file = @files.get_or_insert(name, Sighting { stat, since: now })
+    if file.stat != stat { file = Sighting { stat, since: now } }
+    if not file.is_settled and now - file.since >= @time {
+      file.is_settled = true
+      has_news = true
+    }
   }
 
-  @files = files
+  has_news
 }
 
 // Returns how the file looked, if it had settled.

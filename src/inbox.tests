@@ -9,16 +9,16 @@ fn one_file(size: Int) -> Map<Text, io.Stat> {
 test "a file settles once it has stopped changing" {
   var settling = Settling.new(5s)
   start = Clock.monotonic()
-  settling.observe(one_file(10), start)
-  settling.observe(one_file(20), start + 4s)
-  settling.observe(one_file(20), start + 8s)
+  _ = settling.observe(one_file(10), start)
+  _ = settling.observe(one_file(20), start + 4s)
+  _ = settling.observe(one_file(20), start + 8s)
   expect settling.settled("a.jpg") is none and settling.next_due() == start + 9s
 
-  settling.observe(one_file(20), start + 9s)
+  _ = settling.observe(one_file(20), start + 9s)
   expect settling.settled("a.jpg")?.size == 20 and settling.next_due() is none
 
-  settling.observe(Map(), start + 10s)
-  settling.observe(one_file(20), start + 11s)
+  _ = settling.observe(Map(), start + 10s)
+  _ = settling.observe(one_file(20), start + 11s)
   expect settling.settled("a.jpg") is none
 }
 

@@ -12,7 +12,7 @@ fn upload(name: Str, pixels: Str, counter: Int) {
 fn take_all_with(meanwhile: fn() fails io.Error) -> Outcome {
   folder = io.Folder.open_to_read("in")
   var files = Settling.new(0s), problems = List<Problem>()
-  files.observe(inbox.list(folder, edit problems), Clock.monotonic())
+  _ = files.observe(inbox.list(folder, edit problems), Clock.monotonic())
   meanwhile()
 
   opened = Store.open("out")

@@ -15,6 +15,7 @@ data Options {
   settle: Span = 5s,   // how long a file has to stay unchanged before it's taken
   gap: Span = 10s,     // the longest pause between two frames of a set
   slack: Span = 30m,   // how long before or after its appointment a set may be shot
+  once: Bool,          // deal with the files that are there now, and exit
 }
 
 Options is cli.Cli {
@@ -50,6 +51,11 @@ fn start(options: Options) -> Watcher {
 fn main() -> u8 {
   options = cli.read<Options>("exposures") catch e { return cli.report(e) }
   var running = start(options) catch e { return io.report(2, "exposures: {e}") }
+  if not options.once {
+    running.run()
+    return 0
+  }
+
   failures = running.run_once() catch e { return io.report(1, "exposures: {e}") }
   for failure in failures { Log.line("exposures: {failure}") }
   if failures.is_empty() { 0 } else { 1 }

@@ -1,6 +1,6 @@
 // These tests run the real main on a simulated machine.
 import server/scenarios { CommandResult, read_file, remove_file, run_command, write_file }
-import ./studio { arguments, bookings, delivered, files_below, remove_folder, run_once, upload }
+import ./studio { once, bookings, delivered, files_below, remove_folder, run_once, upload }
 
 with scenarios
 
@@ -86,7 +86,7 @@ test "a withdrawal that fails holds up its replacement, and nothing else" {
     _ = run_once()
     write_file("out/withdrawn", "a file that's in the way")
     upload("one", "d1@0 d7@60 n8@61 b9@62")
-    expect run_command(arguments).exit_code == 1
+    expect run_command(once).exit_code == 1
     expect delivered() == ["maya/elm/set-000001: A4 A2 A3", "maya/elm/set-000002: A7 A8 A9"]
 
     remove_file("out/withdrawn")
@@ -101,7 +101,7 @@ test "a delivery that fails is made later, or goes to another editor without a n
     _ = run_once()
     write_file("out/editors/maya", "a file that's in the way")
     upload("one", "b3@2")
-    expect run_command(arguments).exit_code == 1
+    expect run_command(once).exit_code == 1
 
     if each(true, false) {
       remove_file("out/editors/maya")
@@ -148,7 +148,7 @@ test "it doesn't start with folders or a calendar that it can't use" {
     expect run_command("--inbox gone --calendar bookings.csv --out out")
       == refusal("\"gone\": no such file or folder")
     write_file("bookings.csv", "{bookings}\nash,a,noon,noon,raj")
-    expect run_command(arguments) == refusal(
+    expect run_command(once) == refusal(
       "the calendar is faulty: line 5: the start and the end must be times such as 2027-01-08 10:00"
     )
   })

@@ -3,7 +3,8 @@ import io
 import server/scenarios { main_host, read_file, run_command, write_file }
 import ./samples { shots }
 
-pub const arguments = "--inbox in --calendar bookings.csv --out out"
+pub const watching = "--inbox in --calendar bookings.csv --out out"
+pub const once = "{watching} --once"
 
 pub const bookings = """
   booking,camera,start,end,editor
@@ -27,7 +28,7 @@ pub fn upload(card: Str, words: Str, camera: Str = "A") {
 
 // Runs the program until it has dealt with the inbox, and returns its log.
 pub fn run_once() -> Text {
-  result = run_command(arguments)
+  result = run_command(once)
   expect (result.exit_code, result.stderr) is (0, _)
   result.stderr
 }

@@ -1,10 +1,11 @@
 // Works in passes. Each one starts from the saved state, so a pass that fails is no different from
 // a crash, and the next one finishes its work.
+import file_watch { TreeWatch }
 import io
 import tasks
 import zone { Zone }
 import ./brackets
-import ./calendar { Calendar }
+import ./calendar_file { CalendarFile }
 import ./editors
 import ./inbox { Problem, Settling }
 import ./intake { Intake }
@@ -22,41 +23,98 @@ pub data Settings {
   local: Zone,
 }
 
-pub type Watcher { settings: Settings, store: Store, files: Settling, bookings: Calendar }
+// Changes are gathered for this long, so that a burst of them costs one look at the inbox.
+const tick = 1s
+
+// Linux doesn't report what other machines write to a network disk, and failures need another try.
+const rescan_interval = 1m
+
+pub type Watcher { settings: Settings, store: Store, files: Settling, calendar: CalendarFile }
 
 pub fn Watcher.start(take settings: Settings) -> Watcher {
-  bookings = calendar.parse(io.read_text(settings.calendar), settings.local)
-  Watcher { store: Store.open(settings.out), files: Settling(settings.settle), bookings, settings }
+  calendar = CalendarFile.open(settings.calendar, settings.settle, settings.local)
+  Watcher { store: Store.open(settings.out), files: Settling(settings.settle), calendar, settings }
 }
 
 // Deals with the files that are there now, and returns the work that couldn't be done.
 pub fn Watcher.run_once(edit self) -> List<Problem> {
-  var unreadable = List<Problem>()  // The pass finds these again.
-  _ = @look(edit unreadable)
+  _ = @calendar.refresh(@settings.local)
+  _ = @look()
   _ = tasks.sleep(@settings.settle)
-  @pass()
+  _ = @calendar.refresh(@settings.local)
+  @pass(@look())
 }
 
-fn Watcher.look(edit self, edit failures: List<Problem>) -> io.Folder {
+// Runs until the process is stopped, which is safe at any point.
+pub fn Watcher.run(edit self) {
+  var watch: TreeWatch? = none, failures = List<Problem>(), next_look = Clock.monotonic()
+  while not tasks.is_canceled() {
+    inbox_changed = wait_a_tick(edit watch, @settings.inbox)
+    calendar_changed = @calendar.refresh(@settings.local)
+    if not (inbox_changed or calendar_changed or Clock.monotonic() >= next_look) { continue }
+
+    latest = @catch_up(needs_pass: calendar_changed or not failures.is_empty()) catch e {
+      [Problem { subject: "will try again", message: "{e}" }]
+    }
+
+    logged = Set.of(failures)
+    for failure in latest.filter(failure => not logged.has(failure)) { Log.line("{failure}") }
+    failures = latest
+    rescan = Clock.monotonic() + rescan_interval
+    next_look = min(@files.next_due() else rescan, rescan)
+  }
+}
+
+// Returns whether the folder may have changed. While it can't be watched, as when it's missing or
+// the system has run out of watches, that's true at every tick.
+fn wait_a_tick(edit watch: TreeWatch?, folder: Path) -> Bool {
+  has_changed = wait_for_change(edit watch, folder) catch _ {
+    watch = none
+    true
+  }
+
+  if has_changed { _ = tasks.sleep(tick) }
+  has_changed
+}
+
+fn wait_for_change(edit watch: TreeWatch?, folder: Path) -> Bool {
+  if edit watch is some(tree) {
+    return tasks.limit_waits(tick, () => tree.next()) is not none
+  }
+
+  watch = file_watch.watch_tree(folder, [])
+  true
+}
+
+// One listing of the inbox.
+data Look { folder: io.Folder, has_news: Bool, unreadable: List<Problem> }
+
+fn Watcher.look(edit self) -> Look {
   folder = io.Folder.open_to_read(@settings.inbox)
-  listing = inbox.list(folder, edit failures)
-  @files.observe(listing, Clock.monotonic())
-  folder
+  var unreadable = List<Problem>()
+  listing = inbox.list(folder, edit unreadable)
+  Look { folder, has_news: @files.observe(listing, Clock.monotonic()), unreadable }
 }
 
-fn Watcher.pass(edit self) -> List<Problem> {
-  var failures = List<Problem>()
-  folder = @look(edit failures)
+fn Watcher.catch_up(edit self, needs_pass: Bool) -> List<Problem> {
+  look = @look()
+  if needs_pass or look.has_news or not look.unreadable.is_empty() { @pass(look) } else { [] }
+}
 
+// Returns the work that couldn't be done.
+fn Watcher.pass(self, look: Look) -> List<Problem> {
+  local = @settings.local
   var state = @store.load()
-  taken = Intake { folder, files: @files, store: @store, local: @settings.local }.run(edit state)
-  failures.extend(taken.failures)
+  taken = Intake { folder: look.folder, files: @files, store: @store, local }.run(edit state)
   if taken.has_changed_state { @store.save(state) }
 
+  var failures = look.unreadable + taken.failures
+  if @calendar.problem is some(problem) { failures.push(problem) }
+
   grouped = brackets.group(state.catalog.all(), @settings.gap)
-  work = plan.make(grouped, @bookings, state.ledger, @settings.slack)
+  work = plan.make(grouped, @calendar.bookings, state.ledger, @settings.slack)
   editors.withdraw(@store, edit state, work.withdrawals, edit failures)
-  editors.deliver(@store, edit state, work.deliveries, @settings.local, edit failures)
-  lists.save(@store.out, work, failures + taken.problems, @settings.local)
+  editors.deliver(@store, edit state, work.deliveries, local, edit failures)
+  lists.save(@store.out, work, failures + taken.problems, local)
   failures
 }

@@ -1,6 +1,17 @@
 #!/bin/sh
-# Tests the built program, $PROGRAM, with real files. It runs in an empty folder.
+# Tests the built program, $PROGRAM, with real files, locks and signals. It runs in an empty folder.
 set -eu
+
+# wait_for TEST...: waits up to a minute for the test to pass.
+wait_for() {
+  for _ in $(seq 600); do
+    if "$@"; then return; fi
+    sleep 0.1
+  done
+  echo "still not true: $*"
+  cat log
+  exit 1
+}
 
 # upload CARD COUNTER SECOND EXPOSURE
 upload() {
@@ -15,8 +26,51 @@ booking,camera,start,end,editor
 elm,a,2027-01-08 10:00,2027-01-08 11:00,maya
 END
 
+mkdir in
+"$PROGRAM" --inbox in --calendar bookings.csv --out out --settle 200ms 2> log &
+watcher=$!
+trap 'kill $watcher 2> /dev/null || true' EXIT
+elm=out/editors/maya/elm
+
 upload one 2 01 0
 upload one 3 02 +2
 upload one 4 08 -2
-"$PROGRAM" --inbox in --calendar bookings.csv --out out --settle 200ms
-cmp in/one/IMG_4.CR3 out/editors/maya/elm/set-000001/dark.cr3
+wait_for test -d $elm/set-000001
+cmp in/one/IMG_4.CR3 $elm/set-000001/dark.cr3
+
+if "$PROGRAM" --inbox in --calendar bookings.csv --out out --once; then
+  echo "a second watcher started"
+  exit 1
+fi
+
+# The late image isn't taken while its writer has it open, however long that stalls.
+exec 3> in/one/IMG_1.CR3
+upload one 1 00 -2
+wait_for grep -q "IMG_1.CR3: it's still being written" out/problems.txt
+test -d $elm/set-000001
+exec 3>&-
+wait_for test -d $elm/set-000002
+test -f $elm/set-000001.WITHDRAWN.txt
+test ! -e $elm/set-000001
+cmp in/one/IMG_1.CR3 $elm/set-000002/dark.cr3
+
+# Many programs save a file by renaming another over it.
+sed s/maya/raj/ bookings.csv > bookings.new
+mv bookings.new bookings.csv
+wait_for test -d out/editors/raj/elm/set-000003
+
+# The inbox is replaced, and gets the same card again with one more view.
+rm -r in
+upload again 1 00 -2
+upload again 2 01 0
+upload again 3 02 +2
+upload again 5 09 0
+upload again 6 10 +2
+wait_for test -d out/editors/raj/elm/set-000004
+cmp in/again/IMG_6.CR3 out/editors/raj/elm/set-000004/bright.cr3
+
+kill -TERM $watcher
+status=0
+wait $watcher || status=$?
+trap - EXIT
+test $status = 143  # This is how the shell reports SIGTERM.
