@@ -86,12 +86,34 @@ fn Intake.take_in(self, upload: Upload, edit known: Catalog) {
       fail Refused { message: "this image came earlier as {@describe(kept)}" }
     }
     :other_contents(kept) => {
-      fail Refused { message: "a different image came earlier as {@describe(kept)}" }
+      uploaded = @folder.open(upload.image)
+      original = @store.out.open(store.original(kept.digest))
+      if is_unfinished_copy(uploaded, of: original) { return }
+      if not is_unfinished_copy(original, of: uploaded) {
+        fail Refused { message: "a different image came earlier as {@describe(kept)}" }
+      }
     }
   }
 
   @store.out.save_with(store.original(image.digest), add => @read_settled(upload.image, add))
   known.put(image)
+}
+
+// An interrupted upload leaves the start of the file, followed by zeros if the uploader had
+// reserved its space.
+fn is_unfinished_copy(part: io.File, of: io.File) -> Bool {
+  if part.size() > of.size() { return false }
+  var at = 0, has_diverged = false, is_rest_blank = true
+  part.read_with(chunk => {
+    whole = of.read_exact(at, chunk.size) else fail of.error(:changed)
+    at += chunk.size
+    for index, byte in chunk {
+      if byte != whole[index] { has_diverged = true }
+      if has_diverged and byte != 0 { is_rest_blank = false }
+    }
+  })
+
+  is_rest_blank
 }
 
 fn Intake.describe(self, image: Image) -> Text {

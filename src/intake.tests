@@ -58,6 +58,19 @@ test "a new card that overwrites the last isn't paired with what's left of it" {
   expect refusals().is_empty() and kept() == ["kitchen", "garden"]
 }
 
+test "a whole image wins over an interrupted upload of it, whichever comes first" {
+  start = each("kit", "kitchen".repeat(20_000))
+  whole = "{start}chen"
+  var copies = [whole, start + each("", "\0\0\0\0")]
+  if each(true, false) { copies.reverse() }
+  for pixels in copies {
+    upload("1", pixels, 1)
+    expect refusals().is_empty()
+  }
+
+  expect kept() == [whole]
+}
+
 test "a refusal is reported until the upload is mended" {
   upload("1", "", 1)
   expect refusals() == ["the image is empty"] and refusals() == ["the image is empty"]
