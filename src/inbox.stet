@@ -5,6 +5,9 @@ import system
 // An image and its record, by their paths below the inbox.
 pub data Upload { image: Text, record: Text, format: Text }
 
+// Whether someone has put it where it overrides the image or the record that came earlier.
+pub fn Upload.is_correction(self) -> Bool { @image.starts_with("corrections/") }
+
 // Something that a person may have to see to. `subject` is a file or a set.
 pub data Problem { subject: Text, message: Text }
 

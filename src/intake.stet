@@ -2,7 +2,7 @@
 import io
 import sha256
 import zone { Zone }
-import ./catalog { Catalog }
+import ./catalog { Catalog, Verdict }
 import ./images { Digest, Image }
 import ./inbox { Problem, Settling, Upload }
 import ./records
@@ -70,33 +70,45 @@ fn Intake.examine(self, upload: Upload, edit state: State, edit outcome: Outcome
   }
 }
 
-// What's in the catalog wins over an upload that contradicts it. While a new card is copied over
-// the last one's files, each new image is beside an old record for a time, or the reverse.
 fn Intake.take_in(self, upload: Upload, edit known: Catalog) {
+  // An image's copy is on the disk before the catalog names it.
+  claim before Catalog.put(_, added) { Intake.keep_copy(digest: added.digest) returned _ }
+
   image = Image {
     record: @read_record(upload.record),
     digest: @digest(upload.image),
     format: upload.format,
   }
 
-  match known.judge(image) {
-    :new => {}
-    :duplicate => return
-    :other_record(kept) => {
-      fail Refused { message: "this image came earlier as {@describe(kept)}" }
-    }
+  if not @is_wanted(upload, known.judge(image)) { return }
+  @keep_copy(upload.image, image.digest)
+  known.put(image)
+}
+
+// What's in the catalog wins over an upload that contradicts it, unless that's a correction. While
+// a new card is copied over the last one's files, each new image is beside an old record for a
+// time, or the reverse.
+fn Intake.is_wanted(self, upload: Upload, verdict: Verdict) -> Bool {
+  claim if verdict is :duplicate { succeeds and not result }
+  claim if verdict is :new { succeeds and result }
+
+  match verdict {
+    :new => true
+    :duplicate => false
+    _ if upload.is_correction() => true
+    :other_record(kept) => fail Refused { message: "this image came earlier as {@describe(kept)}" }
     :other_contents(kept) => {
       uploaded = @folder.open(upload.image)
       original = @store.out.open(store.original(kept.digest))
-      if is_unfinished_copy(uploaded, of: original) { return }
-      if not is_unfinished_copy(original, of: uploaded) {
-        fail Refused { message: "a different image came earlier as {@describe(kept)}" }
-      }
+      if is_unfinished_copy(uploaded, of: original) { return false }
+      if is_unfinished_copy(original, of: uploaded) { return true }
+      fail Refused { message: "a different image came earlier as {@describe(kept)}" }
     }
   }
+}
 
-  @store.out.save_with(store.original(image.digest), add => @read_settled(upload.image, add))
-  known.put(image)
+fn Intake.keep_copy(self, name: Str, digest: Digest) {
+  @store.out.save_with(store.original(digest), add => @read_settled(name, add))
 }
 
 // An interrupted upload leaves the start of the file, followed by zeros if the uploader had

@@ -137,6 +137,29 @@ test "whatever isn't delivered is listed, until it is" {
   })
 }
 
+test "a correction overrides a record, and the old card doesn't undo it" {
+  in_studio(() => {
+    upload("one", "d1@0 n2@1 n3@2")
+    expect run_once() == ""
+    upload("corrections", "b3@2")
+    _ = run_once()
+    upload("again", "d1@0 n2@1 n3@2")
+    expect run_once() == "" and delivered() == ["maya/elm/set-000001: A1 A2 A3"]
+    expect read_file("out/problems.txt")
+      == "again/IMG_3.JPG: this image came earlier as A #3, bright, 2027-01-08 10:00:02\n"
+  })
+}
+
+test "a correction overrides a delivered image, whose set is then replaced" {
+  in_studio(() => {
+    upload("one", "d1@0 n2@1 b3@2")
+    write_file("in/one/IMG_3.JPG", "damaged")
+    _ = run_once()
+    upload("corrections", "b3@2")
+    expect run_once().starts_with("withdrew") and delivered() == ["maya/elm/set-000002: A1 A2 A3"]
+  })
+}
+
 fn refusal(message: Str) -> CommandResult {
   CommandResult { exit_code: 2, stderr: "exposures: {message}\n" }
 }
