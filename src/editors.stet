@@ -54,7 +54,11 @@ fn recall(out: io.Folder, delivered: Ledger, number: SetNumber, reason: Reason) 
 
   out.make_folders(store.withdrawn_folder)
   moved = "{store.withdrawn_folder}/{set_name(number)}"
-  out.rename_new(path_of(set), moved) catch io.Error { reason: :missing, .. } {}
+  out.rename_new(path_of(set), moved) catch io.Error { reason: :missing, .. } {
+    // Either the editor has taken it, or an interrupted pass moved it and may not have synced that.
+    out.sync(store.withdrawn_folder)
+  }
+
   Log.line("withdrew {path_of(set)}")
 }
 
@@ -71,7 +75,7 @@ pub fn deliver(
     set = state.ledger.draft(bracket, appointment) else continue
     stage(opened.out, set, local) catch e {
       failures.push(Problem { subject: folder_of(set), message: "can't deliver: {e.unquoted()}" })
-      opened.out.remove_tree(staged_path(set.number))
+      opened.out.remove_tree(tray(set.number))
       continue
     }
 
@@ -89,13 +93,14 @@ pub fn deliver(
   }
 }
 
-// Returns the staged sets that are still owed, and removes those that aren't in the ledger.
+// Returns the sets whose delivery isn't finished, and removes staged ones that aren't in the
+// ledger.
 fn recover_staged(out: io.Folder, delivered: Ledger) -> List<SetNumber> {
   var owed = List<SetNumber>()
   for name in out.list_names(store.staging_folder) {
     number = name.to_int() else continue
     if not delivered.sets.has(number) {
-      out.remove_tree(staged_path(number))
+      out.remove_tree(tray(number))
     } else if not delivered.withdrawing.has(number) {
       owed.push(number)
     }
@@ -116,11 +121,21 @@ fn stage(out: io.Folder, set: Delivery, local: Zone) {
 
 fn publish(out: io.Folder, set: Delivery) {
   out.make_folders(folder_of(set))
-  out.rename_new(staged_path(set.number), path_of(set))
+  if out.exists(staged_path(set.number)) {
+    out.rename_new(staged_path(set.number), path_of(set))
+  } else {
+    out.sync(folder_of(set))
+  }
+
+  out.remove_tree(tray(set.number))
   Log.line("delivered {path_of(set)}")
 }
 
-fn staged_path(number: SetNumber) -> Text { "{store.staging_folder}/{number}" }
+// A staged set is inside a folder of its own, which stays until the set's rename is durable. So an
+// empty tray tells the next pass that a power cut could still undo that delivery.
+fn tray(number: SetNumber) -> Text { "{store.staging_folder}/{number}" }
+
+fn staged_path(number: SetNumber) -> Text { "{tray(number)}/set" }
 
 fn folder_of(set: Delivery) -> Text {
   "{store.editors_folder}/{set.appointment.editor}/{set.appointment.booking}"
