@@ -93,3 +93,12 @@ test "a state that's damaged or lost isn't taken for an empty one" {
   io.save("out/.exposures/state", "nonsense")
   expect opened.load() fails store.Unusable.state_damaged
 }
+
+test "one flipped bit in the state is noticed" (position: u16) {
+  upload("1", "kitchen", 1)
+  _ = take_all()
+  var saved = io.read("out/.exposures/state")
+  saved[Int(position) % saved.size] ^= 8
+  io.save("out/.exposures/state", saved)
+  expect Store.open("out").load() fails store.Unusable.state_damaged
+}

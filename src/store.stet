@@ -3,6 +3,7 @@
 import bytes { Bytes }
 import codec
 import io
+import sha256
 import system
 import ./catalog { Catalog }
 import ./images { Digest }
@@ -14,6 +15,7 @@ pub const staging_folder = ".exposures/staging"
 const own_folder = ".exposures"
 const originals_folder = ".exposures/originals"
 const state_file = ".exposures/state"
+const checksum_size = 32
 
 pub data State {
   catalog: Catalog,
@@ -63,10 +65,18 @@ pub fn Store.load(self) -> State {
 
   // A save that was interrupted can be visible before it's durable, and nothing may rest on that.
   @out.sync(own_folder)
-  bytes.try_decode<State>(saved) else fail Unusable.state_damaged
+  encoded = saved.slice(checksum_size, saved.size) else fail Unusable.state_damaged
+  if not saved.starts_with(sha256.sha256(encoded)) { fail Unusable.state_damaged }
+  bytes.try_decode<State>(encoded) else fail Unusable.state_damaged
 }
 
-pub fn Store.save(self, state: State) { @out.save(state_file, bytes.encode(state)) }
+pub fn Store.save(self, state: State) {
+  encoded = bytes.encode(state)
+  @out.save_with(state_file, add => {
+    add(sha256.sha256(encoded))
+    add(encoded)
+  })
+}
 
 // Returns where the copy of an image is, below the output folder.
 pub fn original(digest: Digest) -> Text { "{originals_folder}/{codec.hex(digest)}" }
