@@ -1,0 +1,78 @@
+#!/usr/bin/env python3
+# Runs the built program on a shuffled card whose counter wraps, killing it now and then, and checks
+# every set against how it was shot. The number of views may be given as an argument.
+import os
+import random
+import shutil
+import subprocess
+import sys
+from datetime import datetime, timedelta
+from pathlib import Path
+
+VIEWS = int(sys.argv[1]) if len(sys.argv) > 1 else 600
+VIEWS_PER_BOOKING = 30
+EXPOSURES = [("normal", "0"), ("dark", "-2"), ("bright", "+2")]
+COMMAND = [os.environ["PROGRAM"], *"--inbox in --calendar bookings.csv --out out".split()]
+COMMAND += ["--once", "--settle", "0s"]
+rng = random.Random(1)
+
+
+def shoot():
+    """Returns the calendar, the card's files, the complete sets and the number abandoned."""
+    calendar, files, complete, abandoned = ["booking,camera,start,end,editor"], [], [], 0
+    frames = 9900
+    for view in range(VIEWS):
+        booking, minute = divmod(view, VIEWS_PER_BOOKING)
+        start = datetime(2027, 1, 8) + timedelta(hours=2 * booking)
+        if minute == 0:
+            calendar.append(f"b{booking},a,{start}Z,{start + timedelta(hours=1)}Z,e{booking % 3}")
+        pixels = []
+        for second, (_, stops) in enumerate(EXPOSURES[: rng.choice([1, 2] + [3] * 18)]):
+            folder, counter = 100 + frames // 9999, frames % 9999 + 1
+            frames += 1
+            time = start + timedelta(minutes=minute, seconds=second)
+            record = f"camera: a\ncounter: {counter}\ntime: {time}Z\nexposure: {stops}\n"
+            pixels.append(f"frame {frames}")
+            stem = f"{folder}/IMG_{counter:04}"
+            files += [(f"{stem}.CR3", pixels[-1]), (f"{stem}.txt", record)]
+        if len(pixels) == 3:
+            complete.append((f"b{booking}", pixels))
+        else:
+            abandoned += 1
+    return "\n".join(calendar), files, complete, abandoned
+
+
+def upload(files):
+    for name, text in files:
+        path = Path("in/card", name)
+        path.parent.mkdir(parents=True, exist_ok=True)
+        path.write_text(text)
+
+
+def run(timeout=None):
+    result = subprocess.run(COMMAND, capture_output=True, text=True, timeout=timeout)
+    assert result.returncode == 0, result.stderr
+    return result.stderr
+
+
+calendar, files, complete, abandoned = shoot()
+Path("bookings.csv").write_text(calendar)
+rng.shuffle(files)
+for part in range(5):
+    upload(files[part::5])
+    try:
+        run(timeout=rng.uniform(0.05, 1.5))
+    except subprocess.TimeoutExpired:
+        pass  # It was killed, as intended.
+run()
+
+delivered = [
+    (folder.parent.name, [(folder / f"{name}.cr3").read_text() for name, _ in EXPOSURES])
+    for folder in Path("out/editors").glob("*/*/*")
+]
+assert sorted(delivered) == sorted(complete)
+assert len(Path("out/incomplete.txt").read_text().splitlines()) == abandoned
+assert Path("out/problems.txt").read_text() == ""
+
+shutil.copytree("in/card", "in/again")
+assert run() == ""
