@@ -9,6 +9,9 @@ import ./records
 import ./store { Examined, Stamp, State, Store }
 import ./times
 
+// A record is read whole, so a huge one could use up the memory, and do so again at each restart.
+const max_record_bytes = 16 << 20
+
 pub data Intake {
   folder: read io.Folder,
   files: read Settling,
@@ -134,6 +137,10 @@ fn Intake.describe(self, image: Image) -> Text {
 }
 
 fn Intake.read_record(self, name: Str) -> records.Record {
+  if @files.settled(name) is some(stat) and stat.size > max_record_bytes {
+    fail Refused { message: "the record is over 16 MiB" }
+  }
+
   var contents = List<u8>()
   @read_settled(name, chunk => contents.extend(chunk))
   records.parse(contents, @local) catch e { fail Refused { message: e.message() } }

@@ -80,6 +80,12 @@ test "a refusal is reported until the upload is mended" {
   expect refusals().is_empty() and kept() == ["kitchen"]
 }
 
+test "a huge record is refused unread" {
+  upload("1", "kitchen", 1)
+  io.open_to_write("in/1.txt").resize(max_record_bytes + 1)
+  expect refusals() == ["the record is over 16 MiB"]
+}
+
 test "an image that changes after it has settled is left for later" {
   upload("1", "kit", 1)
   expect take_all_with(() => io.save("in/1.jpg", "kitchen")).failures.size == 1
