@@ -3,6 +3,8 @@
 ## Open questions
 - Is a set always three exposures? This assumes so. A bracket of five gives at most one complete set, and its other frames are listed as incomplete.
 - The spec gives no format for the records or the calendar, and doesn't say who picks the editor. Here a record is `key: value` lines, and the calendar is a CSV file whose bookings each name a camera and an editor.
+- How late may an image be? With no limit given, the watcher keeps its copy of every image for good, so the output folder only grows, and abandoned attempts stay listed.
+- May a set be put together from a partial retake, such as dark, normal, normal, bright? Here it isn't, since the camera may have moved. Both halves are listed as incomplete.
 
 ## What must always hold
 1. No image belongs to two sets.
@@ -12,3 +14,24 @@
 5. Uploading a card again creates no extra work.
 6. An old set is explicitly withdrawn before its replacement appears.
 7. A crash or a power cut neither loses a set nor delivers one twice.
+
+## Other rules
+- A complete set is three frames with consecutive counters, in any order of exposure.
+- If an image fits two complete sets, the earlier one gets it, unless the later one was shot in over 2 seconds less.
+- A counter may wrap to 0 or 1 after any value from 255 up that's one below a power of ten or of two.
+- A set has one file format, so shooting RAW and JPEG gives a set of each.
+- Cameras' names ignore ASCII case, and have to tell two bodies of one model apart.
+- A local time that the clocks skip or repeat takes the offset from before the change.
+- A set is matched by the time of its first frame. An appointment includes its start and not its end. Outside them all, the nearest within the slack wins, and a tie waits.
+- A delivered set follows changes to its booking, and stays put if a second booking comes to overlap it.
+- If a booking is removed from the calendar, its sets stay delivered, unless another booking covers their time.
+- A calendar that's faulty or missing stops the watcher from starting. If it turns so later, the last good one holds.
+- `--gap` and `--slack` apply to all the images on record, so changing them can withdraw old sets.
+- A file isn't taken while a program has it open for writing. Linux only tells that to the file's owner or root, on a local disk.
+- An upload that was cut short and closed can't be told from a whole one, and may be delivered. The whole image then replaces it, and is never replaced by a part.
+- An empty image, or a record of over 16 MiB, is listed as a problem.
+- In the inbox, links, hidden names and names that end in ~ are ignored. So are the extensions part, partial, filepart, crdownload, tmp, xmp, thm, ctg, wav, db and ini.
+- The inbox is also listed once a minute, for network disks, and failed work is tried again at least that often.
+- `--once` waits for the settling time once, and leaves a file that changed meanwhile for the next run.
+- A set that's withdrawn before it ever reached its editor gets no notice.
+- Only one watcher can use an output folder at a time.
