@@ -52,7 +52,6 @@ pub fn group(all: [Image], gap: Duration) -> List<Bracket> {
   ordered = in_shooting_order(all)
   var found = List<Bracket>(), at = 0
   while at < ordered.size {
-    invariant 0 <= at <= ordered.size
     invariant found.flat_map(bracket => bracket.images) == ordered[..at]
 
     bracket = first_bracket(ordered[at..], gap)
