@@ -59,7 +59,7 @@ The output folder has to be on one file system, and links in it aren't followed.
 - Grouping puts each image in exactly one set, and no set mixes cameras or repeats an exposure.
 - A set counts as complete exactly when it has all three exposures, and the ones that it's said to lack are exactly those that it doesn't have.
 - In the ledger of delivered sets, every set is complete and no image is in two sets. Withdrawing takes a set out of the ledger only after the step that recalls it has succeeded.
-- Of a camera's appointments, a set is only matched to one that was on at the time, give or take the slack. A set that was shot during one is never matched to another.
+- Of a camera's appointments, a set is only matched to one that was on at the time, give or take the slack. A set that was shot during one is never matched to another. That it gets the nearest, and waits only on a tie, is only tested.
 - An image whose contents and record are already in the catalog is judged a duplicate, and a duplicate is never chosen to be taken in.
 
 ## What's only tested
