@@ -160,6 +160,51 @@ test "a correction overrides a delivered image, whose set is then replaced" {
   })
 }
 
+test "--gap is the longest pause within a set, and is 10s unless it's given" {
+  (option, longest) = each(("", 10), ("--gap 3s", 3), ("--gap 1m", 60))
+  in_studio(() => {
+    upload("one", "d1@0 n2@0 b3@{longest} d4@600 n5@600 b6@{601 + longest}")
+    _ = run_once(option)
+    expect delivered() == ["maya/elm/set-000001: A1 A2 A3"]
+    expect read_file("out/incomplete.txt")?.lines().map(line => line.cut('#').1)
+      == ["6 (elm): lacks dark and normal", "4 #5 (elm): lacks bright"]
+  })
+}
+
+test "--slack is how early or late a set may be, and is 30m unless it's given" {
+  (option, slack) = each(("", 1800), ("--slack 0s", 0), ("--slack 45m", 2700))
+  in_studio(() => {
+    for view, second in [-slack - 1, -slack, 3599 + slack, 3600 + slack] {
+      upload("one", "d{view}1@{second} n{view}2@{second} b{view}3@{second}")
+    }
+
+    _ = run_once(option)
+    expect delivered() == ["maya/elm/set-000001: A11 A12 A13", "maya/elm/set-000002: A21 A22 A23"]
+    expect read_file("out/unassigned.txt")?.count("(no booking)") == 2
+  })
+}
+
+test "a change to --gap or --slack applies to the sets that were already delivered" {
+  (option, reason) = each(("--gap 4s", "regrouped"), ("--slack 59s", "the calendar"))
+  in_studio(() => {
+    upload("one", "d1@-60 n2@-55 b3@-50")
+    _ = run_once()
+    expect run_once(option) == "withdrew editors/maya/elm/set-000001\n"
+    expect read_file("out/editors/maya/elm/set-000001.WITHDRAWN.txt")?.contains(reason) == true
+    expect run_once() == "delivered editors/maya/elm/set-000002\n"
+  })
+}
+
+test "--settle is how long a run waits for the files, and is 5s unless it's given" {
+  (option, settle) = each(("", 5s), ("--settle 0s", 0s), ("--settle 20s", 20s))
+  in_studio(() => {
+    upload("one", "d1@0 n2@1 b3@2")
+    started = Clock.monotonic()
+    expect run_once(option) == "delivered editors/maya/elm/set-000001\n"
+    expect settle <= Clock.monotonic() - started < settle + 1s
+  })
+}
+
 fn refusal(message: Str) -> CommandResult {
   CommandResult { exit_code: 2, stderr: "exposures: {message}\n" }
 }

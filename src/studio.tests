@@ -27,8 +27,8 @@ pub fn upload(card: Str, words: Str, camera: Str = "A") {
 }
 
 // Runs the program until it has dealt with the inbox, and returns its log.
-pub fn run_once() -> Text {
-  result = run_command(once)
+pub fn run_once(options: Str = "") -> Text {
+  result = run_command("{once} {options}")
   expect (result.exit_code, result.stderr) is (0, _)
   result.stderr
 }
