@@ -109,14 +109,14 @@ fn nearest(slots: [Slot], time: Moment, slack: Duration) -> Match {
     }
   }
 
-  near = slots.filter(slot => slot.distance(time) <= slack)
+  near = slots.filter(slot => slot.start - time <= slack and time - slot.end < slack)
   best = near.min_by(slot => slot.distance(time)) else return :unbooked
   tied = near.filter(slot => slot.distance(time) == best.distance(time))
   if tied.all(slot => slot.appointment == best.appointment) { return :booked(best.appointment) }
   :ambiguous(tied.map(slot => slot.appointment))
 }
 
+// This is negative during the slot, so that it beats one that has only just ended.
 fn Slot.distance(self, time: Moment) -> Duration {
-  last_instant = @end - 1us
-  max(max(@start - time, time - last_instant), 0s)
+  if time < @start { @start - time } else if time >= @end { time - @end } else { -1us }
 }

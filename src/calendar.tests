@@ -35,6 +35,10 @@ test "a set that's early or late goes to the nearest appointment within the slac
   expect found("A", 209) == "raj/ash" and found("A", 210) == "unbooked"
 }
 
+test "a set that's exactly halfway between two appointments waits" {
+  expect found("A", 130) == "oak or ash"
+}
+
 test "a double booking is ambiguous, but a repeated line isn't" {
   expect found("B", 100) == "oak or fir"
   expect read("{day}\n{day}").find("A", at(0), 0s) is :booked(_)
