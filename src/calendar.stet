@@ -10,6 +10,7 @@ pub data Appointment { booking: Text, editor: Text }
 
 // One camera's time at an appointment, which doesn't include `end`.
 pub data Slot { appointment: Appointment, camera: Text, start: Moment, end: Moment }
+  where start < end
 
 pub type Match = booked(Appointment) | unbooked | ambiguous(List<Appointment>)
 
@@ -87,10 +88,55 @@ pub fn Calendar.has_booking(self, booking: Str) -> Bool { @editors.has(booking) 
 
 // Finds the camera's appointment at that time, or else its nearest one within `slack`.
 pub fn Calendar.find(self, camera: Str, time: Moment, slack: Duration) -> Match {
+  claim every appointment: Appointment {
+    result.names(appointment) == @is_candidate(appointment, camera, time, slack)
+  }
+
+  claim if result is :ambiguous(tied) { has_rivals(tied) }
+
   nearest(@slots.get(camera) else return :unbooked, time, slack)
 }
 
+// Whether the camera's set from that time could be for this appointment.
+pub spec fn Calendar.is_candidate(
+  self,
+  appointment: Appointment,
+  camera: Str,
+  time: Moment,
+  slack: Duration,
+) -> Bool {
+  @slots.get(camera) is some(slots) and is_nearest(appointment, slots, time, slack)
+}
+
+spec fn is_nearest(appointment: Appointment, slots: [Slot], time: Moment, slack: Duration) -> Bool {
+  any slot in slots {
+    slot.appointment == appointment
+      and slot.start - time <= slack
+      and time - slot.end < slack
+      and every rival in slots { not rival.is_nearer(slot, time) }
+  }
+}
+
+spec fn Slot.is_nearer(self, than: Slot, time: Moment) -> Bool {
+  not than.covers(time)
+    and (@covers(time) or max(@start - time, time - @end) < max(than.start - time, time - than.end))
+}
+
 spec fn Slot.covers(self, time: Moment) -> Bool { @start <= time < @end }
+
+pub spec fn Match.names(self, appointment: Appointment) -> Bool {
+  match self {
+    :booked(chosen) => chosen == appointment
+    :ambiguous(tied) => tied.has(appointment)
+    :unbooked => false
+  }
+}
+
+spec fn has_rivals(tied: [Appointment]) -> Bool {
+  any one in tied {
+    any other in tied { one != other }
+  }
+}
 
 fn nearest(slots: [Slot], time: Moment, slack: Duration) -> Match {
   require slack >= 0s
@@ -108,6 +154,13 @@ fn nearest(slots: [Slot], time: Moment, slack: Duration) -> Match {
       result == :booked(slot.appointment) or result is :ambiguous(_)
     }
   }
+
+  // It names all the nearest appointments and no others, and is only in doubt if there are several.
+  claim every appointment: Appointment {
+    result.names(appointment) == is_nearest(appointment, slots, time, slack)
+  }
+
+  claim if result is :ambiguous(candidates) { has_rivals(candidates) }
 
   near = slots.filter(slot => slot.start - time <= slack and time - slot.end < slack)
   best = near.min_by(slot => slot.distance(time)) else return :unbooked
