@@ -17,7 +17,8 @@
 
 ## Other rules
 - A complete set is three frames with consecutive counters, in any order of exposure.
-- If an image fits two complete sets, the earlier one gets it, unless the later one was shot in over 2 seconds less.
+- If an image fits two complete sets, the earlier one gets it, unless the later one was shot in over 2 seconds less and doesn't itself give way to a third.
+- Two frames with one missing between them are listed as one set only if they're within the gap of each other.
 - A counter may wrap to 0 or 1 after any value from 255 up that's one below a power of ten or of two.
 - A set has one file format, so shooting RAW and JPEG gives a set of each.
 - Cameras' names ignore ASCII case, and have to tell two bodies of one model apart.

@@ -50,13 +50,13 @@ pub fn group(all: [Image], gap: Duration) -> List<Bracket> {
   claim is_permutation(result.flat_map(bracket => bracket.images), all)
 
   ordered = in_shooting_order(all)
+  sizes = bracket_sizes(ordered, gap)
   var found = List<Bracket>(), at = 0
   while at < ordered.size {
     invariant found.flat_map(bracket => bracket.images) == ordered[..at]
 
-    bracket = first_bracket(ordered[at..], gap)
-    at += bracket.images.size
-    found.push(bracket)
+    found.push(Bracket { images: ordered[at..at + sizes[at]] })
+    at += sizes[at]
   }
 
   found
@@ -80,19 +80,43 @@ fn in_shooting_order(all: [Image]) -> List<Image> {
   })
 }
 
-// Takes as many images from the front as could be one set, but leaves any that begins a better one.
-fn first_bracket(run: [Image], gap: Duration) -> Bracket {
-  require run.size > 0
-  claim result.images.size <= run.size and result.images == run[..result.images.size]
+// Returns the size of the bracket that would begin at each image. This works from the end, since
+// whether an attempt gives up its images depends on what becomes of its later rivals.
+fn bracket_sizes(ordered: [Image], gap: Duration) -> List<Int> {
+  claim result.size == ordered.size
+  claim every at in 0..ordered.size { can_be_bracket(ordered, at, result[at]) }
 
-  longest = longest_attempt(run, gap)
+  var sizes = List.filled(ordered.size, 0)
+  for at in reverse 0..ordered.size {
+    invariant every later in at..ordered.size { can_be_bracket(ordered, later, sizes[later]) }
+
+    sizes[at] = bracket_size(ordered, at, sizes, gap)
+  }
+
+  sizes
+}
+
+// Takes as many images from `at` on as could be one set, but leaves any that begins a better one.
+// `sizes` has the answers for the later images.
+fn bracket_size(ordered: [Image], at: Size, sizes: [Int], gap: Duration) -> Int {
+  require at < ordered.size and sizes.size == ordered.size
+  claim can_be_bracket(ordered, at, result)
+
+  longest = longest_attempt(ordered[at..], gap)
   for size in 1..longest.size {
-    if is_better(longest_attempt(run[size..], gap), than: longest) {
-      return Bracket { images: longest[..size] }
+    rival = at + size
+    if sizes[rival] == full_size and is_better(ordered[rival..rival + full_size], than: longest) {
+      return size
     }
   }
 
-  Bracket { images: longest }
+  longest.size
+}
+
+spec fn can_be_bracket(ordered: [Image], at: Int, size: Int) -> Bool {
+  1 <= size <= 3 and 0 <= at <= ordered.size - size and every i in at..at + size {
+    every j in at..i { can_share_set(ordered[j], ordered[i]) }
+  }
 }
 
 fn longest_attempt(run: [Image], gap: Duration) -> [Image] {
@@ -125,8 +149,8 @@ fn counter_step(earlier: Image, later: Image, gap: Duration) -> Int? {
 
 // When two attempts want the same image, a complete one wins, and then one that was clearly shot in
 // less time. So what's left of one view doesn't take frames from the next.
-fn is_better(rival: [Image], than: [Image]) -> Bool {
-  rival.size == full_size and (than.size < full_size or span(rival) + clock_rounding < span(than))
+fn is_better(complete: [Image], than: [Image]) -> Bool {
+  than.size < full_size or span(complete) + clock_rounding < span(than)
 }
 
 fn span(attempt: [Image]) -> Duration {

@@ -26,6 +26,18 @@ test "the remains of two views don't break up the one between them" {
   expect grouped("n2@0 b3@1 d4@8 n5@8 b6@9 d7@16") == "2 3 | 4 5 6 | 7"
 }
 
+test "of two sets that want an image, the later has to be over 2 seconds quicker" {
+  expect grouped("d1@0 n2@3 b3@3 d4@4") == "1 2 3 | 4"
+  expect grouped("d1@0 n2@4 b3@4 d4@5") == "1 | 2 3 4"
+  expect grouped("d1@0 n2@0 b3@4 d4@5 n5@6") == "1 2 3 | 4 5"
+  expect grouped("d1@0 n2@0 b3@5 d4@6 n5@7") == "1 2 | 3 4 5"
+}
+
+test "a slow view isn't broken up for a rival that doesn't become a set itself" {
+  expect grouped("d1@0 n2@6 b3@12 d4@21 n5@21 b6@21") == "1 2 3 | 4 5 6"
+  expect grouped("d1@0 n2@8 b3@8 d4@12 n5@12 b6@12") == "1 2 3 | 4 5 6"
+}
+
 test "a set doesn't span a long pause, or frames that are missing" {
   expect grouped("d1@0 n2@10 b3@20") == "1 2 3"
   expect grouped("d1@0 n2@10 b3@21") == "1 2 | 3"
@@ -79,4 +91,45 @@ test "a shuffled shoot is grouped as it was shot" (attempts: List<Attempt>, seed
   rng.shuffle(edit card)
   found = group(card, 10s)
   expect found.size == views.size and found.all(bracket => views.has(bracket.images))
+}
+
+type Pace = Int where 0 <= it <= 10
+type Rest = Int where 0 <= it <= 3
+
+// `paces` are the seconds between a view's frames. `lost` are the frames that are never uploaded.
+data View { paces: [Pace; 2], rest: Rest, lost: [Exposure; 2]? }
+
+fn View.slowest_pace(self) -> Int { max(@paces[0], @paces[1]) }
+
+// Whole views can be told apart if moving on takes clearly longer than a frame does. The remains of
+// one need a pause that's over the gap.
+fn pause_between(one: View, next: View) -> Int {
+  if one.lost is not none or next.lost is not none { return 11 + one.rest }
+  max(one.slowest_pace(), next.slowest_pace()) + 3 + one.rest
+}
+
+test "views are found at any pace, and with frames left out" (shoot: List<View>, seed: u32) {
+  var rng = random.new(seed), order: List<Exposure> = [:dark, :normal, :bright]
+  rng.shuffle(edit order)
+
+  var expected = List<List<Image>>(), counter = 9990 + rng.below(9), second = 0
+  for index, view in shoot {
+    if index > 0 { second += pause_between(shoot[index - 1], view) }
+    var uploaded = List<Image>()
+    for position, exposure in order {
+      counter = counter % 9999 + 1
+      if position > 0 { second += view.paces[position - 1] }
+      if view.lost?.has(exposure) != true { uploaded.push(shot(exposure, counter, second)) }
+    }
+
+    if uploaded is [first, last] and last.record.time - first.record.time > 10s {
+      expected += [[first], [last]]
+    } else {
+      expected.push(uploaded)
+    }
+  }
+
+  var card = expected.flat_map(view => view)
+  rng.shuffle(edit card)
+  expect group(card, 10s).map(bracket => bracket.images) == expected
 }
