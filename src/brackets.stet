@@ -1,5 +1,7 @@
 // Groups images into sets, which the code calls brackets. The grouping depends only on which images
 // there are, and not on the order in which they arrived.
+part brackets_spec
+
 import bytes { Bytes }
 import ./counters
 import ./images { Image }
@@ -49,22 +51,16 @@ pub fn group(all: [Image], gap: Duration) -> List<Bracket> {
   // Each image is in exactly one bracket.
   claim is_permutation(result.flat_map(bracket => bracket.images), all)
 
-  ordered = in_shooting_order(all)
-  sizes = bracket_sizes(ordered, gap)
-  var found = List<Bracket>(), at = 0
-  while at < ordered.size {
-    invariant found.flat_map(bracket => bracket.images) == ordered[..at]
+  // Of the images in the order that they were shot, no view is left wholly in incomplete sets.
+  claim is_in_time_order(result.flat_map(bracket => bracket.images))
+  claim finds_the_views(result, result.flat_map(bracket => bracket.images), gap)
 
-    found.push(Bracket { images: ordered[at..at + sizes[at]] })
-    at += sizes[at]
-  }
-
-  found
+  split(in_shooting_order(all), gap)
 }
 
 // Sorts each camera's images of each format by time, and those of the same time by counter.
 fn in_shooting_order(all: [Image]) -> List<Image> {
-  claim is_permutation(result, all)
+  claim is_permutation(result, all) and is_in_time_order(result)
 
   var highest = Map<(Text, Moment), Counter>()
   for image in all {
@@ -80,15 +76,45 @@ fn in_shooting_order(all: [Image]) -> List<Image> {
   })
 }
 
+fn split(ordered: [Image], gap: Duration) -> List<Bracket> {
+  claim result.flat_map(bracket => bracket.images) == ordered
+  claim finds_the_views(result, ordered, gap)
+
+  sizes = bracket_sizes(ordered, gap)
+  var found = List<Bracket>(), at = 0
+  while at < ordered.size {
+    invariant found.flat_map(bracket => bracket.images) == ordered[..at]
+    invariant has_only_views(found, gap)
+    invariant every earlier in 0..at {
+      is_served(found, ordered, earlier, gap)
+        or (at - earlier <= 2
+          and sizes.get(at) == 3
+          and not beats_its_rivals(ordered, earlier, gap))
+    }
+
+    spec before = found
+    prove is_right_size(ordered, at, sizes[at], sizes.get(at + sizes[at]), gap)
+    found.push(Bracket { images: ordered[at..at + sizes[at]] })
+    prove every start in 0..ordered.size {
+      if is_set(before, ordered, start) { is_set(found, ordered, start) }
+    }
+
+    prove if sizes[at] == 3 { is_set(found, ordered, at) }
+    prove every earlier in 0..at { is_served(found, ordered, earlier, gap) }
+    at += sizes[at]
+  }
+
+  found
+}
+
 // Returns the size of the bracket that would begin at each image. This works from the end, since
 // whether an attempt gives up its images depends on what becomes of its later rivals.
 fn bracket_sizes(ordered: [Image], gap: Duration) -> List<Int> {
-  claim result.size == ordered.size
-  claim every at in 0..ordered.size { can_be_bracket(ordered, at, result[at]) }
+  claim has_right_sizes(ordered, result, 0, gap)
 
   var sizes = List.filled(ordered.size, 0)
   for at in reverse 0..ordered.size {
-    invariant every later in at..ordered.size { can_be_bracket(ordered, later, sizes[later]) }
+    invariant has_right_sizes(ordered, sizes, at, gap)
 
     sizes[at] = bracket_size(ordered, at, sizes, gap)
   }
@@ -100,23 +126,38 @@ fn bracket_sizes(ordered: [Image], gap: Duration) -> List<Int> {
 // `sizes` has the answers for the later images.
 fn bracket_size(ordered: [Image], at: Size, sizes: [Int], gap: Duration) -> Int {
   require at < ordered.size and sizes.size == ordered.size
-  claim can_be_bracket(ordered, at, result)
+  proved require has_right_sizes(ordered, sizes, at + 1, gap)
+  claim is_right_size(ordered, at, result, sizes.get(at + result), gap)
 
   longest = longest_attempt(ordered[at..], gap)
-  for size in 1..longest.size {
+  prove (longest.size == 3) == is_view(ordered, at, gap)
+  prove can_be_bracket(ordered, at, longest.size)
+
+  // What's left of one view doesn't take a frame from the next.
+  if longest.size == 2 and longest_attempt(ordered[at + 1..], gap).size == full_size { return 1 }
+  if longest.size < full_size { return longest.size }
+
+  prove is_view(ordered, at, gap)
+  for size in 1..full_size {
+    invariant every start in at + 1..at + size { not beats_its_rivals(ordered, start, gap) }
+
     rival = at + size
-    if sizes[rival] == full_size and is_better(ordered[rival..rival + full_size], than: longest) {
+    if sizes[rival] == full_size and is_quicker(ordered[rival..rival + full_size], than: longest) {
+      prove is_view(ordered, rival, gap)
+      prove time_taken(ordered, rival) + 2s < time_taken(ordered, at)
+      prove not beats_its_rivals(ordered, at, gap)
       return size
     }
+
+    prove if beats_its_rivals(ordered, rival, gap) { sizes[rival] == 3 }
+    prove if beats_its_rivals(ordered, rival, gap) {
+      time_taken(ordered, rival) + 2s < time_taken(ordered, at)
+    }
+
+    prove not beats_its_rivals(ordered, rival, gap)
   }
 
-  longest.size
-}
-
-spec fn can_be_bracket(ordered: [Image], at: Int, size: Int) -> Bool {
-  1 <= size <= 3 and 0 <= at <= ordered.size - size and every i in at..at + size {
-    every j in at..i { can_share_set(ordered[j], ordered[i]) }
-  }
+  full_size
 }
 
 fn longest_attempt(run: [Image], gap: Duration) -> [Image] {
@@ -125,6 +166,8 @@ fn longest_attempt(run: [Image], gap: Duration) -> [Image] {
   claim every i in 0..result.size {
     every j in 0..i { can_share_set(result[j], result[i]) }
   }
+
+  claim (result.size == 3) == is_view(run, 0, gap)
 
   if run.size < 2 { return run[..1] }
   first_step = counter_step(run[0], run[1], gap) else return run[..1]
@@ -147,11 +190,7 @@ fn counter_step(earlier: Image, later: Image, gap: Duration) -> Int? {
   counters.distance(earlier.record.counter, later.record.counter)
 }
 
-// When two attempts want the same image, a complete one wins, and then one that was clearly shot in
-// less time. So what's left of one view doesn't take frames from the next.
-fn is_better(complete: [Image], than: [Image]) -> Bool {
-  than.size < full_size or span(complete) + clock_rounding < span(than)
-}
+fn is_quicker(rival: [Image], than: [Image]) -> Bool { span(rival) + clock_rounding < span(than) }
 
 fn span(attempt: [Image]) -> Duration {
   attempt[attempt.size - 1].record.time - attempt[0].record.time

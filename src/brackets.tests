@@ -38,6 +38,12 @@ test "a slow view isn't broken up for a rival that doesn't become a set itself" 
   expect grouped("d1@0 n2@8 b3@8 d4@12 n5@12 b6@12") == "1 2 3 | 4 5 6"
 }
 
+test "an abandoned frame doesn't change which of the views after it becomes a set" {
+  rivals = "d2@1 n3@4 b4@7 d5@9 n6@10 b7@11"
+  expect grouped(rivals) == "2 3 | 4 5 6 | 7"
+  expect grouped("n1@0 {rivals}") == "1 | 2 3 | 4 5 6 | 7"
+}
+
 test "a set doesn't span a long pause, or frames that are missing" {
   expect grouped("d1@0 n2@10 b3@20") == "1 2 3"
   expect grouped("d1@0 n2@10 b3@21") == "1 2 | 3"

@@ -17,6 +17,12 @@ fn is_next(earlier: Int, later: Int) -> Bool {
 
 // Returns how many frames `later` is after `earlier`, if they're close enough to be in one set.
 pub fn distance(earlier: Counter, later: Counter) -> Int? {
+  claim never panics
+  claim if Int(later) == Int(earlier) + 1 { result == 1 }
+  claim if result == 1 {
+    Int(later) == Int(earlier) + 1 or (earlier >= 255 and later <= 1)
+  }
+
   if is_next(earlier, later) { return 1 }
   if is_next(Int(earlier) + 1, later) or (later == 2 and may_be_last(earlier)) { return 2 }
   none
