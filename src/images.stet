@@ -14,3 +14,9 @@ pub data Frame { camera: Text, format: Text, time: Moment, counter: Counter }
 pub fn Image.frame(self) -> Frame {
   Frame { camera: @record.camera, format: @format, time: @record.time, counter: @record.counter }
 }
+
+pub proof fn a_frame_is_one_shot_in_one_format(one: Image, other: Image) {
+  claim (one.frame() == other.frame())
+    == (one.format == other.format
+      and Record { ..one.record, exposure: other.record.exposure } == other.record)
+}

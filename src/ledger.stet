@@ -30,8 +30,16 @@ pub type Ledger {
   next_number: SetNumber = 1,
 }
   claim every number, set in @sets { number < @next_number and set.bracket.is_complete() }
+  claim every number, set in @sets { set.number == number }
+  claim every number, _ in @withdrawing { @sets.has(number) }
   claim every number, set in @sets {
     every image in set.bracket.images { @latest_set.get(image.digest) == number }
+  }
+  claim every digest, number in @latest_set {
+    number < @next_number
+      and if @sets.get(number) is some(set) {
+        any image in set.bracket.images { image.digest == digest }
+      }
   }
 
 pub Ledger is Bytes
@@ -53,6 +61,11 @@ pub fn Ledger.set(self, number: SetNumber) -> read Delivery {
 
 // Finds the delivery of exactly these images, unless it's being withdrawn.
 pub fn Ledger.delivery_of(self, bracket: Bracket) -> read Delivery? {
+  claim if result is some(found) { @sets.get(found.number) == found }
+  claim every key, held in @sets {
+    (result?.number == key) == (held.bracket == bracket and not @withdrawing.has(key))
+  }
+
   number = try @latest_set.get(bracket.images[0].digest)
   set = try @sets.get(number)
   if set.bracket != bracket or @withdrawing.has(number) { return none }
@@ -76,10 +89,23 @@ pub spec fn Ledger.accepts(self, set: Delivery) -> Bool {
     and every image in set.bracket.images { @is_free(image) }
 }
 
+// Whether a set has this image, or one that's being withdrawn has another copy of its frame.
+spec fn Ledger.holds_up(self, image: Image) -> Bool {
+  any number, set in @sets {
+    any other in set.bracket.images {
+      other.digest == image.digest or (@withdrawing.has(number) and other.frame() == image.frame())
+    }
+  }
+}
+
 // Describes the next delivery, or returns none if a withdrawal has to be finished first.
 pub fn Ledger.draft(self, bracket: Bracket, appointment: Appointment) -> Delivery? {
   require bracket.is_complete()
-  claim if result is some(set) { @accepts(set) and set.bracket == bracket }
+  claim if result is some(set) {
+    @accepts(set) and set.bracket == bracket and set.appointment == appointment
+  }
+
+  claim (result is none) == any image in bracket.images { @holds_up(image) }
 
   if bracket.images.any(image => not @is_free(image) or @is_being_withdrawn(image)) { return none }
   var replaces = bracket.images.filter_map(image => @latest_set.get(image.digest)).sorted()
@@ -87,22 +113,48 @@ pub fn Ledger.draft(self, bracket: Bracket, appointment: Appointment) -> Deliver
   Delivery { number: @next_number, appointment, bracket, replaces }
 }
 
+spec fn Ledger.differs_only_in(self, number: SetNumber, earlier: Ledger) -> Bool {
+  every other: SetNumber {
+    if other != number {
+      @sets.get(other) == earlier.sets.get(other)
+        and @withdrawing.get(other) == earlier.withdrawing.get(other)
+    }
+  }
+}
+
 pub fn Ledger.add(edit self, set: Delivery) {
   proved require @accepts(set)
   claim not (old @sets).has(set.number) and @sets.get(set.number) == set
+  claim not @withdrawing.has(set.number) and @differs_only_in(set.number, old self)
 
-  for image in set.bracket.images { @latest_set[image.digest] = set.number }
+  for at, image in set.bracket.images {
+    invariant every digest: Digest {
+      if any i in 0..at { set.bracket.images[i].digest == digest } {
+        @latest_set.get(digest) == set.number
+      } else {
+        @latest_set.get(digest) == (old @latest_set).get(digest)
+      }
+    }
+
+    @latest_set[image.digest] = set.number
+  }
+
   @sets[set.number] = set
   @next_number += 1
 }
 
 pub fn Ledger.begin_withdrawal(edit self, number: SetNumber, reason: Reason) {
   require @sets.has(number)
+  claim @withdrawing.get(number) == reason and identical(@sets, old @sets)
+  claim @differs_only_in(number, old self) and @next_number == old @next_number
 
   @withdrawing[number] = reason
 }
 
 pub fn Ledger.finish_withdrawal(edit self, number: SetNumber) {
+  claim not @sets.has(number) and not @withdrawing.has(number)
+  claim @differs_only_in(number, old self) and @next_number == old @next_number
+
   _ = @withdrawing.swap_remove(number)
   _ = @sets.swap_remove(number)
 }
