@@ -24,7 +24,7 @@
 - Cameras' names ignore ASCII case, and have to tell two bodies of one model apart.
 - A local time that the clocks skip or repeat takes the offset from before the change.
 - A set is matched by the time of its first frame. An appointment includes its start and not its end. Outside them all, the nearest within the slack wins, and a tie waits.
-- A delivered set follows changes to its booking, and stays put if a second booking comes to overlap it.
+- A delivered set follows changes to its booking, and moves to another that comes to be nearer. It stays put if a second booking only ties with its own, as when both cover its time.
 - If a booking is removed from the calendar, its sets stay delivered, unless another booking covers their time.
 - A calendar that's faulty or missing stops the watcher from starting. If it turns so later, the last good one holds.
 - `--gap` and `--slack` apply to all the images on record, so changing them can withdraw old sets.

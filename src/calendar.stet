@@ -93,6 +93,15 @@ pub fn Calendar.find(self, camera: Str, time: Moment, slack: Duration) -> Match 
   }
 
   claim if result is :ambiguous(tied) { has_rivals(tied) }
+  claim every current: Appointment {
+    if @was_at(current, camera, time) { result.names(current) }
+  }
+
+  claim every named: Appointment {
+    if result.names(named) and not @was_at(named, camera, time) {
+      slack > 0s and every other: Appointment { not @was_at(other, camera, time) }
+    }
+  }
 
   nearest(@slots.get(camera) else return :unbooked, time, slack)
 }
@@ -106,6 +115,12 @@ pub spec fn Calendar.is_candidate(
   slack: Duration,
 ) -> Bool {
   @slots.get(camera) is some(slots) and is_nearest(appointment, slots, time, slack)
+}
+
+// Whether the camera was at this appointment at that time, with no slack.
+pub spec fn Calendar.was_at(self, appointment: Appointment, camera: Str, time: Moment) -> Bool {
+  @slots.get(camera) is some(slots)
+    and any slot in slots { slot.appointment == appointment and slot.covers(time) }
 }
 
 spec fn is_nearest(appointment: Appointment, slots: [Slot], time: Moment, slack: Duration) -> Bool {

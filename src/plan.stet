@@ -1,4 +1,6 @@
 // Compares the sets that the editors should have with those that they do have.
+part plan_spec
+
 import ./brackets { Bracket }
 import ./calendar { Appointment, Calendar, Match }
 import ./ledger { Delivery, Ledger, Reason, SetNumber }
@@ -14,8 +16,30 @@ pub data Plan {
 pub data Waiting { bracket: Bracket, appointment: Match }
 
 pub fn make(all: [Bracket], bookings: Calendar, delivered: Ledger, slack: Duration) -> Plan {
+  // A delivered set is withdrawn exactly if its grouping has gone, or its appointment no longer
+  // fits.
+  claim every number, _ in result.withdrawals { delivered.sets.has(number) }
+  claim every number, set in delivered.sets {
+    result.withdrawals.get(number)
+      == if delivered.withdrawing.has(number) {
+        none
+      } else {
+        reason_to_withdraw(set, all, bookings, slack)
+      }
+  }
+
+  // Each set that doesn't stay with its editor is delivered or listed, once.
+  claim result.accounts_for(all, bookings, delivered, slack)
+
+  // An editor only gets a complete set, and never one that could be another appointment's.
+  claim every delivery in result.deliveries { is_sure(delivery.0, delivery.1, bookings, slack) }
+
   var plan = Plan {}, still_grouped = Set<SetNumber>()
-  for bracket in all {
+  for at, bracket in all {
+    invariant plan.accounts_for(all[..at], bookings, delivered, slack)
+    invariant are_numbers_of(still_grouped, all[..at], delivered)
+    invariant plan.rebooks_among(still_grouped, bookings, delivered, slack)
+
     if delivered.delivery_of(bracket) is some(set) {
       still_grouped.add(set.number)
       if can_stay(set, bookings, slack) { continue }
@@ -23,6 +47,17 @@ pub fn make(all: [Bracket], bookings: Calendar, delivered: Ledger, slack: Durati
     }
 
     found = bookings.find(bracket.camera(), bracket.time(), slack)
+    prove fate(bracket, bookings, delivered, slack) is not :stay
+    prove if bracket.is_complete() and found is :booked(chosen) {
+      is_sure(bracket, chosen, bookings, slack)
+    }
+
+    prove every chosen: Appointment {
+      if is_sure(bracket, chosen, bookings, slack) { found.names(chosen) and found is :booked(_) }
+    }
+
+    prove (fate(bracket, bookings, delivered, slack) is :deliver)
+      == (bracket.is_complete() and found is :booked(_))
     if not bracket.is_complete() {
       plan.incomplete.push(Waiting { bracket, appointment: found })
     } else if found is :booked(appointment) {
@@ -32,7 +67,17 @@ pub fn make(all: [Bracket], bookings: Calendar, delivered: Ledger, slack: Durati
     }
   }
 
+  spec rebooked = plan.withdrawals
   for number, _ in delivered.sets {
+    invariant every key: SetNumber {
+      if delivered.sets.has(key)
+          and not (_rest.has(key) or still_grouped.has(key) or delivered.withdrawing.has(key)) {
+        plan.withdrawals.get(key) == :regrouped
+      } else {
+        plan.withdrawals.get(key) == rebooked.get(key)
+      }
+    }
+
     if not still_grouped.has(number) and not delivered.withdrawing.has(number) {
       plan.withdrawals[number] = :regrouped
     }
@@ -42,6 +87,15 @@ pub fn make(all: [Bracket], bookings: Calendar, delivered: Ledger, slack: Durati
 }
 
 fn can_stay(set: Delivery, bookings: Calendar, slack: Duration) -> Bool {
+  claim result == still_fits(set, bookings, slack)
+
+  // A set never stays with one appointment if it was shot only during another.
+  claim every other: Appointment {
+    if result and bookings.was_at(other, set.bracket.camera(), set.bracket.time()) {
+      bookings.was_at(set.appointment, set.bracket.camera(), set.bracket.time())
+    }
+  }
+
   // Clearing old bookings out of the calendar mustn't recall their sets, or hand them to a
   // neighbor.
   if not bookings.has_booking(set.appointment.booking) {

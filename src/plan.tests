@@ -48,3 +48,13 @@ test "a set stays when its booking is cleared out, or gains a rival" {
   expect changes(view, oak.replace("10:00", "10:05")) == ""
   expect changes(view, elm + oak) == ""
 }
+
+test "a set doesn't stay with a booking that has moved, just because two others now tie" {
+  expect changes(view, elm.replace("01-08", "01-09") + oak + oak.replace("oak", "ash"))
+    == "rebooked"
+}
+
+test "a set that was only near its booking moves to one that comes to cover it" {
+  expect changes(view, elm.replace("10:00", "10:05")) == ""
+  expect changes(view, elm.replace("10:00", "10:05") + oak) == "rebooked, to raj/oak"
+}
