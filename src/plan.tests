@@ -1,4 +1,6 @@
 import zone { Zone }
+import ./images { Image }
+import ./model { Diary, Model }
 import ./samples { shots }
 
 const elm = "elm,a,2027-01-08 10:00,2027-01-08 11:00,maya\n"
@@ -57,4 +59,51 @@ test "a set doesn't stay with a booking that has moved, just because two others 
 test "a set that was only near its booking moves to one that comes to cover it" {
   expect changes(view, elm.replace("10:00", "10:05")) == ""
   expect changes(view, elm.replace("10:00", "10:05") + oak) == "rebooked, to raj/oak"
+}
+
+// Each camera shoots a view at each of these ticks. With its late image, a view is regrouped.
+const view_ticks = [0, 2, 3, 5]
+
+type Arrived = part | mistaken_set | everything
+data Round { diary: Diary, arrived: [Arrived; 4], are_recalls_stuck: Bool }
+
+fn Round.brackets(self) -> List<Bracket> {
+  var words = ""
+  for index, tick in view_ticks {
+    second = tick * model.tick_seconds
+    words += " n{tick}2@{second} b{tick}3@{second}"
+    if @arrived[index] is not :part { words += " d{tick}4@{second + 8}" }
+    if @arrived[index] is :everything { words += " d{tick}1@{second}" }
+  }
+
+  brackets.group(shots(words, "A") + shots(words, "B"), 10s)
+}
+
+test "carrying out each plan leaves the sets where a plain model has them" (rounds: [Round; 4]) {
+  var delivered = Ledger.new(), expected = Model {}
+  for round in rounds {
+    all = round.brackets()
+    plan = make(all, calendar.parse(round.diary.csv(), Zone.new_utc()), delivered, 30m)
+    next = expected.next(all.map(bracket => bracket.images), round.diary)
+    expect plan.incomplete.map(waiting => waiting.bracket.images) == next.incomplete
+    expect plan.unassigned.map(waiting => waiting.bracket.images) == next.unassigned
+
+    expected.places.retain((set, place) => next.places.get(set) == place)
+    for number, reason in plan.withdrawals { delivered.begin_withdrawal(number, reason) }
+    expect places_in(delivered) == expected.places
+    if round.are_recalls_stuck { continue }
+
+    for number in delivered.withdrawing.keys() { delivered.finish_withdrawal(number) }
+    for (bracket, appointment) in plan.deliveries {
+      delivered.add(delivered.draft(bracket, appointment) else panic("nothing holds it up"))
+    }
+
+    expect places_in(delivered) == next.places
+    expected = next
+  }
+}
+
+fn places_in(delivered: Ledger) -> Map<List<Image>, Text> {
+  current = delivered.sets.values().filter(set => not delivered.withdrawing.has(set.number))
+  Map.of(current, set => (set.bracket.images, "{set.appointment.editor}/{set.appointment.booking}"))
 }

@@ -1,0 +1,72 @@
+// A slow, plain model of which editor should have which set, written from NOTES.md. It works on
+// drawn calendars, and shares no code with calendar.stet, plan.stet or ledger.stet.
+import ./images { Image }
+import ./samples { at }
+
+pub type Booking = elm | oak | ash
+pub type Editor = maya | raj
+pub type Camera = a | b
+
+// Appointments begin and end on a coarse grid, so that they often overlap, touch or tie.
+pub const tick_seconds = 900
+pub type Tick = Int where 0 <= it <= 5
+pub type Length = Int where 1 <= it <= 3
+pub data Line { booking: Booking, camera: Camera, tick: Tick, length: Length }
+
+fn Line.start(self) -> Moment { at(@tick * tick_seconds) }
+fn Line.end(self) -> Moment { at((@tick + @length) * tick_seconds) }
+
+pub data Diary { lines: [Line?; 6], editors: [Editor; 3] }
+
+pub fn Diary.csv(self) -> Text {
+  rows = @lines.filter_map(line => line).map(line => {
+    "{line.booking},{line.camera},{line.start()},{line.end()},{@editors[Int(line.booking)]}\n"
+  })
+
+  "booking,camera,start,end,editor\n{rows.join("")}"
+}
+
+// Returns the places, such as maya/elm, of the appointments that are nearest to a set.
+fn Diary.places(self, set: [Image], slack: Duration) -> List<Text> {
+  first = set[0].record
+  var lines = @lines.filter_map(line => line)
+  lines.retain(line => line.camera.name.upper_ascii() == first.camera)
+  lines.retain(line => line.start() - slack <= first.time < line.end() + slack)
+
+  var nearest = lines.filter(line => line.start() <= first.time < line.end()), reach = 0s
+  while nearest.is_empty() and not lines.is_empty() {
+    nearest = lines.filter(line => line.start() - reach <= first.time <= line.end() + reach)
+    reach += 1s
+  }
+
+  Set.of(nearest.map(line => "{@editors[Int(line.booking)]}/{line.booking}")).keys()
+}
+
+fn Diary.lets_stay(self, set: [Image], place: Str) -> Bool {
+  is_listed = @lines.any(line => line is some(listed) and place.ends_with("/{listed.booking}"))
+  if is_listed { @places(set, 30m).has(place) } else { @places(set, 0s).is_empty() }
+}
+
+pub data Model {
+  places: Map<List<Image>, Text> = Map(),
+  incomplete: List<List<Image>> = [],
+  unassigned: List<List<Image>> = [],
+}
+
+// Returns how things should stand after a pass over these sets.
+pub fn Model.next(self, sets: [List<Image>], diary: Diary) -> Model {
+  var next = Model {}
+  for set in sets {
+    if set.size < 3 {
+      next.incomplete.push(set)
+    } else if @places.get(set) is some(place) and diary.lets_stay(set, place) {
+      next.places[set] = place
+    } else if diary.places(set, 30m) is [only] {
+      next.places[set] = only
+    } else {
+      next.unassigned.push(set)
+    }
+  }
+
+  next
+}
