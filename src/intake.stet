@@ -34,11 +34,13 @@ data Refused { message: Text }
 data Unsettled {}
 
 pub fn Intake.run(self, edit state: State) -> Outcome {
-  pairing = inbox.pair(@files.names())
+  var pairing = inbox.pair(@files.names())
   var outcome = Outcome {
     problems: pairing.unpaired.filter(problem => @files.settled(problem.subject) is not none),
   }
 
+  // Corrections come first, so that whatever they make room for is taken in the same pass.
+  pairing.uploads.sort_by(upload => not upload.is_correction())
   for upload in pairing.uploads {
     @examine(upload, edit state, edit outcome) catch e {
       message = match e {
@@ -64,6 +66,7 @@ fn Intake.examine(self, upload: Upload, edit state: State, edit outcome: Outcome
   if not is_known {
     var refusal: Text? = none
     @take_in(upload, edit state.catalog) catch Refused(e) { refusal = e.message }
+    if upload.is_correction() and refusal is none { forget_refusals(edit state.examined) }
     state.examined[upload.image] = Examined { image, record, refusal }
     outcome.has_changed_state = true
   }
@@ -71,6 +74,11 @@ fn Intake.examine(self, upload: Upload, edit state: State, edit outcome: Outcome
   if state.examined.get(upload.image)?.refusal is some(message) {
     outcome.problems.push(Problem { subject: upload.image, message })
   }
+}
+
+// A correction may have removed the image that a refused upload contradicted.
+fn forget_refusals(edit examined: Map<Text, Examined>) {
+  examined.retain((_, upload) => upload.refusal is none)
 }
 
 fn Intake.take_in(self, upload: Upload, edit known: Catalog) {

@@ -160,6 +160,19 @@ test "a correction overrides a delivered image, whose set is then replaced" {
   })
 }
 
+test "an upload that lost to a wrong record is taken once that's corrected" {
+  card = each("a card", "the card")  // These are listed before and after corrections/.
+  in_studio(() => {
+    upload(card, "d1@0 n2@0 b3@0")
+    write_file("in/{card}/IMG_2.txt", read_file("in/{card}/IMG_3.txt") else panic("it's there"))
+    expect run_once() == "" and read_file("out/problems.txt")?.contains("IMG_3.JPG") == true
+
+    upload("corrections", "n2@0")
+    _ = run_once()
+    expect delivered() == ["maya/elm/set-000001: A1 A2 A3"] and read_file("out/problems.txt") == ""
+  })
+}
+
 test "--gap is the longest pause within a set, and is 10s unless it's given" {
   (option, longest) = each(("", 10), ("--gap 3s", 3), ("--gap 1m", 60))
   in_studio(() => {
