@@ -29,8 +29,8 @@
 - A calendar that's faulty or missing stops the watcher from starting. If it turns so later, the last good one holds.
 - `--gap` and `--slack` apply to all the images on record, so changing them can withdraw old sets.
 - A file isn't taken while a program has it open for writing. Linux only tells that to the file's owner or root, on a local disk.
-- An upload that was cut short and closed can't be told from a whole one, and may be delivered. The whole image then replaces it, and is never replaced by a part.
-- After a correction, the refused uploads that are still in the inbox are judged again.
+- An upload that was cut short and closed can't be told from a whole one, and may be delivered. The whole image then replaces it, and is never replaced by a part. A correction that's a part of the image on record is listed as a problem.
+- After a correction, the refused uploads that are still in the inbox, outside corrections/, are judged again. Of two corrections to one image, the one that's taken last wins.
 - An empty image, or a record of over 16 MiB, is listed as a problem.
 - In the inbox, links, hidden names and names that end in ~ are ignored. So are the extensions part, partial, filepart, crdownload, tmp, xmp, thm, ctg, wav, db and ini.
 - The inbox is also listed once a minute, for network disks, and failed work is tried again at least that often.

@@ -6,7 +6,9 @@ import system
 pub data Upload { image: Text, record: Text, format: Text }
 
 // Whether someone has put it where it overrides the image or the record that came earlier.
-pub fn Upload.is_correction(self) -> Bool { @image.starts_with("corrections/") }
+pub fn Upload.is_correction(self) -> Bool { is_in_corrections(@image) }
+
+pub fn is_in_corrections(path: Str) -> Bool { path.starts_with("corrections/") }
 
 // Something that a person may have to see to. `subject` is a file or a set.
 pub data Problem { subject: Text, message: Text }

@@ -76,9 +76,10 @@ fn Intake.examine(self, upload: Upload, edit state: State, edit outcome: Outcome
   }
 }
 
-// A correction may have removed the image that a refused upload contradicted.
+// A correction may have removed the image that a refused upload contradicted. A refused
+// correction stays refused, or it would override the newer one.
 fn forget_refusals(edit examined: Map<Text, Examined>) {
-  examined.retain((_, upload) => upload.refusal is none)
+  examined.retain((path, upload) => upload.refusal is none or inbox.is_in_corrections(path))
 }
 
 fn Intake.take_in(self, upload: Upload, edit known: Catalog) {
@@ -106,13 +107,17 @@ fn Intake.is_wanted(self, upload: Upload, verdict: Verdict) -> Bool {
   match verdict {
     :new => true
     :duplicate => false
-    _ if upload.is_correction() => true
+    :other_record(_) if upload.is_correction() => true
     :other_record(kept) => fail Refused { message: "this image came earlier as {@describe(kept)}" }
     :other_contents(kept) => {
       uploaded = @folder.open(upload.image)
       original = @store.out.open(store.original(kept.digest))
-      if is_unfinished_copy(uploaded, of: original) { return false }
-      if is_unfinished_copy(original, of: uploaded) { return true }
+      if is_unfinished_copy(uploaded, of: original) {
+        if not upload.is_correction() { return false }
+        fail Refused { message: "this is only a part of {@describe(kept)}" }
+      }
+
+      if upload.is_correction() or is_unfinished_copy(original, of: uploaded) { return true }
       fail Refused { message: "a different image came earlier as {@describe(kept)}" }
     }
   }

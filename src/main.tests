@@ -173,6 +173,23 @@ test "an upload that lost to a wrong record is taken once that's corrected" {
   })
 }
 
+test "a correction that was cut short doesn't replace the whole image, or a later correction" {
+  in_studio(() => {
+    upload("one", "d1@0 n2@1 b3@2")
+    _ = run_once()
+    upload("corrections/short", "b3@2")
+    write_file("in/corrections/short/IMG_3.JPG", "A")
+    expect run_once() == "" and delivered() == ["maya/elm/set-000001: A1 A2 A3"]
+    expect read_file("out/problems.txt")
+      == "corrections/short/IMG_3.JPG: this is only a part of A #3, bright, 2027-01-08 10:00:02\n"
+
+    upload("corrections", "b3@2")
+    write_file("in/corrections/IMG_3.JPG", "better")
+    _ = run_once()
+    expect run_once() == "" and delivered() == ["maya/elm/set-000002: A1 A2 better"]
+  })
+}
+
 test "--gap is the longest pause within a set, and is 10s unless it's given" {
   (option, longest) = each(("", 10), ("--gap 3s", 3), ("--gap 1m", 60))
   in_studio(() => {
