@@ -2,13 +2,19 @@
 // comes again.
 import bytes { Bytes }
 import ./images { Digest, Frame, Image }
+import ./records { Record }
 
-pub type Catalog { images: Map<Digest, Image> = Map(), by_frame: Map<Frame, Digest> = Map() }
+pub type Catalog {
+  images: Map<Digest, Image> = Map(),
+  by_frame: Map<Frame, Digest> = Map(),
+  // Once an image and its record have both been corrected, only this knows the old card's.
+  replaced: Set<(Digest, Record)> = Set(),
+}
 
 pub Catalog is Bytes
 
 // The last two cases hold the image in the catalog that the offered one contradicts.
-pub type Verdict = new | duplicate | other_record(Image) | other_contents(Image)
+pub type Verdict = new | duplicate | replaced | other_record(Image) | other_contents(Image)
 
 pub fn Catalog.new() -> Catalog { Catalog {} }
 
@@ -18,20 +24,31 @@ spec fn Catalog.has(self, image: Image) -> Bool {
   @images.get(image.digest) is some(kept) and kept.record == image.record
 }
 
+spec fn Catalog.remembers(self, image: Image) -> Bool {
+  @has(image) or @replaced.has((image.digest, image.record))
+}
+
 pub fn Catalog.judge(self, image: Image) -> Verdict {
   claim (result is :duplicate) == @has(image)
+  claim if @remembers(image) { result is not :new }
 
   if @images.get(image.digest) is some(kept) {
     return if kept.record == image.record { :duplicate } else { :other_record(kept) }
   }
 
-  digest = @by_frame.get(image.frame()) else return :new
+  digest = @by_frame.get(image.frame()) else {
+    return if @replaced.has((image.digest, image.record)) { :replaced } else { :new }
+  }
+
   :other_contents(@images.get(digest) else panic("each frame's image is in the catalog"))
 }
 
 // Adds an image, in place of any that it contradicts.
 pub fn Catalog.put(edit self, image: Image) {
   claim @has(image)
+  claim every other: Image {
+    if (old self).remembers(other) { @remembers(other) }
+  }
 
   // A new image displaces nothing.
   claim if (old self).judge(image) is :new {
@@ -40,8 +57,15 @@ pub fn Catalog.put(edit self, image: Image) {
     }
   }
 
-  if @images.get(image.digest) is some(kept) { _ = @by_frame.swap_remove(kept.frame()) }
-  if @by_frame.get(image.frame()) is some(digest) { _ = @images.swap_remove(digest) }
+  if @images.get(image.digest) is some(kept) {
+    _ = @by_frame.swap_remove(kept.frame())
+    @replaced.add((image.digest, kept.record))
+  }
+
+  if @by_frame.get(image.frame()) is some(digest) {
+    if @images.swap_remove(digest) is some(kept) { @replaced.add((digest, kept.record)) }
+  }
+
   @by_frame[image.frame()] = image.digest
   @images[image.digest] = image
 }

@@ -21,7 +21,7 @@ type Choice = u8 where it < 3
 
 test "the catalog matches a plain list" (puts: List<(Choice, Choice)>) {
   var catalog = Catalog.new(), model = List<Image>()
-  for (contents, counter) in puts {
+  for at, (contents, counter) in puts {
     image = Image { ..shot(:dark, counter, 0), digest: [contents; 32] }
     expect catalog.judge(image)
       == if model.has(image) {
@@ -30,6 +30,8 @@ test "the catalog matches a plain list" (puts: List<(Choice, Choice)>) {
         Verdict.other_record(kept)
       } else if model.first_where(other => other.record == image.record) is some(kept) {
         Verdict.other_contents(kept)
+      } else if puts[..at].has((contents, counter)) {
+        Verdict.replaced
       } else {
         Verdict.new
       }

@@ -107,7 +107,8 @@ fn Intake.is_wanted(self, upload: Upload, verdict: Verdict) -> Bool {
   match verdict {
     :new => true
     :duplicate => false
-    :other_record(_) if upload.is_correction() => true
+    :replaced | :other_record(_) if upload.is_correction() => true
+    :replaced => fail Refused { message: "this image came earlier, and has since been replaced" }
     :other_record(kept) => fail Refused { message: "this image came earlier as {@describe(kept)}" }
     :other_contents(kept) => {
       uploaded = @folder.open(upload.image)

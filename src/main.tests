@@ -190,6 +190,23 @@ test "a correction that was cut short doesn't replace the whole image, or a late
   })
 }
 
+test "the old card doesn't bring back an image whose contents and time were both corrected" {
+  in_studio(() => {
+    upload("one", "d1@0 n2@1 b3@2")
+    _ = run_once()
+    for word in ["b3@2", "b3@3"] {
+      upload("corrections", word)
+      write_file("in/corrections/IMG_3.JPG", "better")
+      _ = run_once()
+    }
+
+    upload("again", "d1@0 n2@1 b3@2")
+    expect run_once() == "" and delivered() == ["maya/elm/set-000003: A1 A2 better"]
+    expect read_file("out/problems.txt")
+      == "again/IMG_3.JPG: this image came earlier, and has since been replaced\n"
+  })
+}
+
 test "--gap is the longest pause within a set, and is 10s unless it's given" {
   (option, longest) = each(("", 10), ("--gap 3s", 3), ("--gap 1m", 60))
   in_studio(() => {

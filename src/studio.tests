@@ -1,6 +1,7 @@
 // Helpers for the tests that run the real main on a simulated machine.
 import io
 import server/scenarios { main_host, read_file, run_command, write_file }
+import ./records { Record }
 import ./samples { shots }
 
 pub const watching = "--inbox in --calendar bookings.csv --out out"
@@ -16,14 +17,18 @@ pub const bookings = """
 // Each image's contents are its camera and counter, such as A7.
 pub fn upload(card: Str, words: Str, camera: Str = "A") {
   for image in shots(words, camera) {
-    record = image.record
-    write_file("in/{card}/IMG_{record.counter}.JPG", "{camera}{record.counter}")
-    write_file(
-      "in/{card}/IMG_{record.counter}.txt",
-      "camera: {camera}\ncounter: {record.counter}\n"
-        + "time: {record.time}\nexposure: {record.exposure}\n",
-    )
+    counter = image.record.counter
+    upload_image("in/{card}/IMG_{counter}", "{camera}{counter}", image.record)
   }
+}
+
+pub fn upload_image(stem: Str, pixels: Str, record: Record) {
+  write_file("{stem}.JPG", pixels)
+  write_file(
+    "{stem}.txt",
+    "camera: {record.camera}\ncounter: {record.counter}\n"
+      + "time: {record.time}\nexposure: {record.exposure}\n",
+  )
 }
 
 // Runs the program until it has dealt with the inbox, and returns its log.

@@ -1,0 +1,185 @@
+// Runs the real main through drawn histories of late images, corrections and changes to the
+// calendar, and compares the output folder with a plain model after each run.
+import sha256
+import server/scenarios { read_file, remove_file, write_file }
+import ./brackets
+import ./images { Image }
+import ./main
+import ./model { Diary, Model }
+import ./records { Exposure, Record }
+import ./samples { shots }
+import ./studio { delivered, files_below, remove_folder, run_once, upload_image }
+
+with scenarios
+
+data Photo { pixels: Text, record: Record }
+
+fn Photo.image(self) -> Image {
+  Image { digest: sha256.sha256(@pixels), format: "jpg", record: @record }
+}
+
+fn Photo.contradicts(self, other: Photo) -> Bool {
+  @pixels == other.pixels or Record { ..@record, exposure: other.record.exposure } == other.record
+}
+
+// Without its first frame, the first view makes a set with the second's dark one.
+fn shoot() -> List<Photo> {
+  all = shots("d1@900 n2@901 b3@902 d4@908 n5@909 b6@910") + shots("d1@2700 n2@2700 b3@2700", "B")
+  all.map(image => {
+    Photo { pixels: "{image.record.camera}{image.record.counter}", record: image.record }
+  })
+}
+
+type PhotoIndex = Int where 0 <= it < 9
+type Change = pixels | exposure(Exposure) | time | record_of(PhotoIndex) | undo
+
+data Round {
+  // The card is uploaded in every round, apart from these.
+  missing: [PhotoIndex; 2],
+  correction: (PhotoIndex, Change)?,
+  diary: Diary?,
+  clears_inbox: Bool,
+  maya_takes_her_sets: Bool,
+}
+
+// The model of intake. It remembers no verdicts, but judges the whole inbox at every pass.
+data Archive { current: List<Photo> = [], ever_taken: List<Photo> = [], inbox: List<Photo> = [] }
+
+fn Archive.put(edit self, photo: Photo) {
+  @current.retain(kept => not kept.contradicts(photo))
+  @current.push(photo)
+  @ever_taken.push(photo)
+}
+
+fn Archive.take_inbox(edit self) {
+  for photo in copy @inbox {
+    if not (@ever_taken.has(photo) or @current.any(kept => kept.contradicts(photo))) { @put(photo) }
+  }
+}
+
+// Returns a set's contents as `delivered()` shows them.
+fn Archive.pixels_of(self, set: [Image]) -> Text {
+  photos = @current.filter(photo => set.has(photo.image()))
+  photos.sorted_by(photo => Int(photo.record.exposure)).map(photo => photo.pixels).join(" ")
+}
+
+data History {
+  diary: Diary,
+  // Each photo of the shoot, with the corrections that it has had so far.
+  corrected: List<Photo>,
+  archive: Archive = Archive {},
+  model: Model = Model {},
+  // The folder that each current set was delivered in, such as maya/elm/set-000001.
+  folders: Map<List<Image>, Text> = Map(),
+  last_number: Int = 0,
+  taken_away: Set<Text> = Set(),
+}
+
+fn History.prepare(edit self, number: Int, round: Round) {
+  if round.clears_inbox {
+    for path in files_below("in").filter(path => path != "in/.keep") { remove_file(path) }
+    @archive.inbox.clear()
+  }
+
+  if round.maya_takes_her_sets {
+    remove_folder("out/editors/maya")
+    @taken_away.extend(@folders.values().filter(folder => folder.starts_with("maya/")))
+  }
+
+  for index, photo in shoot() {
+    if round.missing.any(missing => missing == index) { continue }
+    upload_image("in/card {number}/{index}", photo.pixels, photo.record)
+    @archive.inbox.push(photo)
+  }
+
+  if round.correction is some((index, change)) { @correct(number, index, change) }
+  if round.diary is some(diary) { @diary = diary }
+  write_file("bookings.csv", @diary.csv())
+}
+
+fn History.correct(edit self, number: Int, index: PhotoIndex, change: Change) {
+  edit photo = @corrected[index]
+  match change {
+    :pixels => photo.pixels = "{number}-{photo.pixels}"
+    :exposure(exposure) => photo.record.exposure = exposure
+    :time => photo.record.time += 5s
+    :record_of(other) => photo.record = shoot()[other].record
+    :undo => photo = shoot()[index]
+  }
+
+  upload_image("in/corrections/{number}", photo.pixels, photo.record)
+  @archive.put(photo)
+}
+
+// Runs the program and the model once each. Only the grouping is the program's own.
+fn History.check_pass(edit self) {
+  @archive.take_inbox()
+  grouped = brackets.group(@archive.current.map(photo => photo.image()), 10s)
+  next = @model.next(grouped.map(bracket => bracket.images), @diary)
+  log = run_once().lines().map(line => Text(line))
+
+  withdrawn = @folders.keys().filter(set => next.places.get(set) != @model.places.get(set))
+  var withdrawals = List<Text>()
+  for set in withdrawn {
+    folder = @folders.swap_remove(set) else panic("the set has a folder")
+    withdrawals.push("withdrew editors/{folder}")
+    expect read_file("out/editors/{folder}.WITHDRAWN.txt") is not none
+  }
+
+  var deliveries = List<Text>()
+  for set, place in next.places {
+    if @folders.has(set) { continue }
+    @last_number += 1
+    @folders[set] = "{place}/set-{@last_number.zero_pad(6)}"
+    deliveries.push("delivered editors/{@folders[set]}")
+  }
+
+  expect log.first_items(withdrawals.size).sorted() == withdrawals.sorted()
+  expect log[withdrawals.size..] == deliveries
+  @model = next
+  @check_output()
+}
+
+fn History.check_output(self) {
+  in_place = @folders.filter_map((set, folder) => {
+    if @taken_away.has(folder) { none } else { "{folder}: {@archive.pixels_of(set)}" }
+  })
+
+  expect delivered() == in_place.sorted()
+  expect listed("incomplete.txt") == @model.incomplete.map(set => summary(set)).sorted()
+  expect listed("unassigned.txt") == @model.unassigned.map(set => summary(set)).sorted()
+}
+
+// Returns a list's lines without their times and bookings.
+fn listed(name: Str) -> List<Text> {
+  text = read_file("out/{name}") else panic("every pass saves the lists")
+  time_size = "2027-01-08 10:00:00 ".size
+  text.lines().map(line => line[time_size..].cut_text(" (").0 + (line.cut(')').1 else "")).sorted()
+}
+
+fn summary(set: [Image]) -> Text {
+  counters = set.map(image => "#{image.record.counter}").join(" ")
+  lacking = Exposure.all.filter(exposure => not set.any(image => image.record.exposure == exposure))
+  lacks = lacking.map(exposure => exposure.name).join(" and ")
+  "{set[0].record.camera} jpg {counters}" + if lacks.is_empty() { "" } else { ": lacks {lacks}" }
+}
+
+fn check_history(diary: Diary, rounds: [Round]) {
+  scenarios.run(main.main, autostart: false, files: [("in/.keep", "")], () => {
+    var history = History { diary, corrected: shoot() }
+    for number, round in rounds {
+      history.prepare(number, round)
+      history.check_pass()
+    }
+
+    expect run_once() == ""
+  })
+}
+
+test "late images, corrections and calendars may come in any mix" (
+  diary: Diary,
+  rounds: [Round; 5],
+) {
+  set_time_limit(120s)
+  check_history(diary, rounds)
+}
