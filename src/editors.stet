@@ -44,7 +44,11 @@ pub fn withdraw(
 // Leaves a notice in the set's place. The set is moved and not removed, since the editor may have
 // saved work in it. This is safe to repeat.
 fn recall(out: io.Folder, delivered: Ledger, number: SetNumber, reason: Reason) {
-  if out.exists(staged_path(number)) { return }  // The editor never saw it.
+  claim if succeeds {
+    io.Folder.save returned _ or is_staged(number: number) returned true
+  }
+
+  if is_staged(out, number) { return }  // The editor never saw it.
   set = delivered.set(number)
   out.make_folders(folder_of(set))
   out.save(
@@ -70,6 +74,12 @@ pub fn deliver(
   local: Zone,
   edit failures: List<Problem>,
 ) {
+  // A set is entered only once it's staged, and appears only after a sync and a save.
+  claim before Ledger.add(_, added) { stage(set: added) returned _ }
+  claim before Store.save(_, _) { io.Folder.sync_tree returned _ }
+  claim before publish(_, _) { Store.save returned _ }
+  claim before Ledger.add(_, _) { not Store.save called }
+
   var owed = recover_staged(opened.out, state.ledger)
   for (bracket, appointment) in deliveries {
     set = state.ledger.draft(bracket, appointment) else continue
@@ -121,7 +131,7 @@ fn stage(out: io.Folder, set: Delivery, local: Zone) {
 
 fn publish(out: io.Folder, set: Delivery) {
   out.make_folders(folder_of(set))
-  if out.exists(staged_path(set.number)) {
+  if is_staged(out, set.number) {
     out.rename_new(staged_path(set.number), path_of(set))
   } else {
     out.sync(folder_of(set))
@@ -136,6 +146,8 @@ fn publish(out: io.Folder, set: Delivery) {
 fn tray(number: SetNumber) -> Text { "{store.staging_folder}/{number}" }
 
 fn staged_path(number: SetNumber) -> Text { "{tray(number)}/set" }
+
+fn is_staged(out: io.Folder, number: SetNumber) -> Bool { out.exists(staged_path(number)) }
 
 fn folder_of(set: Delivery) -> Text {
   "{store.editors_folder}/{set.appointment.editor}/{set.appointment.booking}"

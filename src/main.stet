@@ -4,6 +4,8 @@ import error
 import io
 import system
 import zone
+import ./editors
+import ./ledger
 import ./watcher { Settings, Watcher }
 
 // Assembles arriving photos into sets of dark, normal and bright exposures, and delivers each set
@@ -26,6 +28,10 @@ Options is cli.Cli {
   gap as "--gap DURATION"
   slack as "--slack DURATION"
 }
+
+// A set's images can be released in only one place, which recalls the set first.
+claim never uses ledger.Ledger.finish_withdrawal except [editors.withdraw]
+claim never uses ledger.Ledger.add except [editors.deliver]
 
 type Span = Duration where it >= 0s
 
