@@ -88,11 +88,15 @@ pub fn Calendar.has_booking(self, booking: Str) -> Bool { @editors.has(booking) 
 
 // Finds the camera's appointment at that time, or else its nearest one within `slack`.
 pub fn Calendar.find(self, camera: Str, time: Moment, slack: Duration) -> Match {
+  require slack >= 0s
+
   claim every appointment: Appointment {
     result.names(appointment) == @is_candidate(appointment, camera, time, slack)
   }
 
   claim if result is :ambiguous(tied) { has_rivals(tied) }
+
+  // The slack only counts when the camera was at no appointment.
   claim every current: Appointment {
     if @was_at(current, camera, time) { result.names(current) }
   }

@@ -252,6 +252,14 @@ test "--settle is how long a run waits for the files, and is 5s unless it's give
   })
 }
 
+test "a negative duration is refused" {
+  option = each("--gap", "--slack", "--settle")
+  in_studio(() => {
+    result = run_command("{once} {option}=-1s")
+    expect result.exit_code == 2 and result.stderr.contains(option)
+  })
+}
+
 fn refusal(message: Str) -> CommandResult {
   CommandResult { exit_code: 2, stderr: "exposures: {message}\n" }
 }

@@ -16,6 +16,8 @@ pub data Plan {
 pub data Waiting { bracket: Bracket, appointment: Match }
 
 pub fn make(all: [Bracket], bookings: Calendar, delivered: Ledger, slack: Duration) -> Plan {
+  require slack >= 0s
+
   // A delivered set is withdrawn exactly if its grouping has gone, or its appointment no longer
   // fits.
   claim every number, _ in result.withdrawals { delivered.sets.has(number) }
@@ -87,6 +89,7 @@ pub fn make(all: [Bracket], bookings: Calendar, delivered: Ledger, slack: Durati
 }
 
 fn can_stay(set: Delivery, bookings: Calendar, slack: Duration) -> Bool {
+  require slack >= 0s
   claim result == still_fits(set, bookings, slack)
 
   // A set never stays with one appointment if it was shot only during another.
