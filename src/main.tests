@@ -137,6 +137,30 @@ test "whatever isn't delivered is listed, until it is" {
   })
 }
 
+test "a set that's in doubt is listed with the bookings that it could be for" {
+  in_studio(() => {
+    write_file("bookings.csv", "{bookings}\nash,a,2027-01-08 11:20,2027-01-08 12:00,raj")
+    upload("one", "d1@4200 n2@4201 b3@4202")
+    expect run_once() == ""
+    expect read_file("out/unassigned.txt") == "2027-01-08 11:10:00 A jpg #1 #2 #3 (elm or ash)\n"
+  })
+}
+
+test "a notice that can't be written holds up the replacement, even if the set has been taken" {
+  in_studio(() => {
+    upload("one", "d1@0 n2@1 b3@2")
+    _ = run_once()
+    remove_folder("out/editors/maya")
+    write_file("out/editors/maya", "a file that's in the way")
+    write_file("bookings.csv", bookings.replace("maya", "raj"))
+    expect run_command(once).exit_code == 1 and delivered().is_empty()
+
+    remove_file("out/editors/maya")
+    expect run_once()
+      == "withdrew editors/maya/elm/set-000001\ndelivered editors/raj/elm/set-000002\n"
+  })
+}
+
 test "a correction overrides a record, and the old card doesn't undo it" {
   in_studio(() => {
     upload("one", "d1@0 n2@1 n3@2")

@@ -37,6 +37,35 @@ test "a set is delivered soon after its last image has settled, and not before" 
   })
 }
 
+test "an image waits for its record to settle too" {
+  while_watching(process => {
+    upload("one", "d1@0 n2@1 b3@2")
+    for stops in ["0", "0.", "0.7"] {
+      record = "camera: a\ncounter: 3\ntime: 2027-01-08 10:00:02\nexposure: {stops}"
+      write_file("in/one/IMG_3.txt", record)
+      wait(4s)
+    }
+
+    wait(5s)
+    expect delivered() == [first_set] and process.stderr().lines().size == 1
+  })
+}
+
+test "a calendar that's still being saved withdraws nothing" {
+  while_watching(process => {
+    upload("one", "d1@0 n2@1 b3@2")
+    wait(10s)
+    for editor in ["m", "ma", "may"] {
+      write_file("bookings.csv", bookings.cut_text("maya").0 + editor)
+      wait(3s)
+    }
+
+    write_file("bookings.csv", bookings)
+    wait(10s)
+    expect delivered() == [first_set] and process.stderr().lines().size == 1
+  })
+}
+
 test "cards that are uploaded at the same time, one of them twice, give each set once" {
   while_watching(process => {
     _ = tasks.map_index(
