@@ -85,6 +85,8 @@ fn split(ordered: [Image], gap: Duration) -> List<Bracket> {
   while at < ordered.size {
     invariant found.flat_map(bracket => bracket.images) == ordered[..at]
     invariant has_only_views(found, gap)
+
+    // A view that has just been broken up is served by the complete set that comes next.
     invariant every earlier in 0..at {
       is_served(found, ordered, earlier, gap)
         or (at - earlier <= 2
@@ -99,8 +101,6 @@ fn split(ordered: [Image], gap: Duration) -> List<Bracket> {
       if is_set(before, ordered, start) { is_set(found, ordered, start) }
     }
 
-    prove if sizes[at] == 3 { is_set(found, ordered, at) }
-    prove every earlier in 0..at { is_served(found, ordered, earlier, gap) }
     at += sizes[at]
   }
 
@@ -113,11 +113,7 @@ fn bracket_sizes(ordered: [Image], gap: Duration) -> List<Int> {
   claim has_right_sizes(ordered, result, 0, gap)
 
   var sizes = List.filled(ordered.size, 0)
-  for at in reverse 0..ordered.size {
-    invariant has_right_sizes(ordered, sizes, at, gap)
-
-    sizes[at] = bracket_size(ordered, at, sizes, gap)
-  }
+  for at in reverse 0..ordered.size { sizes[at] = bracket_size(ordered, at, sizes, gap) }
 
   sizes
 }
@@ -131,28 +127,21 @@ fn bracket_size(ordered: [Image], at: Size, sizes: [Int], gap: Duration) -> Int 
 
   longest = longest_attempt(ordered[at..], gap)
   prove (longest.size == 3) == is_view(ordered, at, gap)
-  prove can_be_bracket(ordered, at, longest.size)
 
   // What's left of one view doesn't take a frame from the next.
   if longest.size == 2 and longest_attempt(ordered[at + 1..], gap).size == full_size { return 1 }
   if longest.size < full_size { return longest.size }
 
-  prove is_view(ordered, at, gap)
   for size in 1..full_size {
     invariant every start in at + 1..at + size { not beats_its_rivals(ordered, start, gap) }
 
     rival = at + size
     if sizes[rival] == full_size and is_quicker(ordered[rival..rival + full_size], than: longest) {
-      prove is_view(ordered, rival, gap)
       prove time_taken(ordered, rival) + 2s < time_taken(ordered, at)
-      prove not beats_its_rivals(ordered, at, gap)
       return size
     }
 
     prove if beats_its_rivals(ordered, rival, gap) { sizes[rival] == 3 }
-    prove if beats_its_rivals(ordered, rival, gap) {
-      time_taken(ordered, rival) + 2s < time_taken(ordered, at)
-    }
 
     prove not beats_its_rivals(ordered, rival, gap)
   }
