@@ -7,6 +7,8 @@ import ./inbox { Problem, Settling }
 pub type CalendarFile {
   pub readonly bookings: Calendar,
   pub readonly problem: Problem? = none,
+  // The version that's read at the start may be half saved, so it's only used as a last resort.
+  pub readonly is_ready: Bool = false,
   path: Path,
   settling: Settling,
 }
@@ -21,6 +23,7 @@ pub fn CalendarFile.open(path: Path, settle: Duration, local: Zone) -> CalendarF
 // Returns whether the bookings or the problem may have changed.
 pub fn CalendarFile.refresh(edit self, local: Zone) -> Bool {
   @reload(local) catch e {
+    @is_ready = true
     problem = Problem { subject: "using the last good calendar", message: "{e}" }
     replace(edit @problem, problem) != problem
   }
@@ -36,5 +39,6 @@ fn CalendarFile.reload(edit self, local: Zone) -> Bool {
   if file.stat() != settled { return false }
   @bookings = calendar.parse(text, local)
   @problem = none
+  @is_ready = true
   true
 }

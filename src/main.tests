@@ -1,6 +1,10 @@
 // These tests run the real main on a simulated machine.
-import server/scenarios { CommandResult, read_file, remove_file, run_command, write_file }
-import ./studio { once, bookings, delivered, files_below, remove_folder, run_once, upload }
+import server/scenarios {
+  CommandResult, read_file, remove_file, run_command, start_command, wait, write_file,
+}
+import ./studio {
+  once, bookings, delivered, files_below, remove_folder, run_once, upload, watching,
+}
 
 with scenarios
 
@@ -228,6 +232,27 @@ test "the old card doesn't bring back an image whose contents and time were both
     expect run_once() == "" and delivered() == ["maya/elm/set-000003: A1 A2 better"]
     expect read_file("out/problems.txt")
       == "again/IMG_3.JPG: this image came earlier, and has since been replaced\n"
+  })
+}
+
+test "a calendar that's half saved as the program starts withdraws nothing" {
+  command = each(once, watching)
+  in_studio(() => {
+    upload("one", "d1@0 n2@1 b3@2")
+    _ = run_once()
+    upload("one", "d4@60 n5@61 b6@62")
+    write_file("bookings.csv", bookings.cut_text("maya").0 + "ma")
+    process = start_command(command)
+    wait(3s)
+    write_file("bookings.csv", bookings)
+    wait(10s)
+    if command == once {
+      expect process.stderr() == "exposures: the calendar: it's still being saved\n"
+      expect process.exit_code() == 1
+    } else {
+      expect process.stderr() == "delivered editors/maya/elm/set-000002\n"
+      process.signal(:term)
+    }
   })
 }
 

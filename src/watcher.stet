@@ -42,6 +42,10 @@ pub fn Watcher.run_once(edit self) -> List<Problem> {
   _ = @look()
   _ = tasks.sleep(@settings.settle)
   _ = @calendar.refresh(@settings.local)
+  if not @calendar.is_ready {
+    return [Problem { subject: "the calendar", message: "it's still being saved" }]
+  }
+
   @pass(@look())
 }
 
@@ -98,6 +102,7 @@ fn Watcher.look(edit self) -> Look {
 
 fn Watcher.catch_up(edit self, needs_pass: Bool) -> List<Problem> {
   look = @look()
+  if not @calendar.is_ready { return [] }  // Its settling will call for a pass.
   if needs_pass or look.has_news or not look.unreadable.is_empty() { @pass(look) } else { [] }
 }
 
