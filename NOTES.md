@@ -5,6 +5,8 @@
 - The spec gives no format for the records or the calendar, and doesn't say who picks the editor. Here a record is `key: value` lines, and the calendar is a CSV file whose bookings each name a camera and an editor.
 - How late may an image be? With no limit given, the watcher keeps its copy of every image for good, so the output folder only grows, and abandoned attempts stay listed.
 - May a set be put together from a partial retake, such as dark, normal, normal, bright? Here it isn't, since the camera may have moved. Both halves are listed as incomplete.
+- Can the records say where a bracket begins? Without that, timing decides. A photographer who moves on faster than the frames of a slow view can get a set that mixes two views.
+- What if a set is regrouped or corrected after its booking has been cleared from the calendar? Here the replacement is matched afresh, so it waits, or goes to a neighboring appointment within the slack.
 
 ## What must always hold
 1. No image belongs to two sets.

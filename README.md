@@ -56,17 +56,42 @@ The output folder has to be on one file system, and links in it aren't followed.
 
 ## What's proved
 
-- Grouping puts each image in exactly one set, and no set mixes cameras or repeats an exposure.
+**Grouping**
+- Each image is in exactly one set, and no set mixes cameras or repeats an exposure.
 - A set counts as complete exactly when it has all three exposures, and the ones that it's said to lack are exactly those that it doesn't have.
-- In the ledger of delivered sets, every set is complete and no image is in two sets. Withdrawing takes a set out of the ledger only after the step that recalls it has succeeded.
-- Of a camera's appointments, a set is only matched to one that was on at the time, give or take the slack. A set that was shot during one is never matched to another. That it gets the nearest, and waits only on a tie, is only tested.
+- A complete set's frames follow each other by their counters, each within the gap of the last.
+- Three such frames in a row become a set, unless a complete set takes one of them. They always do if they were shot over 2 seconds quicker than any earlier three that overlap them, and at most 2 seconds slower than any later three.
+
+These stop at which values a counter wraps after, the order of frames that have the same time, and which leftover frames share an incomplete set. Those are only tested.
+
+**Matching and planning**
+- A set is matched to its camera's nearest appointment within the slack. It waits only if there's none, or several tie. One that was shot during an appointment is never matched to another.
+- Each set that doesn't stay with its editor is put down once: as incomplete, for delivery to its one appointment, or else as unassigned.
+- A delivered set is put down for withdrawal exactly when its images no longer make a set, or its appointment is no longer among the nearest. If its booking has left the calendar, the second only applies when another covers its time.
+
+These start from the calendar as it was read, and stop at the plan. Carrying that out is only tested, apart from what follows.
+
+**Delivering and withdrawing**
+- In the ledger of delivered sets, every set is complete and no image is in two sets.
+- The ledger turns a complete set away exactly when another set has one of its images, or one that's being withdrawn has another copy of one of its frames.
+- Entering or withdrawing a set leaves the ledger's other sets as they were.
+- A set leaves the ledger only after its recall has succeeded, and a recall succeeds only if it saved a file or found that the set was still staged.
+- A set is entered only after it has been staged, and is moved to its editor only after a sync and a save of the state.
+
+The last two are about the order of the steps. Which files those steps touch, and what's in them, is only tested.
+
+**Repeated cards**
 - An image whose contents and record are already in the catalog is judged a duplicate, and a duplicate is never chosen to be taken in.
+- An image that has been put in the catalog is never judged new again with that record, whatever has replaced it.
 
 ## What's only tested
 
-- That the sets are the ones that the photographer meant, across abandoned attempts, wrapped counters and any order of arrival.
-- That the folders and lists follow the ledger, so that a withdrawal shows before its replacement and a repeated card makes no work.
+- That the sets are the ones that the photographer meant, on drawn shoots with abandoned attempts, missing frames, uneven paces, wrapped counters and any order of arrival.
+- That the folders and lists follow the plan and the ledger, so that a withdrawal shows before its replacement and a repeated card makes no work. Drawn mixes of late images, corrections and calendars compare the whole program with a plain model, which shares only its grouping.
 - That no set is lost or delivered twice. Simulated kills, power cuts and disk failures try this, and so do real kills.
-- Reading records and the calendar, looking up a camera's appointments, following changes to them, and settling and watching files.
+- Which of two contradicting uploads wins, and recognizing one that was cut short.
+- The options, reading records and the calendar, following changes to it, and settling and watching files.
 
-The saved state's checksum is checked each time that it's read.
+## What's checked as it runs
+
+Each time that the saved state is read, its checksum is checked, and so are the rules that the ledger's sets are complete, have one camera and share no image.
