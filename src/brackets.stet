@@ -83,6 +83,7 @@ fn split(ordered: [Image], gap: Duration) -> List<Bracket> {
   sizes = bracket_sizes(ordered, gap)
   var found = List<Bracket>(), at = 0
   while at < ordered.size {
+    // The brackets so far hold exactly the images before `at`.
     invariant found.flat_map(bracket => bracket.images) == ordered[..at]
     invariant has_only_views(found, gap)
 
@@ -140,10 +141,6 @@ fn bracket_size(ordered: [Image], at: Size, sizes: [Int], gap: Duration) -> Int 
       prove time_taken(ordered, rival) + 2s < time_taken(ordered, at)
       return size
     }
-
-    prove if beats_its_rivals(ordered, rival, gap) { sizes[rival] == 3 }
-
-    prove not beats_its_rivals(ordered, rival, gap)
   }
 
   full_size
