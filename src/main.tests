@@ -3,19 +3,10 @@ import server/scenarios {
   CommandResult, read_file, remove_file, run_command, start_command, wait, write_file,
 }
 import ./studio {
-  once, bookings, delivered, files_below, remove_folder, run_once, upload, watching,
+  once, bookings, delivered, files_below, in_studio, remove_folder, run_once, upload, watching,
 }
 
 with scenarios
-
-fn in_studio(scene: fn()) {
-  scenarios.run(
-    main,
-    autostart: false,
-    files: [("bookings.csv", bookings), ("in/.keep", "")],
-    scene,
-  )
-}
 
 test "complete sets go to their appointments' editors" {
   in_studio(() => {

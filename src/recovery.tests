@@ -1,18 +1,10 @@
 // Tests the rules across kills, power cuts, failing disks and every order of arrival.
 import server/scenarios { power_loss, read_file, run_command }
-import ./main
-import ./studio { bookings, delivered, files_below, once, remove_folder, run_once, upload }
+import ./studio {
+  bookings, delivered, files_below, in_studio, once, remove_folder, run_once, upload,
+}
 
 with scenarios
-
-fn in_studio(scene: fn()) {
-  scenarios.run(
-    main.main,
-    autostart: false,
-    files: [("bookings.csv", bookings), ("in/.keep", "")],
-    scene,
-  )
-}
 
 // These take a line of `delivered()` apart.
 fn path_of(set: Str) -> Text { "out/editors/{set.cut(':').0}" }

@@ -1,6 +1,7 @@
 // Helpers for the tests that run the real main on a simulated machine.
 import io
 import server/scenarios { main_host, read_file, run_command, write_file }
+import ./main
 import ./records { Record }
 import ./samples { shots }
 
@@ -13,6 +14,15 @@ pub const bookings = """
   oak,a,2027-01-08 13:00,2027-01-08 14:00,raj
   fir,b,2027-01-08 10:00,2027-01-08 11:00,raj
   """
+
+pub fn in_studio(scene: fn()) {
+  scenarios.run(
+    main.main,
+    autostart: false,
+    files: [("bookings.csv", bookings), ("in/.keep", "")],
+    scene,
+  )
+}
 
 // Each image's contents are its camera and counter, such as A7.
 pub fn upload(card: Str, words: Str, camera: Str = "A") {
