@@ -1,0 +1,64 @@
+// These tests save the calendar slowly, while the real main starts or runs.
+import io
+import tasks
+import server/scenarios { main_host, remove_file, start_command, wait, write_file }
+import ./studio { bookings, delivered, in_studio, run_once, upload, watching }
+
+with scenarios
+
+const first_set = "maya/elm/set-000001: A1 A2 A3"
+
+// Cut here, the calendar is still well formed, but gives elm to an editor called ma.
+const inside_maya = bookings.cut_text("maya").0.size + 2
+
+// Writes the calendar's first bytes, and keeps it open for a while before writing the rest.
+fn save_with_stall(first: Int, stall: Duration) {
+  main_host().run_function(() => {
+    {
+      file = io.open_to_write("bookings.csv")
+      file.resize(first)
+      _ = tasks.sleep(stall)
+      file.add(bookings[first..])
+    } catch e {
+      panic("it can't be saved: {e}")
+    }
+  })
+}
+
+test "a calendar isn't read while its writer has it open" {
+  in_studio(() => {
+    upload("one", "d1@0 n2@1 b3@2")
+    process = start_command(watching)
+    wait(10s)
+    save_with_stall(inside_maya, 30s)
+    wait(10s)
+    expect delivered() == [first_set]
+    process.signal(:term)
+  })
+}
+
+test "the watcher waits at the start for a calendar that stops in the middle of a line" {
+  in_studio(() => {
+    upload("one", "d1@0 n2@1 b3@2")
+    write_file("bookings.csv", bookings.cut_text("10:00").0)
+    process = start_command(watching)
+    wait(3s)
+    write_file("bookings.csv", bookings)
+    wait(10s)
+    expect delivered() == [first_set]
+    process.signal(:term)
+  })
+}
+
+test "a calendar that was half saved at the start doesn't count as the last good one" {
+  in_studio(() => {
+    upload("one", "d1@0 n2@1 b3@2")
+    _ = run_once()
+    write_file("bookings.csv", bookings[..inside_maya])
+    process = start_command(watching)
+    wait(3s)
+    if each(true, false) { remove_file("bookings.csv") } else { write_file("bookings.csv", "junk") }
+    wait(10s)
+    expect delivered() == [first_set] and process.exit_code() == 2
+  })
+}
