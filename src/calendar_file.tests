@@ -62,3 +62,39 @@ test "a calendar that was half saved at the start doesn't count as the last good
     expect delivered() == [first_set] and process.exit_code() == 2
   })
 }
+
+type Cut = Int where 0 <= it < bookings.size
+type Seconds = Int where 2 <= it <= 20
+type Ending = whole | faulty | removed
+
+test "no part of a calendar is acted on, wherever its save stalls and however that ends" (
+  cut: Cut,
+  stall: Seconds,
+  starts_meanwhile: Bool,
+  ending: Ending,
+) {
+  set_time_limit(120s)
+  in_studio(() => {
+    upload("one", "d1@0 n2@1 b3@2")
+    (process, _) = tasks.all(
+      () => {
+        if starts_meanwhile { wait(11s) }
+        start_command(watching)
+      },
+      () => {
+        wait(10s)
+        save_with_stall(cut, Duration.from_seconds(stall))
+        if ending is :faulty { write_file("bookings.csv", "junk") }
+        if ending is :removed { remove_file("bookings.csv") }
+      },
+    )
+
+    wait(10s)
+    if starts_meanwhile and ending is not :whole {
+      expect delivered().is_empty() and process.exit_code() == 2
+    } else {
+      expect delivered() == [first_set] and process.exit_code() is none
+      process.signal(:term)
+    }
+  })
+}
