@@ -29,6 +29,7 @@
 - A delivered set follows changes to its booking, and moves to another that comes to be nearer. It stays put if a second booking only ties with its own, as when both cover its time.
 - If a booking is removed from the calendar, its sets stay delivered, unless another booking covers their time.
 - A calendar that's faulty or missing stops the watcher from starting. If it turns so later, the last good one holds.
+- While a program has the calendar open for writing, as a spreadsheet may until it's closed, the last good one holds, and that's reported. This isn't noticed if `--calendar` names a link.
 - If the calendar is still being saved at the start, the watcher waits for it, and `--once` does nothing and exits with 1.
 - `--gap` and `--slack` apply to all the images on record, so changing them can withdraw old sets.
 - A file isn't taken while a program has it open for writing. Linux only tells that to the file's owner or root, on a local disk.

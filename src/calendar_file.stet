@@ -1,30 +1,50 @@
 // Follows the calendar's file. While that's being saved, or is faulty, the last good version holds.
 import io
+import system
 import zone { Zone }
 import ./calendar { Calendar }
 import ./inbox { Problem, Settling }
 
 pub type CalendarFile {
-  pub readonly bookings: Calendar,
+  // This is none until a version has settled.
+  pub readonly bookings: Calendar? = none,
   pub readonly problem: Problem? = none,
-  // The version that's read at the start may be half saved, so it's only used as a last resort.
-  pub readonly is_ready: Bool = false,
   path: Path,
   settling: Settling,
+}
+
+// The file is missing or faulty, and there's no earlier version to go on with.
+pub data NoCalendar { message: Text }
+
+pub NoCalendar is Shown {
+  fn text(self) -> LogLine { system.unquoted_line(@message) }
+}
+
+data StillOpen {}
+
+StillOpen is Shown {
+  fn text(self) -> LogLine { "a program has the file open for writing" }
 }
 
 const name = "calendar"
 
 pub fn CalendarFile.open(path: Path, settle: Duration, local: Zone) -> CalendarFile {
-  bookings = calendar.parse(io.read_text(path), local)
-  CalendarFile { bookings, path, settling: Settling(settle) }
+  var file = CalendarFile { path, settling: Settling(settle) }
+  _ = file.refresh(local)
+  file
 }
 
 // Returns whether the bookings or the problem may have changed.
 pub fn CalendarFile.refresh(edit self, local: Zone) -> Bool {
   @reload(local) catch e {
-    @is_ready = true
-    problem = Problem { subject: "using the last good calendar", message: "{e}" }
+    if @bookings is none and e is not StillOpen(_) { fail NoCalendar { message: "{e}" } }
+    subject = if @bookings is none {
+      "waiting for the calendar"
+    } else {
+      "using the last good calendar"
+    }
+
+    problem = Problem { subject, message: "{e}" }
     replace(edit @problem, problem) != problem
   }
 }
@@ -35,10 +55,10 @@ fn CalendarFile.reload(edit self, local: Zone) -> Bool {
   settled = @settling.settled(name) else return false
   if not has_news and @problem is none { return false }
 
+  if io.is_open_for_writing(@path) == true { fail StillOpen {} }
   text = file.read_all().into_text() else fail file.error(:not_utf8)
   if file.stat() != settled { return false }
   @bookings = calendar.parse(text, local)
   @problem = none
-  @is_ready = true
   true
 }

@@ -33,6 +33,7 @@ test "a calendar isn't read while its writer has it open" {
     save_with_stall(inside_maya, 30s)
     wait(10s)
     expect delivered() == [first_set]
+    expect process.stderr().count("last good calendar: a program has the file open") == 1
     process.signal(:term)
   })
 }

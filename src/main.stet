@@ -4,6 +4,7 @@ import error
 import io
 import system
 import zone
+import ./calendar_file { NoCalendar }
 import ./editors
 import ./ledger
 import ./watcher { Settings, Watcher }
@@ -58,11 +59,14 @@ fn main() -> u8 {
   options = cli.read<Options>("exposures") catch e { return cli.report(e) }
   var running = start(options) catch e { return io.report(2, "exposures: {e}") }
   if not options.once {
-    running.run()
+    running.run() catch e { return io.report(2, "exposures: {e}") }
     return 0
   }
 
-  failures = running.run_once() catch e { return io.report(1, "exposures: {e}") }
+  failures = running.run_once() catch e {
+    return io.report(if e is NoCalendar(_) { 2 } else { 1 }, "exposures: {e}")
+  }
+
   for failure in failures { Log.line("exposures: {failure}") }
   if failures.is_empty() { 0 } else { 1 }
 }

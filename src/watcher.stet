@@ -5,6 +5,7 @@ import io
 import tasks
 import zone { Zone }
 import ./brackets
+import ./calendar { Calendar }
 import ./calendar_file { CalendarFile }
 import ./editors
 import ./inbox { Problem, Settling }
@@ -38,15 +39,14 @@ pub fn Watcher.start(take settings: Settings) -> Watcher {
 
 // Deals with the files that are there now, and returns the work that couldn't be done.
 pub fn Watcher.run_once(edit self) -> List<Problem> {
-  _ = @calendar.refresh(@settings.local)
   _ = @look()
   _ = tasks.sleep(@settings.settle)
   _ = @calendar.refresh(@settings.local)
-  if not @calendar.is_ready {
-    return [Problem { subject: "the calendar", message: "it's still being saved" }]
-  }
+  look = @look()
+  bookings = @calendar.bookings
+    else return [Problem { subject: "the calendar", message: "it's still being saved" }]
 
-  @pass(@look())
+  @pass(look, bookings)
 }
 
 // Runs until the process is stopped, which is safe at any point.
@@ -102,22 +102,25 @@ fn Watcher.look(edit self) -> Look {
 
 fn Watcher.catch_up(edit self, needs_pass: Bool) -> List<Problem> {
   look = @look()
-  if not @calendar.is_ready { return [] }  // Its settling will call for a pass.
-  if needs_pass or look.has_news or not look.unreadable.is_empty() { @pass(look) } else { [] }
+  bookings = @calendar.bookings else return @calendar_problems()  // Its settling calls for a pass.
+  has_work = needs_pass or look.has_news or not look.unreadable.is_empty()
+  if has_work { @pass(look, bookings) } else { [] }
+}
+
+fn Watcher.calendar_problems(self) -> List<Problem> {
+  if @calendar.problem is some(problem) { [problem] } else { [] }
 }
 
 // Returns the work that couldn't be done.
-fn Watcher.pass(self, look: Look) -> List<Problem> {
+fn Watcher.pass(self, look: Look, bookings: Calendar) -> List<Problem> {
   local = @settings.local
   var state = @store.load()
   taken = Intake { folder: look.folder, files: @files, store: @store, local }.run(edit state)
   if taken.has_changed_state { @store.save(state) }
 
-  var failures = look.unreadable + taken.failures
-  if @calendar.problem is some(problem) { failures.push(problem) }
-
+  var failures = look.unreadable + taken.failures + @calendar_problems()
   grouped = brackets.group(state.catalog.all(), @settings.gap)
-  work = plan.make(grouped, @calendar.bookings, state.ledger, @settings.slack)
+  work = plan.make(grouped, bookings, state.ledger, @settings.slack)
   editors.withdraw(@store, edit state, work.withdrawals, edit failures)
   editors.deliver(@store, edit state, work.deliveries, local, edit failures)
   lists.save(@store.out, work, failures + taken.problems, local)
