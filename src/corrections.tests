@@ -1,6 +1,8 @@
 // Tests that a correction lasts, whatever is uploaded after it.
 import server/scenarios { read_file, write_file }
-import ./studio { delivered, in_studio, run_once, upload }
+import ./records { Exposure }
+import ./samples { shots }
+import ./studio { delivered, in_studio, run_once, upload, upload_image }
 
 with scenarios
 
@@ -46,5 +48,59 @@ test "the rest of an image doesn't undo a correction to its record" {
     expect run_once() == ""
     expect read_file("out/problems.txt")
       == "again/IMG_3.JPG: this record came earlier, and has since been corrected\n"
+  })
+}
+
+type FrameIndex = Int where 0 <= it < 3
+type Change = pixels | camera | counter | time | exposure(Exposure)
+
+// Uploads the card, and then each of these corrections in turn.
+fn take_and_correct(changes: [(FrameIndex, Change)]) {
+  upload("one", card)
+  _ = run_once()
+  var records = shots(card).map(image => image.record)
+  var contents = records.map(record => "A{record.counter}")
+  for number, (index, change) in changes {
+    edit record = records[index]
+    edit pixels = contents[index]
+    match change {
+      :pixels => pixels = "{number}-{pixels}"
+      :camera => record.camera = "B"
+      :counter => record.counter += 10
+      :time => record.time += 1s
+      :exposure(exposure) => record.exposure = exposure
+    }
+
+    upload_image("in/corrections/{number}", pixels, record)
+    _ = run_once()
+  }
+}
+
+fn expect_no_work() {
+  incomplete = read_file("out/incomplete.txt")
+  expect run_once() == "" and read_file("out/incomplete.txt") == incomplete
+}
+
+type Repeat = whole | cut_short | zero_filled | cut_short_correction | overwritten
+
+test "whatever was corrected, and however the card comes again, it makes no work" (
+  changes: [(FrameIndex, Change); 3],
+  repeats: [Repeat; 3],
+) {
+  set_time_limit(120s)
+  in_studio(() => {
+    take_and_correct(changes)
+    for index, image in shots(card) {
+      record = image.record
+      match repeats[index] {
+        :whole => upload_image("in/again/{index}", "A{record.counter}", record)
+        :cut_short => upload_image("in/again/{index}", "A", record)
+        :zero_filled => upload_image("in/again/{index}", "A\0", record)
+        :cut_short_correction => upload_image("in/corrections/again/{index}", "A", record)
+        :overwritten => write_file("in/one/IMG_{record.counter}.JPG", "another house {index}")
+      }
+    }
+
+    expect_no_work()
   })
 }
