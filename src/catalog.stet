@@ -43,6 +43,23 @@ pub fn Catalog.judge(self, image: Image) -> Verdict {
   :other_contents(@images.get(digest) else panic("each frame's image is in the catalog"))
 }
 
+// Returns the other images that have this one's frame, or once had its record.
+pub fn Catalog.rivals(self, image: Image) -> List<Digest> {
+  var found = @former_holders(image.record)
+  if @by_frame.get(image.frame()) is some(current) { found.push_unique(current) }
+  found.filter(digest => digest != image.digest)
+}
+
+// Returns the images that once had this record, unless one of any format still has it.
+pub fn Catalog.corrected_from(self, record: Record) -> List<Digest> {
+  former = @former_holders(record)
+  if former.is_empty() or @images.any((_, image) => image.record == record) { [] } else { former }
+}
+
+fn Catalog.former_holders(self, record: Record) -> List<Digest> {
+  @replaced.filter_map(((digest, held)) => if held == record { digest } else { none })
+}
+
 // Adds an image, in place of any that it contradicts.
 pub fn Catalog.put(edit self, image: Image) {
   claim @has(image)

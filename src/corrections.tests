@@ -51,6 +51,17 @@ test "the rest of an image doesn't undo a correction to its record" {
   })
 }
 
+test "a part doesn't replace a whole image just because another was cut to the same bytes" {
+  in_studio(() => {
+    upload("one", "{card} d4@60")
+    write_file("in/one/IMG_4.JPG", "A")
+    _ = run_once()
+    upload("corrections", "b3@2")
+    write_file("in/corrections/IMG_3.JPG", "A")
+    expect_no_work()
+  })
+}
+
 type FrameIndex = Int where 0 <= it < 3
 type Change = pixels | camera | counter | time | exposure(Exposure)
 

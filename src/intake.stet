@@ -61,11 +61,11 @@ pub fn Intake.run(self, edit state: State) -> Outcome {
 fn Intake.examine(self, upload: Upload, edit state: State, edit outcome: Outcome) {
   image = Stamp(@files.settled(upload.image) else return)
   record = Stamp(@files.settled(upload.record) else return)
-  is_known =
-    state.examined.get(upload.image) is some(last) and last.image == image and last.record == record
-  if not is_known {
+  last = copy state.examined.get(upload.image)
+  has_same_record = last?.record == record
+  if not (has_same_record and last?.image == image) {
     var refusal: Text? = none
-    @take_in(upload, edit state.catalog) catch Refused(e) { refusal = e.message }
+    @take_in(upload, has_same_record, edit state.catalog) catch Refused(e) { refusal = e.message }
     if upload.is_correction() and refusal is none { forget_refusals(edit state.examined) }
     state.examined[upload.image] = Examined { image, record, refusal }
     outcome.has_changed_state = true
@@ -82,7 +82,8 @@ fn forget_refusals(edit examined: Map<Text, Examined>) {
   examined.retain((path, upload) => upload.refusal is none or inbox.is_in_corrections(path))
 }
 
-fn Intake.take_in(self, upload: Upload, edit known: Catalog) {
+// `has_same_record` says that the image's file has changed, but its record's hasn't.
+fn Intake.take_in(self, upload: Upload, has_same_record: Bool, edit known: Catalog) {
   // An image's copy is on the disk before the catalog names it.
   claim before Catalog.put(_, added) { Intake.keep_copy(digest: added.digest) returned _ }
 
@@ -93,6 +94,17 @@ fn Intake.take_in(self, upload: Upload, edit known: Catalog) {
   }
 
   if not @is_wanted(upload, known.judge(image)) { return }
+  if known.rivals(image).any(digest => @compare(upload, digest) is :part) {
+    fail Refused { message: "this is only a part of an image that came earlier" }
+  }
+
+  // An unrelated image that arrives together with a corrected record may be its rightful owner.
+  for digest in known.corrected_from(image.record) {
+    if not upload.is_correction() and (has_same_record or @compare(upload, digest) is :whole) {
+      fail Refused { message: "this record came earlier, and has since been corrected" }
+    }
+  }
+
   @keep_copy(upload.image, image.digest)
   known.put(image)
 }
@@ -110,18 +122,24 @@ fn Intake.is_wanted(self, upload: Upload, verdict: Verdict) -> Bool {
     :replaced | :other_record(_) if upload.is_correction() => true
     :replaced => fail Refused { message: "this image came earlier, and has since been replaced" }
     :other_record(kept) => fail Refused { message: "this image came earlier as {@describe(kept)}" }
-    :other_contents(kept) => {
-      uploaded = @folder.open(upload.image)
-      original = @store.out.open(store.original(kept.digest))
-      if is_unfinished_copy(uploaded, of: original) {
-        if not upload.is_correction() { return false }
-        fail Refused { message: "this is only a part of {@describe(kept)}" }
-      }
-
-      if upload.is_correction() or is_unfinished_copy(original, of: uploaded) { return true }
-      fail Refused { message: "a different image came earlier as {@describe(kept)}" }
+    :other_contents(kept) => match @compare(upload, kept.digest) {
+      :whole => true
+      :part if not upload.is_correction() => false
+      :part => fail Refused { message: "this is only a part of {@describe(kept)}" }
+      :unrelated if upload.is_correction() => true
+      :unrelated => fail Refused { message: "a different image came earlier as {@describe(kept)}" }
     }
   }
+}
+
+// What an upload is to an image that came earlier.
+type Likeness = part | whole | unrelated
+
+fn Intake.compare(self, upload: Upload, earlier: Digest) -> Likeness {
+  uploaded = @folder.open(upload.image)
+  original = @store.out.open(store.original(earlier))
+  if is_unfinished_copy(uploaded, of: original) { return :part }
+  if is_unfinished_copy(original, of: uploaded) { :whole } else { :unrelated }
 }
 
 fn Intake.keep_copy(self, name: Str, digest: Digest) {

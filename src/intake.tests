@@ -71,6 +71,15 @@ test "a whole image wins over an interrupted upload of it, whichever comes first
   expect kept() == [whole]
 }
 
+test "a frame's second format is taken after its first has been completed" {
+  upload("1", each("kit", "\0\0\0"), 1)
+  io.save("in/1.nef", "")
+  _ = take_all()
+  io.save("in/1.jpg", "kitchen")
+  io.save("in/1.nef", "raw kitchen")
+  expect refusals().is_empty() and kept() == ["kitchen", "raw kitchen"]
+}
+
 test "a refusal is reported until the upload is mended" {
   upload("1", "", 1)
   expect refusals() == ["the image is empty"] and refusals() == ["the image is empty"]
