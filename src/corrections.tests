@@ -2,7 +2,7 @@
 import server/scenarios { read_file, write_file }
 import ./records { Exposure }
 import ./samples { shots }
-import ./studio { delivered, in_studio, run_once, upload, upload_image }
+import ./studio { delivered, files_below, in_studio, remove_folder, run_once, upload, upload_image }
 
 with scenarios
 
@@ -59,6 +59,29 @@ test "a part doesn't replace a whole image just because another was cut to the s
     upload("corrections", "b3@2")
     write_file("in/corrections/IMG_3.JPG", "A")
     expect_no_work()
+  })
+}
+
+// Takes the inbox away, and then puts back a copy of it.
+fn restore_inbox(meanwhile: fn()) {
+  backup = files_below("in").map(path => (path, read_file(path) else panic("it was listed")))
+  remove_folder("in")
+  write_file("in/.keep", "")
+  meanwhile()
+  for (path, contents) in backup { write_file(path, contents) }
+}
+
+test "an inbox that's restored from a copy doesn't bring back the older of two corrections" {
+  in_studio(() => {
+    upload("one", card)
+    for attempt in ["first try", "better"] {
+      upload("corrections/{attempt}", "b3@2")
+      write_file("in/corrections/{attempt}/IMG_3.JPG", attempt)
+      _ = run_once()
+    }
+
+    restore_inbox(() => {})
+    expect run_once() == "" and delivered() == ["maya/elm/set-000002: A1 A2 better"]
   })
 }
 
