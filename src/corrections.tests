@@ -1,5 +1,5 @@
 // Tests that a correction lasts, whatever is uploaded after it.
-import server/scenarios { read_file, write_file }
+import server/scenarios { read_file, remove_file, write_file }
 import ./records { Exposure }
 import ./samples { shots }
 import ./studio { delivered, files_below, in_studio, remove_folder, run_once, upload, upload_image }
@@ -135,6 +135,19 @@ test "whatever was corrected, and however the card comes again, it makes no work
       }
     }
 
+    expect_no_work()
+  })
+}
+
+test "whatever was corrected, the same inbox makes no work when it comes again" (
+  changes: [Change; 4],
+  is_seen_empty: Bool,
+) {
+  set_time_limit(120s)
+  in_studio(() => {
+    take_and_correct(changes.map(change => (FrameIndex(2), change)))
+    remove_file("in/corrections/3.JPG")  // The last correction has to outlast its file.
+    restore_inbox(() => if is_seen_empty { expect_no_work() })
     expect_no_work()
   })
 }
