@@ -35,6 +35,7 @@
 - A file isn't taken while a program has it open for writing. Linux only tells that to the file's owner or root, on a local disk.
 - An upload that was cut short and closed can't be told from a whole one, and may be delivered. The whole image then replaces it, and is never replaced by a part. A correction that's a part of the image on record is listed as a problem.
 - After a correction, the refused uploads that are still in the inbox, outside corrections/, are judged again. Of two corrections to one image, the one that's taken last wins.
+- A correction is made once, however often its files are written again. To go back to it, put it under another name or folder in corrections/.
 - An image that a correction has displaced only comes back as a correction. So does its old record with the rest of that image, or with another that's copied over its file. A part of it is always refused.
 - An empty image, or a record of over 16 MiB, is listed as a problem.
 - In the inbox, links, hidden names and names that end in ~ are ignored. So are the extensions part, partial, filepart, crdownload, tmp, xmp, thm, ctg, wav, db and ini.

@@ -65,7 +65,7 @@ fn Intake.examine(self, upload: Upload, edit state: State, edit outcome: Outcome
   has_same_record = last?.record == record
   if not (has_same_record and last?.image == image) {
     var refusal: Text? = none
-    @take_in(upload, has_same_record, edit state.catalog) catch Refused(e) { refusal = e.message }
+    @take_in(upload, has_same_record, edit state) catch Refused(e) { refusal = e.message }
     if upload.is_correction() and refusal is none { forget_refusals(edit state.examined) }
     state.examined[upload.image] = Examined { image, record, refusal }
     outcome.has_changed_state = true
@@ -83,15 +83,24 @@ fn forget_refusals(edit examined: Map<Text, Examined>) {
 }
 
 // `has_same_record` says that the image's file has changed, but its record's hasn't.
-fn Intake.take_in(self, upload: Upload, has_same_record: Bool, edit known: Catalog) {
-  // An image's copy is on the disk before the catalog names it.
-  claim before Catalog.put(_, added) { Intake.keep_copy(digest: added.digest) returned _ }
-
+fn Intake.take_in(self, upload: Upload, has_same_record: Bool, edit state: State) {
   image = Image {
     record: @read_record(upload.record),
     digest: @digest(upload.image),
     format: upload.format,
   }
+
+  if state.corrections.get(upload.image) == image and state.catalog.judge(image) is not :duplicate {
+    fail Refused { message: "this correction was made earlier, and has since been replaced" }
+  }
+
+  @add(upload, image, has_same_record, edit state.catalog)
+  if upload.is_correction() { state.corrections[upload.image] = image }
+}
+
+fn Intake.add(self, upload: Upload, image: Image, has_same_record: Bool, edit known: Catalog) {
+  // An image's copy is on the disk before the catalog names it.
+  claim before Catalog.put(_, added) { Intake.keep_copy(digest: added.digest) returned _ }
 
   if not @is_wanted(upload, known.judge(image)) { return }
   if known.rivals(image).any(digest => @compare(upload, digest) is :part) {

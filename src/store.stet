@@ -6,7 +6,7 @@ import io
 import sha256
 import system
 import ./catalog { Catalog }
-import ./images { Digest }
+import ./images { Digest, Image }
 import ./ledger { Ledger }
 
 pub const editors_folder = "editors"
@@ -22,6 +22,8 @@ pub data State {
   ledger: Ledger,
   // The uploads that are still in the inbox and needn't be read again, by their images' paths.
   examined: Map<Text, Examined>,
+  // The last correction that each path has made, even if its files have gone.
+  corrections: Map<Text, Image> = Map(),
 }
 
 State is Bytes { is_saved = true }
