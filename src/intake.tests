@@ -101,6 +101,17 @@ test "an image that changes after it has settled is left for later" {
   expect kept().is_empty()
 }
 
+test "an image that doesn't fit on the disk doesn't hide or hold up the ones after it" {
+  upload("1", "a film".repeat(5000), 1)
+  upload("2", "a longer film".repeat(5000), 2)
+  upload("3", "kitchen", 3)
+  upload("4", "", 4)
+  Fs.free_bytes = 20_000
+  outcome = take_all()
+  expect outcome.failures.map(failure => failure.subject) == ["1.jpg", "2.jpg"]
+  expect outcome.problems.map(problem => problem.subject) == ["4.jpg"] and kept() == ["kitchen"]
+}
+
 test "a state that's damaged or lost isn't taken for an empty one" {
   opened = Store.open("out")
   io.make_folders("out/editors")
