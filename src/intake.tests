@@ -1,3 +1,4 @@
+import file_details
 import system { FakeDisk }
 
 with Fs, Disk, FileInfo, FileControl = FakeDisk.new()
@@ -110,6 +111,25 @@ test "an image that doesn't fit on the disk doesn't hide or hold up the ones aft
   outcome = take_all()
   expect outcome.failures.map(failure => failure.subject) == ["1.jpg", "2.jpg"]
   expect outcome.problems.map(problem => problem.subject) == ["4.jpg"] and kept() == ["kitchen"]
+}
+
+type Units = Int where 0 <= it <= 20
+data Offer { size: Units, is_unreadable: Bool }
+
+test "each upload is taken or else named, however little room there is" (
+  offers: [Offer; 5],
+  room: Units,
+) {
+  contents = List.filled_by(5, index => "{index}".repeat(10_000 * offers[index].size))
+  for index, pixels in contents {
+    upload("{index}", pixels, index)
+    if offers[index].is_unreadable { file_details.chmod("in/{index}.jpg", 0) }
+  }
+
+  Fs.free_bytes = 10_000 * room + 5000  // No image fits in the last part, but the state does.
+  outcome = take_all()
+  named = (outcome.failures + outcome.problems).map(problem => problem.subject)
+  for index, pixels in contents { expect kept().has(pixels) != named.has("{index}.jpg") }
 }
 
 test "a state that's damaged or lost isn't taken for an empty one" {
