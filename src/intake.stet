@@ -25,6 +25,8 @@ pub data Outcome {
   problems: List<Problem> = [],
   // What's worth trying again.
   failures: List<Problem> = [],
+  // The size of the smallest image that the disk had no room for.
+  unfit_size: Int? = none,
 }
 
 // The upload is no use as it is.
@@ -32,6 +34,9 @@ data Refused { message: Text }
 
 // The upload is being written after all.
 data Unsettled {}
+
+// The upload isn't worth reading until the disk has more room.
+data NoRoom {}
 
 pub fn Intake.run(self, edit state: State) -> Outcome {
   var pairing = inbox.pair(@files.names())
@@ -45,11 +50,14 @@ pub fn Intake.run(self, edit state: State) -> Outcome {
     @examine(upload, edit state, edit outcome) catch e {
       message = match e {
         Unsettled(_) => "it's still being written"
+        NoRoom(_) => "there's no room for it in the output folder"
         io.Error(cause) => cause.unquoted()
       }
 
       outcome.failures.push(Problem { subject: upload.image, message })
-      if e is io.Error { reason: :full, .. } { break }
+      if e is io.Error { reason: :full, .. } {
+        outcome.unfit_size = @files.settled(upload.image)?.size
+      }
     }
   }
 
@@ -64,6 +72,7 @@ fn Intake.examine(self, upload: Upload, edit state: State, edit outcome: Outcome
   last = copy state.examined.get(upload.image)
   has_same_record = last?.record == record
   if not (has_same_record and last?.image == image) {
+    if outcome.unfit_size is some(unfit) and image.size >= unfit { fail NoRoom {} }
     var refusal: Text? = none
     @take_in(upload, has_same_record, edit state) catch Refused(e) { refusal = e.message }
     if upload.is_correction() and refusal is none { forget_refusals(edit state.examined) }
