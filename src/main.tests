@@ -247,6 +247,18 @@ test "a calendar that's half saved as the program starts withdraws nothing" {
   })
 }
 
+test "a set names the one that it replaces, even if all three images were cut short" {
+  in_studio(() => {
+    upload("one", "d11@0 n12@1 b13@2")
+    for at, start in ["A", "A1", "A\0"] { write_file("in/one/IMG_{11 + at}.JPG", start) }
+    _ = run_once()
+    upload("one", "d11@0 n12@1 b13@2")
+    _ = run_once()
+    expect read_file("out/editors/maya/elm/set-000002/set.txt")?.lines().last()
+      == "replaces: set-000001"
+  })
+}
+
 test "--gap is the longest pause within a set, and is 10s unless it's given" {
   (option, longest) = each(("", 10), ("--gap 3s", 3), ("--gap 1m", 60))
   in_studio(() => {
