@@ -30,7 +30,26 @@ test "a replacement waits until the withdrawal is finished, and other sets don't
   expect ledger.deliver(bracket_of(shots("d7@60 n8@61 b9@62")))?.number == 2
 
   ledger.finish_withdrawal(1)
-  expect ledger.deliver(replacement) is some(set)
-    and set.number == 3
-    and set.replaces.has(1) == shares_images
+  expect ledger.deliver(replacement) is some(set) and set.number == 3 and set.replaces == [1]
+}
+
+type Change = nothing | contents | time
+
+test "a replacement names just the set before it, however its images changed" (
+  rounds: [[Change; 3]; 6],
+) {
+  var ledger = Ledger.new(), view = shots("d1@0 n2@3 b3@6")
+  _ = ledger.deliver(bracket_of(shots("d1@0 n2@3 b3@6", "B")))
+  _ = ledger.deliver(bracket_of(view))
+  for round, changes in rounds {
+    for index, change in changes {
+      if change is :contents { view[index].digest = [u8(3 * round + index); 32] }
+      if change is :time { view[index].record.time += 100ms }
+    }
+
+    last = round + 2
+    ledger.begin_withdrawal(last, :regrouped)
+    ledger.finish_withdrawal(last)
+    expect ledger.deliver(bracket_of(view))?.replaces == [last]
+  }
 }
