@@ -3,7 +3,7 @@
 import bytes { Bytes }
 import ./brackets { Bracket }
 import ./calendar { Appointment }
-import ./images { Digest, Image }
+import ./images { Digest, Frame, Image }
 
 pub type SetNumber = Int
 
@@ -27,6 +27,8 @@ pub type Ledger {
   pub readonly withdrawing: Map<SetNumber, Reason> = Map(),
   // The last set that each image was in, which may since have been withdrawn.
   latest_set: Map<Digest, SetNumber> = Map(),
+  // The same for each frame, since an image can be replaced by a better copy.
+  latest_by_frame: Map<Frame, SetNumber> = Map(),
   next_number: SetNumber = 1,
 }
   claim every number, set in @sets { number < @next_number and set.bracket.is_complete() }
@@ -98,6 +100,13 @@ spec fn Ledger.holds_up(self, image: Image) -> Bool {
   }
 }
 
+// Returns the last sets that had these images, or other copies of their frames.
+fn Ledger.predecessors(self, bracket: Bracket) -> List<SetNumber> {
+  by_contents = bracket.images.filter_map(image => @latest_set.get(image.digest))
+  by_frame = bracket.images.filter_map(image => @latest_by_frame.get(image.frame()))
+  Set.of(by_contents + by_frame).keys().sorted()
+}
+
 // Describes the next delivery, or returns none if a withdrawal has to be finished first.
 pub fn Ledger.draft(self, bracket: Bracket, appointment: Appointment) -> Delivery? {
   require bracket.is_complete()
@@ -108,9 +117,7 @@ pub fn Ledger.draft(self, bracket: Bracket, appointment: Appointment) -> Deliver
   claim (result is none) == any image in bracket.images { @holds_up(image) }
 
   if bracket.images.any(image => not @is_free(image) or @is_being_withdrawn(image)) { return none }
-  var replaces = bracket.images.filter_map(image => @latest_set.get(image.digest)).sorted()
-  replaces.dedup()
-  Delivery { number: @next_number, appointment, bracket, replaces }
+  Delivery { number: @next_number, appointment, bracket, replaces: @predecessors(bracket) }
 }
 
 spec fn Ledger.differs_only_in(self, number: SetNumber, earlier: Ledger) -> Bool {
@@ -137,6 +144,7 @@ pub fn Ledger.add(edit self, set: Delivery) {
     }
 
     @latest_set[image.digest] = set.number
+    @latest_by_frame[image.frame()] = set.number
   }
 
   @sets[set.number] = set
