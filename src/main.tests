@@ -259,6 +259,22 @@ test "a set names the one that it replaces, even if all three images were cut sh
   })
 }
 
+test "a set that's corrected after its booking was cleared doesn't go to the next house" {
+  in_studio(() => {
+    next_house = "ash,a,2027-01-08 11:10,2027-01-08 12:00,raj"
+    write_file("bookings.csv", "{bookings}\n{next_house}")
+    upload("one", "d1@3000 n2@3001 b3@3002")
+    _ = run_once()
+    write_file("bookings.csv", "{bookings.lines()[0]}\n{next_house}")
+    upload("corrections", "b3@3003")
+    expect run_once() == "withdrew editors/maya/elm/set-000001\n" and run_once() == ""
+    expect read_file("out/unassigned.txt") == "2027-01-08 10:50:00 A jpg #1 #2 #3 (no booking)\n"
+
+    write_file("bookings.csv", "{bookings}\n{next_house}")
+    expect run_once() == "delivered editors/maya/elm/set-000002\n"
+  })
+}
+
 test "--gap is the longest pause within a set, and is 10s unless it's given" {
   (option, longest) = each(("", 10), ("--gap 3s", 3), ("--gap 1m", 60))
   in_studio(() => {
