@@ -42,26 +42,43 @@ fn Diary.places(self, set: [Image], slack: Duration) -> List<Text> {
   Set.of(nearest.map(line => "{@editors[Int(line.booking)]}/{line.booking}")).keys()
 }
 
+fn Diary.lists(self, place: Str) -> Bool {
+  @lines.any(line => line is some(listed) and place.ends_with("/{listed.booking}"))
+}
+
 fn Diary.lets_stay(self, set: [Image], place: Str) -> Bool {
-  is_listed = @lines.any(line => line is some(listed) and place.ends_with("/{listed.booking}"))
-  if is_listed { @places(set, 30m).has(place) } else { @places(set, 0s).is_empty() }
+  if @lists(place) { @places(set, 30m).has(place) } else { @places(set, 0s).is_empty() }
 }
 
 pub data Model {
   places: Map<List<Image>, Text> = Map(),
   incomplete: List<List<Image>> = [],
   unassigned: List<List<Image>> = [],
+  // Where each image has ever been sent, oldest first.
+  sent: List<(Image, Text)> = [],
+}
+
+fn Model.slack(self, set: [Image], diary: Diary) -> Duration {
+  for image in set {
+    same_contents = @sent.last_where(((other, _)) => other.digest == image.digest)
+    same_frame = @sent.last_where(((other, _)) => other.frame() == image.frame())
+    if same_contents is some((_, place)) and not diary.lists(place) { return 0s }
+    if same_frame is some((_, place)) and not diary.lists(place) { return 0s }
+  }
+
+  30m
 }
 
 // Returns how things should stand after a pass over these sets.
 pub fn Model.next(self, sets: [List<Image>], diary: Diary) -> Model {
-  var next = Model {}
+  var next = Model { sent: @sent }
   for set in sets {
     if set.size < 3 {
       next.incomplete.push(set)
     } else if @places.get(set) is some(place) and diary.lets_stay(set, place) {
       next.places[set] = place
-    } else if diary.places(set, 30m) is [only] {
+    } else if diary.places(set, @slack(set, diary)) is [only] {
+      next.sent += set.map(image => (image, only))
       next.places[set] = only
     } else {
       next.unassigned.push(set)

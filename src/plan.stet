@@ -36,6 +36,13 @@ pub fn make(all: [Bracket], bookings: Calendar, delivered: Ledger, slack: Durati
   // An editor only gets a complete set, and never one that could be another appointment's.
   claim every delivery in result.deliveries { is_sure(delivery.0, delivery.1, bookings, slack) }
 
+  // Clearing a booking doesn't hand its images to an appointment that wasn't on at the time.
+  claim every delivery in result.deliveries {
+    if has_image_of_cleared_booking(delivery.0, bookings, delivered) {
+      bookings.was_at(delivery.1, delivery.0.camera(), delivery.0.time())
+    }
+  }
+
   var plan = Plan {}, still_grouped = Set<SetNumber>()
   for at, bracket in all {
     invariant plan.accounts_for(all[..at], bookings, delivered, slack)

@@ -32,6 +32,18 @@ spec fn is_sure(
   }
 }
 
+spec fn has_image_of_cleared_booking(
+  bracket: Bracket,
+  bookings: Calendar,
+  delivered: Ledger,
+) -> Bool {
+  any _, set in delivered.sets {
+    not bookings.has_booking(set.appointment.booking) and any image in bracket.images {
+      any held in set.bracket.images { held.digest == image.digest }
+    }
+  }
+}
+
 spec type Fate = stay | deliver | incomplete | unassigned
 
 spec fn fate(bracket: Bracket, bookings: Calendar, delivered: Ledger, slack: Duration) -> Fate {
