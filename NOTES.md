@@ -6,7 +6,7 @@
 - How late may an image be? With no limit given, the watcher keeps its copy of every image for good, so the output folder only grows, and abandoned attempts stay listed.
 - May a set be put together from a partial retake, such as dark, normal, normal, bright? Here it isn't, since the camera may have moved. Both halves are listed as incomplete.
 - Can the records say where a bracket begins? Without that, timing decides. A photographer who moves on faster than the frames of a slow view can get a set that mixes two views.
-- What if a set is regrouped or corrected after its booking has been cleared from the calendar? Here the replacement is matched afresh, so it waits, or goes to a neighboring appointment within the slack.
+- Can the calendar keep old bookings, or mark the canceled ones? One that's cleared looks like one that never took place, so a set that's first completed after that may go to a neighboring appointment within the slack. Clearing only some of a booking's lines withdraws their sets.
 
 ## What must always hold
 1. No image belongs to two sets.
@@ -27,7 +27,7 @@
 - A local time that the clocks skip or repeat takes the offset from before the change.
 - A set is matched by the time of its first frame. An appointment includes its start and not its end. Outside them all, the nearest within the slack wins, and a tie waits.
 - A delivered set follows changes to its booking, and moves to another that comes to be nearer. It stays put if a second booking only ties with its own, as when both cover its time.
-- If a booking is removed from the calendar, its sets stay delivered, unless another booking covers their time.
+- If a booking is removed from the calendar, its sets stay delivered, unless another booking covers their time. A set that replaces one of them gets no slack, so it waits until a booking covers it or the old one is put back.
 - A calendar that's faulty or missing stops the watcher from starting. If it turns so later, the last good one holds.
 - While a program has the calendar open for writing, as a spreadsheet may until it's closed, the last good one holds, and that's reported. This isn't noticed if `--calendar` names a link.
 - If the calendar is still being saved at the start, the watcher waits for it, and `--once` does nothing and exits with 1.

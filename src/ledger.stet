@@ -2,7 +2,7 @@
 // replacement can't be entered before then.
 import bytes { Bytes }
 import ./brackets { Bracket }
-import ./calendar { Appointment }
+import ./calendar { Appointment, Calendar }
 import ./images { Digest, Frame, Image }
 
 pub type SetNumber = Int
@@ -29,6 +29,7 @@ pub type Ledger {
   latest_set: Map<Digest, SetNumber> = Map(),
   // The same for each frame, since an image can be replaced by a better copy.
   latest_by_frame: Map<Frame, SetNumber> = Map(),
+  withdrawn_bookings: Map<SetNumber, Text> = Map(),
   next_number: SetNumber = 1,
 }
   claim every number, set in @sets { number < @next_number and set.bracket.is_complete() }
@@ -107,6 +108,39 @@ fn Ledger.predecessors(self, bracket: Bracket) -> List<SetNumber> {
   Set.of(by_contents + by_frame).keys().sorted()
 }
 
+// Whether the last set that had one of these images or frames was for a booking that has since left
+// the calendar.
+pub fn Ledger.has_lost_booking(self, bracket: Bracket, bookings: Calendar) -> Bool {
+  claim every _, set in @sets {
+    if shares_image(bracket, set.bracket) and not bookings.has_booking(set.appointment.booking) {
+      result
+    }
+  }
+
+  claim if result {
+    any image in bracket.images {
+      @latest_set.has(image.digest) or @latest_by_frame.has(image.frame())
+    }
+  }
+
+  bracket.images.any(image => {
+    @is_cleared(@latest_set.get(image.digest), bookings)
+      or @is_cleared(@latest_by_frame.get(image.frame()), bookings)
+  })
+}
+
+pub spec fn shares_image(one: Bracket, other: Bracket) -> Bool {
+  any image in one.images {
+    any held in other.images { held.digest == image.digest }
+  }
+}
+
+fn Ledger.is_cleared(self, set: SetNumber?, bookings: Calendar) -> Bool {
+  number = set else return false
+  if @sets.get(number) is some(held) { return not bookings.has_booking(held.appointment.booking) }
+  @withdrawn_bookings.get(number) is some(booking) and not bookings.has_booking(booking)
+}
+
 // Describes the next delivery, or returns none if a withdrawal has to be finished first.
 pub fn Ledger.draft(self, bracket: Bracket, appointment: Appointment) -> Delivery? {
   require bracket.is_complete()
@@ -164,5 +198,7 @@ pub fn Ledger.finish_withdrawal(edit self, number: SetNumber) {
   claim @differs_only_in(number, old self) and @next_number == old @next_number
 
   _ = @withdrawing.swap_remove(number)
-  _ = @sets.swap_remove(number)
+  if @sets.swap_remove(number) is some(set) {
+    @withdrawn_bookings[number] = set.appointment.booking
+  }
 }

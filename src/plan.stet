@@ -55,14 +55,16 @@ pub fn make(all: [Bracket], bookings: Calendar, delivered: Ledger, slack: Durati
       plan.withdrawals[set.number] = :rebooked
     }
 
-    found = bookings.find(bracket.camera(), bracket.time(), slack)
+    // With its own booking cleared, the nearest appointment would be another house.
+    reach = if delivered.has_lost_booking(bracket, bookings) { 0s } else { slack }
+    found = bookings.find(bracket.camera(), bracket.time(), reach)
     prove fate(bracket, bookings, delivered, slack) is not :stay
     prove if bracket.is_complete() and found is :booked(chosen) {
-      is_sure(bracket, chosen, bookings, slack)
+      is_sure(bracket, chosen, bookings, reach) and is_sure(bracket, chosen, bookings, slack)
     }
 
     prove every chosen: Appointment {
-      if is_sure(bracket, chosen, bookings, slack) { found.names(chosen) and found is :booked(_) }
+      if is_sure(bracket, chosen, bookings, reach) { found.names(chosen) and found is :booked(_) }
     }
 
     prove (fate(bracket, bookings, delivered, slack) is :deliver)

@@ -38,9 +38,7 @@ spec fn has_image_of_cleared_booking(
   delivered: Ledger,
 ) -> Bool {
   any _, set in delivered.sets {
-    not bookings.has_booking(set.appointment.booking) and any image in bracket.images {
-      any held in set.bracket.images { held.digest == image.digest }
-    }
+    ledger.shares_image(bracket, set.bracket) and not bookings.has_booking(set.appointment.booking)
   }
 }
 
@@ -55,7 +53,8 @@ spec fn fate(bracket: Bracket, bookings: Calendar, delivered: Ledger, slack: Dur
   }
 
   if stays { return :stay }
-  if any chosen: Appointment { is_sure(bracket, chosen, bookings, slack) } {
+  reach = if delivered.has_lost_booking(bracket, bookings) { 0s } else { slack }
+  if any chosen: Appointment { is_sure(bracket, chosen, bookings, reach) } {
     :deliver
   } else {
     :unassigned
