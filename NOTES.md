@@ -43,3 +43,4 @@
 - `--once` waits for the settling time once, and leaves a file that changed meanwhile for the next run.
 - A set that's withdrawn before it ever reached its editor gets no notice.
 - Only one watcher can use an output folder at a time.
+- It doesn't start if its state is damaged, or if there's an editors/ folder and no state. So make the editors' folders only after the first start.

@@ -58,6 +58,13 @@ pub fn Store.open(path: Path) -> Store {
   Store { out, _lock: lock }
 }
 
+// Fails if the state is lost or damaged. A new one is saved at once, so that it can't be taken for
+// lost later.
+pub fn Store.prepare(self) {
+  state = @load()
+  if not @out.exists(state_file) { @save(state) }
+}
+
 pub fn Store.load(self) -> State {
   saved = @out.read(state_file) catch io.Error { reason: :missing, .. } {
     // Starting afresh here would deliver everything a second time.

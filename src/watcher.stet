@@ -34,7 +34,9 @@ pub type Watcher { settings: Settings, store: Store, files: Settling, calendar: 
 
 pub fn Watcher.start(take settings: Settings) -> Watcher {
   calendar = CalendarFile.open(settings.calendar, settings.settle, settings.local)
-  Watcher { store: Store.open(settings.out), files: Settling(settings.settle), calendar, settings }
+  opened = Store.open(settings.out)
+  opened.prepare()
+  Watcher { store: opened, files: Settling(settings.settle), calendar, settings }
 }
 
 // Deals with the files that are there now, and returns the work that couldn't be done.
