@@ -151,3 +151,20 @@ test "whatever was corrected, the same inbox makes no work when it comes again" 
     expect_no_work()
   })
 }
+
+test "a correction mends an image that first came under another extension" {
+  in_studio(() => {
+    upload("mailed", "b3@2")
+    remove_file("in/mailed/IMG_3.JPG")
+    write_file("in/mailed/IMG_3.jpeg", "A3")
+    _ = run_once()
+    upload("one", card)
+    expect run_once() == ""
+
+    upload("corrections", "b3@2")
+    _ = run_once()
+    expect delivered() == ["maya/elm/set-000001: A1 A2 A3"]
+    restore_inbox(() => {})
+    expect_no_work()
+  })
+}
