@@ -81,6 +81,21 @@ test "a frame's second format is taken after its first has been completed" {
   expect refusals().is_empty() and kept() == ["kitchen", "raw kitchen"]
 }
 
+test "after a correction the catalog has just what it says, whichever parts of it differ" {
+  upload("1", "kitchen", 1)
+  _ = take_all()
+  (pixels, counter, format) = (each("kitchen", "garden"), each(1, 2), each("jpg", "jpeg"))
+  io.make_folders("in/corrections")
+  upload("2", pixels, counter)
+  io.rename("in/2.jpg", "in/corrections/2.{format}")
+  io.rename("in/2.txt", "in/corrections/2.txt")
+  expect refusals().is_empty()
+
+  all = Store.open("out").load().catalog.all()
+  copies = all.filter(image => image.digest == sha256.sha256(pixels))
+  expect copies is [only] and only.record.counter == counter and only.format == format
+}
+
 test "a refusal is reported until the upload is mended" {
   upload("1", "", 1)
   expect refusals() == ["the image is empty"] and refusals() == ["the image is empty"]
