@@ -22,7 +22,7 @@
 - If an image fits two complete sets, the earlier one gets it, unless the later one was shot in over 2 seconds less and doesn't itself give way to a third.
 - Two frames with one missing between them are listed as one set only if they're within the gap of each other.
 - A counter may wrap to 0 or 1 after any value from 255 up that's one below a power of ten or of two.
-- A set has one file format, so shooting RAW and JPEG gives a set of each.
+- A set has one file format, so shooting RAW and JPEG gives a set of each. An image keeps the extension that it first came with, unless a correction gives it another.
 - Cameras' names ignore ASCII case, and have to tell two bodies of one model apart.
 - A local time that the clocks skip or repeat takes the offset from before the change.
 - A set is matched by the time of its first frame. An appointment includes its start and not its end. Outside them all, the nearest within the slack wins, and a tie waits.

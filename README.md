@@ -81,7 +81,7 @@ These start from the calendar as it was read, and stop at the plan. Carrying tha
 The last two are about the order of the steps. Which files those steps touch, and what's in them, is only tested.
 
 **Repeated cards**
-- An image whose contents and record are already in the catalog is judged a duplicate, and a duplicate is never chosen to be taken in.
+- An image whose contents and record are already in the catalog is judged a duplicate, and taking a duplicate from outside corrections/ leaves the catalog as it was.
 - An image that has been put in the catalog is never judged new again with that record, whatever has replaced it.
 
 ## What's only tested

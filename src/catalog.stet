@@ -20,7 +20,7 @@ pub fn Catalog.new() -> Catalog { Catalog {} }
 
 pub fn Catalog.all(self) -> List<Image> { @images.values() }
 
-spec fn Catalog.has(self, image: Image) -> Bool {
+pub spec fn Catalog.has(self, image: Image) -> Bool {
   @images.get(image.digest) is some(kept) and kept.record == image.record
 }
 
@@ -41,6 +41,10 @@ pub fn Catalog.judge(self, image: Image) -> Verdict {
   }
 
   :other_contents(@images.get(digest) else panic("each frame's image is in the catalog"))
+}
+
+pub fn Catalog.has_in_other_format(self, image: Image) -> Bool {
+  @images.get(image.digest) is some(kept) and kept.format != image.format
 }
 
 // Returns the other images that have this one's frame, or once had its record.

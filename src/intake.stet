@@ -99,7 +99,8 @@ fn Intake.take_in(self, upload: Upload, has_same_record: Bool, edit state: State
     format: upload.format,
   }
 
-  if state.corrections.get(upload.image) == image and state.catalog.judge(image) is not :duplicate {
+  if state.corrections.get(upload.image) == image {
+    if state.catalog.judge(image) is :duplicate { return }
     fail Refused { message: "this correction was made earlier, and has since been replaced" }
   }
 
@@ -111,7 +112,11 @@ fn Intake.add(self, upload: Upload, image: Image, has_same_record: Bool, edit kn
   // An image's copy is on the disk before the catalog names it.
   claim before Catalog.put(_, added) { Intake.keep_copy(digest: added.digest) returned _ }
 
-  if not @is_wanted(upload, known.judge(image)) { return }
+  // A repeated card changes nothing.
+  claim if not upload.is_correction() and (old known).has(image) { identical(known, old known) }
+
+  corrects_format = upload.is_correction() and known.has_in_other_format(image)
+  if not (corrects_format or @is_wanted(upload, known.judge(image))) { return }
   if known.rivals(image).any(digest => @compare(upload, digest) is :part) {
     fail Refused { message: "this is only a part of an image that came earlier" }
   }
