@@ -1,6 +1,7 @@
 #!/bin/sh
 # Tests the built program, $PROGRAM, with real files, locks and signals. It runs in an empty folder.
 set -eu
+export TZ=UTC
 
 # wait_for TEST...: waits up to a minute for the test to pass.
 wait_for() {
@@ -74,3 +75,9 @@ status=0
 wait $watcher || status=$?
 trap - EXIT
 test $status = 143  # This is how the shell reports SIGTERM.
+
+# In another time zone, the bookings would move away from the images on record.
+status=0
+TZ=JST-9 "$PROGRAM" --inbox in --calendar bookings.csv --out out --once --settle 0s || status=$?
+test -d out/editors/raj/elm/set-000004
+test $status = 2
