@@ -44,3 +44,4 @@
 - A set that's withdrawn before it ever reached its editor gets no notice.
 - Only one watcher can use an output folder at a time.
 - It doesn't start if its state is damaged, or if there's an editors/ folder and no state. So make the editors' folders only after the first start.
+- It doesn't start in a time zone whose winter or summer offset differs from that of its first start. Removing .exposures/zone accepts the new zone. The images on record keep their times, so first give the old bookings offsets, or their sets are withdrawn.

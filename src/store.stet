@@ -5,9 +5,11 @@ import codec
 import io
 import sha256
 import system
+import zone { Zone }
 import ./catalog { Catalog }
 import ./images { Digest, Image }
 import ./ledger { Ledger }
+import ./times
 
 pub const editors_folder = "editors"
 pub const withdrawn_folder = "withdrawn"
@@ -15,6 +17,7 @@ pub const staging_folder = ".exposures/staging"
 const own_folder = ".exposures"
 const originals_folder = ".exposures/originals"
 const state_file = ".exposures/state"
+const zone_file = ".exposures/zone"
 const checksum_size = 32
 
 pub data State {
@@ -41,6 +44,7 @@ pub table Unusable | message: LogLine {
   in_use           | "another watcher is using the output folder"
   state_lost       | "the output folder has editors/, but no .exposures/state to say what's in it"
   state_damaged    | "the output folder's .exposures/state is damaged"
+  other_zone       | "the time zone isn't the one in the output folder's .exposures/zone, so set TZ"
 }
 
 pub Unusable is Shown {
@@ -58,11 +62,14 @@ pub fn Store.open(path: Path) -> Store {
   Store { out, _lock: lock }
 }
 
-// Fails if the state is lost or damaged. A new one is saved at once, so that it can't be taken for
-// lost later.
-pub fn Store.prepare(self) {
+// Fails if the state is lost or damaged, or its times were read in another zone.
+pub fn Store.prepare(self, local: Zone) {
   state = @load()
-  if not @out.exists(state_file) { @save(state) }
+  if not @out.exists(state_file) { @save(state) }  // Otherwise it could be taken for lost later.
+
+  offsets = "{times.offsets(local)}\n"
+  if not @out.exists(zone_file) { @out.save(zone_file, offsets) }
+  if @out.read(zone_file) != offsets.bytes { fail Unusable.other_zone }
 }
 
 pub fn Store.load(self) -> State {

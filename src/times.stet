@@ -1,4 +1,5 @@
 // Times as the records and the calendar write them.
+import time
 import zone { Zone }
 
 // Reads an ISO 8601 date and time. One that has no offset is in the zone `local`. Near a clock
@@ -12,3 +13,11 @@ pub fn parse(text: Str, local: Zone) -> Moment? {
 }
 
 pub fn format(moment: Moment, local: Zone) -> Text { local.format("%Y-%m-%d %H:%M:%S", moment) }
+
+// Describes a zone by its offsets in winter and summer. They're those of a past year, which updates
+// to the zone's rules leave alone.
+pub fn offsets(local: Zone) -> Text {
+  ["2026-01-15T00:00:00Z", "2026-07-15T00:00:00Z"]
+    .map(text => local.format("%z", time.parse(text) else panic("that's a time")))
+    .join(" ")
+}

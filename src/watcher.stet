@@ -35,7 +35,7 @@ pub type Watcher { settings: Settings, store: Store, files: Settling, calendar: 
 pub fn Watcher.start(take settings: Settings) -> Watcher {
   calendar = CalendarFile.open(settings.calendar, settings.settle, settings.local)
   opened = Store.open(settings.out)
-  opened.prepare()
+  opened.prepare(settings.local)
   Watcher { store: opened, files: Settling(settings.settle), calendar, settings }
 }
 
