@@ -10,6 +10,13 @@ pub type Catalog {
   // Once an image and its record have both been corrected, only this knows the old card's.
   replaced: Set<(Digest, Record)> = Set(),
 }
+  // The two indexes agree, so no frame has two images.
+  claim every digest, image in @images {
+    image.digest == digest and @by_frame.get(image.frame()) == digest
+  }
+  claim every frame, digest in @by_frame {
+    @images.get(digest) is some(image) and image.frame() == frame
+  }
 
 pub Catalog is Bytes
 

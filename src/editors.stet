@@ -25,6 +25,10 @@ pub fn withdraw(
   // A set's images are only released once it has been recalled.
   claim before Ledger.finish_withdrawal(_, released) { recall(number: released) returned _ }
 
+  // The editor isn't told until the state has been saved.
+  claim before recall(_, _, _, _) { Store.save returned _ }
+  claim before Ledger.begin_withdrawal(_, _, _) { not Store.save called }
+
   for number, reason in withdrawals { state.ledger.begin_withdrawal(number, reason) }
   if state.ledger.withdrawing.is_empty() { return }
   opened.save(state)
