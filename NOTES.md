@@ -5,8 +5,11 @@
 - The spec gives no format for the records or the calendar, and doesn't say who picks the editor. Here a record is `key: value` lines, and the calendar is a CSV file whose bookings each name a camera and an editor.
 - How late may an image be? With no limit given, the watcher keeps its copy of every image for good, so the output folder only grows, and abandoned attempts stay listed.
 - May a set be put together from a partial retake, such as dark, normal, normal, bright? Here it isn't, since the camera may have moved. Both halves are listed as incomplete.
-- Can the records say where a bracket begins? Without that, timing decides. A photographer who moves on faster than the frames of a slow view can get a set that mixes two views.
+- Can the records say where a bracket begins? Without that, timing decides. A photographer who moves on faster than the frames of a slow view can get a set that mixes two views. Two views shot at seconds 0, 8, 9 and 12, 20, 21 give one set, of 8, 9 and 12.
 - Can the calendar keep old bookings, or mark the canceled ones? One that's cleared looks like one that never took place, so a set that's first completed after that may go to a neighboring appointment within the slack. Clearing only some of a booking's lines withdraws their sets.
+- May a card be copied over another's files? This advises against it. If a new image settles beside the old record before its own arrives, it's refused as a rule. But in another format, or in corrections/, it can't be told from a true upload, and goes to the old record's appointment.
+- Which formats are images? Here it's any file with a record, apart from the extensions below. So a .md5 or .json beside each image gives the editor a set of those, and .jpg and .jpeg are two formats. A list of formats would stop that, but would turn away a new camera's.
+- Can the records give each image's size or checksum? Without that, the longer of two copies that begin alike is taken for the whole one. So a copy with bytes added replaces a good image, and no correction can undo that.
 
 ## What must always hold
 1. No image belongs to two sets.
@@ -37,11 +40,14 @@
 - After a correction, the refused uploads that are still in the inbox, outside corrections/, are judged again. Of two corrections to one image, the one that's taken last wins.
 - A correction is made once, however often its files are written again. To go back to it, put it under another name or folder in corrections/.
 - An image that a correction has displaced only comes back as a correction. So does its old record with the rest of that image, or with another that's copied over its file. A part of it is always refused.
+- A record that was cut short and still reads, as `0` for `0.7`, needs a correction.
+- A correction has to keep either the image's contents, or its camera, counter, time and format. Otherwise it's taken as another image, so make such a change in two steps.
+- A file that's rewritten with the same size, time and inode, as `cp -p` can do, isn't read again until it's touched.
 - An empty image, or a record of over 16 MiB, is listed as a problem.
 - In the inbox, links, hidden names and names that end in ~ are ignored. So are the extensions part, partial, filepart, crdownload, tmp, xmp, thm, ctg, wav, db and ini.
 - The inbox is also listed once a minute, for network disks, and failed work is tried again at least that often.
 - `--once` waits for the settling time once, and leaves a file that changed meanwhile for the next run.
-- A set that's withdrawn before it ever reached its editor gets no notice.
+- A set that's withdrawn before it ever reached its editor gets no notice, though its replacement names it.
 - Only one watcher can use an output folder at a time.
 - It doesn't start if its state is damaged, or if there's an editors/ folder and no state. So make the editors' folders only after the first start.
 - It doesn't start in a time zone whose winter or summer offset differs from that of its first start. Removing .exposures/zone accepts the new zone. The images on record keep their times, so first give the old bookings offsets, or their sets are withdrawn.

@@ -34,11 +34,11 @@ Without `--once` it keeps watching the inbox and the calendar, and may be stoppe
 
 ## What goes in
 
-**The inbox** may have any folders in it, and is only read. The record of IMG_1.CR3 is IMG_1.CR3.txt or IMG_1.txt, with the four lines shown above. An exposure is `dark`, `normal` or `bright`, or a compensation in stops, whose sign decides.
+**The inbox** may have any folders in it, and is only read. Give each card a new folder. The record of IMG_1.CR3 is IMG_1.CR3.txt or IMG_1.txt, with the four lines shown above. An exposure is `dark`, `normal` or `bright`, or a compensation in stops, whose sign decides.
 
-**The calendar** has a line for each camera at each booking, and may have other columns. Give each booking a name that's never used again. Here and in the records, a time without an offset is in the machine's zone.
+**The calendar** has a line for each camera at each booking, and may have other columns. Give each booking a name that's never used again. Here and in the records, a time without an offset is in the machine's zone, which has to be the same for every run.
 
-**To correct** a wrong record or a damaged image, move the right image and record into the inbox's `corrections/` folder. Anywhere else, an upload that contradicts an earlier one is listed as a problem.
+**To correct** a wrong record or a damaged image, move the right image and record into a new folder in the inbox's `corrections/`. Anywhere else, an upload that contradicts an earlier one is listed as a problem.
 
 ## What comes out
 
@@ -66,6 +66,7 @@ These stop at which values a counter wraps after, the order of frames that have 
 
 **Matching and planning**
 - A set is matched to its camera's nearest appointment within the slack. It waits only if there's none, or several tie. One that was shot during an appointment is never matched to another.
+- The exception is a set whose images were delivered before, for a booking that has left the calendar. It only goes to an appointment that was on at the time. That's proved while the old set is in the ledger and shares an image, and is otherwise only tested.
 - Each set that doesn't stay with its editor is put down once: as incomplete, for delivery to its one appointment, or else as unassigned.
 - A delivered set is put down for withdrawal exactly when its images no longer make a set, or its appointment is no longer among the nearest. If its booking has left the calendar, the second only applies when another covers its time.
 
@@ -75,12 +76,13 @@ These start from the calendar as it was read, and stop at the plan. Carrying tha
 - In the ledger of delivered sets, every set is complete and no image is in two sets.
 - The ledger turns a complete set away exactly when another set has one of its images, or one that's being withdrawn has another copy of one of its frames.
 - Entering or withdrawing a set leaves the ledger's other sets as they were.
-- A set leaves the ledger only after its recall has succeeded, and a recall succeeds only if it saved a file or found that the set was still staged.
+- A set is recalled only after a save of the state. It leaves the ledger only after its recall has succeeded, and a recall succeeds only if it saved a file or found that the set was still staged.
 - A set is entered only after it has been staged, and is moved to its editor only after a sync and a save of the state.
 
 The last two are about the order of the steps. Which files those steps touch, and what's in them, is only tested.
 
 **Repeated cards**
+- The catalog has at most one image for each frame in each format.
 - An image whose contents and record are already in the catalog is judged a duplicate, and taking a duplicate from outside corrections/ leaves the catalog as it was.
 - An image that has been put in the catalog is never judged new again with that record, whatever has replaced it.
 
@@ -89,9 +91,10 @@ The last two are about the order of the steps. Which files those steps touch, an
 - That the sets are the ones that the photographer meant, on drawn shoots with abandoned attempts, missing frames, uneven paces, wrapped counters and any order of arrival.
 - That the folders and lists follow the plan and the ledger, so that a withdrawal shows before its replacement and a repeated card makes no work. Drawn mixes of late images, corrections and calendars compare the whole program with a plain model, which shares only its grouping.
 - That no set is lost or delivered twice. Simulated kills, power cuts and disk failures try this, and so do real kills.
-- Which of two contradicting uploads wins, and recognizing one that was cut short.
-- The options, reading records and the calendar, following changes to it, and settling and watching files.
+- Which of two contradicting uploads wins, recognizing one that was cut short, and that a correction lasts.
+- That a set names the ones that it replaces, and that problems.txt names each settled upload that couldn't be taken.
+- The options, reading records and the calendar, following changes to it, settling and watching files, and the checks at the start.
 
 ## What's checked as it runs
 
-Each time that the saved state is read, its checksum is checked, and so are the rules that the ledger's sets are complete, have one camera and share no image.
+Each time that the saved state is read, its checksum is checked, and so are the rules that the ledger's sets are complete, have one camera and share no image, and that the catalog's two indexes agree.
