@@ -1,6 +1,7 @@
 // Tests what the real main does with a set whose booking has left the calendar.
-import server/scenarios { read_file, write_file }
-import ./studio { delivered, files_below, in_studio, run_once, upload }
+import server/scenarios { read_file, set_disk_fault, start_command, wait, write_file }
+import ./model { Booking, Diary, Tick, tick_seconds }
+import ./studio { delivered, files_below, in_studio, remove_folder, run_once, upload, watching }
 
 with scenarios
 
@@ -58,5 +59,70 @@ test "a booking that's renamed keeps its sets, and gets new ones that were shot 
     upload("fourth", "d7@4620 n8@4621 b9@4622")
     expect run_once() == "delivered editors/li/oak-ave/set-000002\n"
     expect delivered() == ["li/oak-ave/set-000002: A7 A8 A9", "li/oak/set-000001: A4 A5 A6"]
+  })
+}
+
+fn covers(diary: Diary, booking: Booking, tick: Tick) -> Bool {
+  diary.lines.filter_map(line => line).any(line => {
+    line.booking == booking and line.camera is :a and line.tick <= tick < line.tick + line.length
+  })
+}
+
+test "whatever the calendar has been, a set shot at a cleared booking only goes to one that was on" (
+  diaries: [Diary; 3],
+  cleared: Booking,
+) {
+  set_time_limit(120s)
+  in_studio(() => {
+    var last = diaries[2]
+    for edit line in last.lines {
+      if line?.booking == cleared { line = none }
+    }
+
+    for diary in diaries {
+      write_file("bookings.csv", diary.csv())
+      _ = run_once()
+    }
+
+    write_file("bookings.csv", last.csv())
+    for tick in 0..=5 {
+      second = tick * tick_seconds
+      upload("card", "d{tick}1@{second} n{tick}2@{second} b{tick}3@{second}")
+    }
+
+    _ = run_once()
+    before = diaries.last_where(diary => diary.has(cleared)) else return
+    for tick in 0..=5 {
+      set = delivered().first_where(set => set.ends_with(" A{tick * 10 + 3}")) else continue
+      if not covers(before, cleared, tick) { continue }
+      expect Booking.all.any(booking => set.contains("/{booking}/") and covers(last, booking, tick))
+    }
+  })
+}
+
+type Trouble = nothing | no_inbox | full_disk
+
+test "a booking that was read counts in later runs, even if no pass could use it" {
+  trouble = each(Trouble.all)
+  settle = each("0s", "5s")
+  is_there_at_start = each(true, false)
+  is_cleared_while_watching = each(true, false)
+  in_studio(() => {
+    book(if is_there_at_start { elm + oak } else { oak })
+    process = start_command("{watching} --settle {settle}")
+    wait(2s)
+    if trouble is :no_inbox { remove_folder("in") }
+    book(elm + oak)
+    if trouble is :full_disk { set_disk_fault(:full) }
+    wait(10s)
+    if is_cleared_while_watching { book(oak) }
+    wait(10s)
+    set_disk_fault(:ok)
+    wait(70s)
+    process.signal(:term)
+
+    book(oak)
+    upload("card", "d1@3300 n2@3301 b3@3302")
+    expect run_once() == "" and read_file("out/unassigned.txt") == unassigned
   })
 }

@@ -115,6 +115,7 @@ fn History.correct(edit self, number: Int, index: PhotoIndex, change: Change) {
 fn History.check_pass(edit self) {
   @archive.take_inbox()
   grouped = brackets.group(@archive.current.map(photo => photo.image()), 10s)
+  @model.read_diary(@diary)
   next = @model.next(grouped.map(bracket => bracket.images), @diary)
   log = run_once().lines().map(line => Text(line))
 

@@ -26,11 +26,9 @@ pub fn Diary.csv(self) -> Text {
   "booking,camera,start,end,editor\n{rows.join("")}"
 }
 
-// Returns the places, such as maya/elm, of the appointments that are nearest to a set.
-fn Diary.places(self, set: [Image], slack: Duration) -> List<Text> {
+fn nearest_lines(all: [Line], set: [Image], slack: Duration) -> List<Line> {
   first = set[0].record
-  var lines = @lines.filter_map(line => line)
-  lines.retain(line => line.camera.name.upper_ascii() == first.camera)
+  var lines = all.filter(line => line.camera.name.upper_ascii() == first.camera)
   lines.retain(line => line.start() - slack <= first.time < line.end() + slack)
 
   var nearest = lines.filter(line => line.start() <= first.time < line.end()), reach = 0s
@@ -39,8 +37,16 @@ fn Diary.places(self, set: [Image], slack: Duration) -> List<Text> {
     reach += 1s
   }
 
+  nearest
+}
+
+// Returns the places, such as maya/elm, of the appointments that are nearest to a set.
+fn Diary.places(self, set: [Image], slack: Duration) -> List<Text> {
+  nearest = nearest_lines(@lines.filter_map(line => line), set, slack)
   Set.of(nearest.map(line => "{@editors[Int(line.booking)]}/{line.booking}")).keys()
 }
+
+pub fn Diary.has(self, booking: Booking) -> Bool { @lines.any(line => line?.booking == booking) }
 
 fn Diary.lists(self, place: Str) -> Bool {
   @lines.any(line => line is some(listed) and place.ends_with("/{listed.booking}"))
@@ -56,6 +62,18 @@ pub data Model {
   unassigned: List<List<Image>> = [],
   // Where each image has ever been sent, oldest first.
   sent: List<(Image, Text)> = [],
+  // The last lines of every booking that there has been.
+  lines: List<Line> = [],
+}
+
+pub fn Model.read_diary(edit self, diary: Diary) {
+  @lines.retain(line => not diary.has(line.booking))
+  @lines += diary.lines.filter_map(line => line)
+}
+
+// Whether a booking that's left comes first or ties, when the cleared ones count too.
+fn Model.is_listed_first(self, set: [Image], diary: Diary) -> Bool {
+  nearest_lines(@lines, set, 30m).any(line => diary.has(line.booking))
 }
 
 fn Model.slack(self, set: [Image], diary: Diary) -> Duration {
@@ -71,13 +89,13 @@ fn Model.slack(self, set: [Image], diary: Diary) -> Duration {
 
 // Returns how things should stand after a pass over these sets.
 pub fn Model.next(self, sets: [List<Image>], diary: Diary) -> Model {
-  var next = Model { sent: @sent }
+  var next = Model { sent: @sent, lines: @lines }
   for set in sets {
     if set.size < 3 {
       next.incomplete.push(set)
     } else if @places.get(set) is some(place) and diary.lets_stay(set, place) {
       next.places[set] = place
-    } else if diary.places(set, @slack(set, diary)) is [only] {
+    } else if diary.places(set, @slack(set, diary)) is [only] and @is_listed_first(set, diary) {
       next.sent += set.map(image => (image, only))
       next.places[set] = only
     } else {

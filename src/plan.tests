@@ -84,6 +84,7 @@ test "carrying out each plan leaves the sets where a plain model has them" (roun
   for round in rounds {
     all = round.brackets()
     plan = make(all, calendar.parse(round.diary.csv(), Zone.new_utc()), delivered, 30m)
+    expected.read_diary(round.diary)
     next = expected.next(all.map(bracket => bracket.images), round.diary)
     expect plan.incomplete.map(waiting => waiting.bracket.images) == next.incomplete
     expect plan.unassigned.map(waiting => waiting.bracket.images) == next.unassigned
