@@ -8,6 +8,8 @@
 5. Uploading a card again creates no extra work.
 6. An old set is explicitly withdrawn before its replacement appears.
 7. A crash or a power cut neither loses a set nor delivers one twice.
+8. Clearing a booking that the watcher has read never hands a set shot during it to a booking that wasn't on at the time.
+9. An older build's output folder still opens, and upgrading alone withdraws nothing.
 
 ## Other rules
 - A complete set is three frames with consecutive counters, in any order of exposure. A bracket of five gives at most one, and its other frames are listed as incomplete.
@@ -23,7 +25,8 @@
 - A local time that the clocks skip or repeat takes the offset from before the change.
 - A set is matched by the time of its first frame. An appointment includes its start and not its end. Outside them all, the nearest within the slack wins, and a tie waits.
 - A delivered set follows changes to its booking, and moves to another that comes to be nearer. It stays put if a second booking only ties with its own, as when both cover its time.
-- If a booking is removed from the calendar, its sets stay delivered, unless another booking covers their time. A set that replaces one of them gets no slack, so it waits until a booking covers it or the old one is put back.
+- A cleared booking is one that the watcher has read in a good calendar, in any run, and whose name has since left it. It counts for good, with the lines that it last had. One that only ties holds nothing up, so a booking can be renamed.
+- If a booking is cleared, its sets stay delivered, unless another booking covers their time. That includes one that has its number, and has only failed to be moved to its editor's folder. A set that replaces one of them gets no slack, so it waits until a booking covers it or the old one is put back.
 - Nothing marks a canceled booking, so it's cleared like any other. Removing only some of a booking's lines is a change to it, which withdraws their sets.
 - A calendar that's faulty or missing stops the watcher from starting. If it turns so later, the last good one holds.
 - While a program has the calendar open for writing, as a spreadsheet may until it's closed, the last good one holds, and that's reported. This isn't noticed if `--calendar` names a link.
@@ -45,5 +48,5 @@
 - `--once` waits for the settling time once, and leaves a file that changed meanwhile for the next run.
 - A set that's withdrawn before it ever reached its editor gets no notice, though its replacement names it.
 - Only one watcher can use an output folder at a time.
-- It doesn't start if its state is damaged, or if there's an editors/ folder and no state. So make the editors' folders only after the first start.
+- It doesn't start if its state or its saved bookings are damaged, or if there's an editors/ folder and no state. So make the editors' folders only after the first start.
 - It doesn't start in a time zone whose winter or summer offset differs from that of its first start. Removing .exposures/zone accepts the new zone. The images on record keep their times, so first give the old bookings offsets, or their sets are withdrawn.

@@ -38,6 +38,8 @@ Without `--once` it keeps watching the inbox and the calendar, and may be stoppe
 
 **The calendar** has a line for each camera at each booking, and may have other columns. Give each booking a name that's never used again. Here and in the records, a time without an offset is in the machine's zone, which has to be the same for every run.
 
+**Old bookings may be cleared** from the calendar. The watcher remembers each one that it has read, and a set that's nearest to a cleared one waits as "(no booking)". To deliver it, put the booking back, or cover its time with another. A booking that the watcher never read, or that was cleared before it began to keep .exposures/bookings, can't be allowed for, so its sets may go to a neighbor within the slack.
+
 **To correct** a wrong record or a damaged image, move the right image and record into a new folder in the inbox's `corrections/`. Anywhere else, an upload that contradicts an earlier one is listed as a problem.
 
 ## What comes out
@@ -48,9 +50,9 @@ Without `--once` it keeps watching the inbox and the calendar, and may be stoppe
 | editors/EDITOR/BOOKING/set-N.WITHDRAWN.txt | The notice that a late image or a change to the calendar has withdrawn a set |
 | withdrawn/set-N/ | That set's folder, with any work that was saved in it |
 | incomplete.txt | The incomplete sets, each with the exposures that it lacks |
-| unassigned.txt | The complete sets that match no appointment, or several |
+| unassigned.txt | The complete sets that match no appointment, or several, or one that was cleared |
 | problems.txt | Files that can't be used, and work that has failed and will be tried again |
-| .exposures/ | The watcher's state, and its copy of every image. Keep it |
+| .exposures/ | The watcher's state, the bookings that it has read, and its copy of every image. Keep it |
 
 The output folder has to be on one file system, and links in it aren't followed. An upload that has been taken may be cleared from the inbox, unless problems.txt names it. With 100,000 images on record, reacting to a change takes about a second and 180 MB.
 
@@ -65,12 +67,13 @@ The output folder has to be on one file system, and links in it aren't followed.
 These stop at which values a counter wraps after, the order of frames that have the same time, and which leftover frames share an incomplete set. Those are only tested.
 
 **Matching and planning**
-- A set is matched to its camera's nearest appointment within the slack. It waits only if there's none, or several tie. One that was shot during an appointment is never matched to another.
+- A set is matched to its camera's nearest appointment within the slack. It waits only if there's none, or several tie, or a cleared booking is nearer still. One that was shot during an appointment is never matched to another.
 - The exception is a set whose images were delivered before, for a booking that has left the calendar. It only goes to an appointment that was on at the time. That's proved while the old set is in the ledger and shares an image, and is otherwise only tested.
+- A set that was shot during a cleared booking is only put down for an appointment that was on at the time.
 - Each set that doesn't stay with its editor is put down once: as incomplete, for delivery to its one appointment, or else as unassigned.
 - A delivered set is put down for withdrawal exactly when its images no longer make a set, or its appointment is no longer among the nearest. If its booking has left the calendar, the second only applies when another covers its time.
 
-These start from the calendar as it was read, and stop at the plan. Carrying that out is only tested, apart from what follows.
+These start from the calendar as it was read and the cleared bookings that were remembered, and stop at the plan. Remembering them across runs is only tested. So is carrying the plan out, apart from what follows.
 
 **Delivering and withdrawing**
 - In the ledger of delivered sets, every set is complete and no image is in two sets.
@@ -97,4 +100,4 @@ The last two are about the order of the steps. Which files those steps touch, an
 
 ## What's checked as it runs
 
-Each time that the saved state is read, its checksum is checked, and so are the rules that the ledger's sets are complete, have one camera and share no image, and that the catalog's two indexes agree.
+Each time that the saved state is read, its checksum is checked, and so are the rules that the ledger's sets are complete, have one camera and share no image, and that the catalog's two indexes agree. The saved bookings have a checksum too.

@@ -17,6 +17,8 @@ pub type Match = booked(Appointment) | unbooked | ambiguous(List<Appointment>)
 pub type Calendar {
   slots: Map<Text, List<Slot>> = Map(),  // by camera
   editors: Map<Text, Text> = Map(),      // by booking
+  // The last lines of the bookings that were in earlier versions, and have since left.
+  cleared: List<Slot> = [],
 }
 
 pub data BadCalendar { message: Text }
@@ -85,6 +87,67 @@ fn is_folder_name(name: Str) -> Bool {
 }
 
 pub fn Calendar.has_booking(self, booking: Str) -> Bool { @editors.has(booking) }
+
+// Returns the lines that a later version has to remember.
+pub fn Calendar.history(self) -> List<Slot> {
+  claim every slot: Slot { result.has(slot) == (@lists(slot) or @cleared.has(slot)) }
+
+  @slots.values().flat_map(slots => slots) + @cleared
+}
+
+spec fn Calendar.lists(self, slot: Slot) -> Bool {
+  any _, slots in @slots { slots.has(slot) }
+}
+
+// Counts an earlier version's bookings as cleared, apart from those that this has later lines for.
+pub fn Calendar.remember(edit self, earlier: [Slot]) {
+  claim identical(self, Calendar { ..old self, cleared: @cleared })
+  claim every slot: Slot {
+    @cleared.has(slot)
+      == ((old @cleared).has(slot)
+        or (earlier.has(slot) and not (old self).knows(slot.appointment.booking)))
+  }
+
+  names = Set.of(@cleared.map(slot => slot.appointment.booking))
+  @cleared += earlier.filter(slot => {
+    not (@has_booking(slot.appointment.booking) or names.has(slot.appointment.booking))
+  })
+}
+
+spec fn Calendar.knows(self, booking: Str) -> Bool {
+  @editors.has(booking) or any slot in @cleared { slot.appointment.booking == booking }
+}
+
+// Whether a cleared booking would be found ahead of all those that are left. A tie doesn't count,
+// since a booking that's renamed ties with its old self.
+pub fn Calendar.is_cleared_nearest(self, camera: Str, time: Moment, slack: Duration) -> Bool {
+  claim result == any gone in @cleared {
+    gone.camera == camera
+      and gone.start - time <= slack
+      and time - gone.end < slack
+      and if @slots.get(camera) is some(slots) {
+        every rival in slots { gone.is_nearer(rival, time) }
+      }
+  }
+
+  claim every current: Appointment {
+    if @was_at(current, camera, time) { not result }
+  }
+
+  claim if slack >= 0s and @was_at_cleared(camera, time) and not result {
+    any current: Appointment { @was_at(current, camera, time) }
+  }
+
+  @cleared.any(gone => {
+    if not (gone.is_within(slack, of: time) and gone.camera == camera) { return false }
+    slots = @slots.get(camera) else return true
+    slots.all(rival => gone.distance(time) < rival.distance(time))
+  })
+}
+
+pub spec fn Calendar.was_at_cleared(self, camera: Str, time: Moment) -> Bool {
+  any gone in @cleared { gone.camera == camera and gone.covers(time) }
+}
 
 // Finds the camera's appointment at that time, or else its nearest one within `slack`.
 pub fn Calendar.find(self, camera: Str, time: Moment, slack: Duration) -> Match {
@@ -181,11 +244,15 @@ fn nearest(slots: [Slot], time: Moment, slack: Duration) -> Match {
 
   claim if result is :ambiguous(candidates) { has_rivals(candidates) }
 
-  near = slots.filter(slot => slot.start - time <= slack and time - slot.end < slack)
+  near = slots.filter(slot => slot.is_within(slack, of: time))
   best = near.min_by(slot => slot.distance(time)) else return :unbooked
   tied = near.filter(slot => slot.distance(time) == best.distance(time))
   if tied.all(slot => slot.appointment == best.appointment) { return :booked(best.appointment) }
   :ambiguous(tied.map(slot => slot.appointment))
+}
+
+fn Slot.is_within(self, slack: Duration, of: Moment) -> Bool {
+  @start - of <= slack and of - @end < slack
 }
 
 // This is negative during the slot, so that it beats one that has only just ended.

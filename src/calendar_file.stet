@@ -58,7 +58,9 @@ fn CalendarFile.reload(edit self, local: Zone) -> Bool {
   if io.is_open_for_writing(@path) == true { fail StillOpen {} }
   text = file.read_all().into_text() else fail file.error(:not_utf8)
   if file.stat() != settled { return false }
-  @bookings = calendar.parse(text, local)
+  var latest = calendar.parse(text, local)
+  if @bookings is some(last) { latest.remember(last.history()) }  // It may not have been saved yet.
+  @bookings = latest
   @problem = none
   true
 }

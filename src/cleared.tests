@@ -1,7 +1,11 @@
 // Tests what the real main does with a set whose booking has left the calendar.
-import server/scenarios { read_file, set_disk_fault, start_command, wait, write_file }
+import server/scenarios {
+  power_loss, read_file, remove_file, run_command, set_disk_fault, start_command, wait, write_file,
+}
 import ./model { Booking, Diary, Tick, tick_seconds }
-import ./studio { delivered, files_below, in_studio, remove_folder, run_once, upload, watching }
+import ./studio {
+  delivered, files_below, in_studio, once, remove_folder, run_once, upload, watching,
+}
 
 with scenarios
 
@@ -113,7 +117,8 @@ test "a booking that was read counts in later runs, even if no pass could use it
     wait(2s)
     if trouble is :no_inbox { remove_folder("in") }
     book(elm + oak)
-    if trouble is :full_disk { set_disk_fault(:full) }
+    is_already_saved = is_there_at_start and settle == "0s"
+    if trouble is :full_disk { set_disk_fault(:full, optional: is_already_saved) }
     wait(10s)
     if is_cleared_while_watching { book(oak) }
     wait(10s)
@@ -124,5 +129,32 @@ test "a booking that was read counts in later runs, even if no pass could use it
     book(oak)
     upload("card", "d1@3300 n2@3301 b3@3302")
     expect run_once() == "" and read_file("out/unassigned.txt") == unassigned
+  })
+}
+
+test "whatever fails as the calendar changes, no booking is forgotten" {
+  set_time_limit(120s)
+  in_studio(() => {
+    book(elm)
+    _ = run_once()
+    book(oak)
+    _ = simulate(() => run_command(once))
+    _ = run_once()
+    power_loss()
+
+    book("ash,A,2027-01-08 11:05,2027-01-08 11:15,raj\n")
+    upload("card", "d1@3300 n2@3301 b3@3302 d4@4800 n5@4801 b6@4802")
+    expect run_once() == "" and read_file("out/unassigned.txt")?.count("(no booking)") == 2
+  })
+}
+
+test "an output folder from before bookings were remembered keeps its sets" {
+  in_studio(() => {
+    book(elm + oak)
+    upload("card", "d1@3300 n2@3301 b3@3302 d4@4500 n5@4501 b6@4502")
+    _ = run_once()
+    remove_file("out/.exposures/bookings")
+    book(oak)
+    expect run_once() == "" and delivered().size == 2
   })
 }

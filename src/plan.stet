@@ -9,7 +9,7 @@ pub data Plan {
   withdrawals: Map<SetNumber, Reason> = Map(),
   deliveries: List<(Bracket, Appointment)> = [],
   incomplete: List<Waiting> = [],
-  // The complete sets that match no appointment, or more than one.
+  // The complete sets that match no appointment, or more than one, or one that was cleared.
   unassigned: List<Waiting> = [],
 }
 
@@ -43,6 +43,13 @@ pub fn make(all: [Bracket], bookings: Calendar, delivered: Ledger, slack: Durati
     }
   }
 
+  // That goes for any set that was shot during it, even one that was never delivered.
+  claim every delivery in result.deliveries {
+    if bookings.was_at_cleared(delivery.0.camera(), delivery.0.time()) {
+      bookings.was_at(delivery.1, delivery.0.camera(), delivery.0.time())
+    }
+  }
+
   var plan = Plan {}, still_grouped = Set<SetNumber>()
   for at, bracket in all {
     invariant plan.accounts_for(all[..at], bookings, delivered, slack)
@@ -56,15 +63,23 @@ pub fn make(all: [Bracket], bookings: Calendar, delivered: Ledger, slack: Durati
     }
 
     // With its own booking cleared, the nearest appointment would be another house.
+    is_orphaned = bookings.is_cleared_nearest(bracket.camera(), bracket.time(), slack)
     reach = if delivered.has_lost_booking(bracket, bookings) { 0s } else { slack }
-    found = bookings.find(bracket.camera(), bracket.time(), reach)
+    found: Match = if is_orphaned {
+      :unbooked
+    } else {
+      bookings.find(bracket.camera(), bracket.time(), reach)
+    }
+
     prove fate(bracket, bookings, delivered, slack) is not :stay
     prove if bracket.is_complete() and found is :booked(chosen) {
       is_sure(bracket, chosen, bookings, reach) and is_sure(bracket, chosen, bookings, slack)
     }
 
     prove every chosen: Appointment {
-      if is_sure(bracket, chosen, bookings, reach) { found.names(chosen) and found is :booked(_) }
+      if not is_orphaned and is_sure(bracket, chosen, bookings, reach) {
+        found.names(chosen) and found is :booked(_)
+      }
     }
 
     prove (fate(bracket, bookings, delivered, slack) is :deliver)

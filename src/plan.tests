@@ -80,10 +80,13 @@ fn Round.brackets(self) -> List<Bracket> {
 }
 
 test "carrying out each plan leaves the sets where a plain model has them" (rounds: [Round; 4]) {
-  var delivered = Ledger.new(), expected = Model {}
+  var delivered = Ledger.new(), expected = Model {}, earlier = List<calendar.Slot>()
   for round in rounds {
     all = round.brackets()
-    plan = make(all, calendar.parse(round.diary.csv(), Zone.new_utc()), delivered, 30m)
+    var bookings = calendar.parse(round.diary.csv(), Zone.new_utc())
+    bookings.remember(earlier)
+    earlier = bookings.history()
+    plan = make(all, bookings, delivered, 30m)
     expected.read_diary(round.diary)
     next = expected.next(all.map(bracket => bracket.images), round.diary)
     expect plan.incomplete.map(waiting => waiting.bracket.images) == next.incomplete

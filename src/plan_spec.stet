@@ -53,6 +53,7 @@ spec fn fate(bracket: Bracket, bookings: Calendar, delivered: Ledger, slack: Dur
   }
 
   if stays { return :stay }
+  if bookings.is_cleared_nearest(bracket.camera(), bracket.time(), slack) { return :unassigned }
   reach = if delivered.has_lost_booking(bracket, bookings) { 0s } else { slack }
   if any chosen: Appointment { is_sure(bracket, chosen, bookings, reach) } {
     :deliver

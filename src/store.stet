@@ -1,11 +1,13 @@
-// The watcher's own part of the output folder: its state, and a copy of every image. With those
-// copies a set can be made again after the inbox has been cleared or overwritten.
+// The watcher's own part of the output folder: its state, the bookings that it has read, and a copy
+// of every image. With those copies a set can be made again after the inbox has been cleared or
+// overwritten.
 import bytes { Bytes }
 import codec
 import io
 import sha256
 import system
 import zone { Zone }
+import ./calendar { Calendar, Slot }
 import ./catalog { Catalog }
 import ./images { Digest, Image }
 import ./ledger { Ledger }
@@ -17,6 +19,7 @@ pub const staging_folder = ".exposures/staging"
 const own_folder = ".exposures"
 const originals_folder = ".exposures/originals"
 const state_file = ".exposures/state"
+const bookings_file = ".exposures/bookings"
 const zone_file = ".exposures/zone"
 const checksum_size = 32
 
@@ -31,6 +34,12 @@ pub data State {
 
 State is Bytes { is_saved = true }
 
+// The last lines of every booking that has been read. They're kept apart from the state, which is
+// too large to load at every look at the inbox.
+data BookingHistory { slots: List<Slot> }
+
+BookingHistory is Bytes { is_saved = true }
+
 pub data Examined { image: Stamp, record: Stamp, refusal: Text? }
 
 // Tells whether a file has changed. It leaves out the device, whose number a reboot can change.
@@ -44,6 +53,7 @@ pub table Unusable | message: LogLine {
   in_use           | "another watcher is using the output folder"
   state_lost       | "the output folder has editors/, but no .exposures/state to say what's in it"
   state_damaged    | "the output folder's .exposures/state is damaged"
+  bookings_damaged | "the output folder's .exposures/bookings is damaged"
   other_zone       | "the time zone isn't the one in the output folder's .exposures/zone, so set TZ"
 }
 
@@ -66,6 +76,7 @@ pub fn Store.open(path: Path) -> Store {
 pub fn Store.prepare(self, local: Zone) {
   state = @load()
   if not @out.exists(state_file) { @save(state) }  // Otherwise it could be taken for lost later.
+  _ = @load_bookings()
 
   offsets = "{times.offsets(local)}\n"
   if not @out.exists(zone_file) { @out.save(zone_file, offsets) }
@@ -81,17 +92,41 @@ pub fn Store.load(self) -> State {
 
   // A save that was interrupted can be visible before it's durable, and nothing may rest on that.
   @out.sync(own_folder)
-  encoded = saved.slice(checksum_size, saved.size) else fail Unusable.state_damaged
-  if not saved.starts_with(sha256.sha256(encoded)) { fail Unusable.state_damaged }
+  encoded = strip_checksum(saved) else fail Unusable.state_damaged
   bytes.try_decode<State>(encoded) else fail Unusable.state_damaged
 }
 
-pub fn Store.save(self, state: State) {
-  encoded = bytes.encode(state)
-  @out.save_with(state_file, add => {
+pub fn Store.save(self, state: State) { @save_with_checksum(state_file, bytes.encode(state)) }
+
+// Saves these bookings for later runs, and returns them with the cleared ones of earlier runs.
+pub fn Store.remember(self, take bookings: Calendar) -> Calendar {
+  saved = @load_bookings()
+  bookings.remember(saved.slots)
+  history = BookingHistory { slots: bookings.history() }
+  if history != saved { @save_with_checksum(bookings_file, bytes.encode(history)) }
+  bookings
+}
+
+fn Store.load_bookings(self) -> BookingHistory {
+  saved = @out.read(bookings_file) catch io.Error { reason: :missing, .. } {
+    return BookingHistory { slots: [] }
+  }
+
+  encoded = strip_checksum(saved) else fail Unusable.bookings_damaged
+  bytes.try_decode<BookingHistory>(encoded) else fail Unusable.bookings_damaged
+}
+
+fn Store.save_with_checksum(self, file: Str, encoded: [u8]) {
+  @out.save_with(file, add => {
     add(sha256.sha256(encoded))
     add(encoded)
   })
+}
+
+// Returns none if the checksum is wrong.
+fn strip_checksum(saved: [u8]) -> [u8]? {
+  encoded = try saved.slice(checksum_size, saved.size)
+  if saved.starts_with(sha256.sha256(encoded)) { encoded } else { none }
 }
 
 // Returns where the copy of an image is, below the output folder.

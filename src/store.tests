@@ -14,12 +14,13 @@ test "an editor's folder may be made before the first upload" {
 }
 
 test "it doesn't start with a damaged state" {
+  file = each("state", "bookings")
   in_studio(() => {
-    write_file("out/.exposures/state", "nonsense")
+    write_file("out/.exposures/{file}", "nonsense")
     process = start_command(each(once, watching))
     wait(10s)
     expect process.exit_code() == 2
-    expect process.stderr() == "exposures: the output folder's .exposures/state is damaged\n"
+    expect process.stderr() == "exposures: the output folder's .exposures/{file} is damaged\n"
   })
 }
 

@@ -44,10 +44,10 @@ pub fn Watcher.run_once(edit self) -> List<Problem> {
   _ = @look()
   _ = tasks.sleep(@settings.settle)
   _ = @calendar.refresh(@settings.local)
-  look = @look()
-  bookings = @calendar.bookings
+  bookings = @remember_bookings()
     else return [Problem { subject: "the calendar", message: "it's still being saved" }]
 
+  look = @look()
   @pass(look, bookings)
 }
 
@@ -102,9 +102,13 @@ fn Watcher.look(edit self) -> Look {
   Look { folder, has_news: @files.observe(listing, Clock.monotonic()), unreadable }
 }
 
+// This comes before a look at the inbox, so that a booking is saved even if no pass follows.
+fn Watcher.remember_bookings(self) -> Calendar? { @store.remember(try @calendar.bookings) }
+
 fn Watcher.catch_up(edit self, needs_pass: Bool) -> List<Problem> {
+  remembered = @remember_bookings()
   look = @look()
-  bookings = @calendar.bookings else return @calendar_problems()  // Its settling calls for a pass.
+  bookings = remembered else return @calendar_problems()  // Its settling calls for a pass.
   has_work = needs_pass or look.has_news or not look.unreadable.is_empty()
   if has_work { @pass(look, bookings) } else { [] }
 }
