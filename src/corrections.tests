@@ -168,3 +168,32 @@ test "a correction mends an image that first came under another extension" {
     expect_no_work()
   })
 }
+
+// Uploads these bytes as the card's normal frame, and returns the log.
+fn offer(folder: Str, pixels: Str, word: Str = "n2@1") -> Text {
+  upload(folder, word)
+  write_file("in/{folder}/IMG_2.JPG", pixels)
+  run_once()
+}
+
+test "a correction restores a good image that a copy with junk replaced" {
+  longer = each("A2 junk", "A2\0\0")
+  in_studio(() => {
+    upload("one", card)
+    _ = run_once()
+    _ = offer("second", longer)
+    expect delivered() == ["maya/elm/set-000002: A1 {longer} A3"]
+
+    expect offer("corrections/one", "A2")
+      == "withdrew editors/maya/elm/set-000002\ndelivered editors/maya/elm/set-000003\n"
+    expect read_file("out/editors/maya/elm/set-000003/set.txt")?.lines().last()
+      == "replaces: set-000002"
+    expect read_file("out/problems.txt") == ""
+
+    upload("third", "d4@10500 n5@10501 b6@10502")
+    expect offer("third", longer) == "delivered editors/raj/oak/set-000004\n"
+    expect delivered() == ["maya/elm/set-000003: A1 A2 A3", "raj/oak/set-000004: A4 A5 A6"]
+    expect read_file("out/problems.txt")?.lines().map(line => line.cut(':').0)
+      == ["third/IMG_2.JPG"]
+  })
+}
