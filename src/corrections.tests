@@ -197,3 +197,19 @@ test "a correction restores a good image that a copy with junk replaced" {
       == ["third/IMG_2.JPG"]
   })
 }
+
+test "a restored image outlasts the longer copy, whichever record each comes with" {
+  words = ["n2@1", "b2@1", "n2@2"]
+  (corrected, repeated) = (each(words), each(words))
+  in_studio(() => {
+    upload("one", card)
+    _ = run_once()
+    _ = offer("second", "A2 junk")
+    expect offer("corrections/image", "A2") != ""
+    _ = offer("corrections/record", "A2", corrected)
+    expect offer("third", "A2 junk", repeated) == ""
+
+    _ = offer("corrections/record again", "A2")
+    expect delivered() is [only] and only.ends_with(": A1 A2 A3")
+  })
+}

@@ -4,9 +4,9 @@ import system { FakeDisk }
 with Fs, Disk, FileInfo, FileControl = FakeDisk.new()
 
 fn upload(name: Str, pixels: Str, counter: Int) {
-  io.make_folders("in")
-  io.save("in/{name}.jpg", pixels)
-  io.save("in/{name}.txt", "camera: a\ncounter: {counter}\ntime: 2027-01-08 10:00\nexposure: 0")
+  folder = io.Folder.open_or_create("in")
+  folder.save("{name}.jpg", pixels)
+  folder.save("{name}.txt", "camera: a\ncounter: {counter}\ntime: 2027-01-08 10:00\nexposure: 0")
 }
 
 // Runs an intake from the saved state. `meanwhile` comes between the listing and the reading.
@@ -94,6 +94,51 @@ test "after a correction the catalog has just what it says, whichever parts of i
   all = Store.open("out").load().catalog.all()
   copies = all.filter(image => image.digest == sha256.sha256(pixels))
   expect copies is [only] and only.record.counter == counter and only.format == format
+}
+
+const versions = ["kit", "kitchen", "kitchen junk", "kitchen junk and more", "kitchen dirt", "hall"]
+type VersionIndex = Int where 0 <= it < versions.size
+
+test "a correction brings back any image that a frame has had, and no upload then replaces it" (
+  offers: [(VersionIndex, Bool); 10],
+) {
+  io.make_folders("in/corrections")
+  upload("first", "kitchen", 1)
+  _ = take_all()
+  var had: List<Text> = ["kitchen"], current = "kitchen", is_restored = false
+  for number, (version, is_correction) in offers {
+    pixels = versions[version]
+    is_part = had.any(earlier => earlier.starts_with(pixels))
+    is_taken = if is_correction {
+      pixels != current and (had.has(pixels) or not is_part)
+    } else {
+      pixels.starts_with(current) and not (is_part or is_restored)
+    }
+
+    if is_taken {
+      is_restored = had.has(pixels)
+      current = pixels
+      had.push(pixels)
+    }
+
+    upload(if is_correction { "corrections/{number}" } else { "{number}" }, pixels, 1)
+    expect take_all().failures.is_empty() and kept() == [current]
+  }
+}
+
+test "a part is still refused if only another frame, or another format, has had it" {
+  (format, counter) = each(("jpg", 2), ("nef", 1))
+  io.make_folders("in/corrections")
+  upload("1", "kitchen", 1)
+  for pixels in ["kit", "kitten"] {
+    upload("2", pixels, counter)
+    io.rename("in/2.jpg", "in/2.{format}")
+    expect refusals().is_empty()
+  }
+
+  upload("corrections/1", "kit", 1)
+  expect refusals() == ["this is only a part of A #1, normal, 2027-01-08 10:00:00"]
+  expect kept() == ["kitchen", "kitten"]
 }
 
 test "a refusal is reported until the upload is mended" {
