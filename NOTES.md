@@ -5,7 +5,7 @@
 2. No set mixes cameras.
 3. Editors get only complete sets, and any other set is listed with the exposures that it lacks. No image is dropped.
 4. A set goes to the appointment at which it was shot. If that's in doubt, it waits.
-5. Uploading a card again creates no extra work.
+5. Uploading a card again creates no extra work. It never undoes a correction, and never delivers a set twice.
 6. An old set is explicitly withdrawn before its replacement appears.
 7. A crash or a power cut neither loses a set nor delivers one twice.
 8. Clearing a booking that the watcher has read never hands a set shot during it to a booking that wasn't on at the time.
@@ -35,10 +35,12 @@
 - A file isn't taken while a program has it open for writing. Linux only tells that to the file's owner or root, on a local disk.
 - Each card needs a new folder. If one is copied over another's files, a new image that settles beside the old record is refused as a rule. But in another format, or in corrections/, it goes to the old record's appointment.
 - A record has no checksum, so the longer of two copies that begin alike is taken for the whole one, even if its added bytes are junk.
-- An upload that was cut short and closed can't be told from a whole one, and may be delivered. The whole image then replaces it, and is never replaced by a part. A correction that's a part of the image on record is listed as a problem.
+- An upload that was cut short and closed can't be told from a whole one, and may be delivered. The whole image then replaces it.
+- A correction may restore any image that its frame has had, even one that's a part of the image on record. Any other correction that's a part is listed as a problem. A frame is a camera, counter, time and format, so undo a correction to one of those first.
+- A restored image is only replaced by another correction. Any longer copy of it that comes outside corrections/ is listed as a problem.
 - After a correction, the refused uploads that are still in the inbox, outside corrections/, are judged again. Of two corrections to one image, the one that's taken last wins.
 - A correction is made once, however often its files are written again. To go back to it, put it under another name or folder in corrections/.
-- An image that a correction has displaced only comes back as a correction. So does its old record with the rest of that image, or with another that's copied over its file. A part of it is always refused.
+- An image that a correction has displaced only comes back as a correction. So does its old record with the rest of that image, or with another that's copied over its file. A part of it that its frame never had is always refused.
 - A record that was cut short and still reads, as `0` for `0.7`, needs a correction.
 - A correction has to keep either the image's contents, or its camera, counter, time and format. Otherwise it's taken as another image, so make such a change in two steps.
 - A file that's rewritten with the same size, time and inode, as `cp -p` can do, isn't read again until it's touched.

@@ -40,7 +40,7 @@ Without `--once` it keeps watching the inbox and the calendar, and may be stoppe
 
 **Old bookings may be cleared** from the calendar. The watcher remembers each one that it has read, and a set that's nearest to a cleared one waits as "(no booking)". To deliver it, put the booking back, or cover its time with another. A booking that the watcher never read, or that was cleared before it began to keep .exposures/bookings, can't be allowed for, so its sets may go to a neighbor within the slack.
 
-**To correct** a wrong record or a damaged image, move the right image and record into a new folder in the inbox's `corrections/`. Anywhere else, an upload that contradicts an earlier one is listed as a problem.
+**To correct** a wrong record or a damaged image, move the right image and record into a new folder in the inbox's `corrections/`. That also restores a good image that a copy with junk at its end has replaced. Anywhere else, an upload that contradicts an earlier one is listed as a problem.
 
 ## What comes out
 
@@ -88,6 +88,7 @@ The last two are about the order of the steps. Which files those steps touch, an
 - The catalog has at most one image for each frame in each format.
 - An image whose contents and record are already in the catalog is judged a duplicate, and taking a duplicate from outside corrections/ leaves the catalog as it was.
 - An image that has been put in the catalog is never judged new again with that record, whatever has replaced it.
+- An image that the catalog has marked as restored is never displaced by an upload from outside corrections/. Which corrections restore an image is only tested.
 
 ## What's only tested
 

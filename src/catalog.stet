@@ -9,6 +9,10 @@ pub type Catalog {
   by_frame: Map<Frame, Digest> = Map(),
   // Once an image and its record have both been corrected, only this knows the old card's.
   replaced: Set<(Digest, Record)> = Set(),
+  // The format of each image that has left the catalog. Older builds didn't keep it.
+  former_formats: Map<Digest, Text> = Map(),
+  // The images that a frame has gone back to after having another.
+  restored: Set<Digest> = Set(),
 }
   // The two indexes agree, so no frame has two images.
   claim every digest, image in @images {
@@ -29,6 +33,10 @@ pub fn Catalog.all(self) -> List<Image> { @images.values() }
 
 pub spec fn Catalog.has(self, image: Image) -> Bool {
   @images.get(image.digest) is some(kept) and kept.record == image.record
+}
+
+pub spec fn Catalog.has_restored(self, image: Image) -> Bool {
+  @has(image) and @restored.has(image.digest)
 }
 
 spec fn Catalog.remembers(self, image: Image) -> Bool {
@@ -54,11 +62,33 @@ pub fn Catalog.has_in_other_format(self, image: Image) -> Bool {
   @images.get(image.digest) is some(kept) and kept.format != image.format
 }
 
-// Returns the other images that have this one's frame, or once had its record.
+// Whether this image's frame has had these very bytes before.
+pub fn Catalog.has_had(self, image: Image) -> Bool {
+  if @former_formats.get(image.digest) is some(format) and format != image.format { return false }
+  @former_images_of_shot(image.record).has(image.digest)
+}
+
+pub fn Catalog.is_restored(self, frame: Frame) -> Bool {
+  @by_frame.get(frame) is some(digest) and @restored.has(digest)
+}
+
+// Returns the images that have been restored to the frames that this one once had.
+pub fn Catalog.restored_over(self, displaced: Digest) -> List<Digest> {
+  @replaced
+    .filter_map(((digest, held)) => if digest == displaced { held } else { none })
+    .flat_map(held => @former_images_of_shot(held))
+    .filter(digest => @restored.has(digest))
+}
+
+// Returns the other images that have this one's frame, or once had it in any format.
 pub fn Catalog.rivals(self, image: Image) -> List<Digest> {
-  var found = @former_holders(image.record)
+  var found = @former_images_of_shot(image.record)
   if @by_frame.get(image.frame()) is some(current) { found.push_unique(current) }
   found.filter(digest => digest != image.digest)
+}
+
+fn Catalog.former_images_of_shot(self, record: Record) -> List<Digest> {
+  @replaced.filter_map(((digest, held)) => if held.is_same_shot(record) { digest } else { none })
 }
 
 // Returns the images that once had this record, unless one of any format still has it.
@@ -85,13 +115,18 @@ pub fn Catalog.put(edit self, image: Image) {
     }
   }
 
+  if @has_had(image) and not @rivals(image).is_empty() { @restored.add(image.digest) }
+  _ = @former_formats.swap_remove(image.digest)
   if @images.get(image.digest) is some(kept) {
     _ = @by_frame.swap_remove(kept.frame())
     @replaced.add((image.digest, kept.record))
   }
 
   if @by_frame.get(image.frame()) is some(digest) {
-    if @images.swap_remove(digest) is some(kept) { @replaced.add((digest, kept.record)) }
+    if @images.swap_remove(digest) is some(kept) {
+      @replaced.add((digest, kept.record))
+      @former_formats[digest] = kept.format
+    }
   }
 
   @by_frame[image.frame()] = image.digest

@@ -115,10 +115,20 @@ fn Intake.add(self, upload: Upload, image: Image, has_same_record: Bool, edit kn
   // A repeated card changes nothing.
   claim if not upload.is_correction() and (old known).has(image) { identical(known, old known) }
 
+  // Only a correction displaces an image that has been restored.
+  claim every kept: Image {
+    if not upload.is_correction() and (old known).has_restored(kept) { known.has_restored(kept) }
+  }
+
+  restores = upload.is_correction() and known.has_had(image)
   corrects_format = upload.is_correction() and known.has_in_other_format(image)
-  if not (corrects_format or @is_wanted(upload, known.judge(image))) { return }
-  if known.rivals(image).any(digest => @compare(upload, digest) is :part) {
+  if not (restores or corrects_format or @is_wanted(upload, known.judge(image))) { return }
+  if not restores and known.rivals(image).any(digest => @compare(upload, digest) is :part) {
     fail Refused { message: "this is only a part of an image that came earlier" }
+  }
+
+  if not upload.is_correction() and @extends_restored(upload, image, known) {
+    fail Refused { message: "this is a longer copy of an image that a correction has restored" }
   }
 
   // An unrelated image that arrives together with a corrected record may be its rightful owner.
@@ -130,6 +140,12 @@ fn Intake.add(self, upload: Upload, image: Image, has_same_record: Bool, edit kn
 
   @keep_copy(upload.image, image.digest)
   known.put(image)
+}
+
+// A longer copy that has been seen before is recognized even with another record.
+fn Intake.extends_restored(self, upload: Upload, image: Image, known: Catalog) -> Bool {
+  known.is_restored(image.frame())
+    or known.restored_over(image.digest).any(digest => @compare(upload, digest) is :whole)
 }
 
 // What's in the catalog wins over an upload that contradicts it, unless that's a correction. While

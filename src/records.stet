@@ -6,6 +6,11 @@ pub type Exposure = dark | normal | bright
 pub type Counter = u32
 pub data Record { camera: Text, counter: Counter, time: Moment, exposure: Exposure }
 
+// Whether both are of one press of a shutter, even if one has the wrong exposure.
+pub fn Record.is_same_shot(self, other: Record) -> Bool {
+  @counter == other.counter and @time == other.time and @camera == other.camera
+}
+
 pub table Field | expected: Str {
   camera        | "a name"
   counter       | "a whole number from 0 to 4294967295"
