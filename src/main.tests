@@ -34,6 +34,22 @@ test "a card that's uploaded again makes no work, even after the editor has take
   })
 }
 
+test "checksums beside the images make no set, and aren't listed" {
+  in_studio(() => {
+    upload("card", "d1@900 n2@901 b3@902")
+    write_file("in/card/card.mhl", "hashes")
+    for counter in 1..=3 {
+      for kind in ["md5", "JSON"] {
+        write_file("in/card/IMG_{counter}.{kind}", "{kind} of {counter}")
+      }
+    }
+
+    expect run_once() == "delivered editors/maya/elm/set-000001\n"
+    expect delivered() == ["maya/elm/set-000001: A1 A2 A3"]
+    expect ["incomplete", "unassigned", "problems"].all(list => read_file("out/{list}.txt") == "")
+  })
+}
+
 test "a set is completed after its first images have left the inbox" {
   in_studio(() => {
     upload("one", "d1@0 b3@2")
