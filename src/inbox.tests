@@ -44,3 +44,13 @@ test "a listing leaves out links, unfinished files and companions"
   var problems = List<Problem>()
   expect list(io.Folder.open_to_read("in"), edit problems).keys() == ["a/1.jpg"]
 }
+
+test "each kind of companion is left out however it's named, and an unknown format isn't"
+    with Fs, Disk, FileInfo, FileControl = FakeDisk.new() {
+  kind = each("xmp", "md5", "sha1", "sha256", "mhl", "json", "xml", "aae", "dop", "pp3")
+  images: List<Text> = ["1.NEF", "1.new", "1.{kind}.jpg", "{kind}", "card.{kind}/2"]
+  companions: List<Text> = ["1.{kind}", "1.NEF.{kind}", "CARD.{kind.upper_ascii()}"]
+  for name in images + companions { Fs.files["in/{name}"] = [] }
+  var problems = List<Problem>()
+  expect list(io.Folder.open_to_read("in"), edit problems).keys().sorted() == images.sorted()
+}
