@@ -45,7 +45,7 @@
 - A correction has to keep either the image's contents, or its camera, counter, time and format. Otherwise it's taken as another image, so make such a change in two steps.
 - A file that's rewritten with the same size, time and inode, as `cp -p` can do, isn't read again until it's touched.
 - An empty image, or a record of over 16 MiB, is listed as a problem.
-- In the inbox, links, hidden names and names that end in ~ are ignored. So are the extensions part, partial, filepart, crdownload, tmp, xmp, thm, ctg, wav, db and ini.
+- In the inbox, links, hidden names and names that end in ~ are ignored. So are the extensions part, partial, filepart, crdownload, tmp, xmp, thm, ctg, wav, db, ini, md5, sha1, sha256, mhl, json, xml, aae, dop and pp3. Any such file that's already on record stays there.
 - The inbox is also listed once a minute, for network disks, and failed work is tried again at least that often.
 - `--once` waits for the settling time once, and leaves a file that changed meanwhile for the next run.
 - A set that's withdrawn before it ever reached its editor gets no notice, though its replacement names it.

@@ -68,9 +68,13 @@ pub fn list(folder: io.Folder, edit problems: List<Problem>) -> Map<Text, io.Sta
   Map.of(files, entry => (entry.name, entry.stat))
 }
 
-// Uploaders' unfinished files, and what cameras and desktops leave beside the images.
+// Uploaders' unfinished files, and what cameras and other programs leave beside the images.
 const unfinished_extensions = ["part", "partial", "filepart", "crdownload", "tmp"]
-const companion_extensions = ["xmp", "thm", "ctg", "wav", "db", "ini"]
+
+const companion_extensions = [
+  "xmp", "thm", "ctg", "wav", "db", "ini", "md5", "sha1", "sha256", "mhl", "json", "xml", "aae",
+  "dop", "pp3",
+]
 
 fn is_ignored(path: Str) -> Bool {
   (_, extension) = split_extension(path)
