@@ -1,4 +1,5 @@
 // These tests save the calendar slowly, while the real main starts or runs.
+import file_details
 import io
 import tasks
 import server/scenarios { main_host, remove_file, start_command, wait, write_file }
@@ -25,8 +26,24 @@ fn save_with_stall(first: Int, stall: Duration) {
   })
 }
 
-test "a calendar isn't read while its writer has it open" {
+// Moves the calendar, and leaves a chain of this many links to it.
+fn link_calendar(links: Int) {
+  main_host().run_function(
+    () => for number in 0..links {
+      {
+        io.rename("bookings.csv", "./{number}.csv")
+        file_details.make_symlink_below(io.Folder.open_to_edit("."), "bookings.csv", "{number}.csv")
+      } catch e {
+        panic("it can't be linked: {e}")
+      }
+    }
+  )
+}
+
+test "a calendar isn't read while its writer has it open, even through links" {
+  links = each(0..=2)
   in_studio(() => {
+    link_calendar(links)
     upload("one", "d1@0 n2@1 b3@2")
     process = start_command(watching)
     wait(10s)
