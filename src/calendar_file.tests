@@ -83,6 +83,7 @@ test "a calendar that was half saved at the start doesn't count as the last good
 
 type Cut = Int where 0 <= it < bookings.size
 type Seconds = Int where 2 <= it <= 20
+type Links = Int where 0 <= it <= 2
 type Ending = whole | faulty | removed
 
 test "no part of a calendar is acted on, wherever its save stalls and however that ends" (
@@ -90,9 +91,11 @@ test "no part of a calendar is acted on, wherever its save stalls and however th
   stall: Seconds,
   starts_meanwhile: Bool,
   ending: Ending,
+  links: Links,
 ) {
   set_time_limit(120s)
   in_studio(() => {
+    link_calendar(links)
     upload("one", "d1@0 n2@1 b3@2")
     (process, _) = tasks.all(
       () => {
@@ -102,8 +105,9 @@ test "no part of a calendar is acted on, wherever its save stalls and however th
       () => {
         wait(10s)
         save_with_stall(cut, Duration.from_seconds(stall))
-        if ending is :faulty { write_file("bookings.csv", "junk") }
-        if ending is :removed { remove_file("bookings.csv") }
+        real_file = if links == 0 { "bookings.csv" } else { "0.csv" }
+        if ending is :faulty { write_file(real_file, "junk") }
+        if ending is :removed { remove_file(real_file) }
       },
     )
 
