@@ -29,7 +29,7 @@
 - If a booking is cleared, its sets stay delivered, unless another booking covers their time. That includes one that has its number, and has only failed to be moved to its editor's folder. A set that replaces one of them gets no slack, so it waits until a booking covers it or the old one is put back.
 - Nothing marks a canceled booking, so it's cleared like any other. Removing only some of a booking's lines is a change to it, which withdraws their sets.
 - A calendar that's faulty or missing stops the watcher from starting. If it turns so later, the last good one holds.
-- While a program has the calendar open for writing, as a spreadsheet may until it's closed, the last good one holds, and that's reported. This isn't noticed if `--calendar` names a link.
+- While a program has the calendar open for writing, as a spreadsheet may until it's closed, the last good one holds, and that's reported. If `--calendar` names a link, that goes for the file that it leads to.
 - If the calendar is still being saved at the start, the watcher waits for it, and `--once` does nothing and exits with 1.
 - `--gap` and `--slack` apply to all the images on record, so changing them can withdraw old sets.
 - A file isn't taken while a program has it open for writing. Linux only tells that to the file's owner or root, on a local disk.

@@ -55,7 +55,7 @@ fn CalendarFile.reload(edit self, local: Zone) -> Bool {
   settled = @settling.settled(name) else return false
   if not has_news and @problem is none { return false }
 
-  if io.is_open_for_writing(@path) == true { fail StillOpen {} }
+  if has_writer(@path) { fail StillOpen {} }
   text = file.read_all().into_text() else fail file.error(:not_utf8)
   if file.stat() != settled { return false }
   var latest = calendar.parse(text, local)
@@ -63,4 +63,18 @@ fn CalendarFile.reload(edit self, local: Zone) -> Bool {
   @bookings = latest
   @problem = none
   true
+}
+
+// The system can't tell for a link, so then this asks about the file that it leads to. The limits
+// in package.stet still apply to that path.
+fn has_writer(path: Path) -> Bool {
+  if io.is_open_for_writing(path) is some(answer) { return answer }
+
+  // A link such as /dev/stdin may not lead to any path that can be asked about.
+  answer = io.is_open_for_writing(system.any_path(io.real_path(path))) catch e {
+    if e.reason is :missing | :denied { return false }
+    fail e
+  }
+
+  answer == true
 }

@@ -35,3 +35,10 @@ exec 3>&-
 run
 test ! -s log
 test "$(ls out/editors/maya/elm)" = set-000001
+
+# Standard input is a link too.
+ln -sf /dev/stdin bookings.csv
+run < office/real.csv
+run <<END
+$(cat office/real.csv)
+END
