@@ -141,6 +141,49 @@ test "a part is still refused if only another frame, or another format, has had 
   expect kept() == ["kitchen", "kitten"]
 }
 
+type Choice = Int where 0 <= it < 3
+data Arrival { version: VersionIndex, counter: Choice, is_correction: Bool }
+
+fn Arrival.upload_as(self, name: Str) {
+  folder = if @is_correction { "corrections/" } else { "" }
+  upload(folder + name, versions[@version], @counter)
+}
+
+test "whatever has been taken, uploading it again restores each lost copy and changes no more" (
+  arrivals: [Arrival; 5],
+  is_lost: [Bool; 5],
+  has_new_names: Bool,
+) {
+  io.make_folders("in/corrections")
+  var taken = Map<Int, Arrival>()
+  for number, arrival in arrivals {
+    arrival.upload_as("{number}")
+    is_refused = take_all().problems.any(problem => problem.subject.ends_with("{number}.jpg"))
+    if not is_refused { taken[number] = arrival }
+    io.remove_tree("in")
+    io.make_folders("in/corrections")
+  }
+
+  images = kept()
+  originals = io.Folder.open_to_edit("out/.exposures/originals")
+  names = originals.list_names()
+  for index, name in names {
+    if is_lost[index] { originals.remove(name) }
+  }
+
+  for number, arrival in taken {
+    if has_new_names {
+      Arrival { ..arrival, is_correction: false }.upload_as("again {number}")
+    } else {
+      arrival.upload_as("{number}")
+    }
+  }
+
+  _ = take_all()
+  expect originals.list_names() == names
+  expect take_all().failures.is_empty() and kept() == images
+}
+
 test "a refusal is reported until the upload is mended" {
   upload("1", "", 1)
   expect refusals() == ["the image is empty"] and refusals() == ["the image is empty"]
