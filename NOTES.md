@@ -1,5 +1,8 @@
 # Notes
 
+## Open questions
+- If an image's copy is lost and nobody has those bytes any more, may a correction with new bytes replace it unchecked? Here it can't, since it might be only a part, so a set that's owed stays undelivered.
+
 ## What must always hold
 1. No image belongs to two sets.
 2. No set mixes cameras.
@@ -44,6 +47,7 @@
 - A record that was cut short and still reads, as `0` for `0.7`, needs a correction.
 - A correction has to keep either the image's contents, or its camera, counter, time and format. Otherwise it's taken as another image, so make such a change in two steps.
 - A file that's rewritten with the same size, time and inode, as `cp -p` can do, isn't read again until it's touched.
+- Uploading an image again restores its copy in .exposures/originals, if that's missing. A file that has just stayed in the inbox has to be touched. Until the copy is back, an upload with other bytes for that frame can't be compared with it, and is listed as failed.
 - An empty image, or a record of over 16 MiB, is listed as a problem.
 - In the inbox, links, hidden names and names that end in ~ are ignored. So are the extensions part, partial, filepart, crdownload, tmp, xmp, thm, ctg, wav, db, ini, md5, sha1, sha256, mhl, json, xml, aae, dop and pp3. Any such file that's already on record stays there.
 - The inbox is also listed once a minute, for network disks, and failed work is tried again at least that often.

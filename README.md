@@ -52,7 +52,7 @@ Without `--once` it keeps watching the inbox and the calendar, and may be stoppe
 | incomplete.txt | The incomplete sets, each with the exposures that it lacks |
 | unassigned.txt | The complete sets that match no appointment, or several, or one that was cleared |
 | problems.txt | Files that can't be used, and work that has failed and will be tried again |
-| .exposures/ | The watcher's state, the bookings that it has read, and its copy of every image. Keep it |
+| .exposures/ | The watcher's state, the bookings that it has read, and its copy of every image. Keep it. If a copy is lost, upload that image again |
 
 The output folder has to be on one file system, and links in it aren't followed. An upload that has been taken may be cleared from the inbox, unless problems.txt names it. With 100,000 images on record, reacting to a change takes about a second and 180 MB.
 
@@ -96,6 +96,7 @@ The last two are about the order of the steps. Which files those steps touch, an
 - That the folders and lists follow the plan and the ledger, so that a withdrawal shows before its replacement and a repeated card makes no work. Drawn mixes of late images, corrections and calendars compare the whole program with a plain model, which shares only its grouping.
 - That no set is lost or delivered twice. Simulated kills, power cuts and disk failures try this, and so do real kills.
 - Which of two contradicting uploads wins, recognizing one that was cut short, and that a correction lasts.
+- That uploading an image again restores its lost copy.
 - That a set names the ones that it replaces, and that problems.txt names each settled upload that couldn't be taken.
 - The options, reading records and the calendar, following changes to it, settling and watching files, and the checks at the start.
 

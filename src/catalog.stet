@@ -62,6 +62,10 @@ pub fn Catalog.has_in_other_format(self, image: Image) -> Bool {
   @images.get(image.digest) is some(kept) and kept.format != image.format
 }
 
+pub fn Catalog.has_ever_taken(self, digest: Digest) -> Bool {
+  @images.has(digest) or @replaced.any(((former, _)) => former == digest)
+}
+
 // Whether this image's frame has had these very bytes before.
 pub fn Catalog.has_had(self, image: Image) -> Bool {
   if @former_formats.get(image.digest) is some(format) and format != image.format { return false }

@@ -99,6 +99,11 @@ fn Intake.take_in(self, upload: Upload, has_same_record: Bool, edit state: State
     format: upload.format,
   }
 
+  // This comes before any refusal, since even a replaced image's copy is needed for comparisons.
+  if state.catalog.has_ever_taken(image.digest) and not @store.has_original(image.digest) {
+    @keep_copy(upload.image, image.digest)
+  }
+
   if state.corrections.get(upload.image) == image {
     if state.catalog.judge(image) is :duplicate { return }
     fail Refused { message: "this correction was made earlier, and has since been replaced" }

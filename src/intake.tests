@@ -99,30 +99,41 @@ test "after a correction the catalog has just what it says, whichever parts of i
 const versions = ["kit", "kitchen", "kitchen junk", "kitchen junk and more", "kitchen dirt", "hall"]
 type VersionIndex = Int where 0 <= it < versions.size
 
+// A plain model of one frame. The last image that it has had is the one on record.
+data FrameModel { had: List<Text>, is_restored: Bool = false }
+
+fn FrameModel.offer(edit self, pixels: Str, is_correction: Bool) {
+  current = @had[@had.size - 1]
+  is_part = @had.any(earlier => earlier.starts_with(pixels))
+  is_taken = if is_correction {
+    pixels != current and (@had.has(pixels) or not is_part)
+  } else {
+    pixels.starts_with(current) and not (is_part or @is_restored)
+  }
+
+  if is_taken {
+    @is_restored = @had.has(pixels)
+    @had.push(pixels)
+  }
+}
+
 test "a correction brings back any image that a frame has had, and no upload then replaces it" (
   offers: [(VersionIndex, Bool); 10],
 ) {
   io.make_folders("in/corrections")
   upload("first", "kitchen", 1)
   _ = take_all()
-  var had: List<Text> = ["kitchen"], current = "kitchen", is_restored = false
+  var model = FrameModel { had: ["kitchen"] }
   for number, (version, is_correction) in offers {
-    pixels = versions[version]
-    is_part = had.any(earlier => earlier.starts_with(pixels))
-    is_taken = if is_correction {
-      pixels != current and (had.has(pixels) or not is_part)
-    } else {
-      pixels.starts_with(current) and not (is_part or is_restored)
+    model.offer(versions[version], is_correction)
+
+    // The earlier uploads are still in the inbox, and a correction may have made room for one.
+    for (earlier, was_correction) in offers[..number] {
+      if not was_correction { model.offer(versions[earlier], is_correction: false) }
     }
 
-    if is_taken {
-      is_restored = had.has(pixels)
-      current = pixels
-      had.push(pixels)
-    }
-
-    upload(if is_correction { "corrections/{number}" } else { "{number}" }, pixels, 1)
-    expect take_all().failures.is_empty() and kept() == [current]
+    upload(if is_correction { "corrections/{number}" } else { "{number}" }, versions[version], 1)
+    expect take_all().failures.is_empty() and kept() == model.had.last_items(1)
   }
 }
 

@@ -90,8 +90,10 @@ pub fn Store.load(self) -> State {
     return State { catalog: Catalog.new(), ledger: Ledger.new(), examined: Map() }
   }
 
+  @out.make_folders(originals_folder, durable: false)  // It may have been deleted since the start.
+
   // A save that was interrupted can be visible before it's durable, and nothing may rest on that.
-  @out.sync(own_folder)
+  @out.sync_all([own_folder, originals_folder])
   encoded = strip_checksum(saved) else fail Unusable.state_damaged
   bytes.try_decode<State>(encoded) else fail Unusable.state_damaged
 }
@@ -128,6 +130,8 @@ fn strip_checksum(saved: [u8]) -> [u8]? {
   encoded = try saved.slice(checksum_size, saved.size)
   if saved.starts_with(sha256.sha256(encoded)) { encoded } else { none }
 }
+
+pub fn Store.has_original(self, digest: Digest) -> Bool { @out.exists(original(digest)) }
 
 // Returns where the copy of an image is, below the output folder.
 pub fn original(digest: Digest) -> Text { "{originals_folder}/{codec.hex(digest)}" }
