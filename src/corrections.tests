@@ -51,6 +51,21 @@ test "the rest of an image doesn't undo a correction to its record" {
   })
 }
 
+test "a card that comes again doesn't undo a correction to one of its two formats" {
+  in_studio(() => {
+    upload("one", "d1@0 n2@1 n3@2")
+    write_file("in/one/IMG_3.JPG", "A")
+    write_file("in/one/IMG_3.NEF", "raw")
+    _ = run_once()
+    upload("corrections", "b3@2")
+    write_file("in/corrections/IMG_3.JPG", "A")
+    expect run_once() == "delivered editors/maya/elm/set-000001\n"
+
+    upload("again", "n3@2")
+    expect run_once() == ""
+  })
+}
+
 test "a part doesn't replace a whole image just because another was cut to the same bytes" {
   in_studio(() => {
     upload("one", "{card} d4@60")
