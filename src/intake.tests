@@ -152,6 +152,29 @@ test "a part is still refused if only another frame, or another format, has had 
   expect kept() == ["kitchen", "kitten"]
 }
 
+test "what becomes of a corrected image doesn't depend on whether its frame has a second format" {
+  first = each("kit", "kitchen")
+  (fixed, counter) = each((first, 2), ("hall", 1))
+  (name, again) = (each("1", "again"), each(versions))
+  var outcomes = List<List<Text>>()
+  for has_raw in [false, true] {
+    io.remove_tree("in")
+    io.remove_tree("out")
+    io.make_folders("in/corrections")
+    upload("1", first, 1)
+    if has_raw { io.save("in/1.nef", "raw") }
+    _ = take_all()
+    upload("corrections/1", fixed, counter)
+    _ = take_all()
+
+    if name == "1" { io.save("in/1.jpg", again) } else { upload(name, again, 1) }
+    _ = take_all()
+    outcomes.push(kept().filter(pixels => pixels != "raw"))
+  }
+
+  expect outcomes[0].has(fixed) and outcomes[1] == outcomes[0]
+}
+
 type Choice = Int where 0 <= it < 3
 data Arrival { version: VersionIndex, counter: Choice, is_correction: Bool }
 
