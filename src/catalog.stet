@@ -95,10 +95,19 @@ fn Catalog.former_images_of_shot(self, record: Record) -> List<Digest> {
   @replaced.filter_map(((digest, held)) => if held.is_same_shot(record) { digest } else { none })
 }
 
-// Returns the images that once had this record, unless one of any format still has it.
-pub fn Catalog.corrected_from(self, record: Record) -> List<Digest> {
-  former = @former_holders(record)
-  if former.is_empty() or @images.any((_, image) => image.record == record) { [] } else { former }
+// Returns the images that once had this one's record, unless one of its format still has that.
+// While only another format has it, just those of this format count.
+pub fn Catalog.corrected_from(self, image: Image) -> List<Digest> {
+  former = @former_holders(image.record)
+  if former.is_empty() { return [] }
+  formats =
+    @images.filter_map((_, kept) => if kept.record == image.record { kept.format } else { none })
+  if formats.has(image.format) { return [] }
+  former.filter(digest => formats.is_empty() or @last_format(digest) == image.format)
+}
+
+fn Catalog.last_format(self, digest: Digest) -> Text? {
+  if @images.get(digest) is some(kept) { kept.format } else { @former_formats.get(digest) }
 }
 
 fn Catalog.former_holders(self, record: Record) -> List<Digest> {

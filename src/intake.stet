@@ -137,7 +137,7 @@ fn Intake.add(self, upload: Upload, image: Image, has_same_record: Bool, edit kn
   }
 
   // An unrelated image that arrives together with a corrected record may be its rightful owner.
-  for digest in known.corrected_from(image.record) {
+  for digest in known.corrected_from(image) {
     if not upload.is_correction() and (has_same_record or @compare(upload, digest) is :whole) {
       fail Refused { message: "this record came earlier, and has since been corrected" }
     }
