@@ -128,7 +128,8 @@ pub fn Catalog.put(edit self, image: Image) {
     }
   }
 
-  if @has_had(image) and not @rivals(image).is_empty() { @restored.add(image.digest) }
+  comes_back = @has_had(image) and @by_frame.get(image.frame()) != image.digest
+  if comes_back and not @rivals(image).is_empty() { @restored.add(image.digest) }
   _ = @former_formats.swap_remove(image.digest)
   if @images.get(image.digest) is some(kept) {
     _ = @by_frame.swap_remove(kept.frame())

@@ -137,6 +137,24 @@ test "a correction brings back any image that a frame has had, and no upload the
   }
 }
 
+test "an image that never left its frame isn't restored, so its rest still completes it" {
+  io.make_folders("in/corrections")
+  for pixels in ["k", "kit"] {
+    upload("1", pixels, 1)
+    _ = take_all()
+  }
+
+  for stops in ["2", "0"] {
+    upload("corrections/1", "kit", 1)
+    record = io.read_text("in/1.txt").replace("exposure: 0", "exposure: {stops}")
+    io.save("in/corrections/1.txt", record)
+    _ = take_all()
+  }
+
+  upload("again", "kitchen", 1)
+  expect refusals().is_empty() and kept() == ["kitchen"]
+}
+
 test "a part is still refused if only another frame, or another format, has had it" {
   (format, counter) = each(("jpg", 2), ("nef", 1))
   io.make_folders("in/corrections")
