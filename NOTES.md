@@ -1,7 +1,7 @@
 # Notes
 
 ## Open questions
-- If an image's copy is lost and nobody has those bytes any more, may a correction with new bytes replace it unchecked? Here it can't, since it might be only a part, so a set that's owed stays undelivered.
+None.
 
 ## What must always hold
 1. No image belongs to two sets.
@@ -12,15 +12,20 @@
 6. An old set is explicitly withdrawn before its replacement appears.
 7. A crash or a power cut neither loses a set nor delivers one twice.
 8. Clearing a booking that the watcher has read never hands a set shot during it to a booking that wasn't on at the time.
-9. An older build's output folder still opens, and upgrading alone withdraws nothing.
+9. An older build's output folder still opens, and upgrading alone withdraws nothing. Uploading one of its cards again makes no work.
+10. A set whose records give a bracket is delivered only with each of its exposures exactly once, shot one after another in the line's order. A darker image never has a brighter name.
 
 ## Other rules
-- A complete set is three frames with consecutive counters, in any order of exposure. A bracket of five gives at most one, and its other frames are listed as incomplete.
+- Without a bracket line, a complete set is three frames with consecutive counters, in any order of exposure. A bracket of five gives at most one, and its other frames are listed as incomplete.
 - A partial retake, such as dark, normal, normal, bright, makes no set. Both halves are listed as incomplete.
-- Timing decides where a set begins. So two views shot at seconds 0, 8, 9 and 12, 20, 21 give one set that mixes them, of 8, 9 and 12.
+- Without the line, timing decides where a set begins. So two views shot at seconds 0, 8, 9 and 12, 20, 21 give one set that mixes them, of 8, 9 and 12.
 - An image may be any amount late. So the watcher keeps its copy of every image for good, and abandoned attempts stay listed.
-- If an image fits two complete sets, the earlier one gets it, unless the later one was shot in over 2 seconds less and doesn't itself give way to a third.
-- Two frames with one missing between them are listed as one set only if they're within the gap of each other.
+- If an image without the line fits two complete sets, the earlier one gets it, unless the later one was shot in over 2 seconds less and doesn't itself give way to a third.
+- Without the line, two frames with one missing between them are listed as one set only if they're within the gap of each other.
+- A bracket's values are rounded before they're checked, so 20.04 is +20. They have no exponent and no `EV`, though the exposure may end in `EV`.
+- Outside corrections/, a longer or shorter copy of an image is refused too if its record has another line or place than the one on record. So is an image that a correction has displaced, or the rest of one whose record was corrected, whatever line it comes with.
+- An image that an older build took is on record with no bracket, even if its record had the line. It needs a correction like any other.
+- Sets that are delivered together are numbered by camera, format and time, whatever their lines.
 - A counter may wrap to 0 or 1 after any value from 255 up that's one below a power of ten or of two.
 - There's no list of image formats. Any file with a record is an image, apart from the extensions below, and .jpg and .jpeg are two formats.
 - A set has one file format, so shooting RAW and JPEG gives a set of each. An image keeps the extension that it first came with, unless a correction gives it another.
@@ -44,10 +49,11 @@
 - After a correction, the refused uploads that are still in the inbox, outside corrections/, are judged again. Of two corrections to one image, the one that's taken last wins.
 - A correction is made once, however often its files are written again. To go back to it, put it under another name or folder in corrections/.
 - An image that a correction has displaced only comes back as a correction. So does its old record with the rest of that image, or with another that's copied over its file. A part of it that its frame never had is always refused.
-- A record that was cut short and still reads, as `0` for `0.7`, needs a correction.
+- A record that was cut short and still reads, as `0` for `0.7` or without its bracket line, needs a correction.
 - A correction has to keep either the image's contents, or its camera, counter, time and format. Otherwise it's taken as another image, so make such a change in two steps.
 - A file that's rewritten with the same size, time and inode, as `cp -p` can do, isn't read again until it's touched.
-- Uploading an image again restores its copy in .exposures/originals, if that's missing. A file that has just stayed in the inbox has to be touched. Until the copy is back, an upload with other bytes for that frame can't be compared with it, and is listed as failed.
+- Uploading an image again restores its copy in .exposures/originals, if that's missing. A file that has just stayed in the inbox has to be touched. Until the copy is back, an upload from outside corrections/ that has to be compared with it is listed as failed.
+- A correction isn't compared with an image whose copy is lost, so it's taken even if it's only a part of that image. The lost image then only comes back as a correction, and doesn't hold up the shot's other formats.
 - An empty image, or a record of over 16 MiB, is listed as a problem.
 - In the inbox, links, hidden names and names that end in ~ are ignored. So are the extensions part, partial, filepart, crdownload, tmp, xmp, thm, ctg, wav, db, ini, md5, sha1, sha256, mhl, json, xml, aae, dop and pp3. Any such file that's already on record stays there.
 - The inbox is also listed once a minute, for network disks, and failed work is tried again at least that often.
