@@ -106,7 +106,7 @@ pub fn Catalog.corrected_from(self, image: Image) -> List<Digest> {
   former.filter(digest => formats.is_empty() or @last_format(digest) == image.format)
 }
 
-fn Catalog.last_format(self, digest: Digest) -> Text? {
+pub fn Catalog.last_format(self, digest: Digest) -> Text? {
   if @images.get(digest) is some(kept) { kept.format } else { @former_formats.get(digest) }
 }
 

@@ -32,6 +32,8 @@ pub data Outcome {
 // The upload is no use as it is.
 data Refused { message: Text }
 
+const was_replaced = "this image came earlier, and has since been replaced"
+
 // The upload is being written after all.
 data Unsettled {}
 
@@ -127,8 +129,9 @@ fn Intake.add(self, upload: Upload, image: Image, has_same_record: Bool, edit kn
 
   restores = upload.is_correction() and known.has_had(image)
   corrects_format = upload.is_correction() and known.has_in_other_format(image)
-  if not (restores or corrects_format or @is_wanted(upload, known.judge(image))) { return }
-  if not restores and known.rivals(image).any(digest => @compare(upload, digest) is :part) {
+  verdict = known.judge(image)
+  if not (restores or corrects_format or @is_wanted(upload, verdict, known)) { return }
+  if not restores and known.rivals(image).any(digest => @compare(upload, digest, known) is :part) {
     fail Refused { message: "this is only a part of an image that came earlier" }
   }
 
@@ -136,9 +139,15 @@ fn Intake.add(self, upload: Upload, image: Image, has_same_record: Bool, edit kn
     fail Refused { message: "this is a longer copy of an image that a correction has restored" }
   }
 
+  // A correction that replaced a lost image may be a part of it, and still mustn't be undone.
+  if not upload.is_correction() and verdict is :other_contents(_) and known.has_had(image) {
+    fail Refused { message: was_replaced }
+  }
+
   // An unrelated image that arrives together with a corrected record may be its rightful owner.
   for digest in known.corrected_from(image) {
-    if not upload.is_correction() and (has_same_record or @compare(upload, digest) is :whole) {
+    if not upload.is_correction()
+        and (has_same_record or @compare(upload, digest, known) is :whole) {
       fail Refused { message: "this record came earlier, and has since been corrected" }
     }
   }
@@ -150,13 +159,13 @@ fn Intake.add(self, upload: Upload, image: Image, has_same_record: Bool, edit kn
 // A longer copy that has been seen before is recognized even with another record.
 fn Intake.extends_restored(self, upload: Upload, image: Image, known: Catalog) -> Bool {
   known.is_restored(image.frame())
-    or known.restored_over(image.digest).any(digest => @compare(upload, digest) is :whole)
+    or known.restored_over(image.digest).any(digest => @compare(upload, digest, known) is :whole)
 }
 
 // What's in the catalog wins over an upload that contradicts it, unless that's a correction. While
 // a new card is copied over the last one's files, each new image is beside an old record for a
 // time, or the reverse.
-fn Intake.is_wanted(self, upload: Upload, verdict: Verdict) -> Bool {
+fn Intake.is_wanted(self, upload: Upload, verdict: Verdict, known: Catalog) -> Bool {
   claim if verdict is :duplicate { succeeds and not result }
   claim if verdict is :new { succeeds and result }
 
@@ -164,9 +173,9 @@ fn Intake.is_wanted(self, upload: Upload, verdict: Verdict) -> Bool {
     :new => true
     :duplicate => false
     :replaced | :other_record(_) if upload.is_correction() => true
-    :replaced => fail Refused { message: "this image came earlier, and has since been replaced" }
+    :replaced => fail Refused { message: was_replaced }
     :other_record(kept) => fail Refused { message: "this image came earlier as {@describe(kept)}" }
-    :other_contents(kept) => match @compare(upload, kept.digest) {
+    :other_contents(kept) => match @compare(upload, kept.digest, known) {
       :whole => true
       :part if not upload.is_correction() => false
       :part => fail Refused { message: "this is only a part of {@describe(kept)}" }
@@ -179,7 +188,13 @@ fn Intake.is_wanted(self, upload: Upload, verdict: Verdict) -> Bool {
 // What an upload is to an image that came earlier.
 type Likeness = part | whole | unrelated
 
-fn Intake.compare(self, upload: Upload, earlier: Digest) -> Likeness {
+fn Intake.compare(self, upload: Upload, earlier: Digest, known: Catalog) -> Likeness {
+  // A lost copy may never come back, so it holds up neither a correction nor another format.
+  is_other_format = known.last_format(earlier) is some(format) and format != upload.format
+  if (upload.is_correction() or is_other_format) and not @store.has_original(earlier) {
+    return :unrelated
+  }
+
   uploaded = @folder.open(upload.image)
   original = @store.out.open(store.original(earlier))
   if is_unfinished_copy(uploaded, of: original) { return :part }

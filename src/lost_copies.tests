@@ -2,7 +2,7 @@
 import codec
 import sha256
 import server/scenarios {
-  becomes_true, power_loss, read_file, remove_file, run_command, start_command, wait,
+  becomes_true, power_loss, read_file, remove_file, run_command, start_command, wait, write_file,
 }
 import ./studio { delivered, in_studio, once, remove_folder, run_once, upload, watching }
 
@@ -65,5 +65,67 @@ test "whatever fails as copies are restored, they outlast their uploads and a po
     upload("late", "b3@2")
     _ = run_once()
     expect delivered() == [first_set]
+  })
+}
+
+fn upload_normal_frame(folder: Str, pixels: Str) {
+  upload(folder, "n2@1")
+  write_file("in/{folder}/IMG_2.JPG", pixels)
+}
+
+fn deliver_and_lose_normal_frame() {
+  upload("one", card)
+  _ = run_once()
+  remove_file(copy_of("A2"))
+}
+
+test "a correction replaces an image whose copy is lost, so the set that's owed is delivered" {
+  in_studio(() => {
+    take_and_lose_two_frames()
+    upload("late", "d1@0 b3@2")
+    expect run_command(once).exit_code == 1
+    upload_normal_frame("corrections", "mended")
+    _ = run_once()
+    expect delivered() == ["maya/elm/set-000001: A1 mended A3"]
+    expect read_file("out/problems.txt") == ""
+  })
+}
+
+test "an upload from anywhere else doesn't replace an image whose copy is lost" {
+  pixels = each("mended", "A", "A2 and more")
+  in_studio(() => {
+    deliver_and_lose_normal_frame()
+    upload_normal_frame("again", pixels)
+    expect run_command(once).exit_code == 1 and delivered() == [first_set]
+    expect read_file("out/problems.txt")?.starts_with("again/IMG_2.JPG: ") == true
+  })
+}
+
+test "a lost image that was replaced only comes back as a correction, even over a part of it" {
+  pixels = each("mended", "A", "A2 and more")
+  in_studio(() => {
+    deliver_and_lose_normal_frame()
+    upload_normal_frame("corrections/one", pixels)
+    _ = run_once()
+    upload("again", card)
+    expect run_once() == "" and delivered() == ["maya/elm/set-000002: A1 {pixels} A3"]
+
+    upload_normal_frame("corrections/two", "A2")
+    _ = run_once()
+    expect delivered() == ["maya/elm/set-000003: A1 A2 A3"]
+  })
+}
+
+test "a lost image that was replaced holds up neither the next correction nor another format" {
+  in_studio(() => {
+    deliver_and_lose_normal_frame()
+    for pixels in ["mended", "better"] {
+      upload_normal_frame("corrections/{pixels}", pixels)
+      _ = run_once()
+    }
+
+    write_file("in/one/IMG_2.NEF", "raw")
+    expect run_once() == "" and delivered() == ["maya/elm/set-000003: A1 better A3"]
+    expect read_file(copy_of("raw")) == "raw" and read_file("out/problems.txt") == ""
   })
 }
