@@ -28,6 +28,22 @@ pub fn distance(earlier: Counter, later: Counter) -> Int? {
   none
 }
 
+// Whether `later` can be this many frames after `earlier`. Across a wrap two answers fit, since the
+// camera may have skipped 0.
+pub fn is_later_by(earlier: Counter, later: Counter, frames: Size) -> Bool {
+  claim if Int(later) == earlier + frames { result }
+  claim if result {
+    Int(later) == earlier + frames or (earlier + frames > 255 and later <= frames)
+  }
+
+  for to_last in 0..frames {
+    after_wrap = frames - to_last
+    if after_wrap - 1 <= later <= after_wrap and may_be_last(earlier + to_last) { return true }
+  }
+
+  Int(later) == earlier + frames
+}
+
 // Among frames that have the same time, one whose counter is far below the highest came after a
 // wrap.
 pub fn has_wrapped(counter: Counter, highest: Counter) -> Bool {
@@ -45,4 +61,18 @@ test "a counter wraps to 0 or 1 after a usual last value, and nowhere else" {
   expect distance(last - 1, 1) == 2 and distance(last, 2) == 2
   expect distance(last - 2, 1) is none and distance(last, 3) is none
   expect distance(5000, 1) is none
+}
+
+test "a counter is some frames later exactly if that many single steps lead to it" {
+  last = each(255, 5000, 9999, 4294967295)
+  near = (List.filled_by(20, at => at) + List.filled_by(20, at => last - 10 + at)).filter_map(
+    counter => Counter.of(counter)
+  )
+  for earlier in near {
+    var reached: List<Counter> = [earlier]
+    for frames in 1..=8 {
+      reached = near.filter(next => reached.any(counter => is_next(counter, next)))
+      expect near.filter(later => is_later_by(earlier, later, frames)) == reached
+    }
+  }
 }
