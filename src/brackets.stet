@@ -1,12 +1,14 @@
 // Groups images into sets, which the code calls brackets. The grouping depends only on which images
 // there are, and not on the order in which they arrived.
-part brackets_spec
+part brackets_by_place, brackets_spec
 
 import bytes { Bytes }
 import ./counters
 import ./images { Image }
 import ./records { Counter, Exposure }
+import ./stops { Stops }
 
+// The size of a set whose records have no bracket line.
 const full_size = 3
 
 // Most cameras record whole seconds, so two equal spans of time can seem to differ by this much.
@@ -14,41 +16,73 @@ const clock_rounding = 2s
 
 // The images of one view, in the order that they were shot. Some exposures may be missing.
 pub type Bracket { pub readonly images: List<Image> }
-  claim 1 <= @images.size <= 3
-  // allow(slow-guard): there are at most three images.
+  claim 1 <= @images.size and @images.size <= full_size_for(@images[0].record.exposure)
+  // allow(slow-guard): there are at most nine images.
   claim every i in 0..@images.size {
     every j in 0..i {
       @images[i].record.camera == @images[j].record.camera
         and @images[i].format == @images[j].format
-        and @images[i].record.exposure != @images[j].record.exposure
+        and can_precede(@images[j].record.exposure, @images[i].record.exposure)
     }
   }
 
 pub Bracket is Bytes
+
+fn full_size_for(exposure: Exposure) -> Int {
+  if exposure is :placed(place) { place.sequence.size } else { full_size }
+}
+
+// A set has places of one sequence, in its order, or else different plain exposures in any order.
+fn can_precede(earlier: Exposure, later: Exposure) -> Bool {
+  :placed(first) = earlier else return later is not :placed(_) and later != earlier
+  later is :placed(next) and first.sequence == next.sequence and first.index < next.index
+}
 
 pub fn Bracket.camera(self) -> Str { @images[0].record.camera }
 pub fn Bracket.format(self) -> Str { @images[0].format }
 pub fn Bracket.time(self) -> Moment { @images[0].record.time }
 
 pub fn Bracket.is_complete(self) -> Bool {
-  claim result == (@has(:dark) and @has(:normal) and @has(:bright))
+  claim result == every exposure: Exposure {
+    if @needs(exposure) { @has(exposure) }
+  }
 
-  @images.size == full_size
+  @images.size == full_size_for(@images[0].record.exposure)
 }
 
 spec fn Bracket.has(self, exposure: Exposure) -> Bool {
   any image in @images { image.record.exposure == exposure }
 }
 
-pub fn Bracket.lacking(self) -> List<Exposure> {
-  claim every exposure: Exposure { result.has(exposure) == not @has(exposure) }
+spec fn Bracket.needs(self, exposure: Exposure) -> Bool {
+  :placed(first) = @images[0].record.exposure else return exposure is :dark | :normal | :bright
+  exposure is :placed(place) and place.sequence == first.sequence
+}
 
-  Exposure.all.filter(exposure => @images.all(image => image.record.exposure != exposure))
+// The darkest come first.
+pub fn Bracket.lacking(self) -> List<Exposure> {
+  claim every exposure: Exposure {
+    result.has(exposure) == (@needs(exposure) and not @has(exposure))
+  }
+
+  needed = @images[0].record.exposure.full_set()
+  needed.filter(exposure => @images.all(image => image.record.exposure != exposure))
 }
 
 // `gap` is the longest pause between two frames of a set.
 pub fn group(all: [Image], gap: Duration) -> List<Bracket> {
   // Each image is in exactly one bracket.
+  claim is_permutation(result.flat_map(bracket => bracket.images), all)
+
+  timed = group_by_timing(all.filter(image => image.record.exposure is not :placed(_)), gap)
+  placed = group_by_place(all.filter(image => image.record.exposure is :placed(_)), gap)
+  var found = timed + placed
+  found.sort_by(bracket => (bracket.camera(), bracket.format(), bracket.time()))
+  found
+}
+
+fn group_by_timing(take all: List<Image>, gap: Duration) -> List<Bracket> {
+  proved require are_plain(all)
   claim is_permutation(result.flat_map(bracket => bracket.images), all)
 
   // Of the images in the order that they were shot, no view is left wholly in incomplete sets.
@@ -58,9 +92,9 @@ pub fn group(all: [Image], gap: Duration) -> List<Bracket> {
   split(in_shooting_order(all), gap)
 }
 
-// Sorts each camera's images of each format by time, and those of the same time by counter.
-fn in_shooting_order(all: [Image]) -> List<Image> {
-  claim is_permutation(result, all) and is_in_time_order(result)
+// Sorts each camera's images of each format and sequence by time, and then by counter.
+fn in_shooting_order(take all: List<Image>) -> List<Image> {
+  claim is_permutation(result, old all) and is_in_time_order(result)
 
   var highest = Map<(Text, Moment), Counter>()
   for image in all {
@@ -68,15 +102,19 @@ fn in_shooting_order(all: [Image]) -> List<Image> {
     counter = max(counter, image.record.counter)
   }
 
-  all.sorted_by(image => {
+  all.sort_by(image => {
     record = image.record
     top = highest.get((record.camera, record.time)) else panic("every time was noted above")
     has_wrapped = counters.has_wrapped(record.counter, top)
-    (record.camera[..], image.format[..], record.time, has_wrapped, record.counter)
+    sequence = record.exposure.sequence()
+    (record.camera[..], image.format[..], sequence, record.time, has_wrapped, record.counter)
   })
+
+  all
 }
 
 fn split(ordered: [Image], gap: Duration) -> List<Bracket> {
+  proved require are_plain(ordered)
   claim result.flat_map(bracket => bracket.images) == ordered
   claim finds_the_views(result, ordered, gap)
 

@@ -1,5 +1,5 @@
 import random
-import ./samples { shot, shots }
+import ./samples { PlainExposure, placed, shot, shots, shots_in }
 
 fn counters_of(all: [Image]) -> Text {
   group(all, 10s)
@@ -103,7 +103,7 @@ type Pace = Int where 0 <= it <= 10
 type Rest = Int where 0 <= it <= 3
 
 // `paces` are the seconds between a view's frames. `lost` are the frames that are never uploaded.
-data View { paces: [Pace; 2], rest: Rest, lost: [Exposure; 2]? }
+data View { paces: [Pace; 2], rest: Rest, lost: [PlainExposure; 2]? }
 
 fn View.slowest_pace(self) -> Int { max(@paces[0], @paces[1]) }
 
@@ -125,7 +125,9 @@ test "views are found at any pace, and with frames left out" (shoot: List<View>,
     for position, exposure in order {
       counter = counter % 9999 + 1
       if position > 0 { second += view.paces[position - 1] }
-      if view.lost?.has(exposure) != true { uploaded.push(shot(exposure, counter, second)) }
+      if view.lost?.any(lost => lost.exposure() == exposure) != true {
+        uploaded.push(shot(exposure, counter, second))
+      }
     }
 
     if uploaded is [first, last] and last.record.time - first.record.time > 10s {
@@ -138,4 +140,72 @@ test "views are found at any pace, and with frames left out" (shoot: List<View>,
   var card = expected.flat_map(view => view)
   rng.shuffle(edit card)
   expect group(card, 10s).map(bracket => bracket.images) == expected
+}
+
+const five = "0 -4 -2 +2 +4"
+
+fn grouped_in_five(words: Str) -> Text { counters_of(shots_in(five, words)) }
+
+test "with a bracket line, places decide where a set begins, and timing doesn't" {
+  expect counters_of(shots_in("-2 0 2", "A1@0 B2@8 C3@9 A4@12 B5@20 C6@21")) == "1 2 3 | 4 5 6"
+  expect grouped_in_five("A1@0 B2@0 C3@0 A4@0 B5@0 C6@0 D7@0 E8@0") == "1 2 3 | 4 5 6 7 8"
+  expect grouped_in_five("A1@0 B2@1 B3@2 C4@3 E5@4 D6@5") == "1 2 | 3 4 | 5 | 6"
+}
+
+test "a frame that's N places later has to be N frames later, and within N gaps" {
+  expect grouped_in_five("A1@0 B2@10 E5@40") == "1 2 5"
+  expect grouped_in_five("A1@0 B2@11 E5@42") == "1 | 2 | 5"
+  expect grouped_in_five("A1@0 B3@1 E5@2") == "1 | 3 | 5"
+  expect grouped_in_five("E3@0 A9998@0 B9999@0") == "9998 9999 3"
+  expect grouped_in_five("A254@0 B255@0 C0@0 D1@0 E2@0") == "254 255 0 1 2"
+}
+
+test "each line is grouped separately, and so are the frames that have none" {
+  start = shots_in("-2 0 2", "A1@0 B2@1")
+  expect counters_of(start + shots_in(each("0 -2 2", "-2 0 3", "-2 0 2 3 4"), "C3@2")) == "1 2 | 3"
+  expect counters_of(start + shots_in("-2 0 2", "C3@2", "B")) == "1 2 | 3"
+  raw = shots_in("-2 0 2", "C3@2").map(image => Image { ..image, format: "nef" })
+  expect counters_of(start + raw) == "1 2 | 3" and counters_of(start + shots("b3@2")) == "1 2 | 3"
+  expect counters_of(shots("d1@0 b3@2") + shots_in(five, "A2@1")) == "1 3 | 2"
+  expect counters_of(shots_in(five, "A1@0 C3@2") + shots_in("-2 0 2", "B2@1")) == "1 3 | 2"
+}
+
+test "a set lacks each place that it has no image for, darkest first" {
+  bracket = group(shots_in(five, "C3@0 D4@1"), 10s)[0]
+  expect bracket.lacking().map(exposure => exposure.name()) == [:dark2, :normal, :bright2]
+}
+
+const lines = ["-1.3 0.7 2.7", five, "-4 -2 0 2 4", "0 -1 1 -2 2 -3 3", "9 8 7 6 5 4 3 2 1"]
+type LineIndex = Int where 0 <= it < lines.size
+type PlaceIndex = Int where 0 <= it < 9
+data Burst { line: LineIndex, last: PlaceIndex?, lost: List<PlaceIndex>, pace: Pace, rest: Rest }
+
+test "with their lines, views are found however they're paced, cut short or left out" (
+  shoot: List<Burst>,
+  skips_zero: Bool,
+  seed: u32,
+) {
+  var rng = random.new(seed), expected = List<(List<Image>, Bool)>()
+  var counter = 9980 + rng.below(19), second = 0
+  for number, burst in shoot {
+    line = lines[burst.line]
+    size = line.words().count()
+    var uploaded = List<Image>()
+    for index in 0..size {
+      counter = if counter == 9999 { Int(skips_zero) } else { counter + 1 }
+      second += burst.pace
+      image = shot(placed(line, index), counter, second)
+      if not burst.lost.any(lost => lost == index) { uploaded.push(image) }
+      if burst.last == index { break }
+    }
+
+    if not uploaded.is_empty() { expected.push((uploaded, uploaded.size == size)) }
+    second += burst.rest + number % 2  // No camera shoots hundreds of frames in a second.
+  }
+
+  var card = expected.flat_map(view => view.0)
+  rng.shuffle(edit card)
+  found = group(card, 10s)
+  expect found.size == expected.size and found.map(bracket => bracket.time()).is_sorted()
+  expect found.all(bracket => expected.has((bracket.images, bracket.is_complete())))
 }

@@ -5,11 +5,16 @@ part of brackets
 
 spec fn is_in_time_order(ordered: [Image]) -> Bool {
   every i in 0..ordered.size {
-    every j in 0..i {
-      (ordered[j].record.camera[..], ordered[j].format[..], ordered[j].record.time)
-        <= (ordered[i].record.camera[..], ordered[i].format[..], ordered[i].record.time)
-    }
+    every j in 0..i { time_key(ordered[j]) <= time_key(ordered[i]) }
   }
+}
+
+spec fn time_key(image: Image) -> (Str, Str, [Stops], Moment) {
+  (image.record.camera, image.format, image.record.exposure.sequence(), image.record.time)
+}
+
+spec fn are_plain(all: [Image]) -> Bool {
+  every image in all { image.record.exposure is not :placed(_) }
 }
 
 spec fn finds_the_views(found: [Bracket], ordered: [Image], gap: Duration) -> Bool {

@@ -1,7 +1,6 @@
 // Tests that a correction lasts, whatever is uploaded after it.
 import server/scenarios { read_file, remove_file, write_file }
-import ./records { Exposure }
-import ./samples { shots }
+import ./samples { PlainExposure, shots }
 import ./studio { delivered, files_below, in_studio, remove_folder, run_once, upload, upload_image }
 
 with scenarios
@@ -101,7 +100,7 @@ test "an inbox that's restored from a copy doesn't bring back the older of two c
 }
 
 type FrameIndex = Int where 0 <= it < 3
-type Change = pixels | camera | counter | time | exposure(Exposure)
+type Change = pixels | camera | counter | time | exposure(PlainExposure)
 
 // Uploads the card, and then each of these corrections in turn.
 fn take_and_correct(changes: [(FrameIndex, Change)]) {
@@ -117,7 +116,7 @@ fn take_and_correct(changes: [(FrameIndex, Change)]) {
       :camera => record.camera = "B"
       :counter => record.counter += 10
       :time => record.time += 1s
-      :exposure(exposure) => record.exposure = exposure
+      :exposure(plain) => record.exposure = plain.exposure()
     }
 
     upload_image("in/corrections/{number}", pixels, record)

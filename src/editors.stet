@@ -160,8 +160,8 @@ fn folder_of(set: Delivery) -> Text {
 fn path_of(set: Delivery) -> Text { "{folder_of(set)}/{set_name(set.number)}" }
 
 fn file_name(image: Image) -> Text {
-  exposure = image.record.exposure
-  if image.format.is_empty() { "{exposure}" } else { "{exposure}.{image.format}" }
+  name = image.record.exposure.name()
+  if image.format.is_empty() { "{name}" } else { "{name}.{image.format}" }
 }
 
 fn manifest(set: Delivery, local: Zone) -> Text {

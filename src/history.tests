@@ -6,8 +6,8 @@ import ./brackets
 import ./images { Image }
 import ./main
 import ./model { Diary, Model }
-import ./records { Exposure, Record }
-import ./samples { shots }
+import ./records { Record, plain_exposures }
+import ./samples { PlainExposure, shots }
 import ./studio { delivered, files_below, remove_folder, run_once, upload_image }
 
 with scenarios
@@ -31,7 +31,7 @@ fn shoot() -> List<Photo> {
 }
 
 type PhotoIndex = Int where 0 <= it < 9
-type Change = pixels | exposure(Exposure) | time | record_of(PhotoIndex) | undo
+type Change = pixels | exposure(PlainExposure) | time | record_of(PhotoIndex) | undo
 
 data Round {
   // The card is uploaded in every round, apart from these.
@@ -60,7 +60,7 @@ fn Archive.take_inbox(edit self) {
 // Returns a set's contents as `delivered()` shows them.
 fn Archive.pixels_of(self, set: [Image]) -> Text {
   photos = @current.filter(photo => set.has(photo.image()))
-  photos.sorted_by(photo => Int(photo.record.exposure)).map(photo => photo.pixels).join(" ")
+  photos.sorted_by(photo => Int(photo.record.exposure.name())).map(photo => photo.pixels).join(" ")
 }
 
 data History {
@@ -101,7 +101,7 @@ fn History.correct(edit self, number: Int, index: PhotoIndex, change: Change) {
   edit photo = @corrected[index]
   match change {
     :pixels => photo.pixels = "{number}-{photo.pixels}"
-    :exposure(exposure) => photo.record.exposure = exposure
+    :exposure(plain) => photo.record.exposure = plain.exposure()
     :time => photo.record.time += 5s
     :record_of(other) => photo.record = shoot()[other].record
     :undo => photo = shoot()[index]
@@ -160,8 +160,9 @@ fn listed(name: Str) -> List<Text> {
 
 fn summary(set: [Image]) -> Text {
   counters = set.map(image => "#{image.record.counter}").join(" ")
-  lacking = Exposure.all.filter(exposure => not set.any(image => image.record.exposure == exposure))
-  lacks = lacking.map(exposure => exposure.name).join(" and ")
+  lacking =
+    plain_exposures.filter(exposure => not set.any(image => image.record.exposure == exposure))
+  lacks = lacking.map(exposure => exposure.name().name).join(" and ")
   "{set[0].record.camera} jpg {counters}" + if lacks.is_empty() { "" } else { ": lacks {lacks}" }
 }
 

@@ -224,7 +224,8 @@ fn is_unfinished_copy(part: io.File, of: io.File) -> Bool {
 
 fn Intake.describe(self, image: Image) -> Text {
   record = image.record
-  "{record.camera} #{record.counter}, {record.exposure}, {times.format(record.time, @local)}"
+  time = times.format(record.time, @local)
+  "{record.camera} #{record.counter}, {record.exposure.name()}, {time}"
 }
 
 fn Intake.read_record(self, name: Str) -> records.Record {

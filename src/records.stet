@@ -1,8 +1,37 @@
 // The text record that comes with each image.
 import zone { Zone }
+import ./sequences { Place }
+import ./stops { Stops }
 import ./times
 
-pub type Exposure = dark | normal | bright
+// A record that has a bracket line gives a place in it. Any other gives one of the plain three.
+pub type Exposure = dark | normal | bright | placed(Place)
+
+pub const plain_exposures: List<Exposure> = [:dark, :normal, :bright]
+
+pub fn Exposure.name(self) -> sequences.Name {
+  match self {
+    :dark => :dark
+    :normal => :normal
+    :bright => :bright
+    :placed(place) => place.name()
+  }
+}
+
+// This is empty if the record has no bracket line.
+pub fn Exposure.sequence(self) -> [Stops] {
+  if self is :placed(place) { place.sequence } else { [] }
+}
+
+// Returns the exposures of a complete set that has this one, darkest first.
+pub fn Exposure.full_set(self) -> List<Exposure> {
+  :placed(place) = self else return plain_exposures
+  List
+    .filled_by(place.sequence.size, index => Place { ..place, index })
+    .sorted_by(other => other.value())
+    .map(other => Exposure.placed(other))
+}
+
 pub type Counter = u32
 pub data Record { camera: Text, counter: Counter, time: Moment, exposure: Exposure }
 
@@ -61,7 +90,10 @@ pub fn parse_camera(text: Str) -> Text? {
 // Reads an exposure's name, or its compensation in stops, such as -2, +0.7 EV or -2/3.
 fn parse_exposure(text: Str) -> Exposure? {
   lower = text.lower_ascii()
-  if Exposure.from_name(lower) is some(named) { return named }
+  if plain_exposures.first_where(plain => plain.name().name == lower) is some(named) {
+    return named
+  }
+
   (number, divisor) = lower.trim_suffix("ev").trim().cut('/')
   if divisor is some(digits) and (try digits.to_u64()) == 0 { return none }
   stops = try number.to_float()

@@ -1,5 +1,5 @@
 // Exposure compensation, to a tenth of a stop.
-type Tenths = Decimal(1)
+pub type Tenths = Decimal(1)
 type Hundredths = Decimal(2)
 pub type Stops = Tenths where -20 <= it <= 20
 
