@@ -11,6 +11,7 @@ import ./calendar { Appointment }
 import ./images { Image }
 import ./inbox { Problem }
 import ./ledger { Delivery, Ledger, Reason, SetNumber, set_name }
+import ./stops
 import ./store { State, Store }
 import ./times
 
@@ -169,7 +170,9 @@ fn manifest(set: Delivery, local: Zone) -> Text {
   for image in set.bracket.images {
     time = times.format(image.record.time, local)
     digest = codec.hex(image.digest)
-    text.add("{file_name(image)}: #{image.record.counter}, {time}, SHA-256 {digest}\n")
+    exposure = image.record.exposure
+    value = if exposure is :placed(place) { ", {stops.format(place.value())} EV" } else { "" }
+    text.add("{file_name(image)}: #{image.record.counter}, {time}{value}, SHA-256 {digest}\n")
   }
 
   for number in set.replaces { text.add("replaces: {set_name(number)}\n") }

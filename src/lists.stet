@@ -35,7 +35,7 @@ fn line_for(waiting: Waiting, local: Zone) -> Text {
 }
 
 fn shortfall(bracket: Bracket) -> Text {
-  lacking = bracket.lacking().map(exposure => exposure.name().name)
+  lacking = bracket.lacking().map(exposure => exposure.label())
   if lacking.is_empty() { "" } else { ": lacks {lacking.join(" and ")}" }
 }
 

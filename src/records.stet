@@ -1,6 +1,6 @@
 // The text record that comes with each image.
 import zone { Zone }
-import ./sequences { Place }
+import ./sequences { BadSequence, Place, Sequence }
 import ./stops { Stops }
 import ./times
 
@@ -16,6 +16,12 @@ pub fn Exposure.name(self) -> sequences.Name {
     :bright => :bright
     :placed(place) => place.name()
   }
+}
+
+// Returns its name, with its stops if the record has a bracket line, as in dark2 (-4).
+pub fn Exposure.label(self) -> Text {
+  :placed(place) = self else return "{@name()}"
+  "{@name()} ({stops.format(place.value())})"
 }
 
 // This is empty if the record has no bracket line.
@@ -45,9 +51,17 @@ pub table Field | expected: Str {
   counter       | "a whole number from 0 to 4294967295"
   time          | "a time such as 2027-01-08 10:15:02"
   exposure      | "dark, normal, bright or a number of stops"
+  bracket       | "a list of stops"
 }
 
-pub type BadRecord = not_text | missing(Field) | repeated(Field) | invalid(Field)
+pub type BadRecord =
+  | not_text
+  | missing(Field)
+  | repeated(Field)
+  | invalid(Field)
+  | bad_bracket(BadSequence)
+  | named_in_bracket
+  | not_in_bracket
 
 pub fn BadRecord.message(self) -> Text {
   match self {
@@ -55,10 +69,13 @@ pub fn BadRecord.message(self) -> Text {
     :missing(field) => "the record has no {field.name}"
     :repeated(field) => "the record gives its {field.name} twice"
     :invalid(field) => "the record's {field.name} must be {field.expected}"
+    :bad_bracket(fault) => "the record's bracket must have {fault.expected}"
+    :named_in_bracket => "the record has a bracket, so its exposure must be in stops, not a name"
+    :not_in_bracket => "the record's exposure must be one of its bracket's values"
   }
 }
 
-// Reads lines of the form `key: value`. Any line that isn't one of the four fields is passed over.
+// Reads lines of the form `key: value`. Any line that isn't one of the five fields is passed over.
 pub fn parse(contents: [u8], local: Zone) -> Record {
   text = contents.utf8() else fail BadRecord.not_text
   lines = text.trim_prefix("\u{feff}").lines()
@@ -66,20 +83,32 @@ pub fn parse(contents: [u8], local: Zone) -> Record {
     camera: read_field(lines, :camera, parse_camera),
     counter: read_field(lines, :counter, value => Counter.of(try value.to_u64())),
     time: read_field(lines, :time, value => times.parse(value, local)),
-    exposure: read_field(lines, :exposure, parse_exposure),
+    exposure: read_exposure(lines),
   }
 }
 
+fn read_exposure(lines: [Str]) -> Exposure {
+  sequence = find_field(lines, :bracket, parse_bracket)
+    else return read_field(lines, :exposure, parse_exposure)
+  place = find_field(lines, :exposure, text => parse_place(text, sequence))
+  :placed(place else fail BadRecord.missing(:exposure))
+}
+
 fn read_field<T: Owned>(lines: [Str], field: Field, convert: fn(Str) -> T?) -> T {
+  found = find_field(lines, field, text => convert(text) else fail BadRecord.invalid(field))
+  found else fail BadRecord.missing(field)
+}
+
+fn find_field<T: Owned>(lines: [Str], field: Field, convert: fn(Str) -> T fails BadRecord) -> T? {
   var found: T? = none
   for line in lines {
     (key, some(value)) = line.cut(':') else continue
     if not key.trim().equals_no_case_ascii(field.name) { continue }
     if found is not none { fail BadRecord.repeated(field) }
-    found = some(convert(value.trim()) else fail BadRecord.invalid(field))
+    found = some(convert(value.trim()))
   }
 
-  found else fail BadRecord.missing(field)
+  found
 }
 
 // People type cameras into the calendar, so their names are kept in one case.
@@ -89,14 +118,28 @@ pub fn parse_camera(text: Str) -> Text? {
 
 // Reads an exposure's name, or its compensation in stops, such as -2, +0.7 EV or -2/3.
 fn parse_exposure(text: Str) -> Exposure? {
-  lower = text.lower_ascii()
-  if plain_exposures.first_where(plain => plain.name().name == lower) is some(named) {
-    return named
-  }
-
-  (number, divisor) = lower.trim_suffix("ev").trim().cut('/')
+  if parse_name(text) is some(named) { return named }
+  bare = without_unit(text)
+  (number, divisor) = bare.cut('/')
   if divisor is some(digits) and (try digits.to_u64()) == 0 { return none }
   stops = try number.to_float()
   if not stops.is_finite() { return none }
   if stops < 0.0 { :dark } else if stops > 0.0 { :bright } else { :normal }
+}
+
+fn parse_name(text: Str) -> Exposure? {
+  plain_exposures.first_where(plain => text.equals_no_case_ascii(plain.name().name))
+}
+
+fn without_unit(text: Str) -> Text { text.lower_ascii().trim_suffix("ev").trim() }
+
+fn parse_bracket(text: Str) -> Sequence {
+  sequences.parse(text) catch e { fail BadRecord.bad_bracket(e) }
+}
+
+fn parse_place(exposure: Str, sequence: Sequence) -> Place {
+  if parse_name(exposure) is not none { fail BadRecord.named_in_bracket }
+  value = stops.parse(without_unit(exposure)) else fail BadRecord.not_in_bracket
+  index = sequence.find(value) else fail BadRecord.not_in_bracket
+  Place { sequence, index }
 }

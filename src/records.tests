@@ -34,7 +34,26 @@ test "a faulty record says what's wrong with it" {
 }
 
 test "a damaged record is read or refused" (position: u8, byte: u8) {
-  var contents = copy sample.bytes
-  contents[Int(position) % sample.size] = byte
+  var contents = concat([sample, each("", "bracket: 0, -4/3 -2 +2.5 +4")])
+  contents[Int(position) % contents.size] = byte
   _ = parse(contents, Zone.new_utc()) catch e { expect e.message().starts_with("the record") }
+}
+
+fn with_bracket(exposure: Str, line: Str) -> Record {
+  parse_utc(sample.replace("exposure: -2", "exposure: {exposure}") + "Bracket: {line}")
+}
+
+test "with a bracket line, the exposure gives its place, however either is spelled" {
+  record = with_bracket(each("-2/3", "-0.67", "-0.7 EV"), each("-2.7 -0.7 1.3", "-8/3,-.65,+4/3"))
+  expect record.exposure == :placed(Place { sequence: [-2.7, -0.7, 1.3], index: 1 })
+  expect record.exposure.label() == "normal (-0.7)"
+}
+
+test "a record is refused if its bracket is faulty, or doesn't have its exposure" {
+  expect with_bracket("0", each("", "-2 0 +2 +4")) fails :bad_bracket(:size)
+  expect with_bracket("0", "-2 0 2\nbracket: -2 0 2") fails :repeated(:bracket)
+  expect with_bracket("0\nexposure: 0", "-2 0 2") fails :repeated(:exposure)
+  expect with_bracket(each("+1", "0.05", "21", "dim", ""), "-2 0 2") fails :not_in_bracket
+  expect with_bracket(each("dark", "Normal"), "-2 0 2") fails :named_in_bracket
+  expect parse_utc(sample.replace("exposure: -2", "bracket: -2 0 2")) fails :missing(:exposure)
 }

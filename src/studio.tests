@@ -1,9 +1,11 @@
 // Helpers for the tests that run the real main on a simulated machine.
 import io
 import server/scenarios { main_host, read_file, run_command, write_file }
+import ./images { Image }
 import ./main
-import ./records { Record }
+import ./records { Exposure, Record }
 import ./samples { shots }
+import ./sequences { Name }
 
 pub const watching = "--inbox in --calendar bookings.csv --out out"
 pub const once = "{watching} --once"
@@ -24,11 +26,13 @@ pub fn in_studio(scene: fn()) {
   )
 }
 
+pub fn upload(card: Str, words: Str, camera: Str = "A") { upload_all(card, shots(words, camera)) }
+
 // Each image's contents are its camera and counter, such as A7.
-pub fn upload(card: Str, words: Str, camera: Str = "A") {
-  for image in shots(words, camera) {
+pub fn upload_all(card: Str, all: [Image]) {
+  for image in all {
     counter = image.record.counter
-    upload_image("in/{card}/IMG_{counter}", "{camera}{counter}", image.record)
+    upload_image("in/{card}/IMG_{counter}", "{image.record.camera}{counter}", image.record)
   }
 }
 
@@ -37,8 +41,14 @@ pub fn upload_image(stem: Str, pixels: Str, record: Record) {
   write_file(
     "{stem}.txt",
     "camera: {record.camera}\ncounter: {record.counter}\n"
-      + "time: {record.time}\nexposure: {record.exposure}\n",
+      + "time: {record.time}\n{exposure_lines(record.exposure)}\n",
   )
+}
+
+fn exposure_lines(exposure: Exposure) -> Text {
+  :placed(place) = exposure else return "exposure: {exposure}"
+  values = place.sequence.map(value => value.text())
+  "exposure: {values[place.index]}\nbracket: {values.join(" ")}"
 }
 
 // Runs the program until it has dealt with the inbox, and returns its log.
@@ -58,11 +68,11 @@ pub fn remove_folder(folder: Path) {
     .run_function(() => io.remove_tree(folder) catch e { panic("it can't be removed: {e}") })
 }
 
-// Lists the sets that the editors have, each with its dark, normal and bright images.
+// Lists the sets that the editors have, each with its images from darkest to brightest.
 pub fn delivered() -> List<Text> {
   folders = files_below("out/editors").filter_map(path => Text(try path.strip_suffix("/set.txt")))
   folders.map(folder => {
-    images = ["dark", "normal", "bright"].map(name => read_file("{folder}/{name}.jpg") else "-")
-    "{folder.trim_prefix("out/editors/")}: {images.join(" ")}"
+    contents = Name.all.filter_map(name => read_file("{folder}/{name}.jpg"))
+    "{folder.trim_prefix("out/editors/")}: {contents.join(" ")}"
   })
 }
