@@ -3,7 +3,7 @@ import codec
 import sha256
 import server/scenarios { read_file, write_file }
 import ./samples { at, shots, shots_in }
-import ./studio { delivered, in_studio, run_once, upload_all }
+import ./studio { delivered, in_studio, run_once, upload, upload_all, upload_image }
 
 with scenarios
 
@@ -110,5 +110,95 @@ test "a long pause ends a set, and each faulty record is listed with what's wron
       "card/IMG_14.JPG: the record has a bracket, so its exposure must be in stops, not a name",
       "card/IMG_15.JPG: {must_have} only decimals or fractions from -20 to +20",
     ]
+  })
+}
+
+const rising = "-4 -2 0 +2 +4"
+const five_frames = "A1@900 B2@901 C3@902 D4@903 E5@904"
+
+test "adding the line to a card that was taken is a problem, until it comes as a correction" {
+  in_studio(() => {
+    upload("card", "d1@900 d2@901 n3@902 b4@903 b5@904")
+    _ = run_once()
+    leftovers = list("incomplete")
+    expect leftovers == [
+      "2027-01-08 10:15:04 A jpg #5 (elm): lacks dark and normal",
+      "2027-01-08 10:15:00 A jpg #1 (elm): lacks normal and bright",
+    ]
+
+    upload_all("again", shots_in(rising, five_frames))
+    expect run_once() == "" and delivered() == ["maya/elm/set-000001: A2 A3 A4"]
+    expect list("incomplete") == leftovers and list("problems").size == 5
+    expect list("problems")[0]
+      == "again/IMG_1.JPG: this image came earlier as A #1, dark, 2027-01-08 10:15:00, with no bracket"
+
+    upload_all("corrections/one", shots_in(rising, five_frames))
+    expect run_once()
+      == "withdrew editors/maya/elm/set-000001\ndelivered editors/maya/elm/set-000002\n"
+    expect delivered() == ["maya/elm/set-000002: A1 A2 A3 A4 A5"] and are_lists_empty()
+    expect manifest(2).last() == "replaces: set-000001"
+  })
+}
+
+test "a repaired view names each of the sets that had its images" {
+  in_studio(() => {
+    upload("card", "n1@0 d2@1 b3@2 d4@3 b5@4 n6@5 d7@20 b8@21 d9@22 b10@23")
+    _ = run_once()
+    expect delivered() == ["maya/elm/set-000001: A2 A1 A3", "maya/elm/set-000002: A4 A6 A5"]
+    upload_all("corrections", shots_in("0 -1 1 -2 2", "A1@0 B2@1 C3@2 D4@3 E5@4"))
+    expect run_once().lines().map(line => line.cut(' ').0) == ["withdrew", "withdrew", "delivered"]
+    expect manifest(3).last_items(2) == ["replaces: set-000001", "replaces: set-000002"]
+  })
+}
+
+test "spelling the same values another way is no change" {
+  folder = each("card", "again", "corrections")
+  in_studio(() => {
+    upload_all("card", shots_in(rising, five_frames))
+    _ = run_once()
+    upload_spelled(folder, 2, 901, "-4/2 EV", "-4.0,-1.95, 0.04,2,8/2")
+    expect run_once() == "" and are_lists_empty()
+  })
+}
+
+test "outside corrections/, another line or place is a problem, whatever image it comes with" {
+  pixels = each("A2", "A", "A2 and its rest", "another house")
+  changed = each(shots("d2@901") + shots_in("-4 -2 0", "B2@901") + shots_in(rising, "C2@901"))
+  in_studio(() => {
+    upload_all("card", shots_in(rising, five_frames))
+    _ = run_once()
+    upload_image("in/again/IMG_2", pixels, changed.record)
+    expect run_once() == "" and list("incomplete").is_empty()
+    expect list("problems") is [only]
+      and only.ends_with("A #2, dark (-2), 2027-01-08 10:15:01, with the bracket -4 -2 0 +2 +4")
+  })
+}
+
+test "the rest of an image can't add a line, but completes it once the card has been repaired" {
+  in_studio(() => {
+    upload("card", "d1@900 d2@901 n3@902 b4@903 b5@904")
+    _ = run_once()
+    upload_spelled("again", 2, 901, "-2", rising)
+    write_file("in/again/IMG_2.JPG", "A2+rest")
+    expect run_once() == "" and list("problems") is [only] and only.ends_with("with no bracket")
+
+    upload_all("corrections", shots_in(rising, five_frames))
+    _ = run_once()
+    expect delivered() == ["maya/elm/set-000002: A1 A2+rest A3 A4 A5"] and are_lists_empty()
+  })
+}
+
+test "adding the line to an old card doesn't bring back what was corrected" {
+  pixels = each("A2", "A", "A2 and its rest")
+  in_studio(() => {
+    upload("card", "d2@901")
+    _ = run_once()
+    upload("corrections/1", "d2@60")
+    upload_image("in/corrections/2/IMG_2", "mended", shots("d2@60")[0].record)
+    _ = run_once()
+
+    upload_image("in/again/IMG_2", pixels, shots_in(rising, "B2@901")[0].record)
+    expect run_once() == "" and list("problems").size == 1
+    expect list("incomplete") == ["2027-01-08 10:01:00 A jpg #2 (elm): lacks normal and bright"]
   })
 }

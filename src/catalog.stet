@@ -52,7 +52,7 @@ pub fn Catalog.judge(self, image: Image) -> Verdict {
   }
 
   digest = @by_frame.get(image.frame()) else {
-    return if @replaced.has((image.digest, image.record)) { :replaced } else { :new }
+    return if @former_holders(image.record).has(image.digest) { :replaced } else { :new }
   }
 
   :other_contents(@images.get(digest) else panic("each frame's image is in the catalog"))
@@ -110,8 +110,11 @@ pub fn Catalog.last_format(self, digest: Digest) -> Text? {
   if @images.get(digest) is some(kept) { kept.format } else { @former_formats.get(digest) }
 }
 
+// An old card is recognized even if its bracket lines have been changed.
 fn Catalog.former_holders(self, record: Record) -> List<Digest> {
-  @replaced.filter_map(((digest, held)) => if held == record { digest } else { none })
+  @replaced.filter_map(((digest, held)) => {
+    if held == record or held.differs_in_bracket(record) { digest } else { none }
+  })
 }
 
 // Adds an image, in place of any that it contradicts.

@@ -6,6 +6,7 @@ import ./catalog { Catalog, Verdict }
 import ./images { Digest, Image }
 import ./inbox { Problem, Settling, Upload }
 import ./records
+import ./sequences
 import ./store { Examined, Stamp, State, Store }
 import ./times
 
@@ -130,7 +131,7 @@ fn Intake.add(self, upload: Upload, image: Image, has_same_record: Bool, edit kn
   restores = upload.is_correction() and known.has_had(image)
   corrects_format = upload.is_correction() and known.has_in_other_format(image)
   verdict = known.judge(image)
-  if not (restores or corrects_format or @is_wanted(upload, verdict, known)) { return }
+  if not (restores or corrects_format or @is_wanted(upload, image, verdict, known)) { return }
   if not restores and known.rivals(image).any(digest => @compare(upload, digest, known) is :part) {
     fail Refused { message: "this is only a part of an image that came earlier" }
   }
@@ -165,7 +166,7 @@ fn Intake.extends_restored(self, upload: Upload, image: Image, known: Catalog) -
 // What's in the catalog wins over an upload that contradicts it, unless that's a correction. While
 // a new card is copied over the last one's files, each new image is beside an old record for a
 // time, or the reverse.
-fn Intake.is_wanted(self, upload: Upload, verdict: Verdict, known: Catalog) -> Bool {
+fn Intake.is_wanted(self, upload: Upload, image: Image, verdict: Verdict, known: Catalog) -> Bool {
   claim if verdict is :duplicate { succeeds and not result }
   claim if verdict is :new { succeeds and result }
 
@@ -174,14 +175,32 @@ fn Intake.is_wanted(self, upload: Upload, verdict: Verdict, known: Catalog) -> B
     :duplicate => false
     :replaced | :other_record(_) if upload.is_correction() => true
     :replaced => fail Refused { message: was_replaced }
-    :other_record(kept) => fail Refused { message: "this image came earlier as {@describe(kept)}" }
-    :other_contents(kept) => match @compare(upload, kept.digest, known) {
-      :whole => true
-      :part if not upload.is_correction() => false
-      :part => fail Refused { message: "this is only a part of {@describe(kept)}" }
-      :unrelated if upload.is_correction() => true
-      :unrelated => fail Refused { message: "a different image came earlier as {@describe(kept)}" }
+    :other_record(kept) => fail Refused {
+      message: "this image came earlier as {@describe(kept, image)}",
     }
+    :other_contents(kept) => @replaces_contents(upload, image, kept, known)
+  }
+}
+
+// `kept` is the image that this one's frame has now.
+fn Intake.replaces_contents(
+  self,
+  upload: Upload,
+  image: Image,
+  kept: Image,
+  known: Catalog,
+) -> Bool {
+  on_record = @describe(kept, image)
+  if kept.record.differs_in_bracket(image.record) and not upload.is_correction() {
+    fail Refused { message: "this frame came earlier as {on_record}" }
+  }
+
+  match @compare(upload, kept.digest, known) {
+    :whole => true
+    :part if not upload.is_correction() => false
+    :part => fail Refused { message: "this is only a part of {on_record}" }
+    :unrelated if upload.is_correction() => true
+    :unrelated => fail Refused { message: "a different image came earlier as {on_record}" }
   }
 }
 
@@ -222,10 +241,18 @@ fn is_unfinished_copy(part: io.File, of: io.File) -> Bool {
   is_rest_blank
 }
 
-fn Intake.describe(self, image: Image) -> Text {
-  record = image.record
+fn Intake.describe(self, kept: Image, offered: Image) -> Text {
+  record = kept.record
+  bracket = if record.exposure is :placed(place) {
+    ", with the bracket {sequences.format(place.sequence)}"
+  } else if offered.record.exposure is :placed(_) {
+    ", with no bracket"
+  } else {
+    ""
+  }
+
   time = times.format(record.time, @local)
-  "{record.camera} #{record.counter}, {record.exposure.name()}, {time}"
+  "{record.camera} #{record.counter}, {record.exposure.label()}, {time}{bracket}"
 }
 
 fn Intake.read_record(self, name: Str) -> records.Record {

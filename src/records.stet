@@ -46,6 +46,13 @@ pub fn Record.is_same_shot(self, other: Record) -> Bool {
   @counter == other.counter and @time == other.time and @camera == other.camera
 }
 
+// Whether they differ just in having a bracket line, in its values, or in their places in it.
+pub fn Record.differs_in_bracket(self, other: Record) -> Bool {
+  @is_same_shot(other)
+    and @exposure != other.exposure
+    and (@exposure is :placed(_) or other.exposure is :placed(_))
+}
+
 pub table Field | expected: Str {
   camera        | "a name"
   counter       | "a whole number from 0 to 4294967295"
