@@ -6,8 +6,8 @@ import ./brackets
 import ./images { Image }
 import ./main
 import ./model { Diary, Model }
-import ./records { Record, plain_exposures }
-import ./samples { PlainExposure, shots }
+import ./records { Record }
+import ./samples { PlainExposure, placed, shots, shots_in }
 import ./studio { delivered, files_below, remove_folder, run_once, upload_image }
 
 with scenarios
@@ -22,9 +22,28 @@ fn Photo.contradicts(self, other: Photo) -> Bool {
   @pixels == other.pixels or Record { ..@record, exposure: other.record.exposure } == other.record
 }
 
-// Without its first frame, the first view makes a set with the second's dark one.
-fn shoot() -> List<Photo> {
-  all = shots("d1@900 n2@901 b3@902 d4@908 n5@909 b6@910") + shots("d1@2700 n2@2700 b3@2700", "B")
+// Adding, removing or changing a bracket line doesn't make another photo of it.
+fn Photo.repeats(self, other: Photo) -> Bool {
+  var same = copy self
+  if @record.exposure is :placed(_) or other.record.exposure is :placed(_) {
+    same.record.exposure = other.record.exposure
+  }
+
+  same == other
+}
+
+const five = "0 -4 -2 +2 +4"
+const above_zero = "-1.3 0.7 2.7"
+
+// Without lines or its first frame, the first view makes a set with the second's dark one.
+fn shoot(has_lines: Bool) -> List<Photo> {
+  all = if has_lines {
+    shots_in(five, "A1@900 B2@901 C3@902 D4@908 E5@909 A6@910")
+      + shots_in(above_zero, "A1@2700 B2@2700 C3@2700", "B")
+  } else {
+    shots("d1@900 n2@901 b3@902 d4@908 n5@909 b6@910") + shots("d1@2700 n2@2700 b3@2700", "B")
+  }
+
   all.map(image => {
     Photo { pixels: "{image.record.camera}{image.record.counter}", record: image.record }
   })
@@ -42,6 +61,17 @@ data Round {
   maya_takes_her_sets: Bool,
 }
 
+type PlaceIndex = Int where 0 <= it < 5
+
+// Which of a round's records have bracket lines. The lines are all that differs between the cards.
+data Lines {
+  are_on_card: Bool = false,
+  // The whole card comes as a correction, with or without them.
+  are_on_repair: Bool? = none,
+  // The round's correction also moves its photo to this place.
+  place: PlaceIndex? = none,
+}
+
 // The model of intake. It remembers no verdicts, but judges the whole inbox at every pass.
 data Archive { current: List<Photo> = [], ever_taken: List<Photo> = [], inbox: List<Photo> = [] }
 
@@ -53,7 +83,8 @@ fn Archive.put(edit self, photo: Photo) {
 
 fn Archive.take_inbox(edit self) {
   for photo in copy @inbox {
-    if not (@ever_taken.has(photo) or @current.any(kept => kept.contradicts(photo))) { @put(photo) }
+    was_taken = @ever_taken.any(earlier => photo.repeats(earlier))
+    if not (was_taken or @current.any(kept => kept.contradicts(photo))) { @put(photo) }
   }
 }
 
@@ -75,7 +106,7 @@ data History {
   taken_away: Set<Text> = Set(),
 }
 
-fn History.prepare(edit self, number: Int, round: Round) {
+fn History.prepare(edit self, number: Int, round: Round, lines: Lines) {
   if round.clears_inbox {
     for path in files_below("in").filter(path => path != "in/.keep") { remove_file(path) }
     @archive.inbox.clear()
@@ -86,27 +117,41 @@ fn History.prepare(edit self, number: Int, round: Round) {
     @taken_away.extend(@folders.values().filter(folder => folder.starts_with("maya/")))
   }
 
-  for index, photo in shoot() {
+  for index, photo in shoot(lines.are_on_card) {
     if round.missing.any(missing => missing == index) { continue }
     upload_image("in/card {number}/{index}", photo.pixels, photo.record)
     @archive.inbox.push(photo)
   }
 
-  if round.correction is some((index, change)) { @correct(number, index, change) }
+  if lines.are_on_repair is some(has_lines) {
+    @repair(number, has_lines)
+  } else if round.correction is some((index, change)) {
+    @correct(number, index, change, lines)
+  }
+
   if round.diary is some(diary) { @diary = diary }
   write_file("bookings.csv", @diary.csv())
 }
 
-fn History.correct(edit self, number: Int, index: PhotoIndex, change: Change) {
+fn History.repair(edit self, number: Int, has_lines: Bool) {
+  @corrected = shoot(has_lines)
+  for index, photo in @corrected {
+    upload_image("in/corrections/card {number}/{index}", photo.pixels, photo.record)
+    @archive.put(photo)
+  }
+}
+
+fn History.correct(edit self, number: Int, index: PhotoIndex, change: Change, lines: Lines) {
   edit photo = @corrected[index]
   match change {
     :pixels => photo.pixels = "{number}-{photo.pixels}"
     :exposure(plain) => photo.record.exposure = plain.exposure()
     :time => photo.record.time += 5s
-    :record_of(other) => photo.record = shoot()[other].record
-    :undo => photo = shoot()[index]
+    :record_of(other) => photo.record = shoot(lines.are_on_card)[other].record
+    :undo => photo = shoot(lines.are_on_card)[index]
   }
 
+  if lines.place is some(place) { photo.record.exposure = placed(five, place) }
   upload_image("in/corrections/{number}", photo.pixels, photo.record)
   @archive.put(photo)
 }
@@ -160,17 +205,15 @@ fn listed(name: Str) -> List<Text> {
 
 fn summary(set: [Image]) -> Text {
   counters = set.map(image => "#{image.record.counter}").join(" ")
-  lacking =
-    plain_exposures.filter(exposure => not set.any(image => image.record.exposure == exposure))
-  lacks = lacking.map(exposure => exposure.name().name).join(" and ")
+  lacks = model.lacking(set).join(" and ")
   "{set[0].record.camera} jpg {counters}" + if lacks.is_empty() { "" } else { ": lacks {lacks}" }
 }
 
-fn check_history(diary: Diary, rounds: [Round]) {
+fn check_history(diary: Diary, rounds: [(Round, Lines)]) {
   scenarios.run(main.main, autostart: false, files: [("in/.keep", "")], () => {
-    var history = History { diary, corrected: shoot() }
-    for number, round in rounds {
-      history.prepare(number, round)
+    var history = History { diary, corrected: shoot(rounds[0].1.are_on_card) }
+    for number, (round, lines) in rounds {
+      history.prepare(number, round, lines)
       history.check_pass()
     }
 
@@ -181,6 +224,14 @@ fn check_history(diary: Diary, rounds: [Round]) {
 test "late images, corrections and calendars may come in any mix" (
   diary: Diary,
   rounds: [Round; 5],
+) {
+  set_time_limit(120s)
+  check_history(diary, rounds.map(round => (round, Lines {})))
+}
+
+test "bracket lines may be added, changed and removed along the way" (
+  diary: Diary,
+  rounds: [(Round, Lines); 5],
 ) {
   set_time_limit(120s)
   check_history(diary, rounds)

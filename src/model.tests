@@ -56,6 +56,31 @@ fn Diary.lets_stay(self, set: [Image], place: Str) -> Bool {
   if @lists(place) { @places(set, 30m).has(place) } else { @places(set, 0s).is_empty() }
 }
 
+// Returns what a set lacks, in the words of incomplete.txt.
+pub fn lacking(set: [Image]) -> List<Text> {
+  :placed(first) = set[0].record.exposure else {
+    present = set.map(image => "{image.record.exposure}")
+    return ["dark", "normal", "bright"]
+      .map(name => Text(name))
+      .filter(name => not present.has(name))
+  }
+
+  values = first.sequence.sorted()
+  var lacks = List<Text>()
+  for rank, value in values {
+    if set.any(image => image.record.exposure is :placed(place) and place.value() == value) {
+      continue
+    }
+
+    steps = rank - values.size / 2
+    side = ["dark", "normal", "bright"][steps.sign() + 1]
+    name = if steps.abs() > 1 { "{side}{steps.abs()}" } else { "{side}" }
+    lacks.push("{name} ({if value > 0 { "+" } else { "" }}{F64(value.units) / 10.0})")
+  }
+
+  lacks
+}
+
 pub data Model {
   places: Map<List<Image>, Text> = Map(),
   incomplete: List<List<Image>> = [],
@@ -91,7 +116,7 @@ fn Model.slack(self, set: [Image], diary: Diary) -> Duration {
 pub fn Model.next(self, sets: [List<Image>], diary: Diary) -> Model {
   var next = Model { sent: @sent, lines: @lines }
   for set in sets {
-    if set.size < 3 {
+    if not lacking(set).is_empty() {
       next.incomplete.push(set)
     } else if @places.get(set) is some(place) and diary.lets_stay(set, place) {
       next.places[set] = place

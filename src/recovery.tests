@@ -1,7 +1,8 @@
 // Tests the rules across kills, power cuts, failing disks and every order of arrival.
 import server/scenarios { power_loss, read_file, run_command }
+import ./samples { shots_in }
 import ./studio {
-  bookings, delivered, files_below, in_studio, once, remove_folder, run_once, upload,
+  bookings, delivered, files_below, in_studio, once, remove_folder, run_once, upload, upload_all,
 }
 
 with scenarios
@@ -34,6 +35,25 @@ test "whatever fails, the old set is withdrawn first and its replacement is deli
     expect if was_taken { delivered().is_empty() } else { delivered() == [new_set] }
     expect has_notice(old_set) and read_file("out/withdrawn/set-000001/dark.jpg") == "A4"
     expect files_below("out/.exposures/staging").is_empty()
+  })
+}
+
+test "whatever fails in a repair, both old sets are withdrawn before the one that replaces them" {
+  set_time_limit(120s)
+  in_studio(() => {
+    upload("one", "n1@0 d2@1 b3@2 d4@3 b5@4 n6@5")
+    _ = run_once()
+    old_sets = delivered()
+    upload_all("corrections", shots_in("0 -1 1 -2 2", "A1@0 B2@1 C3@2 D4@3 E5@4"))
+    _ = simulate(() => run_command(once))
+
+    new_set = "maya/elm/set-000003: A4 A2 A1 A3 A5"
+    after_fault = delivered()
+    expect after_fault == [new_set] or after_fault.all(set => old_sets.has(set))
+    expect old_sets.size == 2 and old_sets.all(set => after_fault.has(set) or has_notice(set))
+    _ = run_once()
+    power_loss()
+    expect delivered() == [new_set] and old_sets.all(set => has_notice(set))
   })
 }
 
