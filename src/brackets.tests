@@ -195,7 +195,8 @@ test "with their lines, views are found however they're paced, cut short or left
       counter = if counter == 9999 { Int(skips_zero) } else { counter + 1 }
       second += burst.pace
       image = shot(placed(line, index), counter, second)
-      if not burst.lost.any(lost => lost == index) { uploaded.push(image) }
+      is_telling = counter == 0 and number > 0 and shoot[number - 1].last == 0  // See below.
+      if is_telling or not burst.lost.any(lost => lost == index) { uploaded.push(image) }
       if burst.last == index { break }
     }
 
@@ -208,4 +209,9 @@ test "with their lines, views are found however they're paced, cut short or left
   found = group(card, 10s)
   expect found.size == expected.size and found.map(bracket => bracket.time()).is_sorted()
   expect found.all(bracket => expected.has((bracket.images, bracket.is_complete())))
+}
+
+test "until its #0 comes, the retake of a lone frame looks like a camera that skips 0" {
+  expect grouped_in_five("A9999@0 B1@2 C2@3 D3@4 E4@5") == "9999 1 2 3 4"
+  expect grouped_in_five("A9999@0 A0@1 B1@2 C2@3 D3@4 E4@5") == "9999 | 0 1 2 3 4"
 }
