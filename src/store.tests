@@ -1,6 +1,7 @@
 // Tests what the real main makes of an output folder that it has used before.
 import server/scenarios { remove_file, start_command, wait, write_file }
-import ./studio { delivered, in_studio, once, run_once, upload, watching }
+import ./samples { shots_in }
+import ./studio { delivered, in_studio, once, run_once, upload, upload_all, watching }
 
 with scenarios
 
@@ -44,5 +45,24 @@ test "whatever was done to the output folder, and however early, a watcher that 
       expect delivered() == ["maya/elm/set-000001: A1 A2 A3"]
       process.signal(:term)
     }
+  })
+}
+
+// The last build without bracket lines saved this. It took the five frames below, one of them by a
+// correction, and delivered #2, #3 and #4 as set 1.
+const older_state: [u8] = embed "golden/state_before_bracket_lines"
+
+test "an older build's folder opens, its card makes no work, and it can be repaired" {
+  in_studio(() => {
+    write_file("out/.exposures/state", older_state)
+    expect run_once() == ""
+    with_lines = shots_in("-4 -2 0 +2 +4", "A1@900 B2@901 C3@902 D4@903 E5@904")
+    upload("again", "d1@900 d2@901 n3@902 b4@903 b5@904")
+    upload_all("with lines", with_lines)
+    expect run_once() == ""
+
+    upload_all("corrections/repair", with_lines)
+    expect run_once()
+      == "withdrew editors/maya/elm/set-000001\ndelivered editors/maya/elm/set-000002\n"
   })
 }

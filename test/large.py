@@ -9,9 +9,14 @@ import sys
 from datetime import datetime, timedelta
 from pathlib import Path
 
-VIEWS = int(sys.argv[1]) if len(sys.argv) > 1 else 600
+VIEWS = int(sys.argv[1]) if len(sys.argv) > 1 else 1200
 VIEWS_PER_BOOKING = 30
-EXPOSURES = [("normal", "0"), ("dark", "-2"), ("bright", "+2")]
+PLAIN = dict(normal="0", dark="-2", bright="+2")  # Only these records have no bracket line.
+FIVE = dict(normal="0", dark2="-4", dark="-2", bright="+2", bright2="+4")
+SEVEN = dict(**FIVE, dark3="-6", bright3="+6")
+NINE = dict(**SEVEN, dark4="-8", bright4="+8")
+ABOVE_ZERO = dict(dark="-4/3", normal="2/3", bright="8/3")
+STYLES = [PLAIN, FIVE, PLAIN, SEVEN, PLAIN, NINE, PLAIN, ABOVE_ZERO]
 COMMAND = [os.environ["PROGRAM"], *"--inbox in --calendar bookings.csv --out out".split()]
 COMMAND += ["--once", "--settle", "0s"]
 rng = random.Random(1)
@@ -26,17 +31,20 @@ def shoot():
         start = datetime(2027, 1, 8) + timedelta(hours=2 * booking)
         if minute == 0:
             calendar.append(f"b{booking},a,{start}Z,{start + timedelta(hours=1)}Z,e{booking % 3}")
-        pixels = []
-        for second, (_, stops) in enumerate(EXPOSURES[: rng.choice([1, 2] + [3] * 18)]):
+        style, pixels = STYLES[booking % len(STYLES)], {}
+        size = rng.randrange(1, len(style)) if rng.random() < 0.1 else len(style)
+        for second, (name, stops) in enumerate(list(style.items())[:size]):
             folder, counter = 100 + frames // 9999, frames % 9999 + 1
             frames += 1
             time = start + timedelta(minutes=minute, seconds=second)
             record = f"camera: a\ncounter: {counter}\ntime: {time}Z\nexposure: {stops}\n"
-            pixels.append(f"frame {frames}")
+            if style is not PLAIN:
+                record += f"bracket: {' '.join(style.values())}\n"
+            pixels[name] = f"frame {frames}"
             stem = f"{folder}/IMG_{counter:04}"
-            files += [(f"{stem}.CR3", pixels[-1]), (f"{stem}.txt", record)]
-        if len(pixels) == 3:
-            complete.append((f"b{booking}", pixels))
+            files += [(f"{stem}.CR3", pixels[name]), (f"{stem}.txt", record)]
+        if size == len(style):
+            complete.append((f"b{booking}", sorted(pixels.items())))
         else:
             abandoned += 1
     return "\n".join(calendar), files, complete, abandoned
@@ -67,7 +75,7 @@ for part in range(5):
 run()
 
 delivered = [
-    (folder.parent.name, [(folder / f"{name}.cr3").read_text() for name, _ in EXPOSURES])
+    (folder.parent.name, sorted((image.stem, image.read_text()) for image in folder.glob("*.cr3")))
     for folder in Path("out/editors").glob("*/*/*")
 ]
 assert sorted(delivered) == sorted(complete)
