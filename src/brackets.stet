@@ -47,7 +47,25 @@ pub fn Bracket.is_complete(self) -> Bool {
     if @needs(exposure) { @has(exposure) }
   }
 
+  proof only_a_full_set_has_every_place(self)
+  prove if are_plain(@images) {
+    (@images.size == 3) == (@has(:dark) and @has(:normal) and @has(:bright))
+  }
+
   @images.size == full_size_for(@images[0].record.exposure)
+}
+
+pub proof fn a_complete_set_has_its_whole_line_in_order(bracket: Bracket) {
+  require bracket.is_complete()
+  claim every image in bracket.images {
+    if image.record.exposure is :placed(given) {
+      bracket.images.size == given.sequence.size and every at, other in bracket.images {
+        other.record.exposure is :placed(place)
+          and place.sequence == given.sequence
+          and place.index == at
+      }
+    }
+  }
 }
 
 spec fn Bracket.has(self, exposure: Exposure) -> Bool {
@@ -55,8 +73,7 @@ spec fn Bracket.has(self, exposure: Exposure) -> Bool {
 }
 
 spec fn Bracket.needs(self, exposure: Exposure) -> Bool {
-  :placed(first) = @images[0].record.exposure else return exposure is :dark | :normal | :bright
-  exposure is :placed(place) and place.sequence == first.sequence
+  @images[0].record.exposure.goes_with(exposure)
 }
 
 // The darkest come first.
@@ -74,10 +91,24 @@ pub fn group(all: [Image], gap: Duration) -> List<Bracket> {
   // Each image is in exactly one bracket.
   claim is_permutation(result.flat_map(bracket => bracket.images), all)
 
+  // The images that have a bracket line, and those that don't, are grouped among themselves.
+  claim is_permutation(
+    result,
+    group_by_timing(all.filter(image => image.record.exposure is not :placed(_)), gap)
+      + group_by_place(all.filter(image => image.record.exposure is :placed(_)), gap),
+  )
+
   timed = group_by_timing(all.filter(image => image.record.exposure is not :placed(_)), gap)
   placed = group_by_place(all.filter(image => image.record.exposure is :placed(_)), gap)
   var found = timed + placed
+  spec unsorted = found
   found.sort_by(bracket => (bracket.camera(), bracket.format(), bracket.time()))
+  proof reordering_keeps_the_images(found, unsorted)
+  proof permutation_partition(
+    all,
+    image => image.record.exposure is not :placed(_),
+    image => image.record.exposure is :placed(_),
+  )
   found
 }
 

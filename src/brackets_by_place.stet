@@ -4,22 +4,62 @@ part of brackets
 fn group_by_place(take all: List<Image>, gap: Duration) -> List<Bracket> {
   claim is_permutation(result.flat_map(bracket => bracket.images), all)
 
+  // Of the images in the order that they were shot, each begins a set unless it follows the last.
+  claim is_in_time_order(result.flat_map(bracket => bracket.images))
+  claim are_longest_runs(result, gap)
+
   ordered = in_shooting_order(all)
   var found = List<Bracket>(), at = 0
   while at < ordered.size {
-    bracket = first_bracket(ordered[at..], gap)
-    at += bracket.images.size
-    found.push(bracket)
+    invariant found.flat_map(bracket => bracket.images) == ordered[..at]
+    invariant are_longest_runs(found, gap)
+    invariant if found.last() is some(last) and at < ordered.size {
+      not follows(last.images[last.images.size - 1], ordered[at], gap)
+    }
+
+    next = first_bracket(ordered[at..], gap)
+    at += next.images.size
+    found.push(next)
   }
 
   found
 }
 
+pub proof fn a_complete_run_was_shot_one_after_another(bracket: Bracket, at: Int, gap: Duration) {
+  require bracket.is_complete() and is_run(bracket.images, gap) and 1 <= at < bracket.images.size
+
+  spec earlier = bracket.images[at - 1].record
+  spec later = bracket.images[at].record
+  claim counters.distance(earlier.counter, later.counter) == 1 and later.time - earlier.time <= gap
+
+  a_complete_set_has_its_whole_line_in_order(bracket)
+  prove index_of(bracket.images[at]) == index_of(bracket.images[at - 1]) + 1
+  prove counters.is_later_by(earlier.counter, later.counter, 1)
+}
+
 fn first_bracket(run: [Image], gap: Duration) -> Bracket {
   require run.size > 0
+  claim result.images.size <= run.size and result.images == run[..result.images.size]
+  claim is_run(result.images, gap)
+  claim if run.get(result.images.size) is some(next) {
+    not follows(run[result.images.size - 1], next, gap)
+  }
 
   var size = 1
-  while size < run.size and joins(run[size - 1], run[size], gap) { size += 1 }
+  while size < run.size and joins(run[size - 1], run[size], gap) {
+    invariant is_run(run[..size], gap)
+    invariant size == 1
+      or (run[size - 1].record.exposure is :placed(last) and size <= last.index + 1)
+    invariant every i in 0..size {
+      every j in 0..i {
+        run[i].record.camera == run[j].record.camera
+          and run[i].format == run[j].format
+          and can_precede(run[j].record.exposure, run[i].record.exposure)
+      }
+    }
+
+    size += 1
+  }
 
   Bracket { images: run[..size] }
 }

@@ -3,6 +3,8 @@
 // from NOTES.md, and not from the code's constants.
 part of brackets
 
+import ./sequences
+
 spec fn is_in_time_order(ordered: [Image]) -> Bool {
   every i in 0..ordered.size {
     every j in 0..i { time_key(ordered[j]) <= time_key(ordered[i]) }
@@ -92,4 +94,74 @@ spec fn is_right_size(ordered: [Image], at: Int, size: Int, next: Int?, gap: Dur
         (size == 3 or next == 3) and not beats_its_rivals(ordered, start, gap)
       }
     }
+}
+
+// The next terms are for images whose records have a bracket line.
+spec fn follows(earlier: Image, later: Image, gap: Duration) -> Bool {
+  earlier.record.exposure is :placed(first)
+    and later.record.exposure is :placed(next)
+    and earlier.record.camera == later.record.camera
+    and earlier.format == later.format
+    and first.sequence == next.sequence
+    and any frames in 1..9 {
+      next.index == first.index + frames
+        and counters.is_later_by(earlier.record.counter, later.record.counter, frames)
+        and later.record.time - earlier.record.time <= gap * frames
+    }
+}
+
+spec fn is_run(run: [Image], gap: Duration) -> Bool {
+  every i in 1..run.size { follows(run[i - 1], run[i], gap) }
+}
+
+spec fn are_longest_runs(found: [Bracket], gap: Duration) -> Bool {
+  (every bracket in found { is_run(bracket.images, gap) }) and every i in 1..found.size {
+    not follows(found[i - 1].images[found[i - 1].images.size - 1], found[i].images[0], gap)
+  }
+}
+
+spec fn index_of(image: Image) -> Int {
+  if image.record.exposure is :placed(place) { place.index } else { 0 }
+}
+
+proof fn only_a_full_set_has_every_place(bracket: Bracket) {
+  claim if bracket.images[0].record.exposure is :placed(first) {
+    (bracket.images.size == first.sequence.size) == every exposure: Exposure {
+      if bracket.needs(exposure) { bracket.has(exposure) }
+    }
+  }
+
+  :placed(first) = bracket.images[0].record.exposure else return
+  size = first.sequence.size
+  pigeonhole_in_range(bracket.images, image => index_of(image), 0, size)
+  if every exposure: Exposure {
+    if bracket.needs(exposure) { bracket.has(exposure) }
+  } {
+    prove every index in 0..size { bracket.has(:placed(sequences.Place { ..first, index })) }
+    pigeonhole(range_list(0, size), index => index, bracket.images.map(image => index_of(image)))
+  }
+}
+
+proof fn reordering_keeps_the_images(one: [Bracket], other: [Bracket]) {
+  require is_permutation(one, other)
+  claim is_permutation(
+    one.flat_map(bracket => bracket.images),
+    other.flat_map(bracket => bracket.images),
+  )
+
+  prove every image: Image {
+    one.flat_map(bracket => bracket.images).count_of(image)
+      == other.flat_map(bracket => bracket.images).count_of(image)
+  } by {
+    counts_add_up(one, image)
+    counts_add_up(other, image)
+    permutation_sum(one, other, bracket => bracket.images.count_of(image))
+  }
+}
+
+proof fn counts_add_up(all: [Bracket], image: Image) {
+  claim all.flat_map(bracket => bracket.images).count_of(image)
+    == all.sum(bracket => bracket.images.count_of(image))
+
+  if all.size > 0 { counts_add_up(all[..all.size - 1], image) }
 }

@@ -2,7 +2,7 @@
 // comes again.
 import bytes { Bytes }
 import ./images { Digest, Frame, Image }
-import ./records { Record }
+import ./records { Exposure, Record }
 
 pub type Catalog {
   images: Map<Digest, Image> = Map(),
@@ -37,6 +37,10 @@ pub spec fn Catalog.has(self, image: Image) -> Bool {
 
 pub spec fn Catalog.has_restored(self, image: Image) -> Bool {
   @has(image) and @restored.has(image.digest)
+}
+
+pub spec fn Catalog.exposure_of(self, frame: Frame) -> Exposure? {
+  @images.get(try @by_frame.get(frame))?.record.exposure
 }
 
 spec fn Catalog.remembers(self, image: Image) -> Bool {

@@ -32,6 +32,7 @@ pub fn distance(earlier: Counter, later: Counter) -> Int? {
 // camera may have skipped 0.
 pub fn is_later_by(earlier: Counter, later: Counter, frames: Size) -> Bool {
   claim if Int(later) == earlier + frames { result }
+  claim if frames == 1 { result == (distance(earlier, later) == 1) }
   claim if result {
     Int(later) == earlier + frames or (earlier + frames > 255 and later <= frames)
   }

@@ -3,7 +3,7 @@ import io
 import sha256
 import zone { Zone }
 import ./catalog { Catalog, Verdict }
-import ./images { Digest, Image }
+import ./images { Digest, Frame, Image }
 import ./inbox { Problem, Settling, Upload }
 import ./records
 import ./sequences
@@ -126,6 +126,14 @@ fn Intake.add(self, upload: Upload, image: Image, has_same_record: Bool, edit kn
   // Only a correction displaces an image that has been restored.
   claim every kept: Image {
     if not upload.is_correction() and (old known).has_restored(kept) { known.has_restored(kept) }
+  }
+
+  // Only a correction adds, removes or changes a frame's bracket line, or its place in it.
+  claim every frame: Frame {
+    if not upload.is_correction() and (old known).exposure_of(frame) is some(was) {
+      known.exposure_of(frame) is some(now)
+        and (now == was or (was is not :placed(_) and now is not :placed(_)))
+    }
   }
 
   restores = upload.is_correction() and known.has_had(image)

@@ -29,13 +29,22 @@ pub fn Exposure.sequence(self) -> [Stops] {
   if self is :placed(place) { place.sequence } else { [] }
 }
 
+pub spec fn Exposure.goes_with(self, other: Exposure) -> Bool {
+  :placed(place) = self else return other is :dark | :normal | :bright
+  other is :placed(beside) and beside.sequence == place.sequence
+}
+
 // Returns the exposures of a complete set that has this one, darkest first.
 pub fn Exposure.full_set(self) -> List<Exposure> {
+  claim every other: Exposure { result.has(other) == @goes_with(other) }
+
   :placed(place) = self else return plain_exposures
-  List
-    .filled_by(place.sequence.size, index => Place { ..place, index })
-    .sorted_by(other => other.value())
-    .map(other => Exposure.placed(other))
+  places = List.filled_by(place.sequence.size, index => Place { ..place, index })
+  prove every other: Place {
+    if other.sequence == place.sequence { places[other.index] == other }
+  }
+
+  places.sorted_by(other => other.value()).map(other => Exposure.placed(other))
 }
 
 pub type Counter = u32

@@ -35,6 +35,9 @@ pub fn Place.value(self) -> Stops { @sequence[@index] }
 pub type Name = dark4 | dark3 | dark2 | dark | normal | bright | bright2 | bright3 | bright4
 
 pub fn Place.name(self) -> Name {
+  claim (result is :normal)
+    == (2 * @sequence.count(other => other < @sequence[@index]) + 1 == @sequence.size)
+
   Name.all[Int(Name.normal) + count_darker(@sequence, @value()) - @sequence.size / 2]
 }
 
