@@ -104,11 +104,6 @@ pub fn group(all: [Image], gap: Duration) -> List<Bracket> {
   spec unsorted = found
   found.sort_by(bracket => (bracket.camera(), bracket.format(), bracket.time()))
   proof reordering_keeps_the_images(found, unsorted)
-  proof permutation_partition(
-    all,
-    image => image.record.exposure is not :placed(_),
-    image => image.record.exposure is :placed(_),
-  )
   found
 }
 

@@ -33,8 +33,6 @@ pub proof fn a_complete_run_was_shot_one_after_another(bracket: Bracket, at: Int
   claim counters.distance(earlier.counter, later.counter) == 1 and later.time - earlier.time <= gap
 
   a_complete_set_has_its_whole_line_in_order(bracket)
-  prove index_of(bracket.images[at]) == index_of(bracket.images[at - 1]) + 1
-  prove counters.is_later_by(earlier.counter, later.counter, 1)
 }
 
 fn first_bracket(run: [Image], gap: Duration) -> Bracket {
@@ -47,16 +45,8 @@ fn first_bracket(run: [Image], gap: Duration) -> Bracket {
 
   var size = 1
   while size < run.size and joins(run[size - 1], run[size], gap) {
-    invariant is_run(run[..size], gap)
     invariant size == 1
       or (run[size - 1].record.exposure is :placed(last) and size <= last.index + 1)
-    invariant every i in 0..size {
-      every j in 0..i {
-        run[i].record.camera == run[j].record.camera
-          and run[i].format == run[j].format
-          and can_precede(run[j].record.exposure, run[i].record.exposure)
-      }
-    }
 
     size += 1
   }

@@ -133,7 +133,6 @@ proof fn only_a_full_set_has_every_place(bracket: Bracket) {
 
   :placed(first) = bracket.images[0].record.exposure else return
   size = first.sequence.size
-  pigeonhole_in_range(bracket.images, image => index_of(image), 0, size)
   if every exposure: Exposure {
     if bracket.needs(exposure) { bracket.has(exposure) }
   } {
@@ -153,6 +152,7 @@ proof fn reordering_keeps_the_images(one: [Bracket], other: [Bracket]) {
     one.flat_map(bracket => bracket.images).count_of(image)
       == other.flat_map(bracket => bracket.images).count_of(image)
   } by {
+    // Each count is a sum over the brackets, and a sum doesn't depend on their order.
     counts_add_up(one, image)
     counts_add_up(other, image)
     permutation_sum(one, other, bracket => bracket.images.count_of(image))
