@@ -1,6 +1,6 @@
 # Exposure Sets as They Land
 
-A Linux watcher for real estate photos. It groups uploaded images into sets of dark, normal and bright exposures, matches each set to an appointment, and delivers it to that appointment's editor.
+A Linux watcher for real estate photos. It groups uploaded images into sets of dark, normal and bright exposures, or brackets of up to nine, matches each set to an appointment, and delivers it to that appointment's editor.
 
 ## Try it
 
@@ -36,11 +36,35 @@ Without `--once` it keeps watching the inbox and the calendar, and may be stoppe
 
 **The inbox** may have any folders in it, and is only read. Give each card a new folder. The record of IMG_1.CR3 is IMG_1.CR3.txt or IMG_1.txt, with the four lines shown above. An exposure is `dark`, `normal` or `bright`, or a compensation in stops, whose sign decides.
 
+**A record may have a fifth line,** which gives its bracket's exposures in the order that the camera shoots them:
+
+```
+camera: r5-a
+counter: 9999
+time: 2027-01-08 10:15:01
+exposure: -4
+bracket: 0 -4 -2 +2 +4
+```
+
+- The line has 3, 5, 7 or 9 different values from -20 to +20, as decimals or fractions, separated by spaces, commas or both. The exposure has to be one of them, and not a name. All are rounded to a tenth of a stop, with halves away from zero, so -2/3, -0.67 and -0.7 are one value. A record that breaks these rules is listed as a problem, and its image isn't taken.
+- Frames with the same camera, format and line are grouped among themselves. A frame joins the set of the one before it if it's N places later in the line, its counter is N later, and it was shot at most N gaps later. A set is complete when it has every place.
+- The middle value by size is normal, whatever its sign. Going darker come dark, dark2, dark3 and dark4, and going brighter, bright, bright2, bright3 and bright4. So this image is delivered as dark2.cr3, and set.txt gives `-4 EV` after its time. A set without it is listed with `lacks dark2 (-4)`.
+
 **The calendar** has a line for each camera at each booking, and may have other columns. Give each booking a name that's never used again. Here and in the records, a time without an offset is in the machine's zone, which has to be the same for every run.
 
 **Old bookings may be cleared** from the calendar. The watcher remembers each one that it has read, and a set that's nearest to a cleared one waits as "(no booking)". To deliver it, put the booking back, or cover its time with another. A booking that the watcher never read, or that was cleared before it began to keep .exposures/bookings, can't be allowed for, so its sets may go to a neighbor within the slack.
 
 **To correct** a wrong record or a damaged image, move the right image and record into a new folder in the inbox's `corrections/`. That also restores a good image that a copy with junk at its end has replaced. Anywhere else, an upload that contradicts an earlier one is listed as a problem.
+
+**To repair a card** that was taken without its bracket lines, or with the wrong ones, mend the records in a copy of it, and move that into `corrections/`. Include the images, in every format. If its booking has been cleared, put that back first, or the new sets will wait for it.
+
+```sh
+cp -r inbox/card repair
+for record in repair/*.txt; do printf '\nbracket: -2 0 +2\n' >> "$record"; done
+mkdir -p inbox/corrections && mv repair inbox/corrections/card
+```
+
+The old sets are withdrawn, the images are regrouped, and each new set names those that it replaces. Outside `corrections/`, adding, removing or changing the line changes nothing, and problems.txt shows the bracket that's on record.
 
 ## What comes out
 
@@ -52,19 +76,21 @@ Without `--once` it keeps watching the inbox and the calendar, and may be stoppe
 | incomplete.txt | The incomplete sets, each with the exposures that it lacks |
 | unassigned.txt | The complete sets that match no appointment, or several, or one that was cleared |
 | problems.txt | Files that can't be used, and work that has failed and will be tried again |
-| .exposures/ | The watcher's state, the bookings that it has read, and its copy of every image. Keep it. If a copy is lost, upload that image again |
+| .exposures/ | The watcher's state, the bookings that it has read, and its copy of every image. Keep it. If a copy is lost, upload that image again, or replace it by a correction |
 
-The output folder has to be on one file system, and links in it aren't followed. An upload that has been taken may be cleared from the inbox, unless problems.txt names it. With 100,000 images on record, reacting to a change takes about a second and 180 MB.
+The output folder has to be on one file system, and links in it aren't followed. An upload that has been taken may be cleared from the inbox, unless problems.txt names it. With 100,000 images on record, reacting to a change takes about a second and 200 MB, and repairing 10,000 of them about 40 seconds.
 
 ## What's proved
 
 **Grouping**
 - Each image is in exactly one set, and no set mixes cameras or repeats an exposure.
-- A set counts as complete exactly when it has all three exposures, and the ones that it's said to lack are exactly those that it doesn't have.
+- A set counts as complete exactly when it has every place in its bracket line, or all three exposures if it has no line, and the ones that it's said to lack are exactly those that it doesn't have.
 - A complete set's frames follow each other by their counters, each within the gap of the last.
-- Three such frames in a row become a set, unless a complete set takes one of them. They always do if they were shot over 2 seconds quicker than any earlier three that overlap them, and at most 2 seconds slower than any later three.
+- With a line, a frame shares the set of the one before it exactly when the rule above says so. A complete set has each of the line's exposures once, in the line's order.
+- A line's middle value is named normal, a darker exposure always has a darker name, and no two have the same one.
+- Frames without a line are grouped among themselves. Three that follow each other, with different exposures, become a set, unless a complete set takes one of them. They always do if they were shot over 2 seconds quicker than any earlier three that overlap them, and at most 2 seconds slower than any later three.
 
-These stop at which values a counter wraps after, the order of frames that have the same time, and which leftover frames share an incomplete set. Those are only tested.
+These stop at where a counter wraps and how frames are counted across that, the order of frames that have the same time, and which leftover frames without a line share an incomplete set. Those are only tested.
 
 **Matching and planning**
 - A set is matched to its camera's nearest appointment within the slack. It waits only if there's none, or several tie, or a cleared booking is nearer still. One that was shot during an appointment is never matched to another.
@@ -89,6 +115,7 @@ The last two are about the order of the steps. Which files those steps touch, an
 - An image whose contents and record are already in the catalog is judged a duplicate, and taking a duplicate from outside corrections/ leaves the catalog as it was.
 - An image that has been put in the catalog is never judged new again with that record, whatever has replaced it.
 - An image that the catalog has marked as restored is never displaced by an upload from outside corrections/. Which corrections restore an image is only tested.
+- An upload from outside corrections/ never adds, removes or changes the bracket line of a frame in the catalog, or its place in that line.
 
 ## What's only tested
 
@@ -96,7 +123,9 @@ The last two are about the order of the steps. Which files those steps touch, an
 - That the folders and lists follow the plan and the ledger, so that a withdrawal shows before its replacement and a repeated card makes no work. Drawn mixes of late images, corrections and calendars compare the whole program with a plain model, which shares only its grouping.
 - That no set is lost or delivered twice. Simulated kills, power cuts and disk failures try this, and so do real kills.
 - Which of two contradicting uploads wins, recognizing one that was cut short, and that a correction lasts.
-- That uploading an image again restores its lost copy.
+- That uploading an image again restores its lost copy, and that only a correction replaces an image whose copy is lost.
+- That an older build's state opens with nothing withdrawn, and that its cards make no work.
+- Rounding stops, writing them in set.txt and the lists, and saving each image under its exposure's name.
 - That a set names the ones that it replaces, and that problems.txt names each settled upload that couldn't be taken.
 - The options, reading records and the calendar, following changes to it, settling and watching files, and the checks at the start.
 
