@@ -24,7 +24,7 @@ None.
 - Without the line, two frames with one missing between them are listed as one set only if they're within the gap of each other.
 - A bracket's values are rounded before they're checked, so 20.04 is +20. They have no exponent and no `EV`, though the exposure may end in `EV`.
 - Outside corrections/, a longer or shorter copy of an image is refused too if its record has another line or place than the one on record. So is an image that a correction has displaced, or the rest of one whose record was corrected, whatever line it comes with.
-- An image that an older build took is on record with no bracket, even if its record had the line. It needs a correction like any other.
+- An image that an older build took is on record with no bracket, even if its record had the line. It needs a correction like any other. If it came as one, writing its files again counts as adding the line.
 - Sets that are delivered together are numbered by camera, format and time, whatever their lines.
 - A counter may wrap to 0 or 1 after any value from 255 up that's one below a power of ten or of two. So a missing #0 may not be noticed, and its arrival can regroup a set.
 - There's no list of image formats. Any file with a record is an image, apart from the extensions below, and .jpg and .jpeg are two formats.
