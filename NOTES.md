@@ -1,7 +1,7 @@
 # Notes
 
 ## Open questions
-None.
+- Should a card that's copied over its own earlier copy in corrections/ get a `--bracket` that has changed since? For now it doesn't, and needs a new folder. It looks just like an inbox that was restored from a backup, which would otherwise give this week's bracket to every old correction.
 
 ## What must always hold
 1. No image belongs to two sets.
@@ -14,6 +14,8 @@ None.
 8. Clearing a booking that the watcher has read never hands a set shot during it to a booking that wasn't on at the time.
 9. An older build's output folder still opens, and upgrading alone withdraws nothing. Uploading one of its cards again makes no work.
 10. A set whose records give a bracket is delivered only with each of its exposures exactly once, shot one after another in the line's order. A darker image never has a brighter name.
+11. `--bracket` never overrides a record's own line, and never affects another camera.
+12. Giving, changing or dropping `--bracket` doesn't by itself change the bracket of any image that's already been taken.
 
 ## Other rules
 - Without a bracket line, a complete set is three frames with consecutive counters, in any order of exposure. A bracket of five gives at most one, and its other frames are listed as incomplete.
@@ -25,6 +27,10 @@ None.
 - A bracket's values are rounded before they're checked, so 20.04 is +20. They have no exponent and no `EV`, though the exposure may end in `EV`.
 - Outside corrections/, a longer or shorter copy of an image is refused too if its record has another line or place than the one on record. So is an image that a correction has displaced, or the rest of one whose record was corrected, whatever line it comes with.
 - An image that an older build took is on record with no bracket, even if its record had the line. It needs a correction like any other. If it came as one, writing its files again counts as adding the line.
+- Outside corrections/, a record without a line is read with the bracket that its frame has on record, or with none, whatever `--bracket` now says. So a repeated card isn't a problem, and the rest of an image that was cut short still completes it. If the frame has only ever had its bracket from a line, the option has to give the same one.
+- A shot's second format is another frame, so if it's late it gets the new bracket.
+- A correction without a line gets the bracket that the option gives as it's taken. With no option for its camera, it removes its image's bracket.
+- A correction that doesn't fit the option's bracket is tried again like any other upload, so it may be made when the option is changed or dropped. But once a later correction to its image has been made, it counts as made and replaced.
 - Sets that are delivered together are numbered by camera, format and time, whatever their lines.
 - A counter may wrap to 0 or 1 after any value from 255 up that's one below a power of ten or of two. So a missing #0 may not be noticed, and its arrival can regroup a set.
 - There's no list of image formats. Any file with a record is an image, apart from the extensions below, and .jpg and .jpeg are two formats.
@@ -47,7 +53,7 @@ None.
 - A correction may restore any image that its frame has had, even one that's a part of the image on record. Any other correction that's a part is listed as a problem. A frame is a camera, counter, time and format, so undo a correction to one of those first.
 - A restored image is only replaced by another correction. Any longer copy of it that comes outside corrections/ is listed as a problem.
 - After a correction, the refused uploads that are still in the inbox, outside corrections/, are judged again. Of two corrections to one image, the one that's taken last wins.
-- A correction is made once, however often its files are written again. To go back to it, put it under another name or folder in corrections/.
+- A correction is made once, however often its files are written again, and whatever `--bracket` says by then. To go back to it, or to give it another bracket, put it under another name or folder in corrections/.
 - An image that a correction has displaced only comes back as a correction. So does its old record with the rest of that image, or with another that's copied over its file. A part of it that its frame never had is always refused.
 - A record that was cut short and still reads, as `0` for `0.7` or without its bracket line, needs a correction.
 - A correction has to keep either the image's contents, or its camera, counter, time and format. Otherwise it's taken as another image, so make such a change in two steps.
