@@ -270,7 +270,9 @@ fn Intake.read_record(self, name: Str) -> records.Record {
 
   var contents = List<u8>()
   @read_settled(name, chunk => contents.extend(chunk))
-  records.parse(contents, @local) catch e { fail Refused { message: e.message() } }
+  records.parse(contents, @local).record(given: none) catch e {
+    fail Refused { message: e.message() }
+  }
 }
 
 fn Intake.digest(self, name: Str) -> Digest {

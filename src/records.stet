@@ -91,23 +91,31 @@ pub fn BadRecord.message(self) -> Text {
   }
 }
 
+// A record as it was written. What its exposure means depends on the bracket that it's read with.
+pub data Draft { camera: Text, counter: Counter, time: Moment, line: Sequence?, exposure: Text }
+
 // Reads lines of the form `key: value`. Any line that isn't one of the five fields is passed over.
-pub fn parse(contents: [u8], local: Zone) -> Record {
+pub fn parse(contents: [u8], local: Zone) -> Draft {
   text = contents.utf8() else fail BadRecord.not_text
   lines = text.trim_prefix("\u{feff}").lines()
-  Record {
+  Draft {
     camera: read_field(lines, :camera, parse_camera),
     counter: read_field(lines, :counter, value => Counter.of(try value.to_u64())),
     time: read_field(lines, :time, value => times.parse(value, local)),
-    exposure: read_exposure(lines),
+    line: find_field(lines, :bracket, parse_bracket),
+    exposure: read_field(lines, :exposure, value => Text(value)),
   }
 }
 
-fn read_exposure(lines: [Str]) -> Exposure {
-  sequence = find_field(lines, :bracket, parse_bracket)
-    else return read_field(lines, :exposure, parse_exposure)
-  place = find_field(lines, :exposure, text => parse_place(text, sequence))
-  :placed(place else fail BadRecord.missing(:exposure))
+// `given` stands in for a bracket line, if the record has none.
+pub fn Draft.record(self, given: Sequence?) -> Record {
+  exposure: Exposure = if (@line else given) is some(sequence) {
+    :placed(parse_place(@exposure, sequence))
+  } else {
+    parse_exposure(@exposure) else fail BadRecord.invalid(:exposure)
+  }
+
+  Record { camera: @camera, counter: @counter, time: @time, exposure }
 }
 
 fn read_field<T: Owned>(lines: [Str], field: Field, convert: fn(Str) -> T?) -> T {

@@ -2,7 +2,9 @@ import time
 
 const sample = "camera: r5-a\ncounter: 0042\ntime: 2027-01-08 10:15:02\nexposure: -2\n"
 
-fn parse_utc(text: Str) -> Record { parse(text, Zone.new_utc()) }
+fn parse_utc(text: Str, given: Sequence? = none) -> Record {
+  parse(text, Zone.new_utc()).record(given)
+}
 
 test "a record gives its camera, counter, time and exposure" {
   record = parse_utc(sample)
@@ -36,7 +38,10 @@ test "a faulty record says what's wrong with it" {
 test "a damaged record is read or refused" (position: u8, byte: u8) {
   var contents = concat([sample, each("", "bracket: 0, -4/3 -2 +2.5 +4")])
   contents[Int(position) % contents.size] = byte
-  _ = parse(contents, Zone.new_utc()) catch e { expect e.message().starts_with("the record") }
+  given = each(none, some(sequences.parse("-2 0 +2")))
+  _ = parse(contents, Zone.new_utc()).record(given) catch e {
+    expect e.message().starts_with("the record")
+  }
 }
 
 fn with_bracket(exposure: Str, line: Str) -> Record {
@@ -56,4 +61,19 @@ test "a record is refused if its bracket is faulty, or doesn't have its exposure
   expect with_bracket(each("+1", "0.05", "21", "dim", ""), "-2 0 2") fails :not_in_bracket
   expect with_bracket(each("dark", "Normal"), "-2 0 2") fails :named_in_bracket
   expect parse_utc(sample.replace("exposure: -2", "bracket: -2 0 2")) fails :missing(:exposure)
+}
+
+test "a given bracket is read just as a line would be" {
+  exposure = each("-2/3", "-0.67", "+1.3 EV")
+  given = sequences.parse("-2.7 -0.7 1.3")
+  expect parse_utc(sample.replace("exposure: -2", "exposure: {exposure}"), given)
+    == with_bracket(exposure, "-2.7 -0.7 1.3")
+  expect parse_utc(sample, given) fails :not_in_bracket
+}
+
+test "a record's own line wins over a given bracket, even if it's faulty" {
+  given = sequences.parse("-2 0 +2")
+  expect parse_utc("{sample}bracket: 0 -2 -4", given) == with_bracket("-2", "0 -2 -4")
+  expect parse_utc("{sample}bracket: -1 0 +1", given) fails :not_in_bracket
+  expect parse_utc("{sample}bracket:", given) fails :bad_bracket(:size)
 }
