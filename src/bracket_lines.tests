@@ -1,22 +1,13 @@
 // Tests what the real main makes of records that have a bracket line.
 import codec
 import sha256
-import server/scenarios { read_file, write_file }
+import server/scenarios { write_file }
 import ./samples { at, shots, shots_in }
-import ./studio { delivered, in_studio, run_once, upload, upload_all, upload_image }
+import ./studio {
+  are_lists_empty, delivered, in_studio, list, manifest, run_once, upload, upload_all, upload_image,
+}
 
 with scenarios
-
-fn list(name: Str) -> List<Text> {
-  text = read_file("out/{name}.txt") else panic("every pass saves the lists")
-  text.lines().map(line => Text(line))
-}
-
-fn are_lists_empty() -> Bool {
-  ["incomplete", "unassigned", "problems"].all(name => list(name).is_empty())
-}
-
-fn manifest(number: Int) -> List<Text> { list("editors/maya/elm/set-{number.zero_pad(6)}/set") }
 
 fn checksum(pixels: Str) -> Text { "SHA-256 {codec.hex(sha256.sha256(pixels))}" }
 

@@ -2,6 +2,7 @@
 import io
 import sha256
 import zone { Zone }
+import ./cameras { CameraBrackets }
 import ./catalog { Catalog, Verdict }
 import ./images { Digest, Frame, Image }
 import ./inbox { Problem, Settling, Upload }
@@ -17,6 +18,7 @@ pub data Intake {
   folder: read io.Folder,
   files: read Settling,
   store: read Store,
+  camera_brackets: read CameraBrackets,
   local: read Zone,
 }
 
@@ -96,11 +98,12 @@ fn forget_refusals(edit examined: Map<Text, Examined>) {
 
 // `has_same_record` says that the image's file has changed, but its record's hasn't.
 fn Intake.take_in(self, upload: Upload, has_same_record: Bool, edit state: State) {
-  image = Image {
-    record: @read_record(upload.record),
-    digest: @digest(upload.image),
-    format: upload.format,
+  draft = @read_record(upload.record)
+  record = draft.record(@camera_brackets.get(draft.camera)) catch e {
+    fail Refused { message: e.message() }
   }
+
+  image = Image { record, digest: @digest(upload.image), format: upload.format }
 
   // This comes before any refusal, since even a replaced image's copy is needed for comparisons.
   if state.catalog.has_ever_taken(image.digest) and not @store.has_original(image.digest) {
@@ -263,16 +266,14 @@ fn Intake.describe(self, kept: Image, offered: Image) -> Text {
   "{record.camera} #{record.counter}, {record.exposure.label()}, {time}{bracket}"
 }
 
-fn Intake.read_record(self, name: Str) -> records.Record {
+fn Intake.read_record(self, name: Str) -> records.Draft {
   if @files.settled(name) is some(stat) and stat.size > max_record_bytes {
     fail Refused { message: "the record is over 16 MiB" }
   }
 
   var contents = List<u8>()
   @read_settled(name, chunk => contents.extend(chunk))
-  records.parse(contents, @local).record(given: none) catch e {
-    fail Refused { message: e.message() }
-  }
+  records.parse(contents, @local) catch e { fail Refused { message: e.message() } }
 }
 
 fn Intake.digest(self, name: Str) -> Digest {

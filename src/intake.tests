@@ -19,7 +19,7 @@ fn take_all_with(meanwhile: fn() fails io.Error) -> Outcome {
   opened = Store.open("out")
   local = Zone.new_utc()
   var state = opened.load()
-  outcome = Intake { folder, files, store: opened, local }.run(edit state)
+  outcome = Intake { folder, files, store: opened, camera_brackets: Map(), local }.run(edit state)
   opened.save(state)
   outcome
 }

@@ -5,6 +5,7 @@ import io
 import system
 import zone
 import ./calendar_file { NoCalendar }
+import ./cameras
 import ./editors
 import ./ledger
 import ./watcher { Settings, Watcher }
@@ -12,13 +13,14 @@ import ./watcher { Settings, Watcher }
 // Assembles arriving photos into sets of dark, normal and bright exposures, and delivers each set
 // to its appointment's editor.
 data Options {
-  inbox: cli.File,     // where cards are uploaded
-  calendar: cli.File,  // a CSV file with the columns booking, camera, start, end and editor
-  out: cli.File,       // where the editors' folders and the lists go
-  settle: Span = 5s,   // how long a file has to stay unchanged before it's taken
-  gap: Span = 10s,     // the longest pause between two frames of a set
-  slack: Span = 30m,   // how long before or after its appointment a set may be shot
-  once: Bool,          // deal with the files that are there now, and exit
+  inbox: cli.File,      // where cards are uploaded
+  calendar: cli.File,   // a CSV file with the columns booking, camera, start, end and editor
+  out: cli.File,        // where the editors' folders and the lists go
+  settle: Span = 5s,    // how long a file has to stay unchanged before it's taken
+  gap: Span = 10s,      // the longest pause between two frames of a set
+  slack: Span = 30m,    // how long before or after its appointment a set may be shot
+  bracket: List<Text>,  // a camera's bracket line, for its records that have none
+  once: Bool,           // deal with the files that are there now, and exit
 }
 
 Options is cli.Cli {
@@ -28,6 +30,7 @@ Options is cli.Cli {
   settle as "--settle DURATION"
   gap as "--gap DURATION"
   slack as "--slack DURATION"
+  bracket as "--bracket CAMERA=LINE"
 }
 
 // A set's images can be released in only one place, which recalls the set first.
@@ -44,6 +47,7 @@ fn start(options: Options) -> Watcher {
     settle: options.settle,
     gap: options.gap,
     slack: options.slack,
+    camera_brackets: cameras.parse(options.bracket),
     local: zone.local(system.time_zone()),
   }
 

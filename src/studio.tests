@@ -51,6 +51,13 @@ fn exposure_lines(exposure: Exposure) -> Text {
   "exposure: {values[place.index]}\nbracket: {values.join(" ")}"
 }
 
+pub fn remove_bracket_lines(folder: Str) {
+  for path in files_below(folder).filter(path => path.ends_with(".txt")) {
+    record = read_file(path) else panic("it was listed")
+    write_file(path, record.cut_text("bracket:").0)
+  }
+}
+
 // Runs the program until it has dealt with the inbox, and returns its log.
 pub fn run_once(options: Str = "") -> Text {
   result = run_command("{once} {options}")
@@ -76,3 +83,14 @@ pub fn delivered() -> List<Text> {
     "{folder.trim_prefix("out/editors/")}: {contents.join(" ")}"
   })
 }
+
+pub fn list(name: Str) -> List<Text> {
+  text = read_file("out/{name}.txt") else panic("every pass saves the lists")
+  text.lines().map(line => Text(line))
+}
+
+pub fn are_lists_empty() -> Bool {
+  ["incomplete", "unassigned", "problems"].all(name => list(name).is_empty())
+}
+
+pub fn manifest(number: Int) -> List<Text> { list("editors/maya/elm/set-{number.zero_pad(6)}/set") }

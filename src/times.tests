@@ -25,6 +25,7 @@ fn can_start_in(rule: Str) -> Bool {
     settle: 0s,
     gap: 10s,
     slack: 30m,
+    camera_brackets: Map(),
     local: zone.parse_posix(rule) else panic("that's a zone"),
   }
 

@@ -7,6 +7,7 @@ import zone { Zone }
 import ./brackets
 import ./calendar { Calendar }
 import ./calendar_file { CalendarFile }
+import ./cameras { CameraBrackets }
 import ./editors
 import ./inbox { Problem, Settling }
 import ./intake { Intake }
@@ -21,6 +22,7 @@ pub data Settings {
   settle: Duration,
   gap: Duration,
   slack: Duration,
+  camera_brackets: CameraBrackets,
   local: Zone,
 }
 
@@ -121,7 +123,14 @@ fn Watcher.calendar_problems(self) -> List<Problem> {
 fn Watcher.pass(self, look: Look, bookings: Calendar) -> List<Problem> {
   local = @settings.local
   var state = @store.load()
-  taken = Intake { folder: look.folder, files: @files, store: @store, local }.run(edit state)
+  taken = Intake {
+    folder: look.folder,
+    files: @files,
+    store: @store,
+    camera_brackets: @settings.camera_brackets,
+    local,
+  }.run(edit state)
+
   if taken.has_changed_state { @store.save(state) }
 
   var failures = look.unreadable + taken.failures + @calendar_problems()

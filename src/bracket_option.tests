@@ -1,0 +1,110 @@
+// Tests what the real main makes of --bracket.
+import server/scenarios { CommandResult, run_command, write_file }
+import ./samples { at, shots_in }
+import ./studio {
+  are_lists_empty, delivered, files_below, in_studio, list, manifest, once, remove_bracket_lines,
+  run_once, upload_all,
+}
+
+with scenarios
+
+// Uploads frames that were shot a second apart, with records that have no bracket line.
+fn shoot(folder: Str, first: Int, exposures: Str, camera: Str = "A") {
+  for index, exposure in exposures.words().list() {
+    counter = first + index
+    write_file("in/{folder}/IMG_{counter}.JPG", "{camera}{counter}")
+    write_file(
+      "in/{folder}/IMG_{counter}.txt",
+      "camera: {camera}\ncounter: {counter}\ntime: {at(counter)}\nexposure: {exposure}\n",
+    )
+  }
+}
+
+// Gives this bracket to camera A, unless it's empty.
+fn option(line: Str) -> Text {
+  if line.is_empty() { "" } else { "--bracket 'a={line}'" }
+}
+
+fn run_with(line: Str) -> Text { run_once(option(line)) }
+
+fn stops_in(lines: [Text]) -> List<Text> {
+  lines.flat_map(
+    line => line.split_text(", ").filter(part => part.ends_with(" EV")).map(part => Text(part))
+  )
+}
+
+test "a camera gets its bracket, and next week's leaves the earlier sets alone" {
+  in_studio(() => {
+    upload_all("a", shots_in("0 -4 -2 +2 +4", "A9998@0 B9999@1 C1@2 D2@3 E3@4"))
+    remove_bracket_lines("in/a")
+    shoot("b", 11, "-2 0 +2", "B")
+    _ = run_with("0 -4 -2 +2 +4")
+    expect delivered()
+      == ["maya/elm/set-000001: A9999 A1 A9998 A2 A3", "raj/fir/set-000002: B11 B12 B13"]
+    expect stops_in(manifest(1)) == ["0 EV", "-4 EV", "-2 EV", "+2 EV", "+4 EV"]
+    expect stops_in(list("editors/raj/fir/set-000002/set")).is_empty() and are_lists_empty()
+
+    shoot("next", 4, "-4/3 2/3 8/3")
+    expect run_with("-1.3, 0.7, 2.7") == "delivered editors/maya/elm/set-000003\n"
+    expect delivered().has("maya/elm/set-000003: A4 A5 A6") and are_lists_empty()
+    expect stops_in(manifest(3)) == ["-1.3 EV", "+0.7 EV", "+2.7 EV"]
+  })
+}
+
+test "a record's own line wins, and each camera has its own option" {
+  in_studio(() => {
+    upload_all("a", shots_in("-3 0 +3", "A1@0 B2@1 C3@2"))
+    shoot("b", 11, "+2", "B")
+    shoot("b", 13, "-2", "B")
+    _ = run_once("--bracket 'A=0 -4 -2 +2 +4' --bracket 'B=+2 0 -2'")
+    expect delivered() == ["maya/elm/set-000001: A1 A2 A3"]
+    expect stops_in(manifest(1)) == ["-3 EV", "0 EV", "+3 EV"]
+    expect list("incomplete") == ["2027-01-08 10:00:11 B jpg #11 #13 (fir): lacks normal (0)"]
+  })
+}
+
+test "a card is repaired by copying it into corrections/ as it is" {
+  in_studio(() => {
+    shoot("card", 1, "0 -2 +2 -4 +4")
+    _ = run_once()
+    expect run_with("0 -2 +2 -4 +4") == "" and delivered() == ["maya/elm/set-000001: A2 A1 A3"]
+    expect list("incomplete") == ["2027-01-08 10:00:04 A jpg #4 #5 (elm): lacks normal"]
+
+    shoot("corrections/card", 1, "0 -2 +2 -4 +4")
+    expect run_with("0 -2 +2 -4 +4")
+      == "withdrew editors/maya/elm/set-000001\ndelivered editors/maya/elm/set-000002\n"
+    expect delivered() == ["maya/elm/set-000002: A4 A2 A1 A3 A5"] and are_lists_empty()
+    expect manifest(2).last() == "replaces: set-000001"
+  })
+}
+
+test "a late frame gets the new bracket, until a correction gives it the old one" {
+  in_studio(() => {
+    shoot("card", 1, "-2 0")
+    _ = run_with("-2 0 +2")
+    shoot("late", 3, "+2")
+    expect run_with("0 +2 +4") == ""
+    expect list("incomplete") == [
+      "2027-01-08 10:00:03 A jpg #3 (elm): lacks dark (0) and bright (+4)",
+      "2027-01-08 10:00:01 A jpg #1 #2 (elm): lacks bright (+2)",
+    ]
+
+    shoot("corrections", 3, "+2")
+    _ = run_with("-2 0 +2")
+    expect delivered() == ["maya/elm/set-000001: A1 A2 A3"] and are_lists_empty()
+  })
+}
+
+test "a faulty option stops the watcher before it writes anything" {
+  (options, message) = each(
+    ("--bracket 'A=-2 0 +2' --bracket 'a=-1 0 +1'", "is given twice for A"),
+    ("--bracket 'a=-2 0'", "for A must have 3, 5, 7 or 9 values"),
+    ("--bracket '-2 0 +2'", "must begin with a camera's name and =, as in \"r5-a=-2 0 +2\""),
+  )
+  in_studio(() => {
+    shoot("card", 1, "-2 0 +2")
+    expect run_command("{once} {options}")
+      == CommandResult { exit_code: 2, stderr: "exposures: --bracket {message}\n" }
+    expect files_below("out").is_empty()
+  })
+}
