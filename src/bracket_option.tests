@@ -1,5 +1,5 @@
 // Tests what the real main makes of --bracket.
-import server/scenarios { CommandResult, run_command, write_file }
+import server/scenarios { CommandResult, remove_file, run_command, write_file }
 import ./samples { at, shots_in }
 import ./studio {
   are_lists_empty, delivered, files_below, in_studio, list, manifest, once, remove_bracket_lines,
@@ -106,5 +106,68 @@ test "a faulty option stops the watcher before it writes anything" {
     expect run_command("{once} {options}")
       == CommandResult { exit_code: 2, stderr: "exposures: --bracket {message}\n" }
     expect files_below("out").is_empty()
+  })
+}
+
+// The card in these tests was shot with the first. It fits the second too, but not the third.
+const weeks = ["-2 0 +2", "0 -2 +2 -4 +4", "-1 +1 +3", ""]
+
+test "a repeated card makes no work and no problem, whatever the option has become" {
+  (first, later, folder) = (each("-2 0 +2", ""), each(weeks), each("card", "again"))
+  in_studio(() => {
+    shoot("card", 1, "-2 0 +2")
+    _ = run_with(first)
+    expect run_with(later) == ""
+    shoot(folder, 1, "-2 0 +2")
+    write_file("in/{folder}/IMG_1.jpeg", "A1")
+    expect run_with(later) == "" and are_lists_empty()
+    expect delivered() == ["maya/elm/set-000001: A1 A2 A3"]
+  })
+}
+
+test "a card that comes again doesn't undo its repair" {
+  later = each(weeks)
+  in_studio(() => {
+    shoot("card", 1, "-2 0 +2")
+    _ = run_once()
+    shoot("corrections", 1, "-2 0 +2")
+    _ = run_with("-2 0 +2")
+    shoot("again", 1, "-2 0 +2")
+    expect run_with(later) == "" and are_lists_empty()
+  })
+}
+
+test "the rest of an image keeps the bracket that its start was taken with" {
+  (first, later) = (each("-2 0 +2", ""), each(weeks))
+  in_studio(() => {
+    shoot("card", 1, "-2 0 +2")
+    _ = run_with(first)
+    stops = stops_in(manifest(1))
+    write_file("in/card/IMG_2.JPG", "A2+rest")
+    _ = run_with(later)
+    expect delivered() == ["maya/elm/set-000002: A1 A2+rest A3"] and are_lists_empty()
+    expect stops_in(manifest(2)) == stops
+  })
+}
+
+test "a repeat with another exposure is a problem that shows the bracket on record" {
+  (exposure, later) = (each("0", "-1", "dark"), each(weeks))
+  in_studio(() => {
+    shoot("card", 1, "-2 0 +2")
+    _ = run_with("-2 0 +2")
+    shoot("again", 1, exposure)
+    expect run_with(later) == ""
+    expect list("problems") is [only] and only.ends_with("with the bracket -2 0 +2")
+  })
+}
+
+test "removing a record's own line is still a problem, unless the option gives the same one" {
+  later = each(weeks)
+  in_studio(() => {
+    upload_all("card", shots_in("-2 0 +2", "A1@1 B2@2 C3@3"))
+    _ = run_with("-2 0 +2")
+    remove_bracket_lines("in/card")
+    expect run_with(later) == ""
+    expect list("problems").size == if later == "-2 0 +2" { 0 } else { 3 }
   })
 }

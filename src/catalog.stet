@@ -62,6 +62,15 @@ pub fn Catalog.judge(self, image: Image) -> Verdict {
   :other_contents(@images.get(digest) else panic("each frame's image is in the catalog"))
 }
 
+// Returns the shot's image that has these contents, in any format, or else the frame's image.
+pub fn Catalog.find(self, digest: Digest, frame: Frame) -> Image? {
+  if @images.get(digest) is some(kept) and kept.frame() == Frame { ..frame, format: kept.format } {
+    return kept
+  }
+
+  @images.get(try @by_frame.get(frame))
+}
+
 pub fn Catalog.has_in_other_format(self, image: Image) -> Bool {
   @images.get(image.digest) is some(kept) and kept.format != image.format
 }

@@ -1,5 +1,6 @@
 // An image is known by its contents, and never by the name that it was uploaded under.
 import ./records { Counter, Record }
+import ./sequences { Sequence }
 
 // The SHA-256 of an image's bytes.
 pub type Digest = [u8; 32]
@@ -13,6 +14,10 @@ pub data Frame { camera: Text, format: Text, time: Moment, counter: Counter }
 
 pub fn Image.frame(self) -> Frame {
   Frame { camera: @record.camera, format: @format, time: @record.time, counter: @record.counter }
+}
+
+pub fn Image.bracket(self) -> Sequence? {
+  if @record.exposure is :placed(place) { place.sequence } else { none }
 }
 
 pub proof fn a_frame_is_one_shot_in_one_format(one: Image, other: Image) {

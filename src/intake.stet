@@ -6,6 +6,7 @@ import ./cameras { CameraBrackets }
 import ./catalog { Catalog, Verdict }
 import ./images { Digest, Frame, Image }
 import ./inbox { Problem, Settling, Upload }
+import ./offers { Offer }
 import ./records
 import ./sequences
 import ./store { Examined, Stamp, State, Store }
@@ -98,24 +99,22 @@ fn forget_refusals(edit examined: Map<Text, Examined>) {
 
 // `has_same_record` says that the image's file has changed, but its record's hasn't.
 fn Intake.take_in(self, upload: Upload, has_same_record: Bool, edit state: State) {
-  draft = @read_record(upload.record)
-  record = draft.record(@camera_brackets.get(draft.camera)) catch e {
-    fail Refused { message: e.message() }
-  }
-
-  image = Image { record, digest: @digest(upload.image), format: upload.format }
+  offer = Offer { upload, draft: @read_record(upload.record), digest: @digest(upload.image) }
 
   // This comes before any refusal, since even a replaced image's copy is needed for comparisons.
-  if state.catalog.has_ever_taken(image.digest) and not @store.has_original(image.digest) {
-    @keep_copy(upload.image, image.digest)
+  if state.catalog.has_ever_taken(offer.digest) and not @store.has_original(offer.digest) {
+    @keep_copy(upload.image, offer.digest)
   }
 
+  given = offer.given_bracket(@camera_brackets, state)
+  image = offer.image(given) catch e { fail Refused { message: e.message() } }
   if state.corrections.get(upload.image) == image {
     if state.catalog.judge(image) is :duplicate { return }
     fail Refused { message: "this correction was made earlier, and has since been replaced" }
   }
 
   @add(upload, image, has_same_record, edit state.catalog)
+  if given is not none { state.given_frames.add(image.frame()) }
   if upload.is_correction() { state.corrections[upload.image] = image }
 }
 

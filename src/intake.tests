@@ -269,10 +269,10 @@ test "an image that doesn't fit on the disk doesn't hide or hold up the ones aft
 }
 
 type Units = Int where 0 <= it <= 20
-data Offer { size: Units, is_unreadable: Bool }
+data DrawnUpload { size: Units, is_unreadable: Bool }
 
 test "each upload is taken or else named, however little room there is" (
-  offers: [Offer; 5],
+  offers: [DrawnUpload; 5],
   room: Units,
 ) {
   contents = List.filled_by(5, index => "{index}".repeat(10_000 * offers[index].size))

@@ -9,7 +9,7 @@ import system
 import zone { Zone }
 import ./calendar { Calendar, Slot }
 import ./catalog { Catalog }
-import ./images { Digest, Image }
+import ./images { Digest, Frame, Image }
 import ./ledger { Ledger }
 import ./times
 
@@ -30,6 +30,8 @@ pub data State {
   examined: Map<Text, Examined>,
   // The last correction that each path has made, even if its files have gone.
   corrections: Map<Text, Image> = Map(),
+  // The frames that have ever had a bracket from --bracket.
+  given_frames: Set<Frame> = Set(),
 }
 
 State is Bytes { is_saved = true }

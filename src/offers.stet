@@ -1,0 +1,42 @@
+// Chooses the bracket for a record that has no line. --bracket changes from run to run, so what
+// has come before has to be read as it was then.
+import ./cameras { CameraBrackets }
+import ./images { Digest, Frame, Image }
+import ./inbox { Upload }
+import ./records { Draft }
+import ./sequences { Sequence }
+import ./store { State }
+
+// An upload whose files have been read.
+pub data Offer { upload: Upload, draft: Draft, digest: Digest }
+
+pub fn Offer.image(self, given: Sequence?) -> Image {
+  Image { digest: @digest, format: @upload.format, record: @draft.record(given) }
+}
+
+pub fn Offer.try_image(self, given: Sequence?) -> Image? {
+  @image(given) catch _ { return none }
+}
+
+fn Offer.frame(self) -> Frame {
+  Frame {
+    camera: @draft.camera,
+    format: @upload.format,
+    time: @draft.time,
+    counter: @draft.counter,
+  }
+}
+
+pub fn Offer.given_bracket(self, options: CameraBrackets, state: State) -> Sequence? {
+  if @draft.line is not none { return none }
+  earlier = if @upload.is_correction() { none } else { @as_on_record(state) }
+  if earlier is some(image) { image.bracket() } else { options.get(@draft.camera) }
+}
+
+// Reads it with its frame's bracket, unless the frame is new or has only had that from a line. If
+// its exposure doesn't fit, it's read with no bracket, and so contradicts what's on record.
+fn Offer.as_on_record(self, state: State) -> Image? {
+  kept = try state.catalog.find(@digest, @frame())
+  if kept.bracket() is not none and not state.given_frames.has(kept.frame()) { return none }
+  @try_image(kept.bracket()) else @try_image(none)
+}
