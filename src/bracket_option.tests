@@ -171,3 +171,36 @@ test "removing a record's own line is still a problem, unless the option gives t
     expect list("problems").size == if later == "-2 0 +2" { 0 } else { 3 }
   })
 }
+
+test "a correction that's written again isn't made again with another bracket" {
+  (first, later) = (each("-2 0 +2", ""), each(weeks))
+  in_studio(() => {
+    shoot("corrections/card", 1, "-2 0 +2")
+    _ = run_with(first)
+    expect run_with(later) == ""
+    shoot("corrections/card", 1, "-2 0 +2")
+    expect run_with(later) == "" and are_lists_empty()
+  })
+}
+
+test "a correction in a new folder changes a given bracket, or with no option removes it" {
+  later = each("-2 0 +2", "")
+  in_studio(() => {
+    shoot("corrections/1", 1, "-2 0 +2")
+    expect run_with("0 -2 +2 -4 +4") == ""
+    shoot("corrections/2", 1, "-2 0 +2")
+    expect run_with(later) == "delivered editors/maya/elm/set-000001\n" and are_lists_empty()
+    expect stops_in(manifest(1)) == later.words().map(value => "{value} EV")
+  })
+}
+
+test "a correction whose own line is removed is a new one" {
+  in_studio(() => {
+    shoot("corrections", 1, "-2 0 +2")
+    _ = run_with("-2 0 +2")
+    upload_all("corrections", shots_in("-4 -2 0 +2 +4", "B1@1 C2@2 D3@3"))
+    expect run_with("-2 0 +2") == "withdrew editors/maya/elm/set-000001\n"
+    remove_bracket_lines("in/corrections")
+    expect run_with("-2 0 +2") == "delivered editors/maya/elm/set-000002\n"
+  })
+}

@@ -115,7 +115,18 @@ fn Intake.take_in(self, upload: Upload, has_same_record: Bool, edit state: State
 
   @add(upload, image, has_same_record, edit state.catalog)
   if given is not none { state.given_frames.add(image.frame()) }
-  if upload.is_correction() { state.corrections[upload.image] = image }
+  if upload.is_correction() {
+    note_correction(upload.image, image, given is not none, edit state)
+  }
+}
+
+fn note_correction(path: Str, image: Image, is_given: Bool, edit state: State) {
+  state.corrections[path] = image
+  if is_given {
+    state.given_corrections.add(path)
+  } else {
+    _ = state.given_corrections.swap_remove(path)
+  }
 }
 
 fn Intake.add(self, upload: Upload, image: Image, has_same_record: Bool, edit known: Catalog) {

@@ -29,8 +29,15 @@ fn Offer.frame(self) -> Frame {
 
 pub fn Offer.given_bracket(self, options: CameraBrackets, state: State) -> Sequence? {
   if @draft.line is not none { return none }
-  earlier = if @upload.is_correction() { none } else { @as_on_record(state) }
+  earlier = if @upload.is_correction() { @as_made_earlier(state) } else { @as_on_record(state) }
   if earlier is some(image) { image.bracket() } else { options.get(@draft.camera) }
+}
+
+// Returns the correction that its path has made, if its files have only been written again.
+fn Offer.as_made_earlier(self, state: State) -> Image? {
+  made = try state.corrections.get(@upload.image)
+  given = if state.given_corrections.has(@upload.image) { made.bracket() } else { none }
+  if @try_image(given) == made { made } else { none }
 }
 
 // Reads it with its frame's bracket, unless the frame is new or has only had that from a line. If

@@ -30,6 +30,8 @@ pub data State {
   examined: Map<Text, Examined>,
   // The last correction that each path has made, even if its files have gone.
   corrections: Map<Text, Image> = Map(),
+  // The paths whose last correction had its bracket from --bracket.
+  given_corrections: Set<Text> = Set(),
   // The frames that have ever had a bracket from --bracket.
   given_frames: Set<Frame> = Set(),
 }
