@@ -1,9 +1,9 @@
 // Tests what the real main makes of --bracket.
-import server/scenarios { CommandResult, remove_file, run_command, write_file }
+import server/scenarios { CommandResult, becomes_true, run_command, start_command, write_file }
 import ./samples { at, shots_in }
 import ./studio {
   are_lists_empty, delivered, files_below, in_studio, list, manifest, once, remove_bracket_lines,
-  run_once, upload_all,
+  run_once, upload_all, watching,
 }
 
 with scenarios
@@ -202,5 +202,67 @@ test "a correction whose own line is removed is a new one" {
     expect run_with("-2 0 +2") == "withdrew editors/maya/elm/set-000001\n"
     remove_bracket_lines("in/corrections")
     expect run_with("-2 0 +2") == "delivered editors/maya/elm/set-000002\n"
+  })
+}
+
+fn misfit(path: Str, line: Str) -> Text {
+  "{path}.JPG: the record's exposure must be one of --bracket's values, {line}"
+}
+
+test "an image that doesn't fit is listed, and tried again with another bracket or none" {
+  in_studio(() => {
+    shoot("card", 1, "-1.3 +0.7 +2.7")
+    shoot("card", 9, "dark")
+    for _ in 0..2 {
+      expect run_with("-2 0 +2") == "" and list("incomplete").is_empty()
+      expect list("problems")
+        == [1, 2, 3, 9].map(counter => misfit("card/IMG_{counter}", "-2 0 +2"))
+    }
+
+    _ = run_with("-1.3 +0.7 +2.7")
+    expect delivered() == ["maya/elm/set-000001: A1 A2 A3"]
+    expect list("problems") == [misfit("card/IMG_9", "-1.3 +0.7 +2.7")]
+
+    expect run_once() == "" and list("problems").is_empty()
+    expect list("incomplete") == ["2027-01-08 10:00:09 A jpg #9 (elm): lacks normal and bright"]
+  })
+}
+
+test "a watcher that keeps running also tries them again" {
+  in_studio(() => {
+    shoot("card", 1, "-2 0 +2 dim")
+    _ = run_with("-1 +1 +3")
+    process = start_command("{watching} {option("-2 0 +2")}")
+    expect becomes_true(10s, () => list("problems") == [misfit("card/IMG_4", "-2 0 +2")])
+    expect delivered() == ["maya/elm/set-000001: A1 A2 A3"]
+    process.signal(:term)
+  })
+}
+
+test "a repair that doesn't fit is made once the option does" {
+  in_studio(() => {
+    shoot("card", 1, "-1.3 +0.7 +2.7")
+    _ = run_once()
+    shoot("corrections", 1, "-1.3 +0.7 +2.7")
+    expect run_with("-2 0 +2") == "" and list("problems").size == 3
+    _ = run_with("-1.3 +0.7 +2.7")
+    expect delivered() == ["maya/elm/set-000001: A1 A2 A3"] and are_lists_empty()
+  })
+}
+
+test "on another try, a corrected record still only goes to an image that came with it" {
+  folder = each("card", "other")
+  in_studio(() => {
+    shoot("card", 1, "0")
+    _ = run_once()
+    shoot("corrections", 50, "0")
+    write_file("in/corrections/IMG_50.JPG", "A1")
+    _ = run_once()
+
+    if folder == "other" { shoot(folder, 1, "0") }
+    write_file("in/{folder}/IMG_1.JPG", "another house")
+    _ = run_with("-1 +1 +3")
+    _ = run_once()
+    expect list("incomplete").size == if folder == "other" { 2 } else { 1 }
   })
 }

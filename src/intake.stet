@@ -9,7 +9,7 @@ import ./inbox { Problem, Settling, Upload }
 import ./offers { Offer }
 import ./records
 import ./sequences
-import ./store { Examined, Stamp, State, Store }
+import ./store { Examined, Misfit, Stamp, State, Store }
 import ./times
 
 // A record is read whole, so a huge one could use up the memory, and do so again at each restart.
@@ -34,7 +34,7 @@ pub data Outcome {
 }
 
 // The upload is no use as it is.
-data Refused { message: Text }
+data Refused { message: Text, misfit: Misfit? = none }
 
 const was_replaced = "this image came earlier, and has since been replaced"
 
@@ -69,6 +69,7 @@ pub fn Intake.run(self, edit state: State) -> Outcome {
 
   present = Set.of(pairing.uploads.map(upload => upload.image))
   state.examined.retain((name, _) => present.has(name))
+  state.misfits.retain((name, _) => present.has(name))
   outcome
 }
 
@@ -76,19 +77,33 @@ fn Intake.examine(self, upload: Upload, edit state: State, edit outcome: Outcome
   image = Stamp(@files.settled(upload.image) else return)
   record = Stamp(@files.settled(upload.record) else return)
   last = copy state.examined.get(upload.image)
-  has_same_record = last?.record == record
-  if not (has_same_record and last?.image == image) {
+  has_changed = last?.record != record or last?.image != image
+  if has_changed or @is_due_again(upload, state) {
+    has_same_record = if has_changed {
+      last?.record == record
+    } else {
+      state.misfits.get(upload.image)?.has_same_record == true
+    }
+
     if outcome.unfit_size is some(unfit) and image.size >= unfit { fail NoRoom {} }
-    var refusal: Text? = none
-    @take_in(upload, has_same_record, edit state) catch Refused(e) { refusal = e.message }
-    if upload.is_correction() and refusal is none { forget_refusals(edit state.examined) }
-    state.examined[upload.image] = Examined { image, record, refusal }
+    var refused: Refused? = none
+    @take_in(upload, has_same_record, edit state) catch Refused(e) { refused = e }
+    if upload.is_correction() and refused is none { forget_refusals(edit state.examined) }
+    state.examined[upload.image] = Examined { image, record, refusal: refused?.message }
+    _ = state.misfits.swap_remove(upload.image)
+    if refused?.misfit is some(misfit) { state.misfits[upload.image] = misfit }
     outcome.has_changed_state = true
   }
 
   if state.examined.get(upload.image)?.refusal is some(message) {
     outcome.problems.push(Problem { subject: upload.image, message })
   }
+}
+
+// Whether it didn't fit its camera's bracket, and that has since been changed or dropped.
+fn Intake.is_due_again(self, upload: Upload, state: State) -> Bool {
+  state.misfits.get(upload.image) is some(misfit)
+    and @camera_brackets.get(misfit.camera) != misfit.bracket
 }
 
 // A correction may have removed the image that a refused upload contradicted. A refused
@@ -107,7 +122,15 @@ fn Intake.take_in(self, upload: Upload, has_same_record: Bool, edit state: State
   }
 
   given = offer.given_bracket(@camera_brackets, state)
-  image = offer.image(given) catch e { fail Refused { message: e.message() } }
+  image = offer.image(given) catch e {
+    bracket = given else fail Refused { message: e.message() }
+    values = sequences.format(bracket)
+    fail Refused {
+      message: "the record's exposure must be one of --bracket's values, {values}",
+      misfit: Misfit { camera: offer.draft.camera, bracket, has_same_record },
+    }
+  }
+
   if state.corrections.get(upload.image) == image {
     if state.catalog.judge(image) is :duplicate { return }
     fail Refused { message: "this correction was made earlier, and has since been replaced" }

@@ -11,6 +11,7 @@ import ./calendar { Calendar, Slot }
 import ./catalog { Catalog }
 import ./images { Digest, Frame, Image }
 import ./ledger { Ledger }
+import ./sequences { Sequence }
 import ./times
 
 pub const editors_folder = "editors"
@@ -34,6 +35,8 @@ pub data State {
   given_corrections: Set<Text> = Set(),
   // The frames that have ever had a bracket from --bracket.
   given_frames: Set<Frame> = Set(),
+  // The examined uploads that were refused for not fitting --bracket.
+  misfits: Map<Text, Misfit> = Map(),
 }
 
 State is Bytes { is_saved = true }
@@ -45,6 +48,9 @@ data BookingHistory { slots: List<Slot> }
 BookingHistory is Bytes { is_saved = true }
 
 pub data Examined { image: Stamp, record: Stamp, refusal: Text? }
+
+// `has_same_record` says that when the upload last changed, only its image's file did.
+pub data Misfit { camera: Text, bracket: Sequence, has_same_record: Bool }
 
 // Tells whether a file has changed. It leaves out the device, whose number a reboot can change.
 pub data Stamp { size: Int, modified: system.FileTime, inode: Int }
