@@ -266,3 +266,30 @@ test "on another try, a corrected record still only goes to an image that came w
     expect list("incomplete").size == if folder == "other" { 2 } else { 1 }
   })
 }
+
+test "a correction that didn't fit never undoes a later one" {
+  (older, is_made_first, later) = (each("a", "z"), each(true, false), each(weeks))
+  in_studio(() => {
+    shoot("corrections/{older}", 1, "-2 0 +2")
+    _ = run_with("-3 +1 +5")
+    upload_all("corrections/newer", shots_in("-2 0 +2", "A1@1 B2@2 C3@3"))
+    if is_made_first { _ = run_with("-3 +1 +5") }
+    _ = run_with(later)
+    expect run_once() == "" and delivered() == ["maya/elm/set-000001: A1 A2 A3"]
+    expect stops_in(manifest(1)) == ["-2 EV", "0 EV", "+2 EV"]
+
+    shoot("corrections/{older}", 1, "-2 0 +2")
+    expect run_once() == ""
+  })
+}
+
+test "a correction that didn't fit still waits after one to another image" {
+  in_studio(() => {
+    shoot("corrections/older", 1, "-2 0")
+    _ = run_with("-1 +1 +3")
+    upload_all("corrections/newer", shots_in("-2 0 +2", "C3@3"))
+    _ = run_with("-1 +1 +3")
+    _ = run_with("-2 0 +2")
+    expect delivered() == ["maya/elm/set-000001: A1 A2 A3"] and are_lists_empty()
+  })
+}

@@ -50,8 +50,12 @@ pub fn Intake.run(self, edit state: State) -> Outcome {
     problems: pairing.unpaired.filter(problem => @files.settled(problem.subject) is not none),
   }
 
-  // Corrections come first, so that whatever they make room for is taken in the same pass.
-  pairing.uploads.sort_by(upload => not upload.is_correction())
+  // Corrections come first, so that whatever they make room for is taken in the same pass. Those
+  // that have been waiting come before the new ones, which they mustn't override.
+  pairing.uploads.sort_by(upload => {
+    if not upload.is_correction() { 2 } else if @is_due_again(upload, state) { 0 } else { 1 }
+  })
+
   for upload in pairing.uploads {
     @examine(upload, edit state, edit outcome) catch e {
       message = match e {
@@ -100,10 +104,13 @@ fn Intake.examine(self, upload: Upload, edit state: State, edit outcome: Outcome
   }
 }
 
-// Whether it didn't fit its camera's bracket, and that has since been changed or dropped.
 fn Intake.is_due_again(self, upload: Upload, state: State) -> Bool {
-  state.misfits.get(upload.image) is some(misfit)
-    and @camera_brackets.get(misfit.camera) != misfit.bracket
+  state.misfits.get(upload.image) is some(misfit) and @has_other_bracket(misfit)
+}
+
+// Whether the bracket that it didn't fit has since been changed or dropped.
+fn Intake.has_other_bracket(self, misfit: Misfit) -> Bool {
+  @camera_brackets.get(misfit.camera) != misfit.bracket
 }
 
 // A correction may have removed the image that a refused upload contradicted. A refused
@@ -127,7 +134,12 @@ fn Intake.take_in(self, upload: Upload, has_same_record: Bool, edit state: State
     values = sequences.format(bracket)
     fail Refused {
       message: "the record's exposure must be one of --bracket's values, {values}",
-      misfit: Misfit { camera: offer.draft.camera, bracket, has_same_record },
+      misfit: Misfit {
+        camera: offer.draft.camera,
+        bracket,
+        plain: offer.try_image(none),
+        has_same_record,
+      },
     }
   }
 
@@ -139,8 +151,25 @@ fn Intake.take_in(self, upload: Upload, has_same_record: Bool, edit state: State
   @add(upload, image, has_same_record, edit state.catalog)
   if given is not none { state.given_frames.add(image.frame()) }
   if upload.is_correction() {
+    @overtake_misfits(image, edit state)
     note_correction(upload.image, image, given is not none, edit state)
   }
+}
+
+// An older correction that's waiting for another --bracket mustn't undo this one when that comes,
+// so it counts as made.
+fn Intake.overtake_misfits(self, corrected: Image, edit state: State) {
+  var overtaken = List<(Text, Image)>()
+  for path, misfit in state.misfits {
+    older = misfit.plain else continue
+    if older.displaces(corrected)
+        and inbox.is_in_corrections(path)
+        and not @has_other_bracket(misfit) {
+      overtaken.push((path, older))
+    }
+  }
+
+  for (path, older) in overtaken { note_correction(path, older, is_given: false, edit state) }
 }
 
 fn note_correction(path: Str, image: Image, is_given: Bool, edit state: State) {

@@ -49,8 +49,14 @@ BookingHistory is Bytes { is_saved = true }
 
 pub data Examined { image: Stamp, record: Stamp, refusal: Text? }
 
-// `has_same_record` says that when the upload last changed, only its image's file did.
-pub data Misfit { camera: Text, bracket: Sequence, has_same_record: Bool }
+pub data Misfit {
+  camera: Text,
+  bracket: Sequence,
+  // What the upload is if it's read with no bracket.
+  plain: Image?,
+  // When the upload last changed, only its image's file did.
+  has_same_record: Bool,
+}
 
 // Tells whether a file has changed. It leaves out the device, whose number a reboot can change.
 pub data Stamp { size: Int, modified: system.FileTime, inode: Int }
