@@ -1,5 +1,7 @@
 // Tests what the real main makes of --bracket.
-import server/scenarios { CommandResult, becomes_true, run_command, start_command, write_file }
+import server/scenarios {
+  CommandResult, becomes_true, power_loss, read_file, run_command, start_command, write_file,
+}
 import ./samples { at, shots_in }
 import ./studio {
   are_lists_empty, delivered, files_below, in_studio, list, manifest, once, remove_bracket_lines,
@@ -291,5 +293,88 @@ test "a correction that didn't fit still waits after one to another image" {
     _ = run_with("-1 +1 +3")
     _ = run_with("-2 0 +2")
     expect delivered() == ["maya/elm/set-000001: A1 A2 A3"] and are_lists_empty()
+  })
+}
+
+test "whatever fails as images are tried again, their set is delivered once, with its bracket" {
+  set_time_limit(120s)
+  in_studio(() => {
+    shoot("card", 1, "-2 0 +2")
+    _ = run_with("-1 +1 +3")
+    _ = simulate(() => run_command("{once} {option("-2 0 +2")}"))
+    _ = run_with("-2 0 +2")
+    power_loss()
+    _ = run_once()
+    expect delivered() == ["maya/elm/set-000001: A1 A2 A3"]
+    expect stops_in(manifest(1)) == ["-2 EV", "0 EV", "+2 EV"] and are_lists_empty()
+  })
+}
+
+type Week = Int where 0 <= it < weeks.size
+
+const frame_stops = ["-2", "+4", "+1"]
+type FrameIndex = Int where 0 <= it < frame_stops.size
+
+data Arrival { frame: FrameIndex, own_line: Week?, is_correction: Bool }
+
+fn Arrival.line(self) -> Str? {
+  if @own_line is some(week) and weeks[week] != "" { weeks[week] } else { none }
+}
+
+// The frames are far apart, so each has its own line in incomplete.txt.
+fn Arrival.upload(self, number: Int) {
+  folder = if @is_correction { "corrections/{number}" } else { "{number}" }
+  shoot(folder, 100 * @frame, frame_stops[@frame])
+  if @line() is some(line) {
+    path = "in/{folder}/IMG_{100 * @frame}.txt"
+    record = read_file(path) else panic("it was just written")
+    write_file(path, "{record}bracket: {line}")
+  }
+}
+
+// A plain model of which bracket each image has, written from the ticket and NOTES.md.
+data Archive { lines: Map<Int, Text> = Map(), waiting: List<Arrival> = [] }
+
+fn Archive.take_in(edit self, given: Str) {
+  for arrival in replace(edit @waiting, []).sorted_by(arrival => not arrival.is_correction) {
+    line = arrival.line() else given
+    if line != "" and not line.words().has(frame_stops[arrival.frame]) {
+      @waiting.push(arrival)
+    } else if arrival.is_correction {
+      @lines[arrival.frame] = line
+      @waiting.retain(older => older.frame != arrival.frame)
+    } else if not @lines.has(arrival.frame) {
+      @lines[arrival.frame] = line
+    }
+  }
+}
+
+// A frame's bracket shows in the values that it's said to lack.
+fn Archive.check_list(self) {
+  expect list("incomplete").size == @lines.size
+  for frame, line in @lines {
+    expect list("incomplete").filter(entry => entry.contains("#{100 * frame} ")) is [entry]
+      and entry.split('(').list()[2..].map(part => part.cut(')').0).sorted()
+        == line.words().filter(value => value != frame_stops[frame]).sorted()
+  }
+}
+
+test "options, lines, corrections and repeats may come in any mix" (
+  rounds: [(Week, Arrival, Bool); 7],
+) {
+  set_time_limit(120s)
+  in_studio(() => {
+    var archive = Archive {}
+    for number, (week, arrival, rewrites_inbox) in rounds {
+      if rewrites_inbox {
+        for earlier in 0..number { rounds[earlier].1.upload(earlier) }
+      }
+
+      arrival.upload(number)
+      archive.waiting.push(arrival)
+      archive.take_in(weeks[week])
+      _ = run_with(weeks[week])
+      archive.check_list()
+    }
   })
 }

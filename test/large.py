@@ -11,12 +11,14 @@ from pathlib import Path
 
 VIEWS = int(sys.argv[1]) if len(sys.argv) > 1 else 1200
 VIEWS_PER_BOOKING = 30
-PLAIN = dict(normal="0", dark="-2", bright="+2")  # Only these records have no bracket line.
+PLAIN = dict(normal="0", dark="-2", bright="+2")  # These records have no bracket line.
 FIVE = dict(normal="0", dark2="-4", dark="-2", bright="+2", bright2="+4")
 SEVEN = dict(**FIVE, dark3="-6", bright3="+6")
 NINE = dict(**SEVEN, dark4="-8", bright4="+8")
 ABOVE_ZERO = dict(dark="-4/3", normal="2/3", bright="8/3")
-STYLES = [PLAIN, FIVE, PLAIN, SEVEN, PLAIN, NINE, PLAIN, ABOVE_ZERO]
+GIVEN = dict(NINE)  # Nor have these, whose camera gets its bracket from the option.
+OPTION = ["--bracket", f"b={' '.join(GIVEN.values())}"]
+STYLES = [PLAIN, FIVE, PLAIN, SEVEN, PLAIN, NINE, PLAIN, ABOVE_ZERO, GIVEN]
 COMMAND = [os.environ["PROGRAM"], *"--inbox in --calendar bookings.csv --out out".split()]
 COMMAND += ["--once", "--settle", "0s"]
 rng = random.Random(1)
@@ -29,16 +31,18 @@ def shoot():
     for view in range(VIEWS):
         booking, minute = divmod(view, VIEWS_PER_BOOKING)
         start = datetime(2027, 1, 8) + timedelta(hours=2 * booking)
-        if minute == 0:
-            calendar.append(f"b{booking},a,{start}Z,{start + timedelta(hours=1)}Z,e{booking % 3}")
         style, pixels = STYLES[booking % len(STYLES)], {}
+        camera = "b" if style is GIVEN else "a"
+        if minute == 0:
+            end = start + timedelta(hours=1)
+            calendar.append(f"b{booking},{camera},{start}Z,{end}Z,e{booking % 3}")
         size = rng.randrange(1, len(style)) if rng.random() < 0.1 else len(style)
         for second, (name, stops) in enumerate(list(style.items())[:size]):
             folder, counter = 100 + frames // 9999, frames % 9999 + 1
             frames += 1
             time = start + timedelta(minutes=minute, seconds=second)
-            record = f"camera: a\ncounter: {counter}\ntime: {time}Z\nexposure: {stops}\n"
-            if style is not PLAIN:
+            record = f"camera: {camera}\ncounter: {counter}\ntime: {time}Z\nexposure: {stops}\n"
+            if style is not PLAIN and style is not GIVEN:
                 record += f"bracket: {' '.join(style.values())}\n"
             pixels[name] = f"frame {frames}"
             stem = f"{folder}/IMG_{counter:04}"
@@ -57,8 +61,8 @@ def upload(files):
         path.write_text(text)
 
 
-def run(timeout=None):
-    result = subprocess.run(COMMAND, capture_output=True, text=True, timeout=timeout)
+def run(option=OPTION, timeout=None):
+    result = subprocess.run(COMMAND + option, capture_output=True, text=True, timeout=timeout)
     assert result.returncode == 0, result.stderr
     return result.stderr
 
@@ -84,3 +88,7 @@ assert Path("out/problems.txt").read_text() == ""
 
 shutil.copytree("in/card", "in/again")
 assert run() == ""
+
+shutil.copytree("in/card", "in/next week")
+assert run(["--bracket", "b=-2 0 +2"]) == ""
+assert Path("out/problems.txt").read_text() == ""
