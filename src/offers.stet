@@ -47,3 +47,52 @@ fn Offer.as_on_record(self, state: State) -> Image? {
   if kept.bracket() is not none and not state.given_frames.has(kept.frame()) { return none }
   @try_image(kept.bracket()) else @try_image(none)
 }
+
+pub proof fn a_records_own_line_wins(offer: Offer, options: CameraBrackets, state: State) {
+  require offer.draft.line is not none
+  claim offer.given_bracket(options, state) is none
+  claim if offer.try_image(none) is some(image) { image.bracket() == offer.draft.line }
+}
+
+pub proof fn only_its_own_cameras_option_counts(
+  offer: Offer,
+  one: CameraBrackets,
+  other: CameraBrackets,
+  state: State,
+) {
+  require one.get(offer.draft.camera) == other.get(offer.draft.camera)
+  claim offer.given_bracket(one, state) == offer.given_bracket(other, state)
+}
+
+pub proof fn what_is_new_gets_its_cameras_bracket(
+  offer: Offer,
+  options: CameraBrackets,
+  state: State,
+) {
+  require offer.draft.line is none
+  require if offer.upload.is_correction() {
+    not state.corrections.has(offer.upload.image)
+  } else {
+    not state.catalog.has_ever_taken(offer.digest)
+      and state.catalog.exposure_of(offer.frame()) is none
+  }
+
+  claim offer.given_bracket(options, state) == options.get(offer.draft.camera)
+  claim if offer.try_image(offer.given_bracket(options, state)) is some(image) {
+    image.bracket() == options.get(image.record.camera)
+  }
+}
+
+// `kept` is what this upload was taken as, in some earlier run.
+pub proof fn a_repeat_is_read_as_it_was_taken(
+  offer: Offer,
+  kept: Image,
+  options: CameraBrackets,
+  state: State,
+) {
+  require not offer.upload.is_correction() and offer.draft.line is none
+  require state.catalog.has(kept) and offer.try_image(kept.bracket()) == kept
+  require state.catalog.last_format(kept.digest) == kept.format
+  require kept.bracket() is none or state.given_frames.has(kept.frame())
+  claim offer.try_image(offer.given_bracket(options, state)) == kept
+}

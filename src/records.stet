@@ -109,6 +109,10 @@ pub fn parse(contents: [u8], local: Zone) -> Draft {
 
 // `given` stands in for a bracket line, if the record has none.
 pub fn Draft.record(self, given: Sequence?) -> Record {
+  claim if succeeds {
+    result.camera == @camera and result.counter == @counter and result.time == @time
+  }
+
   exposure: Exposure = if (@line else given) is some(sequence) {
     :placed(parse_place(@exposure, sequence))
   } else {
