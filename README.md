@@ -31,6 +31,7 @@ Without `--once` it keeps watching the inbox and the calendar, and may be stoppe
 | `--settle` | 5s | How long a file has to stay unchanged before it's taken |
 | `--gap` | 10s | The longest pause between two frames of a set |
 | `--slack` | 30m | How long before or after its appointment a set may be shot |
+| `--bracket` | none | A camera's bracket line, for its records that have none |
 
 ## What goes in
 
@@ -50,13 +51,28 @@ bracket: 0 -4 -2 +2 +4
 - Frames with the same camera, format and line are grouped among themselves. A frame joins the set of the one before it if it's N places later in the line, its counter is N later, and it was shot at most N gaps later. A set is complete when it has every place.
 - The middle value by size is normal, whatever its sign. Going darker come dark, dark2, dark3 and dark4, and going brighter, bright, bright2, bright3 and bright4. So this image is delivered as dark2.cr3, and set.txt gives `-4 EV` after its time. A set without it is listed with `lacks dark2 (-4)`.
 
+**To give a camera's bracket once,** start the watcher with `--bracket "r5-a=0 -4 -2 +2 +4"`. Each camera may have one. Its name is what comes before the last `=`, and both parts are read as in a record.
+
+- An image from that camera gets the bracket as it's taken, unless its record has its own line.
+- If its exposure is a name, or isn't one of the values, it isn't taken, and problems.txt shows the option's bracket. It's tried again when you start with another bracket for that camera, or none.
+- An image keeps the bracket that it was taken with, or stays without one, even if its card is uploaded again. So after a wrong option, the frames that happened to fit it need a repair.
+- **A frame that arrives after you've changed the option gets the new bracket,** and so won't join the rest of its view. Send it as a correction, with its real bracket line in its record.
+
 **The calendar** has a line for each camera at each booking, and may have other columns. Give each booking a name that's never used again. Here and in the records, a time without an offset is in the machine's zone, which has to be the same for every run.
 
 **Old bookings may be cleared** from the calendar. The watcher remembers each one that it has read, and a set that's nearest to a cleared one waits as "(no booking)". To deliver it, put the booking back, or cover its time with another. A booking that the watcher never read, or that was cleared before it began to keep .exposures/bookings, can't be allowed for, so its sets may go to a neighbor within the slack.
 
 **To correct** a wrong record or a damaged image, move the right image and record into a new folder in the inbox's `corrections/`. That also restores a good image that a copy with junk at its end has replaced. Anywhere else, an upload that contradicts an earlier one is listed as a problem.
 
-**To repair a card** that was taken without its bracket lines, or with the wrong ones, mend the records in a copy of it, and move that into `corrections/`. Include the images, in every format. If its booking has been cleared, put that back first, or the new sets will wait for it.
+**To repair a card** that was taken without its bracket lines, or with the wrong ones, start the watcher with the card's `--bracket`, and only then copy the card into a new folder in `corrections/`. Copying it over an earlier correction doesn't change its bracket. Include the images, in every format. If its booking has been cleared, put that back first, or the new sets will wait for it.
+
+```sh
+# With no other watcher running:
+mkdir -p inbox/corrections && cp -r inbox/card inbox/corrections/card-1
+../main --inbox inbox --calendar bookings.csv --out out --once --bracket "r5-a=-2 0 +2"
+```
+
+Any correction without a line gets the option's current bracket, or none if its camera has no option. To give it another, mend the records in a copy, and move that in:
 
 ```sh
 cp -r inbox/card repair
@@ -115,7 +131,14 @@ The last two are about the order of the steps. Which files those steps touch, an
 - An image whose contents and record are already in the catalog is judged a duplicate, and taking a duplicate from outside corrections/ leaves the catalog as it was.
 - An image that has been put in the catalog is never judged new again with that record, whatever has replaced it.
 - An image that the catalog has marked as restored is never displaced by an upload from outside corrections/. Which corrections restore an image is only tested.
-- An upload from outside corrections/ never adds, removes or changes the bracket line of a frame in the catalog, or its place in that line.
+- An upload from outside corrections/ never adds, removes or changes the bracket line of a frame in the catalog, or its place in that line. That holds whatever `--bracket` says.
+
+**A camera's bracket**
+- A record's own line always wins, and what's given for other cameras makes no difference to how a record is read.
+- A new image of a new frame, or a correction under a new name, is read with exactly its camera's bracket if its record has no line, and with none if the camera has no option.
+- Outside corrections/, a repeat of an image is read as it was taken, whatever the option now says, if it's on record with no bracket or its frame is marked as having had one from the option.
+
+These are about choosing the bracket. Reading the option, marking those frames, trying an image again, and keeping an old correction from being made with a new bracket are only tested.
 
 ## What's only tested
 
