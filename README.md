@@ -136,7 +136,7 @@ The last two are about the order of the steps. Which files those steps touch, an
 **A camera's bracket**
 - A record's own line always wins, and what's given for other cameras makes no difference to how a record is read.
 - A new image of a new frame, or a correction under a new name, is read with exactly its camera's bracket if its record has no line, and with none if the camera has no option.
-- Outside corrections/, a repeat of an image is read as it was taken, whatever the option now says, if it's on record with no bracket or its frame is marked as having had one from the option.
+- Outside corrections/, a repeat of an image, in the same format and with no line, is read as it was taken, whatever the option now says, if it's on record with no bracket or its frame is marked as having had one from the option.
 
 These are about choosing the bracket. Reading the option, marking those frames, trying an image again, and keeping an old correction from being made with a new bracket are only tested.
 
