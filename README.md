@@ -100,52 +100,58 @@ The output folder has to be on one file system, and links in it aren't followed.
 
 **Grouping**
 - Each image is in exactly one set, and no set mixes cameras or repeats an exposure.
-- A set counts as complete exactly when it has every place in its bracket line, or all three exposures if it has no line, and the ones that it's said to lack are exactly those that it doesn't have.
+- A set is complete exactly when it has every exposure in its bracket line, or all three if it has no line. Otherwise it's said to lack just the missing ones.
 - A complete set's frames follow each other by their counters, each within the gap of the last.
-- With a line, a frame shares the set of the one before it exactly when the rule above says so. A complete set has each of the line's exposures once, in the line's order.
+- With a line, a frame joins the set of the one before it exactly when its place, counter and time fit, as "What goes in" describes. A complete set has each of the line's exposures once, in the line's order.
 - A line's middle value is named normal, a darker exposure always has a darker name, and no two have the same one.
 - Frames without a line are grouped among themselves. Three that follow each other, with different exposures, become a set, unless a complete set takes one of them. They always do if they were shot over 2 seconds quicker than any earlier three that overlap them, and at most 2 seconds slower than any later three.
 
-These stop at where a counter wraps and how frames are counted across that, the order of frames that have the same time, and which leftover frames without a line share an incomplete set. Those are only tested.
+Three parts of grouping are only tested: counting frames across a wrap, ordering frames that have the same time, and which leftover frames without a line share an incomplete set.
 
 **Matching and planning**
-- A set is matched to its camera's nearest appointment within the slack. It waits only if there's none, or several tie, or a cleared booking is nearer still. One that was shot during an appointment is never matched to another.
-- The exception is a set whose images were delivered before, for a booking that has left the calendar. It only goes to an appointment that was on at the time. That's proved while the old set is in the ledger and shares an image, and is otherwise only tested.
-- A set that was shot during a cleared booking is only put down for an appointment that was on at the time.
-- Each set that doesn't stay with its editor is put down once: as incomplete, for delivery to its one appointment, or else as unassigned.
-- A delivered set is put down for withdrawal exactly when its images no longer make a set, or its appointment is no longer among the nearest. If its booking has left the calendar, the second only applies when another covers its time.
 
-These start from the calendar as it was read and the cleared bookings that were remembered, and stop at the plan. Remembering them across runs is only tested. So is carrying the plan out, apart from what follows.
+The watcher first plans what to deliver, withdraw and list. These rules are about that plan.
+- A set is matched to its camera's nearest appointment within the slack. It waits only if there's none, or several tie, or a cleared booking is nearer still. One that was shot during an appointment is never matched to another.
+- The exception is a set that replaces one whose booking has been cleared. It gets no slack, so it only goes to an appointment that was on at the time. That's proved if it shares an image with the old set, until that one has been withdrawn. The other cases are only tested, and so is that every other replacement keeps its slack.
+- A set that was shot during a cleared booking only goes to an appointment that was on at the time.
+- Every set has just one outcome: it stays with its editor, is delivered to its one appointment, or is listed as incomplete or unassigned.
+- A delivered set is withdrawn exactly when its images no longer make a set, or its appointment is no longer among the nearest. If its booking has been cleared, the calendar only withdraws it when another booking covers its time.
+
+Reading the calendar and remembering cleared bookings across runs are only tested. So is carrying the plan out, apart from what follows.
 
 **Delivering and withdrawing**
-- In the ledger of delivered sets, every set is complete and no image is in two sets.
+
+The ledger is the watcher's saved list of delivered sets.
+- In the ledger, every set is complete and no image is in two sets.
 - The ledger turns a complete set away exactly when another set has one of its images, or one that's being withdrawn has another copy of one of its frames.
 - Entering or withdrawing a set leaves the ledger's other sets as they were.
-- A set is recalled only after a save of the state. It leaves the ledger only after its recall has succeeded, and a recall succeeds only if it saved a file or found that the set was still staged.
-- A set is entered only after it has been staged, and is moved to its editor only after a sync and a save of the state.
+- A withdrawal saves the state, then writes the notice, and only then takes the set out of the ledger. A set that never reached its editor needs no notice.
+- A delivery prepares the set's folder, enters it in the ledger and saves the state, and only then moves it to the editor.
 
-The last two are about the order of the steps. Which files those steps touch, and what's in them, is only tested.
+The last two are about the order of the steps. Which files those steps touch, what's in them, and that they outlast a power cut are only tested.
 
 **Repeated cards**
-- The catalog has at most one image for each frame in each format.
-- An image whose contents and record are already in the catalog is judged a duplicate, and taking a duplicate from outside corrections/ leaves the catalog as it was.
-- An image that has been put in the catalog is never judged new again with that record, whatever has replaced it.
-- An image that the catalog has marked as restored is never displaced by an upload from outside corrections/. Which corrections restore an image is only tested.
+
+The catalog is the watcher's saved list of the images that it has taken.
+- It has at most one image for each frame in each format.
+- Outside corrections/, uploading an image again with the same record leaves the catalog as it was, as long as it's read with the same bracket.
+- An image that has been taken never counts as new again with that record, even after it's replaced. Keeping a replaced one out is only tested.
+- Once a correction has restored an image, no upload from outside corrections/ displaces it. Noticing that a correction restores one is only tested.
 - An upload from outside corrections/ never adds, removes or changes the bracket line of a frame in the catalog, or its place in that line. That holds whatever `--bracket` says.
 
 **A camera's bracket**
 - A record's own line always wins, and what's given for other cameras makes no difference to how a record is read.
 - A new image of a new frame, or a correction under a new name, is read with exactly its camera's bracket if its record has no line, and with none if the camera has no option.
-- Outside corrections/, a repeat of an image, in the same format and with no line, is read as it was taken, whatever the option now says, if it's on record with no bracket or its frame is marked as having had one from the option.
+- An image that's on record with a bracket from the option, or with none, is read the same way when it's uploaded again, whatever the option now says. That's for a repeat outside corrections/, in the same format and with no line.
 
-These are about choosing the bracket. Reading the option, marking those frames, trying an image again, and keeping an old correction from being made with a new bracket are only tested.
+These prove which bracket is chosen. That the image is then taken with it, or refused if its exposure doesn't fit, is only tested. So are reading the option, remembering which brackets came from it, trying an image again, and keeping an old correction from being made with a new bracket.
 
 ## What's only tested
 
 - That the sets are the ones that the photographer meant, on drawn shoots with abandoned attempts, missing frames, uneven paces, wrapped counters and any order of arrival.
 - That the folders and lists follow the plan and the ledger, so that a withdrawal shows before its replacement and a repeated card makes no work. Drawn mixes of late images, corrections and calendars compare the whole program with a plain model, which shares only its grouping.
 - That no set is lost or delivered twice. Simulated kills, power cuts and disk failures try this, and so do real kills.
-- Which of two contradicting uploads wins, recognizing one that was cut short, and that a correction lasts.
+- Which of two contradicting uploads wins, recognizing one that was cut short, and that a correction lasts. REVIEWS.md has a case in which it doesn't.
 - That uploading an image again restores its lost copy, and that only a correction replaces an image whose copy is lost.
 - That an older build's state opens with nothing withdrawn, and that its cards make no work.
 - Rounding stops, writing them in set.txt and the lists, and saving each image under its exposure's name.
