@@ -94,3 +94,6 @@ pub fn are_lists_empty() -> Bool {
 }
 
 pub fn manifest(number: Int) -> List<Text> { list("editors/maya/elm/set-{number.zero_pad(6)}/set") }
+
+// Returns the files, sets and so on that problems.txt has a line for.
+pub fn named() -> List<Text> { list("problems").map(line => Text(line.cut_text(": ").0)) }
