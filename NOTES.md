@@ -16,6 +16,7 @@
 10. A set whose records give a bracket is delivered only with each of its exposures exactly once, shot one after another in the line's order. A darker image never has a brighter name.
 11. `--bracket` never overrides a record's own line, and never affects another camera.
 12. Giving, changing or dropping `--bracket` doesn't by itself change the bracket of any image that's already been taken.
+13. Whenever problems.txt can be written, it names each settled upload that isn't safely taken.
 
 ## Other rules
 - Without a bracket line, a complete set is three frames with consecutive counters, in any order of exposure. A bracket of five gives at most one, and its other frames are listed as incomplete.
@@ -44,7 +45,8 @@
 - Nothing marks a canceled booking, so it's cleared like any other. Removing only some of a booking's lines is a change to it, which withdraws their sets.
 - A calendar that's faulty or missing stops the watcher from starting. If it turns so later, the last good one holds.
 - While a program has the calendar open for writing, as a spreadsheet may until it's closed, the last good one holds, and that's reported. If `--calendar` names a link, that goes for the file that it leads to.
-- If the calendar is still being saved at the start, the watcher waits for it, and `--once` does nothing and exits with 1.
+- If the calendar is still being saved at the start, the watcher waits for it, and `--once` takes nothing and exits with 1.
+- While that or a failure stops a pass, problems.txt names every upload that the saved state doesn't show as taken, even one that's unsettled or a repeat. If the state can't be read, that's all of them. A watcher that can't start leaves the list as it was.
 - `--gap` and `--slack` apply to all the images on record, so changing them can withdraw old sets.
 - A file isn't taken while a program has it open for writing. Linux only tells that to the file's owner or root, on a local disk.
 - Each card needs a new folder. If one is copied over another's files, a new image that settles beside the old record is refused as a rule. But in another format, or in corrections/, it goes to the old record's appointment.

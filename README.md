@@ -94,7 +94,11 @@ The old sets are withdrawn, the images are regrouped, and each new set names tho
 | problems.txt | Files that can't be used, and work that has failed and will be tried again |
 | .exposures/ | The watcher's state, the bookings that it has read, and its copy of every image. Keep it. If a copy is lost, upload that image again, or replace it by a correction |
 
-The output folder has to be on one file system, and links in it aren't followed. An upload that has been taken may be cleared from the inbox, unless problems.txt names it. With 100,000 images on record, reacting to a change takes about a second and 200 MB, and repairing 10,000 of them about 40 seconds.
+The output folder has to be on one file system, and links in it aren't followed. With 100,000 images on record, reacting to a change takes about a second and 200 MB, and repairing 10,000 of them about 40 seconds.
+
+**Before you clear the inbox,** read problems.txt. It names each settled upload that isn't safely taken, or its folder if that can't be read. If a failure stops the work, as when there's no room to save the state, it gives that too. Keep what it names.
+
+**If even that list can't be written,** standard error gets a line with `problems.txt: this list is out of date, so don't clear the inbox`, and `--once` exits with 1. The list is replaced by that line if there's room, and otherwise stays as it was, **so it may be empty.** A watcher logs the line once, and keeps trying. The list is also out of date while no watcher is running, as after one that exited with 2. To be sure, stop the watcher and run it with `--once`: if that exits with 0, the list is up to date.
 
 ## What's proved
 
@@ -155,7 +159,8 @@ These prove which bracket is chosen. That the image is then taken with it, or re
 - That uploading an image again restores its lost copy, and that only a correction replaces an image whose copy is lost.
 - That an older build's state opens with nothing withdrawn, and that its cards make no work.
 - Rounding stops, writing them in set.txt and the lists, and saving each image under its exposure's name.
-- That a set names the ones that it replaces, and that problems.txt names each settled upload that couldn't be taken.
+- That a set names the ones that it replaces.
+- That problems.txt names each settled upload that isn't safely taken, whichever step fails.
 - The options, reading records and the calendar, following changes to it, settling and watching files, and the checks at the start.
 
 ## What's checked as it runs

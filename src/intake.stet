@@ -77,6 +77,19 @@ pub fn Intake.run(self, edit state: State) -> Outcome {
   outcome
 }
 
+// Returns a problem for each of these files that `examined` doesn't show to have been taken.
+pub fn untaken(listing: Map<Text, io.Stat>, examined: Map<Text, Examined>) -> List<Problem> {
+  pairing = inbox.pair(listing.keys())
+  pairing.unpaired + pairing.uploads.filter_map(upload => {
+    image = Stamp(listing.get(upload.image) else panic("it was listed"))
+    record = Stamp(listing.get(upload.record) else panic("it was listed"))
+    last = examined.get(upload.image)
+    is_examined = last?.image == image and last?.record == record
+    message = if is_examined { try last?.refusal } else { "this hasn't been taken yet, so keep it" }
+    Problem { subject: upload.image, message }
+  })
+}
+
 fn Intake.examine(self, upload: Upload, edit state: State, edit outcome: Outcome) {
   image = Stamp(@files.settled(upload.image) else return)
   record = Stamp(@files.settled(upload.record) else return)

@@ -10,6 +10,10 @@ import ./times
 pub fn save(out: io.Folder, work: Plan, problems: [Problem], local: Zone) {
   save_lines(out, "incomplete.txt", lines_for(work.incomplete, local))
   save_lines(out, "unassigned.txt", lines_for(work.unassigned, local))
+  save_problems(out, problems)
+}
+
+pub fn save_problems(out: io.Folder, problems: [Problem]) {
   save_lines(out, "problems.txt", problems.map(problem => "{problem.subject}: {problem.message}"))
 }
 

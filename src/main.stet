@@ -4,7 +4,6 @@ import error
 import io
 import system
 import zone
-import ./calendar_file { NoCalendar }
 import ./cameras
 import ./editors
 import ./ledger
@@ -67,10 +66,7 @@ fn main() -> u8 {
     return 0
   }
 
-  failures = running.run_once() catch e {
-    return io.report(if e is NoCalendar(_) { 2 } else { 1 }, "exposures: {e}")
-  }
-
+  failures = running.run_once() catch e { return io.report(2, "exposures: {e}") }
   for failure in failures { Log.line("exposures: {failure}") }
   if failures.is_empty() { 0 } else { 1 }
 }

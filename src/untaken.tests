@@ -54,12 +54,14 @@ fn prepare_all_kinds_of_work() {
   write_file("in/two/lone.JPG", "pixels")
 }
 
-const both_sets: List<Text> = ["maya/elm/set-000002: A1 A2 A3", "raj/ash/set-000003: A5 A6 A7"]
-
 fn expect_nothing_lost() {
   power_loss()
   _ = run_once()
-  expect delivered() == both_sets and named() == ["two/lone.JPG", "two/IMG_8.JPG"]
+  expect named() == ["two/lone.JPG", "two/IMG_8.JPG"]
+
+  // If the first delivery failed, the second has its number.
+  expect delivered() == ["maya/elm/set-000002: A1 A2 A3", "raj/ash/set-000003: A5 A6 A7"]
+    or delivered() == ["maya/elm/set-000003: A1 A2 A3", "raj/ash/set-000002: A5 A6 A7"]
 }
 
 test "whatever fails, clearing what problems.txt doesn't name loses nothing" {

@@ -13,7 +13,7 @@ import ./inbox { Problem, Settling }
 import ./intake { Intake }
 import ./lists
 import ./plan
-import ./store { Store }
+import ./store { Examined, Store }
 
 pub data Settings {
   inbox: Path,
@@ -32,6 +32,8 @@ const tick = 1s
 // Linux doesn't report what other machines write to a network disk, and failures need another try.
 const rescan_interval = 1m
 
+const unsettled_calendar = Problem { subject: "the calendar", message: "it's still being saved" }
+
 pub type Watcher { settings: Settings, store: Store, files: Settling, calendar: CalendarFile }
 
 pub fn Watcher.start(take settings: Settings) -> Watcher {
@@ -43,14 +45,14 @@ pub fn Watcher.start(take settings: Settings) -> Watcher {
 
 // Deals with the files that are there now, and returns the work that couldn't be done.
 pub fn Watcher.run_once(edit self) -> List<Problem> {
-  _ = @look()
+  _ = @look() catch e { return @report_failure("{e}") }
   _ = tasks.sleep(@settings.settle)
   _ = @calendar.refresh(@settings.local)
-  bookings = @remember_bookings()
-    else return [Problem { subject: "the calendar", message: "it's still being saved" }]
+  if @calendar.bookings is none {
+    return [unsettled_calendar] + @list_untaken(unsettled_calendar)
+  }
 
-  look = @look()
-  @pass(look, bookings)
+  @catch_up(needs_pass: true) catch e { @report_failure("{e}") }
 }
 
 // Runs until the process is stopped, which is safe at any point.
@@ -62,7 +64,7 @@ pub fn Watcher.run(edit self) {
     if not (inbox_changed or calendar_changed or Clock.monotonic() >= next_look) { continue }
 
     latest = @catch_up(needs_pass: calendar_changed or not failures.is_empty()) catch e {
-      [Problem { subject: "will try again", message: "{e}" }]
+      @report_failure("{e}")
     }
 
     logged = Set.of(failures)
@@ -110,9 +112,35 @@ fn Watcher.remember_bookings(self) -> Calendar? { @store.remember(try @calendar.
 fn Watcher.catch_up(edit self, needs_pass: Bool) -> List<Problem> {
   remembered = @remember_bookings()
   look = @look()
-  bookings = remembered else return @calendar_problems()  // Its settling calls for a pass.
-  has_work = needs_pass or look.has_news or not look.unreadable.is_empty()
-  if has_work { @pass(look, bookings) } else { [] }
+  if not (needs_pass or look.has_news or not look.unreadable.is_empty()) { return [] }
+
+  // The calendar's settling will call for a pass.
+  bookings = remembered else return @calendar_problems() + @list_untaken(unsettled_calendar)
+  @pass(look, bookings)
+}
+
+// Returns the work that couldn't be done.
+fn Watcher.report_failure(self, message: Str) -> List<Problem> {
+  failure = Problem { subject: "will try again", message }
+  [failure] + @list_untaken(failure)
+}
+
+// People clear the inbox by problems.txt, so it's written even if `cause` has stopped a pass. Only
+// what's in the saved state counts as taken. Returns a warning if the list can't be written.
+fn Watcher.list_untaken(self, cause: Problem) -> List<Problem> {
+  examined = @store.load().examined catch _ { Map<Text, Examined>() }
+  var problems = [cause] + @calendar_problems()
+  {
+    listing = inbox.list(io.Folder.open_to_read(@settings.inbox), edit problems)
+    lists.save_problems(@store.out, problems + intake.untaken(listing, examined))
+  } catch e {
+    message = "this list is out of date, so don't clear the inbox: {e.unquoted()}"
+    warning = Problem { subject: "problems.txt", message }
+    lists.save_problems(@store.out, [warning]) catch _ {}  // There may be room for one line.
+    return [warning]
+  }
+
+  []
 }
 
 fn Watcher.calendar_problems(self) -> List<Problem> {

@@ -81,3 +81,12 @@ status=0
 TZ=JST-9 "$PROGRAM" --inbox in --calendar bookings.csv --out out --once --settle 0s || status=$?
 test -d out/editors/raj/elm/set-000004
 test $status = 2
+
+# With no room for the state, problems.txt names what isn't taken. The log needs no room in a pipe.
+upload full 7 30 -2
+log=$(ulimit -f 1; "$PROGRAM" --inbox in --calendar bookings.csv --out out --once --settle 0s 2>&1) \
+  && exit 1
+echo "$log" | grep -q .exposures/state
+test "$(cut -d: -f1 out/problems.txt)" = "$(printf 'will try again\nfull/IMG_7.CR3')"
+"$PROGRAM" --inbox in --calendar bookings.csv --out out --once --settle 0s
+test ! -s out/problems.txt
