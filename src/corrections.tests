@@ -1,7 +1,9 @@
 // Tests that a correction lasts, whatever is uploaded after it.
-import server/scenarios { read_file, remove_file, write_file }
+import server/scenarios { read_file, remove_file, run_command, write_file }
 import ./samples { PlainExposure, shots }
-import ./studio { delivered, files_below, in_studio, remove_folder, run_once, upload, upload_image }
+import ./studio {
+  delivered, files_below, in_studio, list, once, remove_folder, run_once, upload, upload_image,
+}
 
 with scenarios
 
@@ -225,5 +227,34 @@ test "a restored image outlasts the longer copy, whichever record each comes wit
 
     _ = offer("corrections/record again", "A2")
     expect delivered() is [only] and only.ends_with(": A1 A2 A3")
+  })
+}
+
+// Puts the card in this folder of corrections/, with its images mended or not.
+fn correct_card(folder: Str, words: Str, is_mended: Bool = false) {
+  for image in shots(words) {
+    counter = image.record.counter
+    pixels = if is_mended { "mended{counter}" } else { "A{counter}" }
+    upload_image("in/corrections/{folder}/IMG_{counter}", pixels, image.record)
+  }
+}
+
+const card_at_oak = "d1@10800 n2@10801 b3@10802"
+
+test "after a correction in two steps, the new set waits for the old one's withdrawal, and names it" {
+  is_one_run = each(false, true)
+  in_studio(() => {
+    upload("one", card)
+    _ = run_once()
+    write_file("out/withdrawn", "a file that's in the way")
+    correct_card("1", card, is_mended: true)
+    if not is_one_run { expect run_command(once).exit_code == 1 }
+    correct_card("2", card_at_oak, is_mended: true)
+    expect run_command(once).exit_code == 1 and delivered() == ["maya/elm/set-000001: A1 A2 A3"]
+
+    remove_file("out/withdrawn")
+    expect run_once()
+      == "withdrew editors/maya/elm/set-000001\ndelivered editors/raj/oak/set-000002\n"
+    expect list("editors/raj/oak/set-000002/set").last() == "replaces: set-000001"
   })
 }
