@@ -2,7 +2,8 @@
 import server/scenarios { read_file, remove_file, run_command, write_file }
 import ./samples { PlainExposure, shots }
 import ./studio {
-  delivered, files_below, in_studio, list, once, remove_folder, run_once, upload, upload_image,
+  bookings, delivered, files_below, in_studio, list, once, remove_folder, run_once, upload,
+  upload_image,
 }
 
 with scenarios
@@ -256,5 +257,60 @@ test "after a correction in two steps, the new set waits for the old one's withd
     expect run_once()
       == "withdrew editors/maya/elm/set-000001\ndelivered editors/raj/oak/set-000002\n"
     expect list("editors/raj/oak/set-000002/set").last() == "replaces: set-000001"
+  })
+}
+
+type Step = mended | completed | delayed | renumbered
+type StepIndex = Int where 0 <= it < 4
+
+test "however many steps lie between two sets, the later one is the earlier one's replacement" (
+  steps: [Step; 4],
+  is_run_after: [Bool; 4],
+  moves_at: StepIndex,
+  is_elm_cleared: Bool,
+) {
+  set_time_limit(120s)
+  in_studio(() => {
+    upload("one", card)
+    _ = run_once()
+    write_file("out/withdrawn", "a file that's in the way")
+    if is_elm_cleared {
+      write_file("bookings.csv", bookings.replace("elm,a", "ash,c"))
+    }
+
+    // One of the steps moves the card to a quarter of an hour before oak.
+    var photos = shots(card).map(image => ("A{image.record.counter}", image.record))
+    for number, step in steps {
+      is_completion = step is :completed and number != moves_at
+      for edit photo in photos {
+        match step {
+          _ if number == moves_at => photo.1.time += 165m
+          :mended => photo.0 = "{number}-{photo.0}"
+          :completed => photo.0 += "+"
+          :delayed => photo.1.time += 1m
+          :renumbered => photo.1.counter += 10
+        }
+
+        folder = if is_completion { "{number}" } else { "corrections/{number}" }
+        upload_image("in/{folder}/IMG_{photo.1.counter}", photo.0, photo.1)
+      }
+
+      // A run takes corrections first, so a completion needs one before the next step.
+      if is_run_after[number] or is_completion {
+        expect run_command(once).exit_code == 1
+        expect delivered() == ["maya/elm/set-000001: A1 A2 A3"]
+      }
+    }
+
+    remove_file("out/withdrawn")
+    expect run_once().starts_with("withdrew editors/maya/elm/set-000001\n")
+    if is_elm_cleared {
+      expect delivered().is_empty() and list("unassigned").size == 1
+      write_file("bookings.csv", bookings)
+      _ = run_once()
+    }
+
+    expect delivered() == ["raj/oak/set-000002: {photos.map(photo => photo.0).join(" ")}"]
+    expect list("editors/raj/oak/set-000002/set")[5..] == ["replaces: set-000001"]
   })
 }

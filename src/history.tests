@@ -135,10 +135,18 @@ fn History.prepare(edit self, number: Int, round: Round, lines: Lines) {
 
 fn History.repair(edit self, number: Int, has_lines: Bool) {
   @corrected = shoot(has_lines)
-  for index, photo in @corrected {
-    upload_image("in/corrections/card {number}/{index}", photo.pixels, photo.record)
-    @archive.put(photo)
+  for index, photo in shoot(has_lines) { @send_correction("card {number}/{index}", photo) }
+}
+
+fn History.send_correction(edit self, name: Str, photo: Photo) {
+  upload_image("in/corrections/{name}", photo.pixels, photo.record)
+  for kept in @archive.current {
+    if kept != photo and kept.contradicts(photo) {
+      @model.displace(kept.image(), by: photo.image())
+    }
   }
+
+  @archive.put(photo)
 }
 
 fn History.correct(edit self, number: Int, index: PhotoIndex, change: Change, lines: Lines) {
@@ -152,8 +160,7 @@ fn History.correct(edit self, number: Int, index: PhotoIndex, change: Change, li
   }
 
   if lines.place is some(place) { photo.record.exposure = placed(five, place) }
-  upload_image("in/corrections/{number}", photo.pixels, photo.record)
-  @archive.put(photo)
+  @send_correction("{number}", @corrected[index])
 }
 
 // Runs the program and the model once each. Only the grouping is the program's own.

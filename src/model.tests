@@ -1,6 +1,6 @@
 // A slow, plain model of which editor should have which set, written from NOTES.md. It works on
 // drawn calendars, and shares no code with calendar.stet, plan.stet or ledger.stet.
-import ./images { Image }
+import ./images { Digest, Image }
 import ./samples { at }
 
 pub type Booking = elm | oak | ash
@@ -87,6 +87,8 @@ pub data Model {
   unassigned: List<List<Image>> = [],
   // Where each image has ever been sent, oldest first.
   sent: List<(Image, Text)> = [],
+  // Where the images that an unsent one has displaced were sent, however many steps ago.
+  inherited: Map<Digest, List<Text>> = Map(),
   // The last lines of every booking that there has been.
   lines: List<Line> = [],
 }
@@ -101,20 +103,30 @@ fn Model.is_listed_first(self, set: [Image], diary: Diary) -> Bool {
   nearest_lines(@lines, set, 30m).any(line => diary.has(line.booking))
 }
 
-fn Model.slack(self, set: [Image], diary: Diary) -> Duration {
-  for image in set {
-    same_contents = @sent.last_where(((other, _)) => other.digest == image.digest)
-    same_frame = @sent.last_where(((other, _)) => other.frame() == image.frame())
-    if same_contents is some((_, place)) and not diary.lists(place) { return 0s }
-    if same_frame is some((_, place)) and not diary.lists(place) { return 0s }
-  }
+// Returns the places of the sets that one with this image would replace.
+fn Model.earlier_places(self, image: Image) -> List<Text> {
+  var places = List<Text>()
+  same_contents = @sent.last_where(((other, _)) => other.digest == image.digest)
+  same_frame = @sent.last_where(((other, _)) => other.frame() == image.frame())
+  if same_contents is some((_, place)) { places.push(place) }
+  if same_frame is some((_, place)) { places.push(place) }
+  if @inherited.get(image.digest) is some(more) { places.extend(more) }
+  places
+}
 
-  30m
+pub fn Model.displace(edit self, earlier: Image, by: Image) {
+  places = @earlier_places(earlier)
+  @inherited.get_or_insert(by.digest, []).append(places)
+}
+
+fn Model.slack(self, set: [Image], diary: Diary) -> Duration {
+  places = set.flat_map(image => @earlier_places(image))
+  if places.all(place => diary.lists(place)) { 30m } else { 0s }
 }
 
 // Returns how things should stand after a pass over these sets.
 pub fn Model.next(self, sets: [List<Image>], diary: Diary) -> Model {
-  var next = Model { sent: @sent, lines: @lines }
+  var next = Model { sent: @sent, inherited: @inherited, lines: @lines }
   for set in sets {
     if not lacking(set).is_empty() {
       next.incomplete.push(set)
@@ -122,6 +134,7 @@ pub fn Model.next(self, sets: [List<Image>], diary: Diary) -> Model {
       next.places[set] = place
     } else if diary.places(set, @slack(set, diary)) is [only] and @is_listed_first(set, diary) {
       next.sent += set.map(image => (image, only))
+      next.inherited.retain((digest, _) => not set.any(image => image.digest == digest))
       next.places[set] = only
     } else {
       next.unassigned.push(set)
