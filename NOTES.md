@@ -9,7 +9,7 @@
 3. Editors get only complete sets, and any other set is listed with the exposures that it lacks. No image is dropped.
 4. A set goes to the appointment at which it was shot. If that's in doubt, it waits.
 5. Uploading a card again creates no extra work. It never undoes a correction, and never delivers a set twice.
-6. An old set is explicitly withdrawn before its replacement appears.
+6. An old set is explicitly withdrawn before its replacement appears, however many corrections lie between them.
 7. A crash or a power cut neither loses a set nor delivers one twice.
 8. Clearing a booking that the watcher has read never hands a set shot during it to a booking that wasn't on at the time.
 9. An older build's output folder still opens, and upgrading alone withdraws nothing. Uploading one of its cards again makes no work.
@@ -66,6 +66,7 @@
 - In the inbox, links, hidden names and names that end in ~ are ignored. So are the extensions part, partial, filepart, crdownload, tmp, xmp, thm, ctg, wav, db, ini, md5, sha1, sha256, mhl, json, xml, aae, dop and pp3. Any such file that's already on record stays there.
 - The inbox is also listed once a minute, for network disks, and failed work is tried again at least that often.
 - `--once` waits for the settling time once, and leaves a file that changed meanwhile for the next run.
+- A set replaces the last ones that had its images or their frames, and any that the images which they displaced would have replaced. Where an older build took both steps of a correction, that link is missing.
 - A set that's withdrawn before it ever reached its editor gets no notice, though its replacement names it.
 - Only one watcher can use an output folder at a time.
 - It doesn't start if its state or its saved bookings are damaged, or if there's an editors/ folder and no state. So make the editors' folders only after the first start.

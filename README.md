@@ -127,7 +127,8 @@ Reading the calendar and remembering cleared bookings across runs are only teste
 
 The ledger is the watcher's saved list of delivered sets.
 - In the ledger, every set is complete and no image is in two sets.
-- The ledger turns a complete set away exactly when another set has one of its images, or one that's being withdrawn has another copy of one of its frames.
+- The ledger turns a complete set away exactly when another set has one of its images, or one that's being withdrawn has another copy of one of its frames, or comes before one of its images. That's the last set that had the image or its frame, and any that it has inherited.
+- When the ledger is told that one image has displaced another, it inherits all the sets that came before that one, so a chain of corrections may be any length. Telling it is only tested.
 - Entering or withdrawing a set leaves the ledger's other sets as they were.
 - A withdrawal saves the state, then writes the notice, and only then takes the set out of the ledger. A set that never reached its editor needs no notice.
 - A delivery prepares the set's folder, enters it in the ledger and saves the state, and only then moves it to the editor.
@@ -159,7 +160,7 @@ These prove which bracket is chosen. That the image is then taken with it, or re
 - That uploading an image again restores its lost copy, and that only a correction replaces an image whose copy is lost.
 - That an older build's state opens with nothing withdrawn, and that its cards make no work.
 - Rounding stops, writing them in set.txt and the lists, and saving each image under its exposure's name.
-- That a set names the ones that it replaces.
+- That a set names the ones that it replaces, however many corrections lie between them.
 - That problems.txt names each settled upload that isn't safely taken, whichever step fails.
 - The options, reading records and the calendar, following changes to it, settling and watching files, and the checks at the start.
 

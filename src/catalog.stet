@@ -130,6 +130,17 @@ fn Catalog.former_holders(self, record: Record) -> List<Digest> {
   })
 }
 
+// Returns the images that have this one's contents or its frame.
+pub fn Catalog.displaced_by(self, image: Image) -> List<Image> {
+  var found = List<Image>()
+  if @images.get(image.digest) is some(kept) { found.push(kept) }
+  if @by_frame.get(image.frame()) is some(digest) and digest != image.digest {
+    found.push(@images.get(digest) else panic("each frame's image is in the catalog"))
+  }
+
+  found
+}
+
 // Adds an image, in place of any that it contradicts.
 pub fn Catalog.put(edit self, image: Image) {
   claim @has(image)

@@ -161,7 +161,10 @@ fn Intake.take_in(self, upload: Upload, has_same_record: Bool, edit state: State
     fail Refused { message: "this correction was made earlier, and has since been replaced" }
   }
 
-  @add(upload, image, has_same_record, edit state.catalog)
+  for displaced in @add(upload, image, has_same_record, edit state.catalog) {
+    state.ledger.pass_on(displaced, heir: image)
+  }
+
   if given is not none { state.given_frames.add(image.frame()) }
   if upload.is_correction() {
     @overtake_misfits(image, edit state)
@@ -194,7 +197,14 @@ fn note_correction(path: Str, image: Image, is_given: Bool, edit state: State) {
   }
 }
 
-fn Intake.add(self, upload: Upload, image: Image, has_same_record: Bool, edit known: Catalog) {
+// Returns the images that this one has displaced.
+fn Intake.add(
+  self,
+  upload: Upload,
+  image: Image,
+  has_same_record: Bool,
+  edit known: Catalog,
+) -> List<Image> {
   // An image's copy is on the disk before the catalog names it.
   claim before Catalog.put(_, added) { Intake.keep_copy(digest: added.digest) returned _ }
 
@@ -217,7 +227,7 @@ fn Intake.add(self, upload: Upload, image: Image, has_same_record: Bool, edit kn
   restores = upload.is_correction() and known.has_had(image)
   corrects_format = upload.is_correction() and known.has_in_other_format(image)
   verdict = known.judge(image)
-  if not (restores or corrects_format or @is_wanted(upload, image, verdict, known)) { return }
+  if not (restores or corrects_format or @is_wanted(upload, image, verdict, known)) { return [] }
   if not restores and known.rivals(image).any(digest => @compare(upload, digest, known) is :part) {
     fail Refused { message: "this is only a part of an image that came earlier" }
   }
@@ -240,7 +250,9 @@ fn Intake.add(self, upload: Upload, image: Image, has_same_record: Bool, edit kn
   }
 
   @keep_copy(upload.image, image.digest)
+  displaced = known.displaced_by(image)
   known.put(image)
+  displaced
 }
 
 // A longer copy that has been seen before is recognized even with another record.

@@ -29,6 +29,8 @@ pub type Ledger {
   latest_set: Map<Digest, SetNumber> = Map(),
   // The same for each frame, since an image can be replaced by a better copy.
   latest_by_frame: Map<Frame, SetNumber> = Map(),
+  // For an image that has displaced others, and hasn't been in a set since, the sets before those.
+  inherited: Map<Digest, Set<SetNumber>> = Map(),
   withdrawn_bookings: Map<SetNumber, Text> = Map(),
   next_number: SetNumber = 1,
 }
@@ -79,9 +81,40 @@ fn Ledger.is_free(self, image: Image) -> Bool {
   not (@latest_set.get(image.digest) is some(number) and @sets.has(number))
 }
 
+// Whether this is the last set that had the image or its frame, or one that the image has
+// inherited.
+spec fn Ledger.comes_before(self, number: SetNumber, image: Image) -> Bool {
+  @latest_set.get(image.digest) == number
+    or @latest_by_frame.get(image.frame()) == number
+    or (@inherited.get(image.digest) is some(numbers) and numbers.has(number))
+}
+
+fn Ledger.sets_before(self, image: Image) -> List<SetNumber> {
+  claim every number: SetNumber { result.has(number) == @comes_before(number, image) }
+
+  var found = @inherited.get(image.digest)?.keys() else []
+  if @latest_set.get(image.digest) is some(number) { found.push(number) }
+  if @latest_by_frame.get(image.frame()) is some(number) { found.push(number) }
+  found
+}
+
+// After two corrections an image may share neither its contents nor its frame with the one that was
+// delivered, so each image hands the sets before it to the one that displaces it.
+pub fn Ledger.pass_on(edit self, displaced: Image, heir: Image) {
+  claim every number: SetNumber {
+    @comes_before(number, heir)
+      == ((old self).comes_before(number, heir) or (old self).comes_before(number, displaced))
+  }
+
+  claim identical(self, Ledger { ..old self, inherited: @inherited })
+
+  numbers = @sets_before(displaced)
+  if not numbers.is_empty() { @inherited.get_or_insert(heir.digest, Set()).extend(numbers) }
+}
+
 // A replacement may have better copies of all the old set's images, and so share only their frames.
 fn Ledger.is_being_withdrawn(self, image: Image) -> Bool {
-  @withdrawing.any((number, _) => {
+  @sets_before(image).any(number => @withdrawing.has(number)) or @withdrawing.any((number, _) => {
     @set(number).bracket.images.any(other => other.frame() == image.frame())
   })
 }
@@ -92,24 +125,23 @@ pub spec fn Ledger.accepts(self, set: Delivery) -> Bool {
     and every image in set.bracket.images { @is_free(image) }
 }
 
-// Whether a set has this image, or one that's being withdrawn has another copy of its frame.
+// Whether a set has this image, or one that's being withdrawn comes before it or has another copy
+// of its frame.
 spec fn Ledger.holds_up(self, image: Image) -> Bool {
   any number, set in @sets {
     any other in set.bracket.images {
       other.digest == image.digest or (@withdrawing.has(number) and other.frame() == image.frame())
     }
-  }
+  } or any number, _ in @withdrawing { @comes_before(number, image) }
 }
 
-// Returns the last sets that had these images, or other copies of their frames.
+// An inherited set may still stand, if its own images were put back.
 fn Ledger.predecessors(self, bracket: Bracket) -> List<SetNumber> {
-  by_contents = bracket.images.filter_map(image => @latest_set.get(image.digest))
-  by_frame = bracket.images.filter_map(image => @latest_by_frame.get(image.frame()))
-  Set.of(by_contents + by_frame).keys().sorted()
+  numbers = bracket.images.flat_map(image => @sets_before(image))
+  Set.of(numbers.filter(number => not @sets.has(number))).keys().sorted()
 }
 
-// Whether the last set that had one of these images or frames was for a booking that has since left
-// the calendar.
+// Whether a set before one of these images was for a booking that has since left the calendar.
 pub fn Ledger.has_lost_booking(self, bracket: Bracket, bookings: Calendar) -> Bool {
   claim every _, set in @sets {
     if shares_image(bracket, set.bracket) and not bookings.has_booking(set.appointment.booking) {
@@ -119,14 +151,11 @@ pub fn Ledger.has_lost_booking(self, bracket: Bracket, bookings: Calendar) -> Bo
 
   claim if result {
     any image in bracket.images {
-      @latest_set.has(image.digest) or @latest_by_frame.has(image.frame())
+      any number: SetNumber { @comes_before(number, image) }
     }
   }
 
-  bracket.images.any(image => {
-    @is_cleared(@latest_set.get(image.digest), bookings)
-      or @is_cleared(@latest_by_frame.get(image.frame()), bookings)
-  })
+  bracket.images.any(image => @sets_before(image).any(number => @is_cleared(number, bookings)))
 }
 
 pub spec fn shares_image(one: Bracket, other: Bracket) -> Bool {
@@ -135,8 +164,7 @@ pub spec fn shares_image(one: Bracket, other: Bracket) -> Bool {
   }
 }
 
-fn Ledger.is_cleared(self, set: SetNumber?, bookings: Calendar) -> Bool {
-  number = set else return false
+fn Ledger.is_cleared(self, number: SetNumber, bookings: Calendar) -> Bool {
   if @sets.get(number) is some(held) { return not bookings.has_booking(held.appointment.booking) }
   @withdrawn_bookings.get(number) is some(booking) and not bookings.has_booking(booking)
 }
@@ -179,6 +207,7 @@ pub fn Ledger.add(edit self, set: Delivery) {
 
     @latest_set[image.digest] = set.number
     @latest_by_frame[image.frame()] = set.number
+    _ = @inherited.swap_remove(image.digest)
   }
 
   @sets[set.number] = set

@@ -53,3 +53,12 @@ test "a replacement names just the set before it, however its images changed" (
     expect ledger.deliver(bracket_of(view))?.replaces == [last]
   }
 }
+
+test "a set that has its own images back isn't replaced by what displaced them" {
+  var ledger = Ledger.new()
+  first = shots("d1@0 n2@1 b3@2")
+  moved = shots("d7@60 n8@61 b9@62")
+  _ = ledger.deliver(bracket_of(first))
+  ledger.pass_on(first[0], heir: moved[0])
+  expect ledger.deliver(bracket_of(moved)) is some(set) and set.replaces.is_empty()
+}
