@@ -1,9 +1,9 @@
 // Tests that a correction lasts, whatever is uploaded after it.
 import server/scenarios { read_file, remove_file, run_command, write_file }
-import ./samples { PlainExposure, shots }
+import ./samples { PlainExposure, shots, shots_in }
 import ./studio {
-  bookings, delivered, files_below, in_studio, list, once, remove_folder, run_once, upload,
-  upload_image,
+  bookings, delivered, files_below, in_studio, list, named, once, remove_folder, run_once, upload,
+  upload_all, upload_image,
 }
 
 with scenarios
@@ -312,5 +312,40 @@ test "however many steps lie between two sets, the later one is the earlier one'
 
     expect delivered() == ["raj/oak/set-000002: {photos.map(photo => photo.0).join(" ")}"]
     expect list("editors/raj/oak/set-000002/set")[5..] == ["replaces: set-000001"]
+  })
+}
+
+const needs_new_folder =
+  "this correction was made earlier, and has since been replaced, so a change needs a new folder"
+
+test "an interrupted copy of an old correction doesn't undo a later one" {
+  is_zero_filled = each(false, true)
+  in_studio(() => {
+    upload_all("one", shots_in("-2 0 +2", "A1@0 B2@1 C3@2"))
+    _ = run_once()
+    older = shots_in("-2 0 +2", "A1@60 B2@61 C3@62")
+    if is_zero_filled {
+      upload_image("in/corrections/1/IMG_2", "\0\0", older[1].record)
+      _ = run_once()
+    }
+
+    upload_all("corrections/1", older)
+    _ = run_once()
+    upload_all("corrections/2", shots_in("-2 0 +2", "A1@10800 B2@10801 C3@10802"))
+    _ = run_once()
+
+    if is_zero_filled {
+      upload_image("in/corrections/1/IMG_2", "\0\0", older[1].record)
+    } else {
+      upload("corrections/1", "n2@61")
+    }
+
+    for _ in 0..2 {
+      expect_no_work()
+      expect list("problems") == ["corrections/1/IMG_2.JPG: {needs_new_folder}"]
+      upload_all("corrections/1", [older[1]])
+    }
+
+    expect delivered() == ["raj/oak/set-000003: A1 A2 A3"]
   })
 }
