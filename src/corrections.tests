@@ -1,6 +1,8 @@
 // Tests that a correction lasts, whatever is uploaded after it.
-import server/scenarios { read_file, remove_file, run_command, write_file }
+import sha256
+import server/scenarios { main_host, read_file, remove_file, run_command, write_file }
 import ./samples { PlainExposure, shots, shots_in }
+import ./store { Store }
 import ./studio {
   bookings, delivered, files_below, in_studio, list, named, once, remove_folder, run_once, upload,
   upload_all, upload_image,
@@ -347,5 +349,64 @@ test "an interrupted copy of an old correction doesn't undo a later one" {
     }
 
     expect delivered() == ["raj/oak/set-000003: A1 A2 A3"]
+  })
+}
+
+const drawn_pixels = ["", "A2", "A2+", "mended"]
+const drawn_words = ["n2@1", "b2@1", "n2@10801"]
+
+type Folder = Int where 0 <= it < 3
+type PixelsIndex = Int where 0 <= it < drawn_pixels.size
+type WordIndex = Int where 0 <= it < drawn_words.size
+
+// With no folder, it isn't a correction.
+data Writing { folder: Folder?, pixels: PixelsIndex, word: WordIndex }
+
+// Returns each image that's on record, with the word of its record.
+fn on_record() -> List<(Str, Str)> {
+  all = main_host().run_function(() => {
+    Store.open("out").load().catalog.all() catch e { panic("it can't be read: {e}") }
+  })
+
+  drawn_pixels.flat_map(pixels => {
+    drawn_words
+      .filter(
+        word => all.any(
+          image => image.digest == sha256.sha256(pixels) and image.record == shots(word)[0].record
+        )
+      )
+      .map(word => (pixels, word))
+  })
+}
+
+test "once a correction has been replaced, nothing that's written under its name changes anything" (
+  writings: [Writing; 10],
+) {
+  set_time_limit(120s)
+  in_studio(() => {
+    _ = run_once()
+    var standing = Map<Text, (Str, Str)>(), replaced = Set<Text>()
+    for number, writing in writings {
+      folder = if writing.folder is some(name) { "corrections/{name}" } else { "{number}" }
+      written = (drawn_pixels[writing.pixels], drawn_words[writing.word])
+      before = on_record()
+      _ = offer(folder, written.0, written.1)
+      now = on_record()
+      remove_folder("in/{number}")  // If it was refused, a later correction would let it in.
+
+      if replaced.has(folder) {
+        is_listed = list("problems").has("{folder}/IMG_2.JPG: {needs_new_folder}")
+        expect now == before
+        expect is_listed != now.has(written)
+      } else if writing.folder is not none {
+        // Any other correction is made, unless it's empty or a part of another image.
+        expect now.has(written) or written.0 is "" | "A2"
+        if now.has(written) { standing[folder] = written }
+      }
+
+      for name, made in standing {
+        if not now.has(made) { replaced.add(name) }
+      }
+    }
   })
 }
