@@ -1,7 +1,7 @@
 # Notes
 
 ## Open questions
-- Should a card that's copied over its own earlier copy in corrections/ get a `--bracket` that has changed since? For now it doesn't, and needs a new folder. It looks just like an inbox that was restored from a backup, which would otherwise give this week's bracket to every old correction.
+None.
 
 ## What must always hold
 1. No image belongs to two sets.
@@ -56,6 +56,7 @@
 - A restored image is only replaced by another correction. Any longer copy of it that comes outside corrections/ is listed as a problem.
 - After a correction, the refused uploads that are still in the inbox, outside corrections/, are judged again. Of two corrections to one image, the one that's taken last wins.
 - A correction is made once, however often its files are written again, and whatever `--bracket` says by then. To go back to it, or to give it another bracket, put it under another name or folder in corrections/.
+- A correction's name is its image's path. It counts as replaced once any upload under another name has displaced its image or changed its record, even if that's later undone. An identical correction doesn't replace it.
 - An image that a correction has displaced only comes back as a correction. So does its old record with the rest of that image, or with another that's copied over its file. A part of it that its frame never had is always refused.
 - A record that was cut short and still reads, as `0` for `0.7` or without its bracket line, needs a correction.
 - A correction has to keep either the image's contents, or its camera, counter, time and format. Otherwise it's taken as another image, so make such a change in two steps.

@@ -64,6 +64,9 @@ bracket: 0 -4 -2 +2 +4
 
 **To correct** a wrong record or a damaged image, move the right image and record into a new folder in the inbox's `corrections/`. That also restores a good image that a copy with junk at its end has replaced. Anywhere else, an upload that contradicts an earlier one is listed as a problem.
 
+- A correction that still stands may be edited in place. **An interrupted copy over it looks like an edit,** so a record that's cut short and still reads may withdraw its set, until the whole record has come.
+- Once an upload under another name has replaced a correction, nothing that's written under the old name changes anything. If it differs from what's on record, problems.txt asks for a new folder.
+
 **To repair a card** that was taken without its bracket lines, or with the wrong ones, start the watcher with the card's `--bracket`, and only then copy the card into a new folder in `corrections/`. Copying it over an earlier correction doesn't change its bracket. Include the images, in every format. If its booking has been cleared, put that back first, or the new sets will wait for it.
 
 ```sh
@@ -142,6 +145,7 @@ The catalog is the watcher's saved list of the images that it has taken.
 - Outside corrections/, uploading an image again with the same record leaves the catalog as it was, as long as it's read with the same bracket.
 - An image that has been taken never counts as new again with that record, even after it's replaced. Keeping a replaced one out is only tested.
 - Once a correction has restored an image, no upload from outside corrections/ displaces it. Noticing that a correction restores one is only tested.
+- Once a correction has been noted as replaced, whatever comes under its name leaves the catalog and the ledger as they were. Noting that is only tested.
 - An upload from outside corrections/ never adds, removes or changes the bracket line of a frame in the catalog, or its place in that line. That holds whatever `--bracket` says.
 
 **A camera's bracket**
@@ -156,7 +160,7 @@ These prove which bracket is chosen. That the image is then taken with it, or re
 - That the sets are the ones that the photographer meant, on drawn shoots with abandoned attempts, missing frames, uneven paces, wrapped counters and any order of arrival.
 - That the folders and lists follow the plan and the ledger, so that a withdrawal shows before its replacement and a repeated card makes no work. Drawn mixes of late images, corrections and calendars compare the whole program with a plain model, which shares only its grouping.
 - That no set is lost or delivered twice. Simulated kills, power cuts and disk failures try this, and so do real kills.
-- Which of two contradicting uploads wins, recognizing one that was cut short, and that a correction lasts. REVIEWS.md has a case in which it doesn't.
+- Which of two contradicting uploads wins, recognizing one that was cut short, and that a correction lasts.
 - That uploading an image again restores its lost copy, and that only a correction replaces an image whose copy is lost.
 - That an older build's state opens with nothing withdrawn, and that its cards make no work.
 - Rounding stops, writing them in set.txt and the lists, and saving each image under its exposure's name.

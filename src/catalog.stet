@@ -71,6 +71,8 @@ pub fn Catalog.find(self, digest: Digest, frame: Frame) -> Image? {
   @images.get(try @by_frame.get(frame))
 }
 
+pub fn Catalog.has_exactly(self, image: Image) -> Bool { @images.get(image.digest) == image }
+
 pub fn Catalog.has_in_other_format(self, image: Image) -> Bool {
   @images.get(image.digest) is some(kept) and kept.format != image.format
 }
@@ -130,10 +132,10 @@ fn Catalog.former_holders(self, record: Record) -> List<Digest> {
   })
 }
 
-// Returns the images that have this one's contents or its frame.
+// Returns the other images that have this one's contents or its frame.
 pub fn Catalog.displaced_by(self, image: Image) -> List<Image> {
   var found = List<Image>()
-  if @images.get(image.digest) is some(kept) { found.push(kept) }
+  if @images.get(image.digest) is some(kept) and kept != image { found.push(kept) }
   if @by_frame.get(image.frame()) is some(digest) and digest != image.digest {
     found.push(@images.get(digest) else panic("each frame's image is in the catalog"))
   }

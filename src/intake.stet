@@ -38,6 +38,9 @@ data Refused { message: Text, misfit: Misfit? = none }
 
 const was_replaced = "this image came earlier, and has since been replaced"
 
+const needs_new_folder =
+  "this correction was made earlier, and has since been replaced, so a change needs a new folder"
+
 // The upload is being written after all.
 data Unsettled {}
 
@@ -134,13 +137,16 @@ fn forget_refusals(edit examined: Map<Text, Examined>) {
 
 // `has_same_record` says that the image's file has changed, but its record's hasn't.
 fn Intake.take_in(self, upload: Upload, has_same_record: Bool, edit state: State) {
-  offer = Offer { upload, draft: @read_record(upload.record), digest: @digest(upload.image) }
+  claim if (old state).replaced_corrections.has(upload.image) { identical(state, old state) }
 
-  // This comes before any refusal, since even a replaced image's copy is needed for comparisons.
-  if state.catalog.has_ever_taken(offer.digest) and not @store.has_original(offer.digest) {
-    @keep_copy(upload.image, offer.digest)
+  // An interrupted copy of an old correction looks like an edit, and so does the whole one after
+  // it.
+  if state.replaced_corrections.has(upload.image) {
+    if @is_on_record(upload, state) { return }
+    fail Refused { message: needs_new_folder }
   }
 
+  offer = @read_offer(upload, state.catalog)
   given = offer.given_bracket(@camera_brackets, state)
   image = offer.image(given) catch e {
     bracket = given else fail Refused { message: e.message() }
@@ -156,13 +162,13 @@ fn Intake.take_in(self, upload: Upload, has_same_record: Bool, edit state: State
     }
   }
 
-  if state.corrections.get(upload.image) == image {
-    if state.catalog.judge(image) is :duplicate { return }
-    fail Refused { message: "this correction was made earlier, and has since been replaced" }
-  }
+  if state.corrections.get(upload.image) == image { return }
 
   for displaced in @add(upload, image, has_same_record, edit state.catalog) {
     state.ledger.pass_on(displaced, heir: image)
+    for path, made in state.corrections {
+      if made == displaced and path != upload.image { state.replaced_corrections.add(path) }
+    }
   }
 
   if given is not none { state.given_frames.add(image.frame()) }
@@ -170,6 +176,23 @@ fn Intake.take_in(self, upload: Upload, has_same_record: Bool, edit state: State
     @overtake_misfits(image, edit state)
     note_correction(upload.image, image, given is not none, edit state)
   }
+}
+
+fn Intake.read_offer(self, upload: Upload, known: Catalog) -> Offer {
+  offer = Offer { upload, draft: @read_record(upload.record), digest: @digest(upload.image) }
+
+  // This comes before any refusal, since even a replaced image's copy is needed for comparisons.
+  if known.has_ever_taken(offer.digest) and not @store.has_original(offer.digest) {
+    @keep_copy(upload.image, offer.digest)
+  }
+
+  offer
+}
+
+fn Intake.is_on_record(self, upload: Upload, state: State) -> Bool {
+  offer = @read_offer(upload, state.catalog) catch Refused(_) { return false }
+  image = offer.try_image(offer.given_bracket(@camera_brackets, state)) else return false
+  state.catalog.judge(image) is :duplicate
 }
 
 // An older correction that's waiting for another --bracket mustn't undo this one when that comes,

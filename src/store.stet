@@ -31,6 +31,8 @@ pub data State {
   examined: Map<Text, Examined>,
   // The last correction that each path has made, even if its files have gone.
   corrections: Map<Text, Image> = Map(),
+  // The paths whose correction has been replaced by an upload under another name.
+  replaced_corrections: Set<Text> = Set(),
   // The paths whose last correction had its bracket from --bracket.
   given_corrections: Set<Text> = Set(),
   // The frames that have ever had a bracket from --bracket.
@@ -111,7 +113,14 @@ pub fn Store.load(self) -> State {
   // A save that was interrupted can be visible before it's durable, and nothing may rest on that.
   @out.sync_all([own_folder, originals_folder])
   encoded = strip_checksum(saved) else fail Unusable.state_damaged
-  bytes.try_decode<State>(encoded) else fail Unusable.state_damaged
+  var state = bytes.try_decode<State>(encoded) else fail Unusable.state_damaged
+
+  // Older builds didn't note which corrections had been replaced.
+  for path, made in state.corrections {
+    if not state.catalog.has_exactly(made) { state.replaced_corrections.add(path) }
+  }
+
+  state
 }
 
 pub fn Store.save(self, state: State) { @save_with_checksum(state_file, bytes.encode(state)) }
