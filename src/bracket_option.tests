@@ -296,6 +296,28 @@ test "a correction that didn't fit still waits after one to another image" {
   })
 }
 
+fn unfit_correction(path: Str, line: Str) -> Text {
+  "corrections/{path}.JPG: this correction doesn't fit the bracket {line}, so edit it or give it a new folder"
+}
+
+test "correcting last week's images doesn't break their sets" {
+  in_studio(() => {
+    shoot("card", 1, "0 -4 -2 +2 +4 0 -4 -2 +2 +4")
+    write_file("in/card/IMG_6.JPG", "damaged")
+    _ = run_with("0 -4 -2 +2 +4")
+
+    shoot("corrections/1", 2, "-4")
+    shoot("corrections/2", 6, "0")
+    for line in ["-2 0 +2", ""] {
+      _ = run_with(line)
+      expect delivered()
+        == ["maya/elm/set-000001: A2 A3 A1 A4 A5", "maya/elm/set-000003: A7 A8 A6 A9 A10"]
+      expect manifest(3).last() == "replaces: set-000002" and list("incomplete").is_empty()
+      expect list("problems") == [unfit_correction("1/IMG_2", "-2 0 +2")]
+    }
+  })
+}
+
 test "whatever fails as images are tried again, their set is delivered once, with its bracket" {
   set_time_limit(120s)
   in_studio(() => {
