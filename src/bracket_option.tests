@@ -318,6 +318,39 @@ test "correcting last week's images doesn't break their sets" {
   })
 }
 
+test "giving frames other contents never changes their set's bracket, whatever the option is" (
+  has_own_lines: Bool,
+  first: Week,
+  rounds: [(Week, [FrameIndex; 2], Bool); 3],
+) {
+  set_time_limit(120s)
+  in_studio(() => {
+    shoot("card", 1, "-2 0 +2")
+    if has_own_lines { upload_all("card", shots_in("-2 0 +2", "A1@1 B2@2 C3@3")) }
+    _ = run_with(weeks[first])
+    _ = run_once()
+    incomplete = list("incomplete")
+    stops = delivered().map(_ => stops_in(manifest(1)))
+
+    // Two frames swap their images, or else one is mended.
+    var contents: List<Text> = ["A1", "A2", "A3"]
+    for number, (week, frames, has_run_between) in rounds {
+      contents.swap(frames[0], frames[1])
+      if frames[0] == frames[1] { contents[frames[0]] = "mended {number}." }
+      for frame in frames {
+        shoot("corrections/{number}", frame + 1, ["-2", "0", "+2"][frame])
+        write_file("in/corrections/{number}/IMG_{frame + 1}.JPG", contents[frame])
+        if has_run_between { _ = run_with(weeks[week]) }
+      }
+
+      _ = run_with(weeks[week])
+      expect list("incomplete") == incomplete and list("problems").is_empty()
+      expect delivered().all(set => set.ends_with(": {contents.join(" ")}"))
+      expect delivered().map(set => stops_in(list("editors/{set.cut(':').0}/set"))) == stops
+    }
+  })
+}
+
 test "whatever fails as images are tried again, their set is delivered once, with its bracket" {
   set_time_limit(120s)
   in_studio(() => {
@@ -337,7 +370,10 @@ type Week = Int where 0 <= it < weeks.size
 const frame_stops = ["-2", "+4", "+1"]
 type FrameIndex = Int where 0 <= it < frame_stops.size
 
-data Arrival { frame: FrameIndex, own_line: Week?, is_correction: Bool }
+data Arrival { frame: FrameIndex, own_line: Week?, is_correction: Bool, is_mended: Bool }
+
+// Only a correction brings other contents here.
+fn Arrival.has_mended_image(self) -> Bool { @is_correction and @is_mended }
 
 fn Arrival.line(self) -> Str? {
   if @own_line is some(week) and weeks[week] != "" { weeks[week] } else { none }
@@ -347,6 +383,10 @@ fn Arrival.line(self) -> Str? {
 fn Arrival.upload(self, number: Int) {
   folder = if @is_correction { "corrections/{number}" } else { "{number}" }
   shoot(folder, 100 * @frame, frame_stops[@frame])
+  if @has_mended_image() {
+    write_file("in/{folder}/IMG_{100 * @frame}.JPG", "mended {@frame}.")
+  }
+
   if @line() is some(line) {
     path = "in/{folder}/IMG_{100 * @frame}.txt"
     record = read_file(path) else panic("it was just written")
@@ -355,18 +395,22 @@ fn Arrival.upload(self, number: Int) {
 }
 
 // A plain model of which bracket each image has, written from the ticket and NOTES.md.
-data Archive { lines: Map<Int, Text> = Map(), waiting: List<Arrival> = [] }
+data Archive {
+  lines: Map<Int, Text> = Map(),
+  is_mended: Map<Int, Bool> = Map(),
+  waiting: List<Arrival> = [],
+}
 
 fn Archive.take_in(edit self, given: Str) {
   for arrival in replace(edit @waiting, []).sorted_by(arrival => not arrival.is_correction) {
-    line = arrival.line() else given
+    has_other_contents = @is_mended.get(arrival.frame) == (not arrival.has_mended_image())
+    kept = if has_other_contents { @lines.get(arrival.frame) } else { none }
+    line = Text(arrival.line() else kept else given)
     if line != "" and not line.words().has(frame_stops[arrival.frame]) {
-      @waiting.push(arrival)
-    } else if arrival.is_correction {
+      if not arrival.is_correction { @waiting.push(arrival) }
+    } else if arrival.is_correction or not @lines.has(arrival.frame) {
       @lines[arrival.frame] = line
-      @waiting.retain(older => older.frame != arrival.frame)
-    } else if not @lines.has(arrival.frame) {
-      @lines[arrival.frame] = line
+      @is_mended[arrival.frame] = arrival.has_mended_image()
     }
   }
 }
