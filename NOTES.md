@@ -28,10 +28,11 @@ None.
 - A bracket's values are rounded before they're checked, so 20.04 is +20. They have no exponent and no `EV`, though the exposure may end in `EV`.
 - Outside corrections/, a longer or shorter copy of an image is refused too if its record has another line or place than the one on record. So is an image that a correction has displaced, or the rest of one whose record was corrected, whatever line it comes with.
 - An image that an older build took is on record with no bracket, even if its record had the line. It needs a correction like any other. If it came as one, writing its files again counts as adding the line.
-- Outside corrections/, a record without a line is read with the bracket that its frame has on record, or with none, whatever `--bracket` now says. So a repeated card isn't a problem, and the rest of an image that was cut short still completes it. If the frame has only ever had its bracket from a line, the option has to give the same one.
+- Outside corrections/, a record without a line is read with the bracket that its frame has on record, or with none, whatever `--bracket` now says. So a repeated card isn't a problem, and the rest of an image that was cut short still completes it. If the frame has never had a bracket without a line, the option has to give the same one.
 - A shot's second format is another frame, so if it's late it gets the new bracket.
-- A correction without a line gets the bracket that the option gives as it's taken. With no option for its camera, it removes its image's bracket.
-- A correction that doesn't fit the option's bracket is tried again like any other upload, so it may be made when the option is changed or dropped. But once a later correction to its image has been made, it counts as made and replaced.
+- A correction without a line that gives a frame other contents keeps the frame's bracket, even one that came from a line. That goes for a frame whose image has been corrected to another, too, so two images can be swapped.
+- Any other correction without a line gets the bracket that the option gives as it's taken. With no option for its camera, it removes its image's bracket.
+- A correction that didn't fit only counts as edited if the bytes of its image or its record change. Touching it, or restoring it from a backup, leaves it refused.
 - Sets that are delivered together are numbered by camera, format and time, whatever their lines.
 - A counter may wrap to 0 or 1 after any value from 255 up that's one below a power of ten or of two. So a missing #0 may not be noticed, and its arrival can regroup a set.
 - There's no list of image formats. Any file with a record is an image, apart from the extensions below, and .jpg and .jpeg are two formats.

@@ -54,7 +54,7 @@ bracket: 0 -4 -2 +2 +4
 **To give a camera's bracket once,** start the watcher with `--bracket "r5-a=0 -4 -2 +2 +4"`. Each camera may have one. Its name is what comes before the last `=`, and both parts are read as in a record.
 
 - An image from that camera gets the bracket as it's taken, unless its record has its own line.
-- If its exposure is a name, or isn't one of the values, it isn't taken, and problems.txt shows the option's bracket. It's tried again when you start with another bracket for that camera, or none.
+- If its exposure is a name, or isn't one of the values, it isn't taken, and problems.txt shows the option's bracket. It's tried again when you start with another bracket for that camera, or none. But a correction that doesn't fit stays refused and listed, until you edit it or give it a new folder.
 - An image keeps the bracket that it was taken with, or stays without one, even if its card is uploaded again. So after a wrong option, the frames that happened to fit it need a repair.
 - **A frame that arrives after you've changed the option gets the new bracket,** and so won't join the rest of its view. Send it as a correction, with its real bracket line in its record.
 
@@ -67,7 +67,7 @@ bracket: 0 -4 -2 +2 +4
 - A correction that still stands may be edited in place. **An interrupted copy over it looks like an edit,** so a record that's cut short and still reads may withdraw its set, until the whole record has come.
 - Once an upload under another name has replaced a correction, nothing that's written under the old name changes anything. If it differs from what's on record, problems.txt asks for a new folder.
 
-**To repair a card** that was taken without its bracket lines, or with the wrong ones, start the watcher with the card's `--bracket`, and only then copy the card into a new folder in `corrections/`. Copying it over an earlier correction doesn't change its bracket. Include the images, in every format. If its booking has been cleared, put that back first, or the new sets will wait for it.
+**To repair a card** whose records have no line, and that was taken with the wrong bracket or none, start the watcher with the card's `--bracket`, and only then copy the card into a new folder in `corrections/`. Copying it over an earlier correction doesn't change its bracket. Include the images, in every format. If its booking has been cleared, put that back first, or the new sets will wait for it.
 
 ```sh
 # With no other watcher running:
@@ -75,7 +75,7 @@ mkdir -p inbox/corrections && cp -r inbox/card inbox/corrections/card-1
 ../main --inbox inbox --calendar bookings.csv --out out --once --bracket "r5-a=-2 0 +2"
 ```
 
-Any correction without a line gets the option's current bracket, or none if its camera has no option. To give it another, mend the records in a copy, and move that in:
+A correction without a line that gives a frame other contents keeps that frame's bracket, or stays without one, and is listed as a problem if its exposure doesn't fit. Any other gets the option's current bracket, or none if its camera has no option. To give it another, add the line to the records in a copy, and move that in. If they have a wrong line already, edit that instead.
 
 ```sh
 cp -r inbox/card repair
@@ -150,10 +150,11 @@ The catalog is the watcher's saved list of the images that it has taken.
 
 **A camera's bracket**
 - A record's own line always wins, and what's given for other cameras makes no difference to how a record is read.
-- A new image of a new frame, or a correction under a new name, is read with exactly its camera's bracket if its record has no line, and with none if the camera has no option.
+- A correction under a new name, with no line, that gives a frame in the catalog other contents is read with exactly that frame's bracket, or none if it has none.
+- A new image of a new frame is read with exactly its camera's bracket if its record has no line, and with none if the camera has no option. So is a correction under a new name, unless its frame last had other contents.
 - An image that's on record with a bracket from the option, or with none, is read the same way when it's uploaded again, whatever the option now says. That's for a repeat outside corrections/, in the same format and with no line.
 
-These prove which bracket is chosen. That the image is then taken with it, or refused if its exposure doesn't fit, is only tested. So are reading the option, remembering which brackets came from it, trying an image again, and keeping an old correction from being made with a new bracket.
+These prove which bracket is chosen. That the image is then taken with it, or refused if its exposure doesn't fit, is only tested. So are reading the option, remembering which brackets came from it, trying an image again, keeping a correction that didn't fit refused, and keeping an old correction from being made with a new bracket.
 
 ## What's only tested
 

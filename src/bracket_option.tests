@@ -5,7 +5,7 @@ import server/scenarios {
 import ./samples { at, shots_in }
 import ./studio {
   are_lists_empty, delivered, files_below, in_studio, list, manifest, once, remove_bracket_lines,
-  run_once, upload_all, watching,
+  remove_folder, run_once, upload_all, watching,
 }
 
 with scenarios
@@ -241,14 +241,30 @@ test "a watcher that keeps running also tries them again" {
   })
 }
 
-test "a repair that doesn't fit is made once the option does" {
+test "a repair that doesn't fit is only made once it's edited, or has a new folder" {
+  is_edited = each(true, false)
   in_studio(() => {
     shoot("card", 1, "-1.3 +0.7 +2.7")
     _ = run_once()
     shoot("corrections", 1, "-1.3 +0.7 +2.7")
     expect run_with("-2 0 +2") == "" and list("problems").size == 3
+    refusals = list("problems")
+    expect run_with("-1.3 +0.7 +2.7") == "" and list("problems") == refusals
+
+    // The inbox is cleared, and then restored by a copy that's interrupted.
+    remove_folder("in/corrections")
+    shoot("card", 1, "-1.3 +0.7 +2.7")
+    _ = run_once()
+    shoot("corrections", 1, "-1.3 +0.7 +2.7")
+    write_file("in/corrections/IMG_1.txt", "camera: A")
     _ = run_with("-1.3 +0.7 +2.7")
-    expect delivered() == ["maya/elm/set-000001: A1 A2 A3"] and are_lists_empty()
+    shoot("corrections", 1, "-1.3 +0.7 +2.7")
+    expect run_with("-1.3 +0.7 +2.7") == "" and list("problems") == refusals
+
+    shoot(if is_edited { "corrections" } else { "corrections/new" }, 1, "-4/3 +2/3 +8/3")
+    _ = run_with("-1.3 +0.7 +2.7")
+    expect delivered() == ["maya/elm/set-000001: A1 A2 A3"] and list("incomplete").is_empty()
+    expect list("problems") == if is_edited { [] } else { refusals }
   })
 }
 
@@ -285,14 +301,30 @@ test "a correction that didn't fit never undoes a later one" {
   })
 }
 
-test "a correction that didn't fit still waits after one to another image" {
+test "a correction that didn't fit stays refused after one to another image" {
   in_studio(() => {
     shoot("corrections/older", 1, "-2 0")
     _ = run_with("-1 +1 +3")
     upload_all("corrections/newer", shots_in("-2 0 +2", "C3@3"))
     _ = run_with("-1 +1 +3")
+    expect run_with("-2 0 +2") == ""
+    expect list("incomplete")
+      == ["2027-01-08 10:00:03 A jpg #3 (elm): lacks dark (-2) and normal (0)"]
+    expect list("problems")
+      == [1, 2].map(counter => unfit_correction("older/IMG_{counter}", "-1 +1 +3"))
+  })
+}
+
+test "a mended image that doesn't fit its frame's bracket is listed, whatever the option is" {
+  (first, later) = (each(weeks), each(weeks))
+  in_studio(() => {
+    shoot("card", 1, "-2 0 +2")
     _ = run_with("-2 0 +2")
-    expect delivered() == ["maya/elm/set-000001: A1 A2 A3"] and are_lists_empty()
+    shoot("corrections", 1, "-4")
+    write_file("in/corrections/IMG_1.JPG", "mended")
+    for line in [first, later] {
+      expect run_with(line) == "" and list("problems") == [unfit_correction("IMG_1", "-2 0 +2")]
+    }
   })
 }
 

@@ -13,6 +13,9 @@ pub type Catalog {
   former_formats: Map<Digest, Text> = Map(),
   // The images that a frame has gone back to after having another.
   restored: Set<Digest> = Set(),
+  // The last image of each frame that has none, since a correction moved it. Older builds didn't
+  // keep it.
+  moved_from: Map<Frame, Image> = Map(),
 }
   // The two indexes agree, so no frame has two images.
   claim every digest, image in @images {
@@ -69,6 +72,10 @@ pub fn Catalog.find(self, digest: Digest, frame: Frame) -> Image? {
   }
 
   @images.get(try @by_frame.get(frame))
+}
+
+pub fn Catalog.last_image(self, frame: Frame) -> Image? {
+  if @by_frame.get(frame) is some(digest) { @images.get(digest) } else { @moved_from.get(frame) }
 }
 
 pub fn Catalog.has_exactly(self, image: Image) -> Bool { @images.get(image.digest) == image }
@@ -163,6 +170,7 @@ pub fn Catalog.put(edit self, image: Image) {
   if @images.get(image.digest) is some(kept) {
     _ = @by_frame.swap_remove(kept.frame())
     @replaced.add((image.digest, kept.record))
+    @moved_from[kept.frame()] = kept
   }
 
   if @by_frame.get(image.frame()) is some(digest) {
@@ -172,6 +180,7 @@ pub fn Catalog.put(edit self, image: Image) {
     }
   }
 
+  _ = @moved_from.swap_remove(image.frame())
   @by_frame[image.frame()] = image.digest
   @images[image.digest] = image
 }

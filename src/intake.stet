@@ -8,7 +8,7 @@ import ./images { Digest, Frame, Image }
 import ./inbox { Problem, Settling, Upload }
 import ./offers { Offer }
 import ./records
-import ./sequences
+import ./sequences { Sequence }
 import ./store { Examined, Misfit, Stamp, State, Store }
 import ./times
 
@@ -53,12 +53,8 @@ pub fn Intake.run(self, edit state: State) -> Outcome {
     problems: pairing.unpaired.filter(problem => @files.settled(problem.subject) is not none),
   }
 
-  // Corrections come first, so that whatever they make room for is taken in the same pass. Those
-  // that have been waiting come before the new ones, which they mustn't override.
-  pairing.uploads.sort_by(upload => {
-    if not upload.is_correction() { 2 } else if @is_due_again(upload, state) { 0 } else { 1 }
-  })
-
+  // Corrections come first, so that whatever they make room for is taken in the same pass.
+  pairing.uploads.sort_by(upload => not upload.is_correction())
   for upload in pairing.uploads {
     @examine(upload, edit state, edit outcome) catch e {
       message = match e {
@@ -76,7 +72,7 @@ pub fn Intake.run(self, edit state: State) -> Outcome {
 
   present = Set.of(pairing.uploads.map(upload => upload.image))
   state.examined.retain((name, _) => present.has(name))
-  state.misfits.retain((name, _) => present.has(name))
+  state.misfits.retain((name, _) => present.has(name) or inbox.is_in_corrections(name))
   outcome
 }
 
@@ -110,7 +106,9 @@ fn Intake.examine(self, upload: Upload, edit state: State, edit outcome: Outcome
     @take_in(upload, has_same_record, edit state) catch Refused(e) { refused = e }
     if upload.is_correction() and refused is none { forget_refusals(edit state.examined) }
     state.examined[upload.image] = Examined { image, record, refusal: refused?.message }
-    _ = state.misfits.swap_remove(upload.image)
+
+    // An interrupted copy of a correction that didn't fit is refused for another reason.
+    if refused is none or not upload.is_correction() { _ = state.misfits.swap_remove(upload.image) }
     if refused?.misfit is some(misfit) { state.misfits[upload.image] = misfit }
     outcome.has_changed_state = true
   }
@@ -120,13 +118,11 @@ fn Intake.examine(self, upload: Upload, edit state: State, edit outcome: Outcome
   }
 }
 
+// Whether the bracket that it didn't fit has since been changed or dropped. That alone mustn't make
+// a correction, which could break a set.
 fn Intake.is_due_again(self, upload: Upload, state: State) -> Bool {
-  state.misfits.get(upload.image) is some(misfit) and @has_other_bracket(misfit)
-}
-
-// Whether the bracket that it didn't fit has since been changed or dropped.
-fn Intake.has_other_bracket(self, misfit: Misfit) -> Bool {
-  @camera_brackets.get(misfit.camera) != misfit.bracket
+  misfit = state.misfits.get(upload.image) else return false
+  not upload.is_correction() and @camera_brackets.get(misfit.camera) != misfit.bracket
 }
 
 // A correction may have removed the image that a refused upload contradicted. A refused
@@ -147,19 +143,16 @@ fn Intake.take_in(self, upload: Upload, has_same_record: Bool, edit state: State
   }
 
   offer = @read_offer(upload, state.catalog)
+  if upload.is_correction()
+      and state.misfits.get(upload.image) is some(misfit)
+      and offer.repeats(misfit) {
+    fail refuse_misfit(offer, misfit.bracket, has_same_record)
+  }
+
   given = offer.given_bracket(@camera_brackets, state)
   image = offer.image(given) catch e {
     bracket = given else fail Refused { message: e.message() }
-    values = sequences.format(bracket)
-    fail Refused {
-      message: "the record's exposure must be one of --bracket's values, {values}",
-      misfit: Misfit {
-        camera: offer.draft.camera,
-        bracket,
-        plain: offer.try_image(none),
-        has_same_record,
-      },
-    }
+    fail refuse_misfit(offer, bracket, has_same_record)
   }
 
   if state.corrections.get(upload.image) == image { return }
@@ -173,13 +166,38 @@ fn Intake.take_in(self, upload: Upload, has_same_record: Bool, edit state: State
 
   if given is not none { state.given_frames.add(image.frame()) }
   if upload.is_correction() {
-    @overtake_misfits(image, edit state)
     note_correction(upload.image, image, given is not none, edit state)
   }
 }
 
+fn refuse_misfit(offer: Offer, bracket: Sequence, has_same_record: Bool) -> Refused {
+  values = sequences.format(bracket)
+  message = if offer.upload.is_correction() {
+    "this correction doesn't fit the bracket {values}, so edit it or give it a new folder"
+  } else {
+    "the record's exposure must be one of --bracket's values, {values}"
+  }
+
+  Refused {
+    message,
+    misfit: Misfit {
+      camera: offer.draft.camera,
+      bracket,
+      plain: offer.try_image(none),
+      record_digest: offer.record_digest,
+      has_same_record,
+    },
+  }
+}
+
 fn Intake.read_offer(self, upload: Upload, known: Catalog) -> Offer {
-  offer = Offer { upload, draft: @read_record(upload.record), digest: @digest(upload.image) }
+  record = @read_record(upload.record)
+  offer = Offer {
+    upload,
+    draft: records.parse(record, @local) catch e { fail Refused { message: e.message() } },
+    digest: @digest(upload.image),
+    record_digest: sha256.sha256(record),
+  }
 
   // This comes before any refusal, since even a replaced image's copy is needed for comparisons.
   if known.has_ever_taken(offer.digest) and not @store.has_original(offer.digest) {
@@ -193,22 +211,6 @@ fn Intake.is_on_record(self, upload: Upload, state: State) -> Bool {
   offer = @read_offer(upload, state.catalog) catch Refused(_) { return false }
   image = offer.try_image(offer.given_bracket(@camera_brackets, state)) else return false
   state.catalog.judge(image) is :duplicate
-}
-
-// An older correction that's waiting for another --bracket mustn't undo this one when that comes,
-// so it counts as made.
-fn Intake.overtake_misfits(self, corrected: Image, edit state: State) {
-  var overtaken = List<(Text, Image)>()
-  for path, misfit in state.misfits {
-    older = misfit.plain else continue
-    if older.displaces(corrected)
-        and inbox.is_in_corrections(path)
-        and not @has_other_bracket(misfit) {
-      overtaken.push((path, older))
-    }
-  }
-
-  for (path, older) in overtaken { note_correction(path, older, is_given: false, edit state) }
 }
 
 fn note_correction(path: Str, image: Image, is_given: Bool, edit state: State) {
@@ -376,14 +378,14 @@ fn Intake.describe(self, kept: Image, offered: Image) -> Text {
   "{record.camera} #{record.counter}, {record.exposure.label()}, {time}{bracket}"
 }
 
-fn Intake.read_record(self, name: Str) -> records.Draft {
+fn Intake.read_record(self, name: Str) -> List<u8> {
   if @files.settled(name) is some(stat) and stat.size > max_record_bytes {
     fail Refused { message: "the record is over 16 MiB" }
   }
 
   var contents = List<u8>()
   @read_settled(name, chunk => contents.extend(chunk))
-  records.parse(contents, @local) catch e { fail Refused { message: e.message() } }
+  contents
 }
 
 fn Intake.digest(self, name: Str) -> Digest {

@@ -5,10 +5,10 @@ import ./images { Digest, Frame, Image }
 import ./inbox { Upload }
 import ./records { Draft }
 import ./sequences { Sequence }
-import ./store { State }
+import ./store { Misfit, State }
 
 // An upload whose files have been read.
-pub data Offer { upload: Upload, draft: Draft, digest: Digest }
+pub data Offer { upload: Upload, draft: Draft, digest: Digest, record_digest: Digest }
 
 pub fn Offer.image(self, given: Sequence?) -> Image {
   Image { digest: @digest, format: @upload.format, record: @draft.record(given) }
@@ -16,6 +16,16 @@ pub fn Offer.image(self, given: Sequence?) -> Image {
 
 pub fn Offer.try_image(self, given: Sequence?) -> Image? {
   @image(given) catch _ { return none }
+}
+
+// Whether it's the upload that didn't fit, however often its files have been written since.
+pub fn Offer.repeats(self, misfit: Misfit) -> Bool {
+  @try_image(none) == misfit.plain
+    and if misfit.record_digest is some(digest) {
+      digest == @record_digest
+    } else {
+      @try_image(misfit.bracket) is none
+    }
 }
 
 fn Offer.frame(self) -> Frame {
@@ -29,7 +39,12 @@ fn Offer.frame(self) -> Frame {
 
 pub fn Offer.given_bracket(self, options: CameraBrackets, state: State) -> Sequence? {
   if @draft.line is not none { return none }
-  earlier = if @upload.is_correction() { @as_made_earlier(state) } else { @as_on_record(state) }
+  earlier = if @upload.is_correction() {
+    @as_made_earlier(state) else @other_contents(state)
+  } else {
+    @as_on_record(state)
+  }
+
   if earlier is some(image) { image.bracket() } else { options.get(@draft.camera) }
 }
 
@@ -38,6 +53,13 @@ fn Offer.as_made_earlier(self, state: State) -> Image? {
   made = try state.corrections.get(@upload.image)
   given = if state.given_corrections.has(@upload.image) { made.bracket() } else { none }
   if @try_image(given) == made { made } else { none }
+}
+
+// Returns its frame's image, if that's another one. When two images are swapped, the first to be
+// corrected leaves its frame with none, so the last one counts.
+fn Offer.other_contents(self, state: State) -> Image? {
+  kept = try state.catalog.last_image(@frame())
+  if kept.digest == @digest { none } else { kept }
 }
 
 // Reads it with its frame's bracket, unless the frame is new or has only had that from a line. If
@@ -72,6 +94,7 @@ pub proof fn what_is_new_gets_its_cameras_bracket(
   require offer.draft.line is none
   require if offer.upload.is_correction() {
     not state.corrections.has(offer.upload.image)
+      and if state.catalog.last_image(offer.frame()) is some(kept) { kept.digest == offer.digest }
   } else {
     not state.catalog.has_ever_taken(offer.digest)
       and state.catalog.exposure_of(offer.frame()) is none
@@ -80,6 +103,23 @@ pub proof fn what_is_new_gets_its_cameras_bracket(
   claim offer.given_bracket(options, state) == options.get(offer.draft.camera)
   claim if offer.try_image(offer.given_bracket(options, state)) is some(image) {
     image.bracket() == options.get(image.record.camera)
+  }
+}
+
+pub proof fn other_contents_keep_their_frames_bracket(
+  offer: Offer,
+  kept: Image,
+  options: CameraBrackets,
+  state: State,
+) {
+  require offer.upload.is_correction() and not state.corrections.has(offer.upload.image)
+  require offer.draft.line is none
+  require state.catalog.has_exactly(kept)
+    and kept.frame() == offer.frame()
+    and kept.digest != offer.digest
+  claim offer.given_bracket(options, state) == kept.bracket()
+  claim if offer.try_image(offer.given_bracket(options, state)) is some(image) {
+    image.bracket() == kept.bracket()
   }
 }
 

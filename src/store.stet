@@ -33,11 +33,12 @@ pub data State {
   corrections: Map<Text, Image> = Map(),
   // The paths whose correction has been replaced by an upload under another name.
   replaced_corrections: Set<Text> = Set(),
-  // The paths whose last correction had its bracket from --bracket.
+  // The paths whose last correction had a bracket, but no line.
   given_corrections: Set<Text> = Set(),
-  // The frames that have ever had a bracket from --bracket.
+  // The frames that have ever had a bracket with no line to give it.
   given_frames: Set<Frame> = Set(),
-  // The examined uploads that were refused for not fitting --bracket.
+  // The uploads that were refused for not fitting a bracket. A correction's entry outlasts its
+  // files.
   misfits: Map<Text, Misfit> = Map(),
 }
 
@@ -56,6 +57,8 @@ pub data Misfit {
   bracket: Sequence,
   // What the upload is if it's read with no bracket.
   plain: Image?,
+  // The SHA-256 of its record's file. Older builds didn't keep it.
+  record_digest: Digest? = none,
   // When the upload last changed, only its image's file did.
   has_same_record: Bool,
 }
