@@ -55,9 +55,10 @@ None.
 - An upload that was cut short and closed can't be told from a whole one, and may be delivered. The whole image then replaces it.
 - A correction may restore any image that its frame has had, even one that's a part of the image on record. Any other correction that's a part is listed as a problem. A frame is a camera, counter, time and format, so undo a correction to one of those first.
 - A restored image is only replaced by another correction. Any longer copy of it that comes outside corrections/ is listed as a problem.
-- After a correction, the refused uploads that are still in the inbox, outside corrections/, are judged again. Of two corrections to one image, the one that's taken last wins.
+- After a correction, the refused uploads that are still in the inbox, outside corrections/, are judged again, unless they were copied over a taken image. Of two corrections to one image, the one that's taken last wins.
 - A correction is made once, however often its files are written again, and whatever `--bracket` says by then. To go back to it, or to give it another bracket, put it under another name or folder in corrections/.
 - A correction's name is its image's path. It counts as replaced once any upload under another name has displaced its image or changed its record, even if that's later undone. An identical correction doesn't replace it.
+- An image that was refused beside a taken one's record is remembered for good. With that camera, counter and time it only comes in as a correction, even from another folder, and so does any other image under its path. An older build didn't note how a refused image came, so each that's still in the inbox counts as copied over.
 - An image that a correction has displaced only comes back as a correction. So does its old record with the rest of that image, or with another that's copied over its file. A part of it that its frame never had is always refused.
 - A record that was cut short and still reads, as `0` for `0.7` or without its bracket line, needs a correction.
 - A correction has to keep either the image's contents, or its camera, counter, time and format. Otherwise it's taken as another image, so make such a change in two steps.

@@ -64,6 +64,7 @@ bracket: 0 -4 -2 +2 +4
 
 **To correct** a wrong record or a damaged image, move the right image and record into a new folder in the inbox's `corrections/`. That also restores a good image that a copy with junk at its end has replaced. Anywhere else, an upload that contradicts an earlier one is listed as a problem.
 
+- An image that was copied over a taken one stays refused and listed while the old record is beside it, unless you send it as a correction. One that came with its own record is judged again after each correction.
 - A correction that still stands may be edited in place. **An interrupted copy over it looks like an edit,** so a record that's cut short and still reads may withdraw its set, until the whole record has come.
 - Once an upload under another name has replaced a correction, nothing that's written under the old name changes anything. If it differs from what's on record, problems.txt asks for a new folder.
 
@@ -162,6 +163,7 @@ These prove which bracket is chosen. That the image is then taken with it, or re
 - That the folders and lists follow the plan and the ledger, so that a withdrawal shows before its replacement and a repeated card makes no work. Drawn mixes of late images, corrections and calendars compare the whole program with a plain model, which shares only its grouping.
 - That no set is lost or delivered twice. Simulated kills, power cuts and disk failures try this, and so do real kills.
 - Which of two contradicting uploads wins, recognizing one that was cut short, and that a correction lasts.
+- That an image which was copied over a taken one stays refused.
 - That uploading an image again restores its lost copy, and that only a correction replaces an image whose copy is lost.
 - That an older build's state opens with nothing withdrawn, and that its cards make no work.
 - Rounding stops, writing them in set.txt and the lists, and saving each image under its exposure's name.

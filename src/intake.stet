@@ -9,7 +9,7 @@ import ./inbox { Problem, Settling, Upload }
 import ./offers { Offer }
 import ./records
 import ./sequences { Sequence }
-import ./store { Examined, Misfit, Stamp, State, Store }
+import ./store { Examined, Misfit, Stamp, State, Store, Stray }
 import ./times
 
 // A record is read whole, so a huge one could use up the memory, and do so again at each restart.
@@ -34,9 +34,15 @@ pub data Outcome {
 }
 
 // The upload is no use as it is.
-data Refused { message: Text, misfit: Misfit? = none }
+data Refused {
+  message: Text,
+  misfit: Misfit? = none,
+  // It's a copy, whole or not, of an image that has been taken for its record's shot.
+  is_repeat: Bool = false,
+}
 
 const was_replaced = "this image came earlier, and has since been replaced"
+const was_corrected = "this record came earlier, and has since been corrected"
 
 const needs_new_folder =
   "this correction was made earlier, and has since been replaced, so a change needs a new folder"
@@ -93,19 +99,17 @@ fn Intake.examine(self, upload: Upload, edit state: State, edit outcome: Outcome
   image = Stamp(@files.settled(upload.image) else return)
   record = Stamp(@files.settled(upload.record) else return)
   last = copy state.examined.get(upload.image)
-  has_changed = last?.record != record or last?.image != image
-  if has_changed or @is_due_again(upload, state) {
-    has_same_record = if has_changed {
-      last?.record == record
-    } else {
-      state.misfits.get(upload.image)?.has_same_record == true
-    }
-
+  if last?.record != record or last?.image != image or @is_due_again(upload, state) {
     if outcome.unfit_size is some(unfit) and image.size >= unfit { fail NoRoom {} }
+    was_record_used = last?.record == record and last?.is_record_used == true
     var refused: Refused? = none
-    @take_in(upload, has_same_record, edit state) catch Refused(e) { refused = e }
-    if upload.is_correction() and refused is none { forget_refusals(edit state.examined) }
-    state.examined[upload.image] = Examined { image, record, refusal: refused?.message }
+    @take_in(upload, was_record_used, edit state) catch Refused(e) { refused = e }
+    state.examined[upload.image] = Examined {
+      image,
+      record,
+      refusal: refused?.message,
+      is_record_used: was_record_used or refused is none or refused?.is_repeat == true,
+    }
 
     // An interrupted copy of a correction that didn't fit is refused for another reason.
     if refused is none or not upload.is_correction() { _ = state.misfits.swap_remove(upload.image) }
@@ -118,21 +122,17 @@ fn Intake.examine(self, upload: Upload, edit state: State, edit outcome: Outcome
   }
 }
 
-// Whether the bracket that it didn't fit has since been changed or dropped. That alone mustn't make
-// a correction, which could break a set.
+// Whether there's been a correction since it was refused, or the bracket that it didn't fit has
+// been changed or dropped. A refused correction stays refused, or it could override a newer one.
 fn Intake.is_due_again(self, upload: Upload, state: State) -> Bool {
-  misfit = state.misfits.get(upload.image) else return false
-  not upload.is_correction() and @camera_brackets.get(misfit.camera) != misfit.bracket
+  if upload.is_correction() { return false }
+  state.examined.get(upload.image)?.is_due_again == true
+    or (state.misfits.get(upload.image) is some(misfit)
+      and @camera_brackets.get(misfit.camera) != misfit.bracket)
 }
 
-// A correction may have removed the image that a refused upload contradicted. A refused
-// correction stays refused, or it would override the newer one.
-fn forget_refusals(edit examined: Map<Text, Examined>) {
-  examined.retain((path, upload) => upload.refusal is none or inbox.is_in_corrections(path))
-}
-
-// `has_same_record` says that the image's file has changed, but its record's hasn't.
-fn Intake.take_in(self, upload: Upload, has_same_record: Bool, edit state: State) {
+// `was_record_used` says that the record's file hasn't changed since it was beside a taken image.
+fn Intake.take_in(self, upload: Upload, was_record_used: Bool, edit state: State) {
   claim if (old state).replaced_corrections.has(upload.image) { identical(state, old state) }
 
   // An interrupted copy of an old correction looks like an edit, and so does the whole one after
@@ -146,18 +146,30 @@ fn Intake.take_in(self, upload: Upload, has_same_record: Bool, edit state: State
   if upload.is_correction()
       and state.misfits.get(upload.image) is some(misfit)
       and offer.repeats(misfit) {
-    fail refuse_misfit(offer, misfit.bracket, has_same_record)
+    fail refuse_misfit(offer, misfit.bracket, state.catalog)
   }
 
   given = offer.given_bracket(@camera_brackets, state)
   image = offer.image(given) catch e {
     bracket = given else fail Refused { message: e.message() }
-    fail refuse_misfit(offer, bracket, has_same_record)
+    fail refuse_misfit(offer, bracket, state.catalog)
   }
 
   if state.corrections.get(upload.image) == image { return }
 
-  for displaced in @add(upload, image, has_same_record, edit state.catalog) {
+  // A stray is known by its path or its contents, so restoring or repeating its card doesn't make
+  // the record its own.
+  has_old_record = not upload.is_correction() and (was_record_used or is_stray(offer, state))
+  all_displaced = @add(upload, image, has_old_record, edit state.catalog) catch Refused(e) {
+    if has_old_record {
+      state.strays.get_or_insert(image.frame(), Set())
+        .add(Stray { path: upload.image, digest: image.digest })
+    }
+
+    fail e
+  }
+
+  for displaced in all_displaced {
     state.ledger.pass_on(displaced, heir: image)
     for path, made in state.corrections {
       if made == displaced and path != upload.image { state.replaced_corrections.add(path) }
@@ -170,7 +182,12 @@ fn Intake.take_in(self, upload: Upload, has_same_record: Bool, edit state: State
   }
 }
 
-fn refuse_misfit(offer: Offer, bracket: Sequence, has_same_record: Bool) -> Refused {
+fn is_stray(offer: Offer, state: State) -> Bool {
+  state.strays.get(offer.frame()) is some(strays)
+    and strays.any(stray => stray.path == offer.upload.image or stray.digest == offer.digest)
+}
+
+fn refuse_misfit(offer: Offer, bracket: Sequence, known: Catalog) -> Refused {
   values = sequences.format(bracket)
   message = if offer.upload.is_correction() {
     "this correction doesn't fit the bracket {values}, so edit it or give it a new folder"
@@ -178,14 +195,15 @@ fn refuse_misfit(offer: Offer, bracket: Sequence, has_same_record: Bool) -> Refu
     "the record's exposure must be one of --bracket's values, {values}"
   }
 
+  plain = offer.try_image(none)
   Refused {
     message,
+    is_repeat: plain is some(image) and known.has_had(image),
     misfit: Misfit {
       camera: offer.draft.camera,
       bracket,
-      plain: offer.try_image(none),
+      plain,
       record_digest: offer.record_digest,
-      has_same_record,
     },
   }
 }
@@ -220,6 +238,11 @@ fn note_correction(path: Str, image: Image, is_given: Bool, edit state: State) {
   } else {
     _ = state.given_corrections.swap_remove(path)
   }
+
+  // It may have removed the image that a refused upload contradicted.
+  for _, edit upload in state.examined {
+    if upload.refusal is not none { upload.is_due_again = true }
+  }
 }
 
 // Returns the images that this one has displaced.
@@ -227,7 +250,7 @@ fn Intake.add(
   self,
   upload: Upload,
   image: Image,
-  has_same_record: Bool,
+  has_old_record: Bool,
   edit known: Catalog,
 ) -> List<Image> {
   // An image's copy is on the disk before the catalog names it.
@@ -254,24 +277,31 @@ fn Intake.add(
   verdict = known.judge(image)
   if not (restores or corrects_format or @is_wanted(upload, image, verdict, known)) { return [] }
   if not restores and known.rivals(image).any(digest => @compare(upload, digest, known) is :part) {
-    fail Refused { message: "this is only a part of an image that came earlier" }
+    fail Refused { message: "this is only a part of an image that came earlier", is_repeat: true }
   }
 
   if not upload.is_correction() and @extends_restored(upload, image, known) {
-    fail Refused { message: "this is a longer copy of an image that a correction has restored" }
+    fail Refused {
+      message: "this is a longer copy of an image that a correction has restored",
+      is_repeat: true,
+    }
   }
 
   // A correction that replaced a lost image may be a part of it, and still mustn't be undone.
   if not upload.is_correction() and verdict is :other_contents(_) and known.has_had(image) {
-    fail Refused { message: was_replaced }
+    fail Refused { message: was_replaced, is_repeat: true }
   }
 
   // An unrelated image that arrives together with a corrected record may be its rightful owner.
-  for digest in known.corrected_from(image) {
-    if not upload.is_correction()
-        and (has_same_record or @compare(upload, digest, known) is :whole) {
-      fail Refused { message: "this record came earlier, and has since been corrected" }
-    }
+  corrected = known.corrected_from(image)
+  has_lost_image = verdict is :new and known.last_image(image.frame()) is not none
+  if has_old_record and (has_lost_image or not corrected.is_empty()) {
+    fail Refused { message: was_corrected }
+  }
+
+  if not upload.is_correction()
+      and corrected.any(digest => @compare(upload, digest, known) is :whole) {
+    fail Refused { message: was_corrected, is_repeat: true }
   }
 
   @keep_copy(upload.image, image.digest)
@@ -297,9 +327,10 @@ fn Intake.is_wanted(self, upload: Upload, image: Image, verdict: Verdict, known:
     :new => true
     :duplicate => false
     :replaced | :other_record(_) if upload.is_correction() => true
-    :replaced => fail Refused { message: was_replaced }
+    :replaced => fail Refused { message: was_replaced, is_repeat: true }
     :other_record(kept) => fail Refused {
       message: "this image came earlier as {@describe(kept, image)}",
+      is_repeat: kept.record.is_same_shot(image.record) or known.has_had(image),
     }
     :other_contents(kept) => @replaces_contents(upload, image, kept, known)
   }

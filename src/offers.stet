@@ -28,7 +28,7 @@ pub fn Offer.repeats(self, misfit: Misfit) -> Bool {
     }
 }
 
-fn Offer.frame(self) -> Frame {
+pub fn Offer.frame(self) -> Frame {
   Frame {
     camera: @draft.camera,
     format: @upload.format,

@@ -40,6 +40,8 @@ pub data State {
   // The uploads that were refused for not fitting a bracket. A correction's entry outlasts its
   // files.
   misfits: Map<Text, Misfit> = Map(),
+  // These are kept by their records' frames, and outlast their files.
+  strays: Map<Frame, Set<Stray>> = Map(),
 }
 
 State is Bytes { is_saved = true }
@@ -50,7 +52,19 @@ data BookingHistory { slots: List<Slot> }
 
 BookingHistory is Bytes { is_saved = true }
 
-pub data Examined { image: Stamp, record: Stamp, refusal: Text? }
+pub data Examined {
+  image: Stamp,
+  record: Stamp,
+  refusal: Text?,
+  // The record has been beside an image that was taken, so it isn't the next image's own. Older
+  // builds didn't note this, and assuming it sends nothing to the wrong house.
+  is_record_used: Bool = true,
+  // It was refused, and a correction has been made since.
+  is_due_again: Bool = false,
+}
+
+// An image that was refused beside a record that wasn't its own.
+pub data Stray { path: Text, digest: Digest }
 
 pub data Misfit {
   camera: Text,
@@ -59,9 +73,9 @@ pub data Misfit {
   plain: Image?,
   // The SHA-256 of its record's file. Older builds didn't keep it.
   record_digest: Digest? = none,
-  // When the upload last changed, only its image's file did.
-  has_same_record: Bool,
 }
+
+Misfit is Bytes { removed = ["has_same_record"] }
 
 // Tells whether a file has changed. It leaves out the device, whose number a reboot can change.
 pub data Stamp { size: Int, modified: system.FileTime, inode: Int }
