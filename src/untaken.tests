@@ -1,6 +1,7 @@
 // Tests that problems.txt can be relied on when the inbox is cleared, whatever has failed.
 import server/scenarios {
-  becomes_true, main_host, power_loss, remove_file, run_command, start_command, wait, write_file,
+  becomes_true, consistently, main_host, power_loss, remove_file, run_command, start_command, wait,
+  write_file,
 }
 import ./studio {
   bookings, delivered, files_below, in_studio, list, named, once, run_once, upload, watching,
@@ -138,5 +139,18 @@ test "if the list can't be written, the log says so, and so does the list if it 
     }
 
     if command == once { expect process.exit_code() == 1 } else { process.signal(:term) }
+  })
+}
+
+test "a watcher that starts again never drops what's still untaken from the list" {
+  settle = each("0s", "200ms", "1s", "5s", "5.5s")
+  in_studio(() => {
+    prepare_all_kinds_of_work()
+    _ = run_once()
+    upload("three", "d11@60 n12@61 b13@62")
+    process = start_command("{watching} --settle {settle}")
+    expect consistently(10s, () => named() == ["two/lone.JPG", "two/IMG_8.JPG"])
+    expect delivered().size == 3
+    process.signal(:term)
   })
 }
