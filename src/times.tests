@@ -44,6 +44,7 @@ const zones = [
 test "the watcher starts again only in a zone that reads times as the first did"
     with Fs, Disk, FileInfo, FileControl = FakeDisk.new() {
   (first, second) = (each(0..zones.size), each(0..zones.size))
+  io.make_folders("in")
   io.save("bookings.csv", "booking,camera,start,end,editor")
   expect can_start_in(zones[first][0])
   expect can_start_in(zones[second][1]) == (first == second)

@@ -37,15 +37,20 @@ const unsettled_calendar = Problem { subject: "the calendar", message: "it's sti
 pub type Watcher { settings: Settings, store: Store, files: Settling, calendar: CalendarFile }
 
 pub fn Watcher.start(take settings: Settings) -> Watcher {
+  // The inbox is seen before the calendar, so that it settles first. Otherwise the first pass would
+  // drop the refused uploads from problems.txt.
+  var files = Settling(settings.settle), unreadable = List<Problem>()
+  listing = inbox.list(io.Folder.open_to_read(settings.inbox), edit unreadable)
+  _ = files.observe(listing, Clock.monotonic())
+
   calendar = CalendarFile.open(settings.calendar, settings.settle, settings.local)
   opened = Store.open(settings.out)
   opened.prepare(settings.local)
-  Watcher { store: opened, files: Settling(settings.settle), calendar, settings }
+  Watcher { store: opened, files, calendar, settings }
 }
 
 // Deals with the files that are there now, and returns the work that couldn't be done.
 pub fn Watcher.run_once(edit self) -> List<Problem> {
-  _ = @look() catch e { return @report_failure("{e}") }
   _ = tasks.sleep(@settings.settle)
   _ = @calendar.refresh(@settings.local)
   if @calendar.bookings is none {
@@ -58,18 +63,20 @@ pub fn Watcher.run_once(edit self) -> List<Problem> {
 // Runs until the process is stopped, which is safe at any point.
 pub fn Watcher.run(edit self) {
   var watch: TreeWatch? = none, failures = List<Problem>(), next_look = Clock.monotonic()
+
+  // With no settling time, everything has settled at the start, and won't be news.
+  var needs_pass = @calendar.bookings is not none
   while not tasks.is_canceled() {
     inbox_changed = wait_a_tick(edit watch, @settings.inbox)
     calendar_changed = @calendar.refresh(@settings.local)
     if not (inbox_changed or calendar_changed or Clock.monotonic() >= next_look) { continue }
 
-    latest = @catch_up(needs_pass: calendar_changed or not failures.is_empty()) catch e {
-      @report_failure("{e}")
-    }
+    latest = @catch_up(needs_pass or calendar_changed) catch e { @report_failure("{e}") }
 
     logged = Set.of(failures)
     for failure in latest.filter(failure => not logged.has(failure)) { Log.line("{failure}") }
     failures = latest
+    needs_pass = not failures.is_empty()
     rescan = Clock.monotonic() + rescan_interval
     next_look = min(@files.next_due() else rescan, rescan)
   }
