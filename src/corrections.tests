@@ -4,8 +4,8 @@ import server/scenarios { main_host, read_file, remove_file, run_command, write_
 import ./samples { PlainExposure, shots, shots_in }
 import ./store { Store }
 import ./studio {
-  bookings, delivered, files_below, in_studio, list, named, once, remove_folder, run_once, upload,
-  upload_all, upload_image,
+  are_lists_empty, bookings, delivered, files_below, in_studio, list, named, once, remove_folder,
+  run_once, upload, upload_all, upload_image,
 }
 
 with scenarios
@@ -408,5 +408,46 @@ test "once a correction has been replaced, nothing that's written under its name
         if not now.has(made) { replaced.add(name) }
       }
     }
+  })
+}
+
+test "refused images and an old correction stay out, through one correction after another" {
+  in_studio(() => {
+    write_file("bookings.csv", bookings.replace("13:00", "11:00").replace("14:00", "12:00"))
+    at_minute = [15, 45, 75, 105].map(minute => {
+      shots_in("-2 0 +2", "A1@{60 * minute} B2@{60 * minute + 1} C3@{60 * minute + 2}")
+    })
+
+    upload_all("card", at_minute[0])
+    _ = run_once()
+    expect delivered() == ["maya/elm/set-000001: A1 A2 A3"] and are_lists_empty()
+
+    upload_all("corrections/1", at_minute[1])
+    var refused = [1, 2, 3].map(counter => "card/IMG_{counter}.JPG")
+    for path in refused { write_file("in/{path}", "another house's {path}") }
+    _ = run_once()
+    expect delivered() == ["maya/elm/set-000002: A1 A2 A3"] and named() == refused
+
+    upload_all("corrections/2", at_minute[2])
+    _ = run_once()
+    expect delivered() == ["raj/oak/set-000003: A1 A2 A3"] and named() == refused
+    expect list("editors/raj/oak/set-000003/set")[5..] == ["replaces: set-000002"]
+
+    upload("corrections/1", "n2@2701")
+    refused.insert(0, "corrections/1/IMG_2.JPG")
+    expect run_once() == "" and list("incomplete").is_empty() and named() == refused
+
+    upload_all("corrections/1", [at_minute[1][1]])
+    for step in 3..=4 {
+      for image in at_minute[step - 1] {
+        counter = image.record.counter
+        upload_image("in/corrections/{step}/IMG_{counter}", "mended{counter}", image.record)
+      }
+    }
+
+    _ = run_once()
+    expect delivered() == ["raj/oak/set-000004: mended1 mended2 mended3"]
+    expect list("editors/raj/oak/set-000004/set")[5..] == ["replaces: set-000003"]
+    expect list("incomplete").is_empty() and named() == refused
   })
 }

@@ -1,7 +1,7 @@
 // Tests what the real main makes of an output folder that it has used before.
 import server/scenarios { remove_file, start_command, wait, write_file }
 import ./samples { shots_in }
-import ./studio { delivered, in_studio, once, run_once, upload, upload_all, watching }
+import ./studio { delivered, in_studio, named, once, run_once, upload, upload_all, watching }
 
 with scenarios
 
@@ -64,5 +64,24 @@ test "an older build's folder opens, its card makes no work, and it can be repai
     upload_all("corrections/repair", with_lines)
     expect run_once()
       == "withdrew editors/maya/elm/set-000001\ndelivered editors/maya/elm/set-000002\n"
+  })
+}
+
+// The last build that didn't note replaced corrections saved this. The card's #2 was moved by
+// corrections/1 and moved back by corrections/2, and #3 in corrections/3 didn't fit --bracket.
+const state_with_corrections: [u8] = embed "golden/state_before_replaced_corrections"
+
+test "an older build's corrections stay replaced or refused, and nothing is withdrawn" {
+  in_studio(() => {
+    write_file("out/.exposures/state", state_with_corrections)
+    upload("card", "d1@0 n2@1 b3@2")
+    upload("corrections/1", "n2@601")
+    upload("corrections/2", "n2@1")
+    upload("corrections/3", "n3@2")
+    expect run_once() == ""
+    expect named() == ["corrections/1/IMG_2.JPG", "corrections/3/IMG_3.JPG"]
+
+    upload("corrections/2", "n2@601")
+    expect run_once() == "withdrew editors/maya/elm/set-000002\n"
   })
 }
