@@ -140,6 +140,16 @@ fn History.repair(edit self, number: Int, has_lines: Bool) {
 
 fn History.send_correction(edit self, name: Str, photo: Photo) {
   upload_image("in/corrections/{name}", photo.pixels, photo.record)
+
+  // Other contents keep their frame's bracket, which an exposure that's only a name doesn't fit.
+  last = @archive.ever_taken.last_where(other => other.record.is_same_shot(photo.record))
+  if last is some(had)
+      and had.pixels != photo.pixels
+      and had.record.exposure is :placed(_)
+      and photo.record.exposure is not :placed(_) {
+    return
+  }
+
   for kept in @archive.current {
     if kept != photo and kept.contradicts(photo) {
       @model.displace(kept.image(), by: photo.image())
