@@ -34,12 +34,7 @@ pub data Outcome {
 }
 
 // The upload is no use as it is.
-data Refused {
-  message: Text,
-  misfit: Misfit? = none,
-  // It's a copy, whole or not, of an image that has been taken for its record's shot.
-  is_repeat: Bool = false,
-}
+data Refused { message: Text, misfit: Misfit? = none }
 
 const was_replaced = "this image came earlier, and has since been replaced"
 const was_corrected = "this record came earlier, and has since been corrected"
@@ -101,14 +96,24 @@ fn Intake.examine(self, upload: Upload, edit state: State, edit outcome: Outcome
   last = copy state.examined.get(upload.image)
   if last?.record != record or last?.image != image or @is_due_again(upload, state) {
     if outcome.unfit_size is some(unfit) and image.size >= unfit { fail NoRoom {} }
-    was_record_used = last?.record == record and last?.is_record_used == true
+    var is_record_used = last?.record == record and last?.is_record_used == true
     var refused: Refused? = none
-    @take_in(upload, was_record_used, edit state) catch Refused(e) { refused = e }
+    {
+      offer = @read_offer(upload, state.catalog)
+      @take_in(offer, is_record_used, edit state) catch Refused(e) { refused = e }
+      is_record_used = is_record_used or @is_copy_of_taken(offer, state.catalog)
+    } catch Refused(e) {
+      refused = e
+      if state.replaced_corrections.has(upload.image) {
+        refused = Refused { message: needs_new_folder }
+      }
+    }
+
     state.examined[upload.image] = Examined {
       image,
       record,
       refusal: refused?.message,
-      is_record_used: was_record_used or refused is none or refused?.is_repeat == true,
+      is_record_used,
     }
 
     // An interrupted copy of a correction that didn't fit is refused for another reason.
@@ -131,35 +136,35 @@ fn Intake.is_due_again(self, upload: Upload, state: State) -> Bool {
       and @camera_brackets.get(misfit.camera) != misfit.bracket)
 }
 
-// `was_record_used` says that the record's file hasn't changed since it was beside a taken image.
-fn Intake.take_in(self, upload: Upload, was_record_used: Bool, edit state: State) {
-  claim if (old state).replaced_corrections.has(upload.image) { identical(state, old state) }
+// `is_record_used` says that the record's file hasn't changed since it was beside a taken image.
+fn Intake.take_in(self, offer: Offer, is_record_used: Bool, edit state: State) {
+  claim if (old state).replaced_corrections.has(offer.upload.image) { identical(state, old state) }
 
-  // An interrupted copy of an old correction looks like an edit, and so does the whole one after
-  // it.
+  upload = offer.upload
+  given = offer.given_bracket(@camera_brackets, state)
+
+  // An interrupted copy of an old correction looks like an edit, and so does the whole one.
   if state.replaced_corrections.has(upload.image) {
-    if @is_on_record(upload, state) { return }
+    if offer.try_image(given) is some(same) and state.catalog.judge(same) is :duplicate { return }
     fail Refused { message: needs_new_folder }
   }
 
-  offer = @read_offer(upload, state.catalog)
   if upload.is_correction()
       and state.misfits.get(upload.image) is some(misfit)
       and offer.repeats(misfit) {
-    fail refuse_misfit(offer, misfit.bracket, state.catalog)
+    fail refuse_misfit(offer, misfit.bracket)
   }
 
-  given = offer.given_bracket(@camera_brackets, state)
   image = offer.image(given) catch e {
     bracket = given else fail Refused { message: e.message() }
-    fail refuse_misfit(offer, bracket, state.catalog)
+    fail refuse_misfit(offer, bracket)
   }
 
   if state.corrections.get(upload.image) == image { return }
 
   // A stray is known by its path or its contents, so restoring or repeating its card doesn't make
   // the record its own.
-  has_old_record = not upload.is_correction() and (was_record_used or is_stray(offer, state))
+  has_old_record = not upload.is_correction() and (is_record_used or is_stray(offer, state))
   all_displaced = @add(upload, image, has_old_record, edit state.catalog) catch Refused(e) {
     if has_old_record {
       state.strays.get_or_insert(image.frame(), Set())
@@ -187,7 +192,7 @@ fn is_stray(offer: Offer, state: State) -> Bool {
     and strays.any(stray => stray.path == offer.upload.image or stray.digest == offer.digest)
 }
 
-fn refuse_misfit(offer: Offer, bracket: Sequence, known: Catalog) -> Refused {
+fn refuse_misfit(offer: Offer, bracket: Sequence) -> Refused {
   values = sequences.format(bracket)
   message = if offer.upload.is_correction() {
     "this correction doesn't fit the bracket {values}, so edit it or give it a new folder"
@@ -195,14 +200,12 @@ fn refuse_misfit(offer: Offer, bracket: Sequence, known: Catalog) -> Refused {
     "the record's exposure must be one of --bracket's values, {values}"
   }
 
-  plain = offer.try_image(none)
   Refused {
     message,
-    is_repeat: plain is some(image) and known.has_had(image),
     misfit: Misfit {
       camera: offer.draft.camera,
       bracket,
-      plain,
+      plain: offer.try_image(none),
       record_digest: offer.record_digest,
     },
   }
@@ -225,10 +228,27 @@ fn Intake.read_offer(self, upload: Upload, known: Catalog) -> Offer {
   offer
 }
 
-fn Intake.is_on_record(self, upload: Upload, state: State) -> Bool {
-  offer = @read_offer(upload, state.catalog) catch Refused(_) { return false }
-  image = offer.try_image(offer.given_bracket(@camera_brackets, state)) else return false
-  state.catalog.judge(image) is :duplicate
+// Whether it's a copy, whole or not, of an image that has been taken for its record's shot. A file
+// of zeros could be the start of any image, so it doesn't count.
+fn Intake.is_copy_of_taken(self, offer: Offer, known: Catalog) -> Bool {
+  image = offer.try_image(none) else return false
+  if known.find(image.digest, image.frame())?.digest == image.digest or known.has_had(image) {
+    return true
+  }
+
+  // If they can't be compared, this answer at worst keeps an image refused.
+  {
+    known.rivals(image).any(digest => @compare(offer.upload, digest, known) is not :unrelated)
+      and not is_blank(@folder.open(offer.upload.image))
+  } catch io.Error(_) {
+    true
+  }
+}
+
+fn is_blank(file: io.File) -> Bool {
+  var has_only_zeros = true
+  file.read_with(chunk => if chunk.any(byte => byte != 0) { has_only_zeros = false })
+  has_only_zeros
 }
 
 fn note_correction(path: Str, image: Image, is_given: Bool, edit state: State) {
@@ -277,19 +297,16 @@ fn Intake.add(
   verdict = known.judge(image)
   if not (restores or corrects_format or @is_wanted(upload, image, verdict, known)) { return [] }
   if not restores and known.rivals(image).any(digest => @compare(upload, digest, known) is :part) {
-    fail Refused { message: "this is only a part of an image that came earlier", is_repeat: true }
+    fail Refused { message: "this is only a part of an image that came earlier" }
   }
 
   if not upload.is_correction() and @extends_restored(upload, image, known) {
-    fail Refused {
-      message: "this is a longer copy of an image that a correction has restored",
-      is_repeat: true,
-    }
+    fail Refused { message: "this is a longer copy of an image that a correction has restored" }
   }
 
   // A correction that replaced a lost image may be a part of it, and still mustn't be undone.
   if not upload.is_correction() and verdict is :other_contents(_) and known.has_had(image) {
-    fail Refused { message: was_replaced, is_repeat: true }
+    fail Refused { message: was_replaced }
   }
 
   // An unrelated image that arrives together with a corrected record may be its rightful owner.
@@ -301,7 +318,7 @@ fn Intake.add(
 
   if not upload.is_correction()
       and corrected.any(digest => @compare(upload, digest, known) is :whole) {
-    fail Refused { message: was_corrected, is_repeat: true }
+    fail Refused { message: was_corrected }
   }
 
   @keep_copy(upload.image, image.digest)
@@ -327,10 +344,9 @@ fn Intake.is_wanted(self, upload: Upload, image: Image, verdict: Verdict, known:
     :new => true
     :duplicate => false
     :replaced | :other_record(_) if upload.is_correction() => true
-    :replaced => fail Refused { message: was_replaced, is_repeat: true }
+    :replaced => fail Refused { message: was_replaced }
     :other_record(kept) => fail Refused {
       message: "this image came earlier as {@describe(kept, image)}",
-      is_repeat: kept.record.is_same_shot(image.record) or known.has_had(image),
     }
     :other_contents(kept) => @replaces_contents(upload, image, kept, known)
   }

@@ -132,7 +132,8 @@ test "those images are taken as a correction, or once their own records have com
 }
 
 test "images that came with their own records are judged again, even if they came in parts" {
-  (folder, start, is_corrected_first) = (each("card", "second"), each("", "oth"), each(false, true))
+  (folder, start, is_corrected_first) =
+    (each("card", "second"), each("", "oth", "\0\0"), each(false, true))
   in_studio(() => {
     upload("card", card)
     _ = run_once()
@@ -142,7 +143,7 @@ test "images that came with their own records are judged again, even if they cam
       for counter in 1..=3 {
         write_file(
           "in/{folder}/IMG_{counter}.JPG",
-          if is_whole { "{counter}other" } else if start == "" { "" } else { "{counter}{start}" },
+          if is_whole { "{counter}other" } else { start.replace("oth", "{counter}oth") },
         )
       }
 
@@ -153,5 +154,23 @@ test "images that came with their own records are judged again, even if they cam
     _ = run_once()
     expect delivered().map(set => set.cut(':').1) == [" 1other 2other 3other", " A1 A2 A3"]
     expect named().is_empty()
+  })
+}
+
+test "an image stays refused if it was copied over a repeat of one that has since been mended" {
+  repeat = each("A1", "A")
+  in_studio(() => {
+    upload("first", "d1@0")
+    _ = run_once()
+    var corrected = Corrected {}
+    corrected.send("corrections/1", :pixels)
+    upload("card", "d1@0")
+    for pixels in [repeat, "other"] {
+      write_file("in/card/IMG_1.JPG", pixels)
+      _ = run_once()
+    }
+
+    corrected.send("corrections/2", :time)
+    expect run_once() == "" and named() == ["card/IMG_1.JPG"]
   })
 }
