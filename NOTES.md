@@ -1,7 +1,7 @@
 # Notes
 
 ## Open questions
-None.
+- Should a watcher that can't start, as with a faulty calendar or a damaged state, write problems.txt too? For now it exits with 2 and leaves the list as it was, so that may lack newer uploads. It hasn't seen any settle, and the output folder may be another watcher's.
 
 ## What must always hold
 1. No image belongs to two sets.
@@ -47,7 +47,7 @@ None.
 - A calendar that's faulty or missing stops the watcher from starting. If it turns so later, the last good one holds.
 - While a program has the calendar open for writing, as a spreadsheet may until it's closed, the last good one holds, and that's reported. If `--calendar` names a link, that goes for the file that it leads to.
 - If the calendar is still being saved at the start, the watcher waits for it, and `--once` takes nothing and exits with 1.
-- While that or a failure stops a pass, problems.txt names every upload that the saved state doesn't show as taken, even one that's unsettled or a repeat. If the state can't be read, that's all of them. A watcher that can't start leaves the list as it was.
+- While that or a failure stops a pass, problems.txt names every upload that the saved state doesn't show as taken, even one that's unsettled or a repeat. If the state can't be read, that's all of them.
 - `--gap` and `--slack` apply to all the images on record, so changing them can withdraw old sets.
 - A file isn't taken while a program has it open for writing. Linux only tells that to the file's owner or root, on a local disk.
 - Each card needs a new folder. If one is copied over another's files, a new image that settles beside the old record is refused as a rule. But in another format, or in corrections/, it goes to the old record's appointment.
@@ -58,7 +58,7 @@ None.
 - After a correction, the refused uploads that are still in the inbox, outside corrections/, are judged again, unless they were copied over a taken image. Of two corrections to one image, the one that's taken last wins.
 - A correction is made once, however often its files are written again, and whatever `--bracket` says by then. To go back to it, or to give it another bracket, put it under another name or folder in corrections/.
 - A correction's name is its image's path. It counts as replaced once any upload under another name has displaced its image or changed its record, even if that's later undone. An identical correction doesn't replace it.
-- An image that was refused beside a taken one's record is remembered for good. With that camera, counter and time it only comes in as a correction, even from another folder, and so does any other image under its path. An older build didn't note how a refused image came, so each that's still in the inbox counts as copied over.
+- An image counts as copied over a taken one if the last file at its path was that one, or a part of it that isn't all zeros, and the record's file hasn't been written since. If it's refused, that's remembered for good. With that camera, counter and time it only comes in as a correction, even from another folder, and so does any other image under its path. An older build didn't note how a refused image came, so each that's still in the inbox counts as copied over.
 - An image that a correction has displaced only comes back as a correction. So does its old record with the rest of that image, or with another that's copied over its file. A part of it that its frame never had is always refused.
 - A record that was cut short and still reads, as `0` for `0.7` or without its bracket line, needs a correction.
 - A correction has to keep either the image's contents, or its camera, counter, time and format. Otherwise it's taken as another image, so make such a change in two steps.

@@ -100,7 +100,7 @@ The old sets are withdrawn, the images are regrouped, and each new set names tho
 
 The output folder has to be on one file system, and links in it aren't followed. With 100,000 images on record, reacting to a change takes about a second and 200 MB, and repairing 10,000 of them about 40 seconds.
 
-**Before you clear the inbox,** read problems.txt. It names each settled upload that isn't safely taken, or its folder if that can't be read. If a failure stops the work, as when there's no room to save the state, it gives that too. Keep what it names.
+**Before you clear the inbox,** read problems.txt. It names each settled upload that isn't safely taken, or its folder if that can't be read. If a failure stops the work, as when there's no room to save the state, it gives that too. Keep what it names, and whatever is still arriving.
 
 **If even that list can't be written,** standard error gets a line with `problems.txt: this list is out of date, so don't clear the inbox`, and `--once` exits with 1. The list is replaced by that line if there's room, and otherwise stays as it was, **so it may be empty.** A watcher logs the line once, and keeps trying. The list is also out of date while no watcher is running, as after one that exited with 2. To be sure, stop the watcher and run it with `--once`: if that exits with 0, the list is up to date.
 
@@ -132,7 +132,7 @@ Reading the calendar and remembering cleared bookings across runs are only teste
 The ledger is the watcher's saved list of delivered sets.
 - In the ledger, every set is complete and no image is in two sets.
 - The ledger turns a complete set away exactly when another set has one of its images, or one that's being withdrawn has another copy of one of its frames, or comes before one of its images. That's the last set that had the image or its frame, and any that it has inherited.
-- When the ledger is told that one image has displaced another, it inherits all the sets that came before that one, so a chain of corrections may be any length. Telling it is only tested.
+- When the ledger is told that an image has displaced another, the new one inherits all the sets that came before the other. Telling it, and keeping them until the replacement is delivered, are only tested.
 - Entering or withdrawing a set leaves the ledger's other sets as they were.
 - A withdrawal saves the state, then writes the notice, and only then takes the set out of the ledger. A set that never reached its editor needs no notice.
 - A delivery prepares the set's folder, enters it in the ledger and saves the state, and only then moves it to the editor.

@@ -1,5 +1,7 @@
 # Reviews
 
+Bugs 1 to 6 have since been fixed, and the owner has settled case 3.
+
 ## 2027-01-08, of e016396
 
 Tried on the built program, with `--once` and while watching:
