@@ -1,7 +1,7 @@
 # Notes
 
 ## Open questions
-- Should a watcher that can't start, as with a faulty calendar or a damaged state, write problems.txt too? For now it exits with 2 and leaves the list as it was, so that may lack newer uploads. It hasn't seen any settle, and the output folder may be another watcher's.
+None.
 
 ## What must always hold
 1. No image belongs to two sets.
@@ -59,7 +59,7 @@
 - A correction is made once, however often its files are written again, and whatever `--bracket` says by then. To go back to it, or to give it another bracket, put it under another name or folder in corrections/.
 - A correction's name is its image's path. It counts as replaced once any upload under another name has displaced its image or changed its record, even if that's later undone. An identical correction doesn't replace it.
 - An image counts as copied over a taken one if the last file at its path was that one, or a part of it that isn't all zeros, and the record's file hasn't been written since. If it's refused, that's remembered for good. With that camera, counter and time it only comes in as a correction, even from another folder, and so does any other image under its path. An older build didn't note how a refused image came, so each that's still in the inbox counts as copied over.
-- An image that a correction has displaced only comes back as a correction. So does its old record with the rest of that image, or with another that's copied over its file. A part of it that its frame never had is always refused.
+- An image that a correction has displaced only comes back to its frame as a correction. So does its old record with the rest of that image, or with another that's copied over its file. A part of it that its frame never had is always refused. With another time, the image is taken as a new one, even outside corrections/.
 - A record that was cut short and still reads, as `0` for `0.7` or without its bracket line, needs a correction.
 - A correction has to keep either the image's contents, or its camera, counter, time and format. Otherwise it's taken as another image, so make such a change in two steps.
 - A file that's rewritten with the same size, time and inode, as `cp -p` can do, isn't read again until it's touched.
@@ -74,3 +74,4 @@
 - Only one watcher can use an output folder at a time.
 - It doesn't start if its state or its saved bookings are damaged, or if there's an editors/ folder and no state. So make the editors' folders only after the first start.
 - It doesn't start in a time zone whose winter or summer offset differs from that of its first start. Removing .exposures/zone accepts the new zone. The images on record keep their times, so first give the old bookings offsets, or their sets are withdrawn.
+- A watcher that can't start leaves problems.txt as it was.
