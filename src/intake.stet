@@ -8,9 +8,9 @@ import ./images { Digest, Frame, Image }
 import ./inbox { Problem, Settling, Upload }
 import ./offers { Offer }
 import ./records
+import ./refusals { Conflict, Refusal }
 import ./sequences { Sequence }
 import ./store { Examined, Misfit, Stamp, State, Store, Stray }
-import ./times
 
 // A record is read whole, so a huge one could use up the memory, and do so again at each restart.
 const max_record_bytes = 16 << 20
@@ -32,15 +32,6 @@ pub data Outcome {
   // The size of the smallest image that the disk had no room for.
   unfit_size: Int? = none,
 }
-
-// The upload is no use as it is.
-data Refused { message: Text, misfit: Misfit? = none }
-
-const was_replaced = "this image came earlier, and has since been replaced"
-const was_corrected = "this record came earlier, and has since been corrected"
-
-const needs_new_folder =
-  "this correction was made earlier, and has since been replaced, so a change needs a new folder"
 
 // The upload is being written after all.
 data Unsettled {}
@@ -97,28 +88,29 @@ fn Intake.examine(self, upload: Upload, edit state: State, edit outcome: Outcome
   if last?.record != record or last?.image != image or @is_due_again(upload, state) {
     if outcome.unfit_size is some(unfit) and image.size >= unfit { fail NoRoom {} }
     var is_record_used = last?.record == record and last?.is_record_used == true
-    var refused: Refused? = none
+    var refused: Refusal? = none
     {
       offer = @read_offer(upload, state.catalog)
-      @take_in(offer, is_record_used, edit state) catch Refused(e) { refused = e }
+      @take_in(offer, is_record_used, edit state) catch Refusal(e) { refused = e }
       is_record_used = is_record_used or @is_copy_of_taken(offer, state.catalog)
-    } catch Refused(e) {
+    } catch Refusal(e) {
       refused = e
-      if state.replaced_corrections.has(upload.image) {
-        refused = Refused { message: needs_new_folder }
-      }
+      if state.replaced_corrections.has(upload.image) { refused = Refusal.replaced_correction }
     }
 
     state.examined[upload.image] = Examined {
       image,
       record,
-      refusal: refused?.message,
+      refusal: refused?.message(@local),
       is_record_used,
     }
 
     // An interrupted copy of a correction that didn't fit is refused for another reason.
     if refused is none or not upload.is_correction() { _ = state.misfits.swap_remove(upload.image) }
-    if refused?.misfit is some(misfit) { state.misfits[upload.image] = misfit }
+    if refused is some(:unfit_correction(misfit) | :unfit_for_option(misfit)) {
+      state.misfits[upload.image] = misfit
+    }
+
     outcome.has_changed_state = true
   }
 
@@ -146,7 +138,7 @@ fn Intake.take_in(self, offer: Offer, is_record_used: Bool, edit state: State) {
   // An interrupted copy of an old correction looks like an edit, and so does the whole one.
   if state.replaced_corrections.has(upload.image) {
     if offer.try_image(given) is some(same) and state.catalog.judge(same) is :duplicate { return }
-    fail Refused { message: needs_new_folder }
+    fail Refusal.replaced_correction
   }
 
   if upload.is_correction()
@@ -156,7 +148,7 @@ fn Intake.take_in(self, offer: Offer, is_record_used: Bool, edit state: State) {
   }
 
   image = offer.image(given) catch e {
-    bracket = given else fail Refused { message: e.message() }
+    bracket = given else fail Refusal.bad_record(e)
     fail refuse_misfit(offer, bracket)
   }
 
@@ -165,7 +157,7 @@ fn Intake.take_in(self, offer: Offer, is_record_used: Bool, edit state: State) {
   // A stray is known by its path or its contents, so restoring or repeating its card doesn't make
   // the record its own.
   has_old_record = not upload.is_correction() and (is_record_used or is_stray(offer, state))
-  all_displaced = @add(upload, image, has_old_record, edit state.catalog) catch Refused(e) {
+  all_displaced = @add(upload, image, has_old_record, edit state.catalog) catch Refusal(e) {
     if has_old_record {
       state.strays.get_or_insert(image.frame(), Set())
         .add(Stray { path: upload.image, digest: image.digest })
@@ -192,30 +184,22 @@ fn is_stray(offer: Offer, state: State) -> Bool {
     and strays.any(stray => stray.path == offer.upload.image or stray.digest == offer.digest)
 }
 
-fn refuse_misfit(offer: Offer, bracket: Sequence) -> Refused {
-  values = sequences.format(bracket)
-  message = if offer.upload.is_correction() {
-    "this correction doesn't fit the bracket {values}, so edit it or give it a new folder"
-  } else {
-    "the record's exposure must be one of --bracket's values, {values}"
+fn refuse_misfit(offer: Offer, bracket: Sequence) -> Refusal {
+  misfit = Misfit {
+    camera: offer.draft.camera,
+    bracket,
+    plain: offer.try_image(none),
+    record_digest: offer.record_digest,
   }
 
-  Refused {
-    message,
-    misfit: Misfit {
-      camera: offer.draft.camera,
-      bracket,
-      plain: offer.try_image(none),
-      record_digest: offer.record_digest,
-    },
-  }
+  if offer.upload.is_correction() { :unfit_correction(misfit) } else { :unfit_for_option(misfit) }
 }
 
 fn Intake.read_offer(self, upload: Upload, known: Catalog) -> Offer {
   record = @read_record(upload.record)
   offer = Offer {
     upload,
-    draft: records.parse(record, @local) catch e { fail Refused { message: e.message() } },
+    draft: records.parse(record, @local) catch e { fail Refusal.bad_record(e) },
     digest: @digest(upload.image),
     record_digest: sha256.sha256(record),
   }
@@ -297,28 +281,28 @@ fn Intake.add(
   verdict = known.judge(image)
   if not (restores or corrects_format or @is_wanted(upload, image, verdict, known)) { return [] }
   if not restores and known.rivals(image).any(digest => @compare(upload, digest, known) is :part) {
-    fail Refused { message: "this is only a part of an image that came earlier" }
+    fail Refusal.part_of_earlier
   }
 
   if not upload.is_correction() and @extends_restored(upload, image, known) {
-    fail Refused { message: "this is a longer copy of an image that a correction has restored" }
+    fail Refusal.extends_restored
   }
 
   // A correction that replaced a lost image may be a part of it, and still mustn't be undone.
   if not upload.is_correction() and verdict is :other_contents(_) and known.has_had(image) {
-    fail Refused { message: was_replaced }
+    fail Refusal.replaced_image
   }
 
   // An unrelated image that arrives together with a corrected record may be its rightful owner.
   corrected = known.corrected_from(image)
   has_lost_image = verdict is :new and known.last_image(image.frame()) is not none
   if has_old_record and (has_lost_image or not corrected.is_empty()) {
-    fail Refused { message: was_corrected }
+    fail Refusal.corrected_record
   }
 
   if not upload.is_correction()
       and corrected.any(digest => @compare(upload, digest, known) is :whole) {
-    fail Refused { message: was_corrected }
+    fail Refusal.corrected_record
   }
 
   @keep_copy(upload.image, image.digest)
@@ -344,10 +328,8 @@ fn Intake.is_wanted(self, upload: Upload, image: Image, verdict: Verdict, known:
     :new => true
     :duplicate => false
     :replaced | :other_record(_) if upload.is_correction() => true
-    :replaced => fail Refused { message: was_replaced }
-    :other_record(kept) => fail Refused {
-      message: "this image came earlier as {@describe(kept, image)}",
-    }
+    :replaced => fail Refusal.replaced_image
+    :other_record(kept) => fail Refusal.other_record(Conflict { kept, offered: image })
     :other_contents(kept) => @replaces_contents(upload, image, kept, known)
   }
 }
@@ -360,17 +342,17 @@ fn Intake.replaces_contents(
   kept: Image,
   known: Catalog,
 ) -> Bool {
-  on_record = @describe(kept, image)
+  conflict = Conflict { kept, offered: image }
   if kept.record.differs_in_bracket(image.record) and not upload.is_correction() {
-    fail Refused { message: "this frame came earlier as {on_record}" }
+    fail Refusal.other_bracket(conflict)
   }
 
   match @compare(upload, kept.digest, known) {
     :whole => true
     :part if not upload.is_correction() => false
-    :part => fail Refused { message: "this is only a part of {on_record}" }
+    :part => fail Refusal.part_of_kept(conflict)
     :unrelated if upload.is_correction() => true
-    :unrelated => fail Refused { message: "a different image came earlier as {on_record}" }
+    :unrelated => fail Refusal.other_contents(conflict)
   }
 }
 
@@ -411,23 +393,9 @@ fn is_unfinished_copy(part: io.File, of: io.File) -> Bool {
   is_rest_blank
 }
 
-fn Intake.describe(self, kept: Image, offered: Image) -> Text {
-  record = kept.record
-  bracket = if record.exposure is :placed(place) {
-    ", with the bracket {sequences.format(place.sequence)}"
-  } else if offered.record.exposure is :placed(_) {
-    ", with no bracket"
-  } else {
-    ""
-  }
-
-  time = times.format(record.time, @local)
-  "{record.camera} #{record.counter}, {record.exposure.label()}, {time}{bracket}"
-}
-
 fn Intake.read_record(self, name: Str) -> List<u8> {
   if @files.settled(name) is some(stat) and stat.size > max_record_bytes {
-    fail Refused { message: "the record is over 16 MiB" }
+    fail Refusal.huge_record
   }
 
   var contents = List<u8>()
@@ -438,7 +406,7 @@ fn Intake.read_record(self, name: Str) -> List<u8> {
 fn Intake.digest(self, name: Str) -> Digest {
   var hash = sha256.Sha256.new()
   @read_settled(name, chunk => hash.add(chunk))
-  if hash.size() == 0 { fail Refused { message: "the image is empty" } }
+  if hash.size() == 0 { fail Refusal.empty_image }
   hash.digest()
 }
 
