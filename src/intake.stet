@@ -1,27 +1,17 @@
-// Takes settled uploads into the catalog. The inbox is only ever read.
+// Takes settled uploads into the catalog.
 import io
-import sha256
-import zone { Zone }
 import ./cameras { CameraBrackets }
 import ./catalog { Catalog, Verdict }
 import ./images { Digest, Frame, Image }
-import ./inbox { Problem, Settling, Upload }
+import ./inbox { Problem, Upload }
+import ./likeness { Likeness }
 import ./offers { Offer }
-import ./records
+import ./reading { Reader, Unsettled }
 import ./refusals { Conflict, Refusal }
 import ./sequences { Sequence }
 import ./store { Examined, Misfit, Stamp, State, Store, Stray }
 
-// A record is read whole, so a huge one could use up the memory, and do so again at each restart.
-const max_record_bytes = 16 << 20
-
-pub data Intake {
-  folder: read io.Folder,
-  files: read Settling,
-  store: read Store,
-  camera_brackets: read CameraBrackets,
-  local: read Zone,
-}
+pub data Intake { reader: Reader, camera_brackets: read CameraBrackets }
 
 pub data Outcome {
   has_changed_state: Bool = false,
@@ -33,16 +23,15 @@ pub data Outcome {
   unfit_size: Int? = none,
 }
 
-// The upload is being written after all.
-data Unsettled {}
-
 // The upload isn't worth reading until the disk has more room.
 data NoRoom {}
 
 pub fn Intake.run(self, edit state: State) -> Outcome {
-  var pairing = inbox.pair(@files.names())
+  var pairing = inbox.pair(@reader.files.names())
   var outcome = Outcome {
-    problems: pairing.unpaired.filter(problem => @files.settled(problem.subject) is not none),
+    problems: pairing.unpaired.filter(
+      problem => @reader.files.settled(problem.subject) is not none
+    ),
   }
 
   // Corrections come first, so that whatever they make room for is taken in the same pass.
@@ -57,7 +46,7 @@ pub fn Intake.run(self, edit state: State) -> Outcome {
 
       outcome.failures.push(Problem { subject: upload.image, message })
       if e is io.Error { reason: :full, .. } {
-        outcome.unfit_size = @files.settled(upload.image)?.size
+        outcome.unfit_size = @reader.files.settled(upload.image)?.size
       }
     }
   }
@@ -82,15 +71,15 @@ pub fn untaken(listing: Map<Text, io.Stat>, examined: Map<Text, Examined>) -> Li
 }
 
 fn Intake.examine(self, upload: Upload, edit state: State, edit outcome: Outcome) {
-  image = Stamp(@files.settled(upload.image) else return)
-  record = Stamp(@files.settled(upload.record) else return)
+  image = Stamp(@reader.files.settled(upload.image) else return)
+  record = Stamp(@reader.files.settled(upload.record) else return)
   last = copy state.examined.get(upload.image)
   if last?.record != record or last?.image != image or @is_due_again(upload, state) {
     if outcome.unfit_size is some(unfit) and image.size >= unfit { fail NoRoom {} }
     var is_record_used = last?.record == record and last?.is_record_used == true
     var refused: Refusal? = none
     {
-      offer = @read_offer(upload, state.catalog)
+      offer = @reader.read_offer(upload, state.catalog)
       @take_in(offer, is_record_used, edit state) catch Refusal(e) { refused = e }
       is_record_used = is_record_used or @is_copy_of_taken(offer, state.catalog)
     } catch Refusal(e) {
@@ -101,7 +90,7 @@ fn Intake.examine(self, upload: Upload, edit state: State, edit outcome: Outcome
     state.examined[upload.image] = Examined {
       image,
       record,
-      refusal: refused?.message(@local),
+      refusal: refused?.message(@reader.local),
       is_record_used,
     }
 
@@ -195,23 +184,6 @@ fn refuse_misfit(offer: Offer, bracket: Sequence) -> Refusal {
   if offer.upload.is_correction() { :unfit_correction(misfit) } else { :unfit_for_option(misfit) }
 }
 
-fn Intake.read_offer(self, upload: Upload, known: Catalog) -> Offer {
-  record = @read_record(upload.record)
-  offer = Offer {
-    upload,
-    draft: records.parse(record, @local) catch e { fail Refusal.bad_record(e) },
-    digest: @digest(upload.image),
-    record_digest: sha256.sha256(record),
-  }
-
-  // This comes before any refusal, since even a replaced image's copy is needed for comparisons.
-  if known.has_ever_taken(offer.digest) and not @store.has_original(offer.digest) {
-    @keep_copy(upload.image, offer.digest)
-  }
-
-  offer
-}
-
 // Whether it's a copy, whole or not, of an image that has been taken for its record's shot. A file
 // of zeros could be the start of any image, so it doesn't count.
 fn Intake.is_copy_of_taken(self, offer: Offer, known: Catalog) -> Bool {
@@ -223,16 +195,10 @@ fn Intake.is_copy_of_taken(self, offer: Offer, known: Catalog) -> Bool {
   // If they can't be compared, this answer at worst keeps an image refused.
   {
     known.rivals(image).any(digest => @compare(offer.upload, digest, known) is not :unrelated)
-      and not is_blank(@folder.open(offer.upload.image))
+      and not likeness.is_blank(@reader.folder.open(offer.upload.image))
   } catch io.Error(_) {
     true
   }
-}
-
-fn is_blank(file: io.File) -> Bool {
-  var has_only_zeros = true
-  file.read_with(chunk => if chunk.any(byte => byte != 0) { has_only_zeros = false })
-  has_only_zeros
 }
 
 fn note_correction(path: Str, image: Image, is_given: Bool, edit state: State) {
@@ -258,7 +224,7 @@ fn Intake.add(
   edit known: Catalog,
 ) -> List<Image> {
   // An image's copy is on the disk before the catalog names it.
-  claim before Catalog.put(_, added) { Intake.keep_copy(digest: added.digest) returned _ }
+  claim before Catalog.put(_, added) { Reader.keep_copy(digest: added.digest) returned _ }
 
   // A repeated card changes nothing.
   claim if not upload.is_correction() and (old known).has(image) { identical(known, old known) }
@@ -305,7 +271,7 @@ fn Intake.add(
     fail Refusal.corrected_record
   }
 
-  @keep_copy(upload.image, image.digest)
+  @reader.keep_copy(upload.image, image.digest)
   displaced = known.displaced_by(image)
   known.put(image)
   displaced
@@ -356,65 +322,12 @@ fn Intake.replaces_contents(
   }
 }
 
-// What an upload is to an image that came earlier.
-type Likeness = part | whole | unrelated
-
 fn Intake.compare(self, upload: Upload, earlier: Digest, known: Catalog) -> Likeness {
   // A lost copy may never come back, so it holds up neither a correction nor another format.
   is_other_format = known.last_format(earlier) is some(format) and format != upload.format
-  if (upload.is_correction() or is_other_format) and not @store.has_original(earlier) {
+  if (upload.is_correction() or is_other_format) and not @reader.store.has_original(earlier) {
     return :unrelated
   }
 
-  uploaded = @folder.open(upload.image)
-  original = @store.out.open(store.original(earlier))
-  if is_unfinished_copy(uploaded, of: original) { return :part }
-  if is_unfinished_copy(original, of: uploaded) { :whole } else { :unrelated }
-}
-
-fn Intake.keep_copy(self, name: Str, digest: Digest) {
-  @store.out.save_with(store.original(digest), add => @read_settled(name, add))
-}
-
-// An interrupted upload leaves the start of the file, followed by zeros if the uploader had
-// reserved its space.
-fn is_unfinished_copy(part: io.File, of: io.File) -> Bool {
-  if part.size() > of.size() { return false }
-  var at = 0, has_diverged = false, is_rest_blank = true
-  part.read_with(chunk => {
-    whole = of.read_exact(at, chunk.size) else fail of.error(:changed)
-    at += chunk.size
-    for index, byte in chunk {
-      if byte != whole[index] { has_diverged = true }
-      if has_diverged and byte != 0 { is_rest_blank = false }
-    }
-  })
-
-  is_rest_blank
-}
-
-fn Intake.read_record(self, name: Str) -> List<u8> {
-  if @files.settled(name) is some(stat) and stat.size > max_record_bytes {
-    fail Refusal.huge_record
-  }
-
-  var contents = List<u8>()
-  @read_settled(name, chunk => contents.extend(chunk))
-  contents
-}
-
-fn Intake.digest(self, name: Str) -> Digest {
-  var hash = sha256.Sha256.new()
-  @read_settled(name, chunk => hash.add(chunk))
-  if hash.size() == 0 { fail Refusal.empty_image }
-  hash.digest()
-}
-
-// Passes on a file's bytes, and then fails unless they were those of the file that had settled.
-fn Intake.read_settled(self, name: Str, add: fn([u8]) fails io.Error) {
-  // A stalled upload looks settled, but its writer still has it open.
-  if @folder.is_open_for_writing(name) == true { fail Unsettled {} }
-  file = @folder.open(name)
-  file.read_with(add)
-  if file.stat() != @files.settled(name) { fail Unsettled {} }
+  @reader.compare(upload, earlier)
 }

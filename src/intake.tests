@@ -1,5 +1,9 @@
 import file_details
+import sha256
 import system { FakeDisk }
+import zone { Zone }
+import ./inbox { Settling }
+import ./store { Store }
 
 with Fs, Disk, FileInfo, FileControl = FakeDisk.new()
 
@@ -17,9 +21,9 @@ fn take_all_with(meanwhile: fn() fails io.Error) -> Outcome {
   meanwhile()
 
   opened = Store.open("out")
-  local = Zone.new_utc()
+  reader = Reader { folder, files, store: opened, local: Zone.new_utc() }
   var state = opened.load()
-  outcome = Intake { folder, files, store: opened, camera_brackets: Map(), local }.run(edit state)
+  outcome = Intake { reader, camera_brackets: Map() }.run(edit state)
   opened.save(state)
   outcome
 }
@@ -247,7 +251,7 @@ test "a refusal is reported until the upload is mended" {
 
 test "a huge record is refused unread" {
   upload("1", "kitchen", 1)
-  io.open_to_write("in/1.txt").resize(max_record_bytes + 1)
+  io.open_to_write("in/1.txt").resize(reading.max_record_bytes + 1)
   expect refusals() == ["the record is over 16 MiB"]
 }
 

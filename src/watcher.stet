@@ -13,6 +13,7 @@ import ./inbox { Problem, Settling }
 import ./intake { Intake }
 import ./lists
 import ./plan
+import ./reading { Reader }
 import ./store { Examined, Store }
 
 pub data Settings {
@@ -158,14 +159,8 @@ fn Watcher.calendar_problems(self) -> List<Problem> {
 fn Watcher.pass(self, look: Look, bookings: Calendar) -> List<Problem> {
   local = @settings.local
   var state = @store.load()
-  taken = Intake {
-    folder: look.folder,
-    files: @files,
-    store: @store,
-    camera_brackets: @settings.camera_brackets,
-    local,
-  }.run(edit state)
-
+  reader = Reader { folder: look.folder, files: @files, store: @store, local }
+  taken = Intake { reader, camera_brackets: @settings.camera_brackets }.run(edit state)
   if taken.has_changed_state { @store.save(state) }
 
   var failures = look.unreadable + taken.failures + @calendar_problems()
