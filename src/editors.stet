@@ -11,8 +11,9 @@ import ./calendar { Appointment }
 import ./images { Image }
 import ./inbox { Problem }
 import ./ledger { Delivery, Ledger, Reason, SetNumber, set_name }
+import ./states { State }
 import ./stops
-import ./store { State, Store }
+import ./store { Store }
 import ./times
 
 // Begins these withdrawals, and finishes them along with any that were interrupted. One that fails

@@ -2,14 +2,15 @@
 import io
 import ./cameras { CameraBrackets }
 import ./catalog { Catalog, Verdict }
-import ./images { Digest, Frame, Image }
+import ./examinations { Examined, Stamp }
+import ./images { Frame, Image }
 import ./inbox { Problem, Upload }
-import ./likeness { Likeness }
 import ./offers { Offer }
+import ./overwritten
 import ./reading { Reader, Unsettled }
 import ./refusals { Conflict, Refusal }
 import ./sequences { Sequence }
-import ./store { Examined, Misfit, Stamp, State, Store, Stray }
+import ./states { Misfit, State }
 
 pub data Intake { reader: Reader, camera_brackets: read CameraBrackets }
 
@@ -76,23 +77,20 @@ fn Intake.examine(self, upload: Upload, edit state: State, edit outcome: Outcome
   last = copy state.examined.get(upload.image)
   if last?.record != record or last?.image != image or @is_due_again(upload, state) {
     if outcome.unfit_size is some(unfit) and image.size >= unfit { fail NoRoom {} }
-    var is_record_used = last?.record == record and last?.is_record_used == true
+    is_record_used = overwritten.is_record_still_used(last, record)
+    var examined = Examined { image, record, refusal: none, is_record_used }
     var refused: Refusal? = none
     {
       offer = @reader.read_offer(upload, state.catalog)
-      @take_in(offer, is_record_used, edit state) catch Refusal(e) { refused = e }
-      is_record_used = is_record_used or @is_copy_of_taken(offer, state.catalog)
+      @take_in(offer, examined, edit state) catch Refusal(e) { refused = e }
+      overwritten.note_use_of_record(@reader, offer, state.catalog, edit examined)
     } catch Refusal(e) {
       refused = e
       if state.replaced_corrections.has(upload.image) { refused = Refusal.replaced_correction }
     }
 
-    state.examined[upload.image] = Examined {
-      image,
-      record,
-      refusal: refused?.message(@reader.local),
-      is_record_used,
-    }
+    examined.refusal = refused?.message(@reader.local)
+    state.examined[upload.image] = examined
 
     // An interrupted copy of a correction that didn't fit is refused for another reason.
     if refused is none or not upload.is_correction() { _ = state.misfits.swap_remove(upload.image) }
@@ -117,8 +115,7 @@ fn Intake.is_due_again(self, upload: Upload, state: State) -> Bool {
       and @camera_brackets.get(misfit.camera) != misfit.bracket)
 }
 
-// `is_record_used` says that the record's file hasn't changed since it was beside a taken image.
-fn Intake.take_in(self, offer: Offer, is_record_used: Bool, edit state: State) {
+fn Intake.take_in(self, offer: Offer, examined: Examined, edit state: State) {
   claim if (old state).replaced_corrections.has(offer.upload.image) { identical(state, old state) }
 
   upload = offer.upload
@@ -143,15 +140,9 @@ fn Intake.take_in(self, offer: Offer, is_record_used: Bool, edit state: State) {
 
   if state.corrections.get(upload.image) == image { return }
 
-  // A stray is known by its path or its contents, so restoring or repeating its card doesn't make
-  // the record its own.
-  has_old_record = not upload.is_correction() and (is_record_used or is_stray(offer, state))
-  all_displaced = @add(upload, image, has_old_record, edit state.catalog) catch Refusal(e) {
-    if has_old_record {
-      state.strays.get_or_insert(image.frame(), Set())
-        .add(Stray { path: upload.image, digest: image.digest })
-    }
-
+  is_copied_over = not upload.is_correction() and overwritten.is_copied_over(offer, examined, state)
+  all_displaced = @add(upload, image, is_copied_over, edit state.catalog) catch Refusal(e) {
+    if is_copied_over { overwritten.note_refusal(offer, edit state) }
     fail e
   }
 
@@ -168,11 +159,6 @@ fn Intake.take_in(self, offer: Offer, is_record_used: Bool, edit state: State) {
   }
 }
 
-fn is_stray(offer: Offer, state: State) -> Bool {
-  state.strays.get(offer.frame()) is some(strays)
-    and strays.any(stray => stray.path == offer.upload.image or stray.digest == offer.digest)
-}
-
 fn refuse_misfit(offer: Offer, bracket: Sequence) -> Refusal {
   misfit = Misfit {
     camera: offer.draft.camera,
@@ -182,23 +168,6 @@ fn refuse_misfit(offer: Offer, bracket: Sequence) -> Refusal {
   }
 
   if offer.upload.is_correction() { :unfit_correction(misfit) } else { :unfit_for_option(misfit) }
-}
-
-// Whether it's a copy, whole or not, of an image that has been taken for its record's shot. A file
-// of zeros could be the start of any image, so it doesn't count.
-fn Intake.is_copy_of_taken(self, offer: Offer, known: Catalog) -> Bool {
-  image = offer.try_image(none) else return false
-  if known.find(image.digest, image.frame())?.digest == image.digest or known.has_had(image) {
-    return true
-  }
-
-  // If they can't be compared, this answer at worst keeps an image refused.
-  {
-    known.rivals(image).any(digest => @compare(offer.upload, digest, known) is not :unrelated)
-      and not likeness.is_blank(@reader.folder.open(offer.upload.image))
-  } catch io.Error(_) {
-    true
-  }
 }
 
 fn note_correction(path: Str, image: Image, is_given: Bool, edit state: State) {
@@ -220,7 +189,7 @@ fn Intake.add(
   self,
   upload: Upload,
   image: Image,
-  has_old_record: Bool,
+  is_copied_over: Bool,
   edit known: Catalog,
 ) -> List<Image> {
   // An image's copy is on the disk before the catalog names it.
@@ -246,7 +215,8 @@ fn Intake.add(
   corrects_format = upload.is_correction() and known.has_in_other_format(image)
   verdict = known.judge(image)
   if not (restores or corrects_format or @is_wanted(upload, image, verdict, known)) { return [] }
-  if not restores and known.rivals(image).any(digest => @compare(upload, digest, known) is :part) {
+  if not restores
+      and known.rivals(image).any(digest => @reader.compare(upload, digest, known) is :part) {
     fail Refusal.part_of_earlier
   }
 
@@ -262,12 +232,12 @@ fn Intake.add(
   // An unrelated image that arrives together with a corrected record may be its rightful owner.
   corrected = known.corrected_from(image)
   has_lost_image = verdict is :new and known.last_image(image.frame()) is not none
-  if has_old_record and (has_lost_image or not corrected.is_empty()) {
+  if is_copied_over and (has_lost_image or not corrected.is_empty()) {
     fail Refusal.corrected_record
   }
 
   if not upload.is_correction()
-      and corrected.any(digest => @compare(upload, digest, known) is :whole) {
+      and corrected.any(digest => @reader.compare(upload, digest, known) is :whole) {
     fail Refusal.corrected_record
   }
 
@@ -280,7 +250,8 @@ fn Intake.add(
 // A longer copy that has been seen before is recognized even with another record.
 fn Intake.extends_restored(self, upload: Upload, image: Image, known: Catalog) -> Bool {
   known.is_restored(image.frame())
-    or known.restored_over(image.digest).any(digest => @compare(upload, digest, known) is :whole)
+    or known.restored_over(image.digest)
+      .any(digest => @reader.compare(upload, digest, known) is :whole)
 }
 
 // What's in the catalog wins over an upload that contradicts it, unless that's a correction. While
@@ -313,21 +284,11 @@ fn Intake.replaces_contents(
     fail Refusal.other_bracket(conflict)
   }
 
-  match @compare(upload, kept.digest, known) {
+  match @reader.compare(upload, kept.digest, known) {
     :whole => true
     :part if not upload.is_correction() => false
     :part => fail Refusal.part_of_kept(conflict)
     :unrelated if upload.is_correction() => true
     :unrelated => fail Refusal.other_contents(conflict)
   }
-}
-
-fn Intake.compare(self, upload: Upload, earlier: Digest, known: Catalog) -> Likeness {
-  // A lost copy may never come back, so it holds up neither a correction nor another format.
-  is_other_format = known.last_format(earlier) is some(format) and format != upload.format
-  if (upload.is_correction() or is_other_format) and not @reader.store.has_original(earlier) {
-    return :unrelated
-  }
-
-  @reader.compare(upload, earlier)
 }

@@ -5,7 +5,7 @@ import ./images { Digest, Frame, Image }
 import ./inbox { Upload }
 import ./records { Draft }
 import ./sequences { Sequence }
-import ./store { Misfit, State }
+import ./states { Misfit, State }
 
 // An upload whose files have been read.
 pub data Offer { upload: Upload, draft: Draft, digest: Digest, record_digest: Digest }

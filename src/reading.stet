@@ -45,8 +45,14 @@ pub fn Reader.keep_copy(self, name: Str, digest: Digest) {
   @store.out.save_with(store.original(digest), add => @read_settled(name, add))
 }
 
-// Fails if the store's copy of the earlier image is lost.
-pub fn Reader.compare(self, upload: Upload, earlier: Digest) -> Likeness {
+// Compares an upload with the store's copy of an earlier image. A lost copy may never come back, so
+// it holds up neither a correction nor another format. For any other upload, it's a failure.
+pub fn Reader.compare(self, upload: Upload, earlier: Digest, known: Catalog) -> Likeness {
+  is_other_format = known.last_format(earlier) is some(format) and format != upload.format
+  if (upload.is_correction() or is_other_format) and not @store.has_original(earlier) {
+    return :unrelated
+  }
+
   likeness.compare(@folder.open(upload.image), @store.out.open(store.original(earlier)))
 }
 

@@ -3,7 +3,7 @@ import zone { Zone }
 import ./images { Image }
 import ./records { BadRecord }
 import ./sequences
-import ./store { Misfit }
+import ./states { Misfit }
 import ./times
 
 pub type Refusal =

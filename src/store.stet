@@ -5,14 +5,11 @@ import bytes { Bytes }
 import codec
 import io
 import sha256
-import system
 import zone { Zone }
 import ./calendar { Calendar, Slot }
-import ./catalog { Catalog }
-import ./images { Digest, Frame, Image }
-import ./ledger { Ledger }
-import ./sequences { Sequence }
+import ./states { State }
 import ./times
+import ./images { Digest }
 
 pub const editors_folder = "editors"
 pub const withdrawn_folder = "withdrawn"
@@ -24,65 +21,11 @@ const bookings_file = ".exposures/bookings"
 const zone_file = ".exposures/zone"
 const checksum_size = 32
 
-pub data State {
-  catalog: Catalog,
-  ledger: Ledger,
-  // The uploads that are still in the inbox and needn't be read again, by their images' paths.
-  examined: Map<Text, Examined>,
-  // The last correction that each path has made, even if its files have gone.
-  corrections: Map<Text, Image> = Map(),
-  // The paths whose correction has been replaced by an upload under another name.
-  replaced_corrections: Set<Text> = Set(),
-  // The paths whose last correction had a bracket, but no line.
-  given_corrections: Set<Text> = Set(),
-  // The frames that have ever had a bracket with no line to give it.
-  given_frames: Set<Frame> = Set(),
-  // The uploads that were refused for not fitting a bracket. A correction's entry outlasts its
-  // files.
-  misfits: Map<Text, Misfit> = Map(),
-  // These are kept by their records' frames, and outlast their files.
-  strays: Map<Frame, Set<Stray>> = Map(),
-}
-
-State is Bytes { is_saved = true }
-
 // The last lines of every booking that has been read. They're kept apart from the state, which is
 // too large to load at every look at the inbox.
 data BookingHistory { slots: List<Slot> }
 
 BookingHistory is Bytes { is_saved = true }
-
-pub data Examined {
-  image: Stamp,
-  record: Stamp,
-  refusal: Text?,
-  // The record has been beside an image that was taken, so it isn't the next image's own. Older
-  // builds didn't note this, and assuming it sends nothing to the wrong house.
-  is_record_used: Bool = true,
-  // It was refused, and a correction has been made since.
-  is_due_again: Bool = false,
-}
-
-// An image that was refused beside a record that wasn't its own.
-pub data Stray { path: Text, digest: Digest }
-
-pub data Misfit {
-  camera: Text,
-  bracket: Sequence,
-  // What the upload is if it's read with no bracket.
-  plain: Image?,
-  // The SHA-256 of its record's file. Older builds didn't keep it.
-  record_digest: Digest? = none,
-}
-
-Misfit is Bytes { removed = ["has_same_record"] }
-
-// Tells whether a file has changed. It leaves out the device, whose number a reboot can change.
-pub data Stamp { size: Int, modified: system.FileTime, inode: Int }
-
-pub fn Stamp.new(stat: io.Stat) -> Stamp {
-  Stamp { size: stat.size, modified: stat.modified, inode: stat.inode }
-}
 
 pub table Unusable | message: LogLine {
   in_use           | "another watcher is using the output folder"
@@ -122,7 +65,7 @@ pub fn Store.load(self) -> State {
   saved = @out.read(state_file) catch io.Error { reason: :missing, .. } {
     // Starting afresh here would deliver everything a second time.
     if @out.exists(editors_folder) { fail Unusable.state_lost }
-    return State { catalog: Catalog.new(), ledger: Ledger.new(), examined: Map() }
+    return State.new()
   }
 
   @out.make_folders(originals_folder, durable: false)  // It may have been deleted since the start.

@@ -9,12 +9,13 @@ import ./calendar { Calendar }
 import ./calendar_file { CalendarFile }
 import ./cameras { CameraBrackets }
 import ./editors
+import ./examinations { Examined }
 import ./inbox { Problem, Settling }
 import ./intake { Intake }
 import ./lists
 import ./plan
 import ./reading { Reader }
-import ./store { Examined, Store }
+import ./store { Store }
 
 pub data Settings {
   inbox: Path,
