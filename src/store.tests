@@ -1,7 +1,10 @@
 // Tests what the real main makes of an output folder that it has used before.
 import server/scenarios { remove_file, start_command, wait, write_file }
 import ./samples { shots_in }
-import ./studio { delivered, in_studio, named, once, run_once, upload, upload_all, watching }
+import ./studio {
+  delivered, in_studio, list, named, once, remove_bracket_lines, run_once, upload, upload_all,
+  watching,
+}
 
 with scenarios
 
@@ -83,5 +86,30 @@ test "an older build's corrections stay replaced or refused, and nothing is with
 
     upload("corrections/2", "n2@601")
     expect run_once() == "withdrew editors/maya/elm/set-000002\n"
+  })
+}
+
+// The last build whose state had no version saved this, with --bracket "a=-2 0 2" for #1 to #3:
+// - corrections/1 brought them, and corrections/2 moved #2, which corrections/3 moved back.
+// - #3 in corrections/4 didn't fit.
+// - Another image was copied over card/IMG_9.JPG, and corrections/5 then moved #9.
+// - The inbox was cleared, and late/IMG_20.JPG didn't fit.
+const state_version_1: [u8] = embed "golden/state_version_1"
+
+test "an older build's state keeps all that it remembered of uploads that have left the inbox" {
+  in_studio(() => {
+    write_file("out/.exposures/state", state_version_1)
+    upload_all("corrections/1", shots_in("-2 0 2", "A1@0 B2@301 C3@2"))
+    remove_bracket_lines("in/corrections/1")
+    upload("corrections/4", "n3@2")
+    upload("corrections/5", "d9@960")
+    upload("again", "d9@900")
+    write_file("in/again/IMG_9.JPG", "other")
+    expect run_once() == ""
+    expect named() == ["corrections/1/IMG_2.JPG", "corrections/4/IMG_3.JPG", "again/IMG_9.JPG"]
+
+    upload("corrections/5", "d9@1020")
+    _ = run_once()
+    expect list("incomplete") == ["2027-01-08 10:17:00 A jpg #9 (elm): lacks normal and bright"]
   })
 }
