@@ -78,6 +78,11 @@ pub fn Catalog.last_image(self, frame: Frame) -> Image? {
   if @by_frame.get(frame) is some(digest) { @images.get(digest) } else { @moved_from.get(frame) }
 }
 
+pub fn Catalog.is_occupied(self, frame: Frame) -> Bool { @by_frame.has(frame) }
+
+// Whether a correction has moved the frame's image away, and left it with none.
+pub fn Catalog.is_vacated(self, frame: Frame) -> Bool { @moved_from.has(frame) }
+
 pub fn Catalog.has_exactly(self, image: Image) -> Bool { @images.get(image.digest) == image }
 
 pub fn Catalog.has_in_other_format(self, image: Image) -> Bool {

@@ -13,6 +13,10 @@ pub data Examined {
   is_due_again: Bool = false,
 }
 
+pub fn Examined.is_of(self, image: Stamp, record: Stamp) -> Bool {
+  @image == image and @record == record
+}
+
 // Tells whether a file has changed. It leaves out the device, whose number a reboot can change.
 pub data Stamp { size: Int, modified: system.FileTime, inode: Int }
 

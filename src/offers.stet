@@ -18,6 +18,10 @@ pub fn Offer.try_image(self, given: Sequence?) -> Image? {
   @image(given) catch _ { return none }
 }
 
+pub fn Offer.misfit(self, bracket: Sequence) -> Misfit {
+  Misfit { camera: @draft.camera, bracket, plain: @try_image(none), record_digest: @record_digest }
+}
+
 // Whether it's the upload that didn't fit, however often its files have been written since.
 pub fn Offer.repeats(self, misfit: Misfit) -> Bool {
   @try_image(none) == misfit.plain

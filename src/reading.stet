@@ -56,6 +56,14 @@ pub fn Reader.compare(self, upload: Upload, earlier: Digest, known: Catalog) -> 
   likeness.compare(@folder.open(upload.image), @store.out.open(store.original(earlier)))
 }
 
+pub fn Reader.is_part_of_any(self, upload: Upload, earlier: [Digest], known: Catalog) -> Bool {
+  earlier.any(digest => @compare(upload, digest, known) is :part)
+}
+
+pub fn Reader.completes_any(self, upload: Upload, earlier: [Digest], known: Catalog) -> Bool {
+  earlier.any(digest => @compare(upload, digest, known) is :whole)
+}
+
 fn Reader.read_record(self, name: Str) -> List<u8> {
   if @files.settled(name) is some(stat) and stat.size > max_record_bytes {
     fail Refusal.huge_record

@@ -2,7 +2,7 @@
 import zone { Zone }
 import ./images { Image }
 import ./records { BadRecord }
-import ./sequences
+import ./sequences { Sequence }
 import ./states { Misfit }
 import ./times
 
@@ -11,7 +11,7 @@ pub type Refusal =
   | bad_record(BadRecord)
   | empty_image
   | unfit_for_option(Misfit)
-  | unfit_correction(Misfit)
+  | unfit_correction(Sequence)
   | replaced_correction
   | other_record(Conflict)
   | other_bracket(Conflict)
@@ -32,8 +32,8 @@ pub fn Refusal.message(self, local: Zone) -> Text {
     :empty_image => "the image is empty"
     :unfit_for_option(misfit) =>
       "the record's exposure must be one of --bracket's values, {sequences.format(misfit.bracket)}"
-    :unfit_correction(misfit) => {
-      values = sequences.format(misfit.bracket)
+    :unfit_correction(bracket) => {
+      values = sequences.format(bracket)
       "this correction doesn't fit the bracket {values}, so edit it or give it a new folder"
     }
     :replaced_correction => "this correction was made earlier, and has since been replaced, so a change needs a new folder"

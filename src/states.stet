@@ -33,6 +33,18 @@ pub fn State.new() -> State {
   State { catalog: Catalog.new(), ledger: Ledger.new(), examined: Map() }
 }
 
+// Puts an image on record, in place of any that it contradicts.
+pub fn State.put(edit self, image: Image, path: Str) {
+  for displaced in @catalog.displaced_by(image) {
+    @ledger.pass_on(displaced, heir: image)
+    for other, made in @corrections {
+      if made == displaced and other != path { @replaced_corrections.add(other) }
+    }
+  }
+
+  @catalog.put(image)
+}
+
 pub data Misfit {
   camera: Text,
   bracket: Sequence,

@@ -7,9 +7,9 @@ import io
 import sha256
 import zone { Zone }
 import ./calendar { Calendar, Slot }
+import ./images { Digest }
 import ./states { State }
 import ./times
-import ./images { Digest }
 
 pub const editors_folder = "editors"
 pub const withdrawn_folder = "withdrawn"
