@@ -6,6 +6,9 @@ import ./sequences { BadSequence, Sequence }
 // Each key is a camera's name, as a Record has it.
 pub type CameraBrackets = Map<Text, Sequence>
 
+// One of the options.
+pub data CameraBracket { camera: Text, bracket: Sequence }
+
 pub type BadOption = no_camera | repeated(Text) | bad_line(Text, BadSequence)
 
 pub BadOption is Shown {

@@ -2,6 +2,7 @@
 // It's made just once, however often its files are written.
 import ./cameras { CameraBrackets }
 import ./catalog { Catalog }
+import ./correction_history { Made }
 import ./images { Image }
 import ./inbox { Upload }
 import ./offers { Offer }
@@ -12,18 +13,18 @@ import ./states { State }
 
 // Returns false if the correction had been made already.
 pub fn take_in(reader: Reader, upload: Upload, options: CameraBrackets, edit state: State) -> Bool {
-  claim if (old state).replaced_corrections.has(upload.image) { identical(state, old state) }
+  claim if (old state).corrections.is_replaced(upload.image) { identical(state, old state) }
 
   // A replaced correction's name is closed. An interrupted copy of it would look like an edit, and
   // so would the whole one, and either would undo what came later.
   path = upload.image
-  if state.replaced_corrections.has(path) {
+  if state.corrections.is_replaced(path) {
     if is_on_record(reader, upload, options, state) { return false }
     fail Refusal.replaced_correction
   }
 
   offer = reader.read_offer(upload, state.catalog)
-  if state.misfits.get(path) is some(misfit) and offer.repeats(misfit) {
+  if state.corrections.misfit(path) is some(misfit) and offer.repeats(misfit) {
     fail refuse_as_misfit(offer, misfit.bracket, edit state)
   }
 
@@ -33,18 +34,18 @@ pub fn take_in(reader: Reader, upload: Upload, options: CameraBrackets, edit sta
     fail refuse_as_misfit(offer, bracket, edit state)
   }
 
-  if state.corrections.get(path) == image {
-    _ = state.misfits.swap_remove(path)
+  if state.corrections.made(path) is some(made) and made.image == image {
+    state.corrections.note_made(path, made)  // This forgets any edit that didn't fit.
     return false
   }
 
   if is_wanted(reader, upload, image, state.catalog) {
     reader.keep_copy(path, image.digest)
-    state.put(image, path)
+    state.put(image)
   }
 
   if given is not none { state.given_frames.add(image.frame()) }
-  note_made(path, image, given is not none, edit state)
+  state.corrections.note_made(path, Made { image, has_given_bracket: given is not none })
   true
 }
 
@@ -55,9 +56,10 @@ fn is_on_record(reader: Reader, upload: Upload, options: CameraBrackets, state: 
   state.catalog.judge(image) is :duplicate
 }
 
-// This is remembered, since under a later --bracket it could override a newer correction.
+// This is remembered, since under a later --bracket it could override a newer correction. A refusal
+// for another reason leaves it there, as that may only be an interrupted copy of the same files.
 fn refuse_as_misfit(offer: Offer, bracket: Sequence, edit state: State) -> Refusal {
-  state.misfits[offer.upload.image] = offer.misfit(bracket)
+  state.corrections.note_misfit(offer.upload.image, offer.misfit(bracket))
   :unfit_correction(bracket)
 }
 
@@ -80,14 +82,4 @@ fn is_wanted(reader: Reader, upload: Upload, image: Image, known: Catalog) -> Bo
 
   if reader.is_part_of_any(upload, known.rivals(image), known) { fail Refusal.part_of_earlier }
   true
-}
-
-fn note_made(path: Str, image: Image, is_given: Bool, edit state: State) {
-  state.corrections[path] = image
-  _ = state.misfits.swap_remove(path)
-  if is_given {
-    state.given_corrections.add(path)
-  } else {
-    _ = state.given_corrections.swap_remove(path)
-  }
 }

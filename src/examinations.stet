@@ -1,6 +1,7 @@
 // What intake last made of each upload, so that it needn't read the files again.
 import io
 import system
+import ./cameras { CameraBracket }
 
 pub data Examined {
   image: Stamp,
@@ -11,6 +12,9 @@ pub data Examined {
   is_record_used: Bool = true,
   // It was refused, and a correction has been made since.
   is_due_again: Bool = false,
+  // It was refused for not fitting this option, and is due again once that changes. Few uploads
+  // have one, so the box saves memory.
+  unfit_option: Box<CameraBracket>? = none,
 }
 
 pub fn Examined.is_of(self, image: Stamp, record: Stamp) -> Bool {

@@ -51,7 +51,6 @@ pub fn Intake.run(self, edit state: State) -> Outcome {
 
   present = Set.of(pairing.uploads.map(upload => upload.image))
   state.examined.retain((name, _) => present.has(name))
-  state.misfits.retain((name, _) => present.has(name) or inbox.is_in_corrections(name))
   outcome
 }
 
@@ -85,8 +84,7 @@ fn Intake.needs_examining(self, upload: Upload, image: Stamp, record: Stamp, sta
   // A refused correction stays refused, or it could override a newer one.
   if upload.is_correction() { return false }
   last.is_due_again
-    or (state.misfits.get(upload.image) is some(misfit)
-      and @camera_brackets.get(misfit.camera) != misfit.bracket)
+    or (last.unfit_option is some(option) and @camera_brackets.get(option.camera) != option.bracket)
 }
 
 fn Intake.examine(
@@ -107,7 +105,6 @@ fn Intake.examine(
   if outcome.unfit_size is some(unfit) and image.size >= unfit { fail NoRoom {} }
   is_record_used = overwritten.is_record_still_used(state.examined.get(upload.image), record)
   var examined = Examined { image, record, refusal: none, is_record_used }
-  var misfit: states.Misfit? = none
   {
     if not upload.is_correction() {
       ordinary_uploads.take_in(@reader, upload, @camera_brackets, edit examined, edit state)
@@ -116,11 +113,9 @@ fn Intake.examine(
     }
   } catch Refusal(refusal) {
     examined.refusal = refusal.message(@reader.local)
-    if refusal is :unfit_for_option(found) { misfit = found }
+    if refusal is :unfit_option(option) { examined.unfit_option = Box.of(option) }
   }
 
-  if not upload.is_correction() { _ = state.misfits.swap_remove(upload.image) }
-  if misfit is some(found) { state.misfits[upload.image] = found }
   state.examined[upload.image] = examined
   outcome.has_changed_state = true
 }

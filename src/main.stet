@@ -5,8 +5,10 @@ import io
 import system
 import zone
 import ./cameras
+import ./catalog
 import ./editors
 import ./ledger
+import ./states
 import ./watcher { Settings, Watcher }
 
 // Assembles arriving photos into sets of dark, normal and bright exposures, and delivers each set
@@ -35,6 +37,9 @@ Options is cli.Cli {
 // A set's images can be released in only one place, which recalls the set first.
 claim never uses ledger.Ledger.finish_withdrawal except [editors.withdraw]
 claim never uses ledger.Ledger.add except [editors.deliver]
+
+// The ledger and the corrections are told of every image that's displaced.
+claim never uses catalog.Catalog.put except [states.State.put]
 
 type Span = Duration where it >= 0s
 

@@ -1,11 +1,12 @@
 // Chooses the bracket for a record that has no line. --bracket changes from run to run, so what
 // has come before has to be read as it was then.
 import ./cameras { CameraBrackets }
+import ./correction_history { Misfit }
 import ./images { Digest, Frame, Image }
 import ./inbox { Upload }
 import ./records { Draft }
 import ./sequences { Sequence }
-import ./states { Misfit, State }
+import ./states { State }
 
 // An upload whose files have been read.
 pub data Offer { upload: Upload, draft: Draft, digest: Digest, record_digest: Digest }
@@ -54,9 +55,9 @@ pub fn Offer.given_bracket(self, options: CameraBrackets, state: State) -> Seque
 
 // Returns the correction that its path has made, if its files have only been written again.
 fn Offer.as_made_earlier(self, state: State) -> Image? {
-  made = try state.corrections.get(@upload.image)
-  given = if state.given_corrections.has(@upload.image) { made.bracket() } else { none }
-  if @try_image(given) == made { made } else { none }
+  made = try state.corrections.made(@upload.image)
+  given = if made.has_given_bracket { made.image.bracket() } else { none }
+  if @try_image(given) == made.image { made.image } else { none }
 }
 
 // Returns its frame's image, if that's another one. When two images are swapped, the first to be
@@ -97,7 +98,7 @@ pub proof fn what_is_new_gets_its_cameras_bracket(
 ) {
   require offer.draft.line is none
   require if offer.upload.is_correction() {
-    not state.corrections.has(offer.upload.image)
+    state.corrections.made(offer.upload.image) is none
       and if state.catalog.last_image(offer.frame()) is some(kept) { kept.digest == offer.digest }
   } else {
     not state.catalog.has_ever_taken(offer.digest)
@@ -116,7 +117,7 @@ pub proof fn other_contents_keep_their_frames_bracket(
   options: CameraBrackets,
   state: State,
 ) {
-  require offer.upload.is_correction() and not state.corrections.has(offer.upload.image)
+  require offer.upload.is_correction() and state.corrections.made(offer.upload.image) is none
   require offer.draft.line is none
   require state.catalog.has_exactly(kept)
     and kept.frame() == offer.frame()

@@ -37,7 +37,7 @@ fn take_offer(
   given = offer.given_bracket(options, state)
   image = offer.image(given) catch fault {
     bracket = given else return :bad_record(fault)
-    return :unfit_for_option(offer.misfit(bracket))
+    return :unfit_option(offer.misfit(bracket).given())
   }
 
   add(reader, offer.upload, image, is_copied_over, edit state) catch Refusal(refusal) {
@@ -69,7 +69,7 @@ fn add(reader: Reader, upload: Upload, image: Image, is_copied_over: Bool, edit 
   if not is_wanted(reader, upload, image, state.catalog) { return }
   check_history(reader, upload, image, is_copied_over, state.catalog)
   reader.keep_copy(upload.image, image.digest)
-  state.put(image, upload.image)
+  state.put(image)
 }
 
 // Goes by what's on record now. Returns false for a repeat, even one that was cut short.

@@ -1,16 +1,16 @@
 // Why an upload is no use as it is, and how problems.txt words that.
 import zone { Zone }
+import ./cameras { CameraBracket }
 import ./images { Image }
 import ./records { BadRecord }
 import ./sequences { Sequence }
-import ./states { Misfit }
 import ./times
 
 pub type Refusal =
   | huge_record
   | bad_record(BadRecord)
   | empty_image
-  | unfit_for_option(Misfit)
+  | unfit_option(CameraBracket)
   | unfit_correction(Sequence)
   | replaced_correction
   | other_record(Conflict)
@@ -30,8 +30,8 @@ pub fn Refusal.message(self, local: Zone) -> Text {
     :huge_record => "the record is over 16 MiB"
     :bad_record(fault) => fault.message()
     :empty_image => "the image is empty"
-    :unfit_for_option(misfit) =>
-      "the record's exposure must be one of --bracket's values, {sequences.format(misfit.bracket)}"
+    :unfit_option(option) =>
+      "the record's exposure must be one of --bracket's values, {sequences.format(option.bracket)}"
     :unfit_correction(bracket) => {
       values = sequences.format(bracket)
       "this correction doesn't fit the bracket {values}, so edit it or give it a new folder"

@@ -73,14 +73,7 @@ pub fn Store.load(self) -> State {
   // A save that was interrupted can be visible before it's durable, and nothing may rest on that.
   @out.sync_all([own_folder, originals_folder])
   encoded = strip_checksum(saved) else fail Unusable.state_damaged
-  var state = bytes.try_decode<State>(encoded) else fail Unusable.state_damaged
-
-  // Older builds didn't note which corrections had been replaced.
-  for path, made in state.corrections {
-    if not state.catalog.has_exactly(made) { state.replaced_corrections.add(path) }
-  }
-
-  state
+  bytes.try_decode<State>(encoded) else fail Unusable.state_damaged
 }
 
 pub fn Store.save(self, state: State) { @save_with_checksum(state_file, bytes.encode(state)) }
