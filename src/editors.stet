@@ -6,8 +6,8 @@
 import codec
 import io
 import zone { Zone }
-import ./brackets { Bracket }
 import ./calendar { Appointment }
+import ./grouping { ImageSet }
 import ./images { Image }
 import ./inbox { Problem }
 import ./ledger { Delivery, Ledger, Reason, SetNumber, set_name }
@@ -55,55 +55,59 @@ fn recall(out: io.Folder, delivered: Ledger, number: SetNumber, reason: Reason) 
   }
 
   if is_staged(out, number) { return }  // The editor never saw it.
-  set = delivered.set(number)
-  out.make_folders(folder_of(set))
+  delivery = delivered.delivery(number)
+  out.make_folders(folder_of(delivery))
   out.save(
-    "{path_of(set)}.WITHDRAWN.txt",
+    "{path_of(delivery)}.WITHDRAWN.txt",
     "Stop work on {set_name(number)}. It's withdrawn, because {reason.message}.\n",
   )
 
   out.make_folders(store.withdrawn_folder)
   moved = "{store.withdrawn_folder}/{set_name(number)}"
-  out.rename_new(path_of(set), moved) catch io.Error { reason: :missing, .. } {
+  out.rename_new(path_of(delivery), moved) catch io.Error { reason: :missing, .. } {
     // Either the editor has taken it, or an interrupted pass moved it and may not have synced that.
     out.sync(store.withdrawn_folder)
   }
 
-  Log.line("withdrew {path_of(set)}")
+  Log.line("withdrew {path_of(delivery)}")
 }
 
 // A set that can't be delivered is added to `failures`, and doesn't hold up the rest.
 pub fn deliver(
   opened: Store,
   edit state: State,
-  deliveries: [(Bracket, Appointment)],
+  deliveries: [(ImageSet, Appointment)],
   local: Zone,
   edit failures: List<Problem>,
 ) {
   // A set is entered only once it's staged, and appears only after a sync and a save.
-  claim before Ledger.add(_, added) { stage(set: added) returned _ }
+  claim before Ledger.add(_, added) { stage(delivery: added) returned _ }
   claim before Store.save(_, _) { io.Folder.sync_tree returned _ }
   claim before publish(_, _) { Store.save returned _ }
   claim before Ledger.add(_, _) { not Store.save called }
 
   var owed = recover_staged(opened.out, state.ledger)
-  for (bracket, appointment) in deliveries {
-    set = state.ledger.draft(bracket, appointment) else continue
-    stage(opened.out, set, local) catch e {
-      failures.push(Problem { subject: folder_of(set), message: "can't deliver: {e.unquoted()}" })
-      opened.out.remove_tree(tray(set.number))
+  for (set, appointment) in deliveries {
+    delivery = state.ledger.draft(set, appointment) else continue
+    stage(opened.out, delivery, local) catch e {
+      failures.push(Problem {
+        subject: folder_of(delivery),
+        message: "can't deliver: {e.unquoted()}",
+      })
+
+      opened.out.remove_tree(tray(delivery.number))
       continue
     }
 
-    state.ledger.add(set)
-    owed.push(set.number)
+    state.ledger.add(delivery)
+    owed.push(delivery.number)
   }
 
   if owed.is_empty() { return }
   opened.out.sync_tree(store.staging_folder)
   opened.save(state)
   for number in owed {
-    publish(opened.out, state.ledger.set(number)) catch e {
+    publish(opened.out, state.ledger.delivery(number)) catch e {
       failures.push(Problem { subject: set_name(number), message: "can't deliver: {e.unquoted()}" })
     }
   }
@@ -125,26 +129,26 @@ fn recover_staged(out: io.Folder, delivered: Ledger) -> List<SetNumber> {
   owed
 }
 
-fn stage(out: io.Folder, set: Delivery, local: Zone) {
-  folder = staged_path(set.number)
+fn stage(out: io.Folder, delivery: Delivery, local: Zone) {
+  folder = staged_path(delivery.number)
   out.make_folders(folder, durable: false)
-  for image in set.bracket.images {
+  for image in delivery.set.images {
     out.copy_file(store.original(image.digest), "{folder}/{file_name(image)}", durable: false)
   }
 
-  out.save("{folder}/set.txt", manifest(set, local), durable: false)
+  out.save("{folder}/set.txt", manifest(delivery, local), durable: false)
 }
 
-fn publish(out: io.Folder, set: Delivery) {
-  out.make_folders(folder_of(set))
-  if is_staged(out, set.number) {
-    out.rename_new(staged_path(set.number), path_of(set))
+fn publish(out: io.Folder, delivery: Delivery) {
+  out.make_folders(folder_of(delivery))
+  if is_staged(out, delivery.number) {
+    out.rename_new(staged_path(delivery.number), path_of(delivery))
   } else {
-    out.sync(folder_of(set))
+    out.sync(folder_of(delivery))
   }
 
-  out.remove_tree(tray(set.number))
-  Log.line("delivered {path_of(set)}")
+  out.remove_tree(tray(delivery.number))
+  Log.line("delivered {path_of(delivery)}")
 }
 
 // A staged set is inside a folder of its own, which stays until the set's rename is durable. So an
@@ -155,20 +159,20 @@ fn staged_path(number: SetNumber) -> Text { "{tray(number)}/set" }
 
 fn is_staged(out: io.Folder, number: SetNumber) -> Bool { out.exists(staged_path(number)) }
 
-fn folder_of(set: Delivery) -> Text {
-  "{store.editors_folder}/{set.appointment.editor}/{set.appointment.booking}"
+fn folder_of(delivery: Delivery) -> Text {
+  "{store.editors_folder}/{delivery.appointment.editor}/{delivery.appointment.booking}"
 }
 
-fn path_of(set: Delivery) -> Text { "{folder_of(set)}/{set_name(set.number)}" }
+fn path_of(delivery: Delivery) -> Text { "{folder_of(delivery)}/{set_name(delivery.number)}" }
 
 fn file_name(image: Image) -> Text {
   name = image.record.exposure.name()
   if image.format.is_empty() { "{name}" } else { "{name}.{image.format}" }
 }
 
-fn manifest(set: Delivery, local: Zone) -> Text {
-  var text = "booking: {set.appointment.booking}\ncamera: {set.bracket.camera()}\n"
-  for image in set.bracket.images {
+fn manifest(delivery: Delivery, local: Zone) -> Text {
+  var text = "booking: {delivery.appointment.booking}\ncamera: {delivery.set.camera()}\n"
+  for image in delivery.set.images {
     time = times.format(image.record.time, local)
     digest = codec.hex(image.digest)
     exposure = image.record.exposure
@@ -176,6 +180,6 @@ fn manifest(set: Delivery, local: Zone) -> Text {
     text.add("{file_name(image)}: #{image.record.counter}, {time}{value}, SHA-256 {digest}\n")
   }
 
-  for number in set.replaces { text.add("replaces: {set_name(number)}\n") }
+  for number in delivery.replaces { text.add("replaces: {set_name(number)}\n") }
   text
 }

@@ -2,7 +2,7 @@
 // calendar, and compares the output folder with a plain model after each run.
 import sha256
 import server/scenarios { read_file, remove_file, write_file }
-import ./brackets
+import ./grouping
 import ./images { Image }
 import ./main
 import ./model { Diary, Model }
@@ -176,9 +176,9 @@ fn History.correct(edit self, number: Int, index: PhotoIndex, change: Change, li
 // Runs the program and the model once each. Only the grouping is the program's own.
 fn History.check_pass(edit self) {
   @archive.take_inbox()
-  grouped = brackets.group(@archive.current.map(photo => photo.image()), 10s)
+  grouped = grouping.group(@archive.current.map(photo => photo.image()), 10s)
   @model.read_diary(@diary)
-  next = @model.next(grouped.map(bracket => bracket.images), @diary)
+  next = @model.next(grouped.map(set => set.images), @diary)
   log = run_once().lines().map(line => Text(line))
 
   withdrawn = @folders.keys().filter(set => next.places.get(set) != @model.places.get(set))

@@ -1,8 +1,8 @@
 // Which sets the editors have. A set keeps its images until its withdrawal is finished, so a
 // replacement can't be entered before then.
 import bytes { Bytes }
-import ./brackets { Bracket }
 import ./calendar { Appointment, Calendar }
+import ./grouping { ImageSet }
 import ./images { Digest, Frame, Image }
 
 pub type SetNumber = Int
@@ -12,9 +12,11 @@ pub fn set_name(number: SetNumber) -> Text { "set-{number.zero_pad(6)}" }
 pub data Delivery {
   number: SetNumber,
   appointment: Appointment,
-  bracket: Bracket,
+  set: ImageSet,
   replaces: List<SetNumber>,
 }
+
+pub Delivery is Bytes { set as "bracket" }  // That's its name in the saved state.
 
 pub table Reason | message: Str {
   regrouped      | "its images have changed or been regrouped"
@@ -34,16 +36,16 @@ pub type Ledger {
   withdrawn_bookings: Map<SetNumber, Text> = Map(),
   next_number: SetNumber = 1,
 }
-  claim every number, set in @sets { number < @next_number and set.bracket.is_complete() }
-  claim every number, set in @sets { set.number == number }
+  claim every number, delivery in @sets { number < @next_number and delivery.set.is_complete() }
+  claim every number, delivery in @sets { delivery.number == number }
   claim every number, _ in @withdrawing { @sets.has(number) }
-  claim every number, set in @sets {
-    every image in set.bracket.images { @latest_set.get(image.digest) == number }
+  claim every number, delivery in @sets {
+    every image in delivery.set.images { @latest_set.get(image.digest) == number }
   }
   claim every digest, number in @latest_set {
     number < @next_number
-      and if @sets.get(number) is some(set) {
-        any image in set.bracket.images { image.digest == digest }
+      and if @sets.get(number) is some(delivery) {
+        any image in delivery.set.images { image.digest == digest }
       }
   }
 
@@ -52,29 +54,29 @@ pub Ledger is Bytes
 pub proof fn no_image_is_in_two_sets(ledger: Ledger, first: SetNumber, second: SetNumber) {
   require first != second
   claim if ledger.sets.get(first) is some(one) and ledger.sets.get(second) is some(other) {
-    every image in one.bracket.images {
-      every rival in other.bracket.images { image.digest != rival.digest }
+    every image in one.set.images {
+      every rival in other.set.images { image.digest != rival.digest }
     }
   }
 }
 
 pub fn Ledger.new() -> Ledger { Ledger {} }
 
-pub fn Ledger.set(self, number: SetNumber) -> read Delivery {
-  @sets.get(number) else panic("the set is in the ledger")
+pub fn Ledger.delivery(self, number: SetNumber) -> read Delivery {
+  @sets.get(number) else panic("the delivery is in the ledger")
 }
 
 // Finds the delivery of exactly these images, unless it's being withdrawn.
-pub fn Ledger.delivery_of(self, bracket: Bracket) -> read Delivery? {
+pub fn Ledger.delivery_of(self, set: ImageSet) -> read Delivery? {
   claim if result is some(found) { @sets.get(found.number) == found }
   claim every key, held in @sets {
-    (result?.number == key) == (held.bracket == bracket and not @withdrawing.has(key))
+    (result?.number == key) == (held.set == set and not @withdrawing.has(key))
   }
 
-  number = try @latest_set.get(bracket.images[0].digest)
-  set = try @sets.get(number)
-  if set.bracket != bracket or @withdrawing.has(number) { return none }
-  set
+  number = try @latest_set.get(set.images[0].digest)
+  delivery = try @sets.get(number)
+  if delivery.set != set or @withdrawing.has(number) { return none }
+  delivery
 }
 
 fn Ledger.is_free(self, image: Image) -> Bool {
@@ -115,50 +117,50 @@ pub fn Ledger.pass_on(edit self, displaced: Image, heir: Image) {
 // A replacement may have better copies of all the old set's images, and so share only their frames.
 fn Ledger.is_being_withdrawn(self, image: Image) -> Bool {
   @sets_before(image).any(number => @withdrawing.has(number)) or @withdrawing.any((number, _) => {
-    @set(number).bracket.images.any(other => other.frame() == image.frame())
+    @delivery(number).set.images.any(other => other.frame() == image.frame())
   })
 }
 
-pub spec fn Ledger.accepts(self, set: Delivery) -> Bool {
-  set.number == @next_number
-    and set.bracket.is_complete()
-    and every image in set.bracket.images { @is_free(image) }
+pub spec fn Ledger.accepts(self, delivery: Delivery) -> Bool {
+  delivery.number == @next_number
+    and delivery.set.is_complete()
+    and every image in delivery.set.images { @is_free(image) }
 }
 
 // Whether a set has this image, or one that's being withdrawn comes before it or has another copy
 // of its frame.
 spec fn Ledger.holds_up(self, image: Image) -> Bool {
-  any number, set in @sets {
-    any other in set.bracket.images {
+  any number, delivery in @sets {
+    any other in delivery.set.images {
       other.digest == image.digest or (@withdrawing.has(number) and other.frame() == image.frame())
     }
   } or any number, _ in @withdrawing { @comes_before(number, image) }
 }
 
 // An inherited set may still stand, if its own images were put back.
-fn Ledger.predecessors(self, bracket: Bracket) -> List<SetNumber> {
-  numbers = bracket.images.flat_map(image => @sets_before(image))
+fn Ledger.predecessors(self, set: ImageSet) -> List<SetNumber> {
+  numbers = set.images.flat_map(image => @sets_before(image))
   Set.of(numbers.filter(number => not @sets.has(number))).keys().sorted()
 }
 
 // Whether a set before one of these images was for a booking that has since left the calendar.
-pub fn Ledger.has_lost_booking(self, bracket: Bracket, bookings: Calendar) -> Bool {
-  claim every _, set in @sets {
-    if shares_image(bracket, set.bracket) and not bookings.has_booking(set.appointment.booking) {
+pub fn Ledger.has_lost_booking(self, set: ImageSet, bookings: Calendar) -> Bool {
+  claim every _, delivery in @sets {
+    if shares_image(set, delivery.set) and not bookings.has_booking(delivery.appointment.booking) {
       result
     }
   }
 
   claim if result {
-    any image in bracket.images {
+    any image in set.images {
       any number: SetNumber { @comes_before(number, image) }
     }
   }
 
-  bracket.images.any(image => @sets_before(image).any(number => @is_cleared(number, bookings)))
+  set.images.any(image => @sets_before(image).any(number => @is_cleared(number, bookings)))
 }
 
-pub spec fn shares_image(one: Bracket, other: Bracket) -> Bool {
+pub spec fn shares_image(one: ImageSet, other: ImageSet) -> Bool {
   any image in one.images {
     any held in other.images { held.digest == image.digest }
   }
@@ -170,16 +172,16 @@ fn Ledger.is_cleared(self, number: SetNumber, bookings: Calendar) -> Bool {
 }
 
 // Describes the next delivery, or returns none if a withdrawal has to be finished first.
-pub fn Ledger.draft(self, bracket: Bracket, appointment: Appointment) -> Delivery? {
-  require bracket.is_complete()
-  claim if result is some(set) {
-    @accepts(set) and set.bracket == bracket and set.appointment == appointment
+pub fn Ledger.draft(self, set: ImageSet, appointment: Appointment) -> Delivery? {
+  require set.is_complete()
+  claim if result is some(delivery) {
+    @accepts(delivery) and delivery.set == set and delivery.appointment == appointment
   }
 
-  claim (result is none) == any image in bracket.images { @holds_up(image) }
+  claim (result is none) == any image in set.images { @holds_up(image) }
 
-  if bracket.images.any(image => not @is_free(image) or @is_being_withdrawn(image)) { return none }
-  Delivery { number: @next_number, appointment, bracket, replaces: @predecessors(bracket) }
+  if set.images.any(image => not @is_free(image) or @is_being_withdrawn(image)) { return none }
+  Delivery { number: @next_number, appointment, set, replaces: @predecessors(set) }
 }
 
 spec fn Ledger.differs_only_in(self, number: SetNumber, earlier: Ledger) -> Bool {
@@ -191,26 +193,26 @@ spec fn Ledger.differs_only_in(self, number: SetNumber, earlier: Ledger) -> Bool
   }
 }
 
-pub fn Ledger.add(edit self, set: Delivery) {
-  proved require @accepts(set)
-  claim not (old @sets).has(set.number) and @sets.get(set.number) == set
-  claim not @withdrawing.has(set.number) and @differs_only_in(set.number, old self)
+pub fn Ledger.add(edit self, delivery: Delivery) {
+  proved require @accepts(delivery)
+  claim not (old @sets).has(delivery.number) and @sets.get(delivery.number) == delivery
+  claim not @withdrawing.has(delivery.number) and @differs_only_in(delivery.number, old self)
 
-  for at, image in set.bracket.images {
+  for at, image in delivery.set.images {
     invariant every digest: Digest {
-      if any i in 0..at { set.bracket.images[i].digest == digest } {
-        @latest_set.get(digest) == set.number
+      if any i in 0..at { delivery.set.images[i].digest == digest } {
+        @latest_set.get(digest) == delivery.number
       } else {
         @latest_set.get(digest) == (old @latest_set).get(digest)
       }
     }
 
-    @latest_set[image.digest] = set.number
-    @latest_by_frame[image.frame()] = set.number
+    @latest_set[image.digest] = delivery.number
+    @latest_by_frame[image.frame()] = delivery.number
     _ = @inherited.swap_remove(image.digest)
   }
 
-  @sets[set.number] = set
+  @sets[delivery.number] = delivery
   @next_number += 1
 }
 
@@ -227,7 +229,7 @@ pub fn Ledger.finish_withdrawal(edit self, number: SetNumber) {
   claim @differs_only_in(number, old self) and @next_number == old @next_number
 
   _ = @withdrawing.swap_remove(number)
-  if @sets.swap_remove(number) is some(set) {
-    @withdrawn_bookings[number] = set.appointment.booking
+  if @sets.swap_remove(number) is some(delivery) {
+    @withdrawn_bookings[number] = delivery.appointment.booking
   }
 }

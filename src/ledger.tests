@@ -2,19 +2,19 @@ import ./samples { shots }
 
 const elm = Appointment { booking: "elm", editor: "maya" }
 
-fn bracket_of(all: [Image]) -> Bracket { brackets.group(all, 10s)[0] }
+fn set_of(all: [Image]) -> ImageSet { grouping.group(all, 10s)[0] }
 
-fn Ledger.deliver(edit self, bracket: Bracket) -> Delivery? {
-  set = try @draft(bracket, elm)
-  @add(set)
-  set
+fn Ledger.deliver(edit self, set: ImageSet) -> Delivery? {
+  delivery = try @draft(set, elm)
+  @add(delivery)
+  delivery
 }
 
 test "a set is delivered once" {
   var ledger = Ledger.new()
-  bracket = bracket_of(shots("d1@0 n2@1 b3@2"))
-  expect ledger.deliver(bracket)?.number == 1
-  expect ledger.deliver(bracket) is none and ledger.delivery_of(bracket)?.number == 1
+  set = set_of(shots("d1@0 n2@1 b3@2"))
+  expect ledger.deliver(set)?.number == 1
+  expect ledger.deliver(set) is none and ledger.delivery_of(set)?.number == 1
 }
 
 test "a replacement waits until the withdrawal is finished, and other sets don't" {
@@ -22,15 +22,17 @@ test "a replacement waits until the withdrawal is finished, and other sets don't
   first = shots("n2@1 b3@2 d4@5")
   better_copies = first.map(image => Image { ..image, digest: [u8(image.record.counter); 32] })
   shares_images = each(true, false)
-  replacement = bracket_of(if shares_images { shots("d1@0 n2@1 b3@2") } else { better_copies })
+  replacement = set_of(if shares_images { shots("d1@0 n2@1 b3@2") } else { better_copies })
 
-  _ = ledger.deliver(bracket_of(first))
+  _ = ledger.deliver(set_of(first))
   ledger.begin_withdrawal(1, :regrouped)
-  expect ledger.deliver(replacement) is none and ledger.delivery_of(bracket_of(first)) is none
-  expect ledger.deliver(bracket_of(shots("d7@60 n8@61 b9@62")))?.number == 2
+  expect ledger.deliver(replacement) is none and ledger.delivery_of(set_of(first)) is none
+  expect ledger.deliver(set_of(shots("d7@60 n8@61 b9@62")))?.number == 2
 
   ledger.finish_withdrawal(1)
-  expect ledger.deliver(replacement) is some(set) and set.number == 3 and set.replaces == [1]
+  expect ledger.deliver(replacement) is some(delivery)
+    and delivery.number == 3
+    and delivery.replaces == [1]
 }
 
 type Change = nothing | contents | time
@@ -39,8 +41,8 @@ test "a replacement names just the set before it, however its images changed" (
   rounds: [[Change; 3]; 6],
 ) {
   var ledger = Ledger.new(), view = shots("d1@0 n2@3 b3@6")
-  _ = ledger.deliver(bracket_of(shots("d1@0 n2@3 b3@6", "B")))
-  _ = ledger.deliver(bracket_of(view))
+  _ = ledger.deliver(set_of(shots("d1@0 n2@3 b3@6", "B")))
+  _ = ledger.deliver(set_of(view))
   for round, changes in rounds {
     for index, change in changes {
       if change is :contents { view[index].digest = [u8(3 * round + index); 32] }
@@ -50,7 +52,7 @@ test "a replacement names just the set before it, however its images changed" (
     last = round + 2
     ledger.begin_withdrawal(last, :regrouped)
     ledger.finish_withdrawal(last)
-    expect ledger.deliver(bracket_of(view))?.replaces == [last]
+    expect ledger.deliver(set_of(view))?.replaces == [last]
   }
 }
 
@@ -58,7 +60,7 @@ test "a set that has its own images back isn't replaced by what displaced them" 
   var ledger = Ledger.new()
   first = shots("d1@0 n2@1 b3@2")
   moved = shots("d7@60 n8@61 b9@62")
-  _ = ledger.deliver(bracket_of(first))
+  _ = ledger.deliver(set_of(first))
   ledger.pass_on(first[0], heir: moved[0])
-  expect ledger.deliver(bracket_of(moved)) is some(set) and set.replaces.is_empty()
+  expect ledger.deliver(set_of(moved)) is some(delivery) and delivery.replaces.is_empty()
 }

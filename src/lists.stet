@@ -2,7 +2,7 @@
 import io
 import printf
 import zone { Zone }
-import ./brackets { Bracket }
+import ./grouping { ImageSet }
 import ./inbox { Problem }
 import ./plan { Plan, Waiting }
 import ./times
@@ -19,27 +19,24 @@ pub fn save_problems(out: io.Folder, problems: [Problem]) {
 
 // The newest come first, since abandoned attempts stay on the list for good.
 fn lines_for(all: [Waiting], local: Zone) -> List<Text> {
-  all
-    .sorted_by(waiting => waiting.bracket.time())
-    .reversed()
-    .map(waiting => line_for(waiting, local))
+  all.sorted_by(waiting => waiting.set.time()).reversed().map(waiting => line_for(waiting, local))
 }
 
 fn line_for(waiting: Waiting, local: Zone) -> Text {
-  bracket = waiting.bracket
+  set = waiting.set
   booking = match waiting.appointment {
     :booked(appointment) => appointment.booking
     :ambiguous(candidates) => candidates.map(candidate => candidate.booking).join(" or ")
     :unbooked => "no booking"
   }
 
-  counters = bracket.images.map(image => "#{image.record.counter}").join(" ")
-  time = times.format(bracket.time(), local)
-  "{time} {bracket.camera()} {bracket.format()} {counters} ({booking}){shortfall(bracket)}"
+  counters = set.images.map(image => "#{image.record.counter}").join(" ")
+  time = times.format(set.time(), local)
+  "{time} {set.camera()} {set.format()} {counters} ({booking}){shortfall(set)}"
 }
 
-fn shortfall(bracket: Bracket) -> Text {
-  lacking = bracket.lacking().map(exposure => exposure.label())
+fn shortfall(set: ImageSet) -> Text {
+  lacking = set.lacking().map(exposure => exposure.label())
   if lacking.is_empty() { "" } else { ": lacks {lacking.join(" and ")}" }
 }
 

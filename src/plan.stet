@@ -1,32 +1,32 @@
 // Compares the sets that the editors should have with those that they do have.
 part plan_spec
 
-import ./brackets { Bracket }
 import ./calendar { Appointment, Calendar, Match }
+import ./grouping { ImageSet }
 import ./ledger { Delivery, Ledger, Reason, SetNumber }
 
 pub data Plan {
   withdrawals: Map<SetNumber, Reason> = Map(),
-  deliveries: List<(Bracket, Appointment)> = [],
+  deliveries: List<(ImageSet, Appointment)> = [],
   incomplete: List<Waiting> = [],
   // The complete sets that match no appointment, or more than one, or one that was cleared.
   unassigned: List<Waiting> = [],
 }
 
-pub data Waiting { bracket: Bracket, appointment: Match }
+pub data Waiting { set: ImageSet, appointment: Match }
 
-pub fn make(all: [Bracket], bookings: Calendar, delivered: Ledger, slack: Duration) -> Plan {
+pub fn make(all: [ImageSet], bookings: Calendar, delivered: Ledger, slack: Duration) -> Plan {
   require slack >= 0s
 
   // A delivered set is withdrawn exactly if its grouping has gone, or its appointment no longer
   // fits.
   claim every number, _ in result.withdrawals { delivered.sets.has(number) }
-  claim every number, set in delivered.sets {
+  claim every number, delivery in delivered.sets {
     result.withdrawals.get(number)
       == if delivered.withdrawing.has(number) {
         none
       } else {
-        reason_to_withdraw(set, all, bookings, slack)
+        reason_to_withdraw(delivery, all, bookings, slack)
       }
   }
 
@@ -51,45 +51,45 @@ pub fn make(all: [Bracket], bookings: Calendar, delivered: Ledger, slack: Durati
   }
 
   var plan = Plan {}, still_grouped = Set<SetNumber>()
-  for at, bracket in all {
+  for at, set in all {
     invariant plan.accounts_for(all[..at], bookings, delivered, slack)
     invariant are_numbers_of(still_grouped, all[..at], delivered)
     invariant plan.rebooks_among(still_grouped, bookings, delivered, slack)
 
-    if delivered.delivery_of(bracket) is some(set) {
-      still_grouped.add(set.number)
-      if can_stay(set, bookings, slack) { continue }
-      plan.withdrawals[set.number] = :rebooked
+    if delivered.delivery_of(set) is some(delivery) {
+      still_grouped.add(delivery.number)
+      if can_stay(delivery, bookings, slack) { continue }
+      plan.withdrawals[delivery.number] = :rebooked
     }
 
     // With its own booking cleared, the nearest appointment would be another house.
-    is_orphaned = bookings.is_cleared_nearest(bracket.camera(), bracket.time(), slack)
-    reach = if delivered.has_lost_booking(bracket, bookings) { 0s } else { slack }
+    is_orphaned = bookings.is_cleared_nearest(set.camera(), set.time(), slack)
+    reach = if delivered.has_lost_booking(set, bookings) { 0s } else { slack }
     found: Match = if is_orphaned {
       :unbooked
     } else {
-      bookings.find(bracket.camera(), bracket.time(), reach)
+      bookings.find(set.camera(), set.time(), reach)
     }
 
-    prove fate(bracket, bookings, delivered, slack) is not :stay
-    prove if bracket.is_complete() and found is :booked(chosen) {
-      is_sure(bracket, chosen, bookings, reach) and is_sure(bracket, chosen, bookings, slack)
+    prove fate(set, bookings, delivered, slack) is not :stay
+    prove if set.is_complete() and found is :booked(chosen) {
+      is_sure(set, chosen, bookings, reach) and is_sure(set, chosen, bookings, slack)
     }
 
     prove every chosen: Appointment {
-      if not is_orphaned and is_sure(bracket, chosen, bookings, reach) {
+      if not is_orphaned and is_sure(set, chosen, bookings, reach) {
         found.names(chosen) and found is :booked(_)
       }
     }
 
-    prove (fate(bracket, bookings, delivered, slack) is :deliver)
-      == (bracket.is_complete() and found is :booked(_))
-    if not bracket.is_complete() {
-      plan.incomplete.push(Waiting { bracket, appointment: found })
+    prove (fate(set, bookings, delivered, slack) is :deliver)
+      == (set.is_complete() and found is :booked(_))
+    if not set.is_complete() {
+      plan.incomplete.push(Waiting { set, appointment: found })
     } else if found is :booked(appointment) {
-      plan.deliveries.push((bracket, appointment))
+      plan.deliveries.push((set, appointment))
     } else {
-      plan.unassigned.push(Waiting { bracket, appointment: found })
+      plan.unassigned.push(Waiting { set, appointment: found })
     }
   }
 
@@ -112,26 +112,26 @@ pub fn make(all: [Bracket], bookings: Calendar, delivered: Ledger, slack: Durati
   plan
 }
 
-fn can_stay(set: Delivery, bookings: Calendar, slack: Duration) -> Bool {
+fn can_stay(delivery: Delivery, bookings: Calendar, slack: Duration) -> Bool {
   require slack >= 0s
-  claim result == still_fits(set, bookings, slack)
+  claim result == still_fits(delivery, bookings, slack)
 
   // A set never stays with one appointment if it was shot only during another.
   claim every other: Appointment {
-    if result and bookings.was_at(other, set.bracket.camera(), set.bracket.time()) {
-      bookings.was_at(set.appointment, set.bracket.camera(), set.bracket.time())
+    if result and bookings.was_at(other, delivery.set.camera(), delivery.set.time()) {
+      bookings.was_at(delivery.appointment, delivery.set.camera(), delivery.set.time())
     }
   }
 
   // Clearing old bookings out of the calendar mustn't recall their sets, or hand them to a
   // neighbor.
-  if not bookings.has_booking(set.appointment.booking) {
-    return bookings.find(set.bracket.camera(), set.bracket.time(), 0s) is :unbooked
+  if not bookings.has_booking(delivery.appointment.booking) {
+    return bookings.find(delivery.set.camera(), delivery.set.time(), 0s) is :unbooked
   }
 
-  match bookings.find(set.bracket.camera(), set.bracket.time(), slack) {
-    :booked(appointment) => appointment == set.appointment
-    :ambiguous(candidates) => candidates.has(set.appointment)
+  match bookings.find(delivery.set.camera(), delivery.set.time(), slack) {
+    :booked(appointment) => appointment == delivery.appointment
+    :ambiguous(candidates) => candidates.has(delivery.appointment)
     :unbooked => false
   }
 }

@@ -9,14 +9,14 @@ const view = "n2@1 b3@2 d4@8"
 
 fn plan_for(words: Str, rows: Str, delivered: Ledger = Ledger.new()) -> Plan {
   bookings = calendar.parse("booking,camera,start,end,editor\n{rows}", Zone.new_utc())
-  make(brackets.group(shots(words), 10s), bookings, delivered, 30m)
+  make(grouping.group(shots(words), 10s), bookings, delivered, 30m)
 }
 
 // Says what has to be done once `view` has been delivered for elm.
 fn changes(words: Str, rows: Str) -> Text {
   var delivered = Ledger.new()
-  for (bracket, appointment) in plan_for(view, elm).deliveries {
-    delivered.add(delivered.draft(bracket, appointment) else panic("the ledger is empty"))
+  for (set, appointment) in plan_for(view, elm).deliveries {
+    delivered.add(delivered.draft(set, appointment) else panic("the ledger is empty"))
   }
 
   plan = plan_for(words, rows, delivered)
@@ -67,7 +67,7 @@ const view_ticks = [0, 2, 3, 5]
 type Arrived = part | mistaken_set | everything
 data Round { diary: Diary, arrived: [Arrived; 4], are_recalls_stuck: Bool }
 
-fn Round.brackets(self) -> List<Bracket> {
+fn Round.sets(self) -> List<ImageSet> {
   var words = ""
   for index, tick in view_ticks {
     second = tick * model.tick_seconds
@@ -76,30 +76,30 @@ fn Round.brackets(self) -> List<Bracket> {
     if @arrived[index] is :everything { words += " d{tick}1@{second}" }
   }
 
-  brackets.group(shots(words, "A") + shots(words, "B"), 10s)
+  grouping.group(shots(words, "A") + shots(words, "B"), 10s)
 }
 
 test "carrying out each plan leaves the sets where a plain model has them" (rounds: [Round; 4]) {
   var delivered = Ledger.new(), expected = Model {}, earlier = List<calendar.Slot>()
   for round in rounds {
-    all = round.brackets()
+    all = round.sets()
     var bookings = calendar.parse(round.diary.csv(), Zone.new_utc())
     bookings.remember(earlier)
     earlier = bookings.history()
     plan = make(all, bookings, delivered, 30m)
     expected.read_diary(round.diary)
-    next = expected.next(all.map(bracket => bracket.images), round.diary)
-    expect plan.incomplete.map(waiting => waiting.bracket.images) == next.incomplete
-    expect plan.unassigned.map(waiting => waiting.bracket.images) == next.unassigned
+    next = expected.next(all.map(set => set.images), round.diary)
+    expect plan.incomplete.map(waiting => waiting.set.images) == next.incomplete
+    expect plan.unassigned.map(waiting => waiting.set.images) == next.unassigned
 
-    expected.places.retain((set, place) => next.places.get(set) == place)
+    expected.places.retain((delivery, place) => next.places.get(delivery) == place)
     for number, reason in plan.withdrawals { delivered.begin_withdrawal(number, reason) }
     expect places_in(delivered) == expected.places
     if round.are_recalls_stuck { continue }
 
     for number in delivered.withdrawing.keys() { delivered.finish_withdrawal(number) }
-    for (bracket, appointment) in plan.deliveries {
-      delivered.add(delivered.draft(bracket, appointment) else panic("nothing holds it up"))
+    for (set, appointment) in plan.deliveries {
+      delivered.add(delivered.draft(set, appointment) else panic("nothing holds it up"))
     }
 
     expect places_in(delivered) == next.places
@@ -108,6 +108,13 @@ test "carrying out each plan leaves the sets where a plain model has them" (roun
 }
 
 fn places_in(delivered: Ledger) -> Map<List<Image>, Text> {
-  current = delivered.sets.values().filter(set => not delivered.withdrawing.has(set.number))
-  Map.of(current, set => (set.bracket.images, "{set.appointment.editor}/{set.appointment.booking}"))
+  current =
+    delivered.sets.values().filter(delivery => not delivered.withdrawing.has(delivery.number))
+  Map.of(
+    current,
+    delivery => (
+      delivery.set.images,
+      "{delivery.appointment.editor}/{delivery.appointment.booking}",
+    ),
+  )
 }

@@ -1,61 +1,53 @@
 // The terms that the claims about a plan use.
 part of plan
 
-spec fn still_fits(set: Delivery, bookings: Calendar, slack: Duration) -> Bool {
-  first = set.bracket.images[0].record
-  if bookings.has_booking(set.appointment.booking) {
-    bookings.is_candidate(set.appointment, first.camera, first.time, slack)
+spec fn still_fits(delivery: Delivery, bookings: Calendar, slack: Duration) -> Bool {
+  first = delivery.set.images[0].record
+  if bookings.has_booking(delivery.appointment.booking) {
+    bookings.is_candidate(delivery.appointment, first.camera, first.time, slack)
   } else {
     every other: Appointment { not bookings.was_at(other, first.camera, first.time) }
   }
 }
 
 spec fn reason_to_withdraw(
-  set: Delivery,
-  all: [Bracket],
+  delivery: Delivery,
+  all: [ImageSet],
   bookings: Calendar,
   slack: Duration,
 ) -> Reason? {
-  if not all.has(set.bracket) { return :regrouped }
-  if still_fits(set, bookings, slack) { none } else { :rebooked }
+  if not all.has(delivery.set) { return :regrouped }
+  if still_fits(delivery, bookings, slack) { none } else { :rebooked }
 }
 
-spec fn is_sure(
-  bracket: Bracket,
-  chosen: Appointment,
-  bookings: Calendar,
-  slack: Duration,
-) -> Bool {
-  first = bracket.images[0].record
-  bracket.is_complete() and every other: Appointment {
+spec fn is_sure(set: ImageSet, chosen: Appointment, bookings: Calendar, slack: Duration) -> Bool {
+  first = set.images[0].record
+  set.is_complete() and every other: Appointment {
     bookings.is_candidate(other, first.camera, first.time, slack) == (other == chosen)
   }
 }
 
-spec fn has_image_of_cleared_booking(
-  bracket: Bracket,
-  bookings: Calendar,
-  delivered: Ledger,
-) -> Bool {
-  any _, set in delivered.sets {
-    ledger.shares_image(bracket, set.bracket) and not bookings.has_booking(set.appointment.booking)
+spec fn has_image_of_cleared_booking(set: ImageSet, bookings: Calendar, delivered: Ledger) -> Bool {
+  any _, delivery in delivered.sets {
+    ledger.shares_image(set, delivery.set)
+      and not bookings.has_booking(delivery.appointment.booking)
   }
 }
 
 spec type Fate = stay | deliver | incomplete | unassigned
 
-spec fn fate(bracket: Bracket, bookings: Calendar, delivered: Ledger, slack: Duration) -> Fate {
-  if not bracket.is_complete() { return :incomplete }
-  stays = any number, set in delivered.sets {
-    set.bracket == bracket
+spec fn fate(set: ImageSet, bookings: Calendar, delivered: Ledger, slack: Duration) -> Fate {
+  if not set.is_complete() { return :incomplete }
+  stays = any number, delivery in delivered.sets {
+    delivery.set == set
       and not delivered.withdrawing.has(number)
-      and still_fits(set, bookings, slack)
+      and still_fits(delivery, bookings, slack)
   }
 
   if stays { return :stay }
-  if bookings.is_cleared_nearest(bracket.camera(), bracket.time(), slack) { return :unassigned }
-  reach = if delivered.has_lost_booking(bracket, bookings) { 0s } else { slack }
-  if any chosen: Appointment { is_sure(bracket, chosen, bookings, reach) } {
+  if bookings.is_cleared_nearest(set.camera(), set.time(), slack) { return :unassigned }
+  reach = if delivered.has_lost_booking(set, bookings) { 0s } else { slack }
+  if any chosen: Appointment { is_sure(set, chosen, bookings, reach) } {
     :deliver
   } else {
     :unassigned
@@ -64,22 +56,22 @@ spec fn fate(bracket: Bracket, bookings: Calendar, delivered: Ledger, slack: Dur
 
 spec fn Plan.accounts_for(
   self,
-  all: [Bracket],
+  all: [ImageSet],
   bookings: Calendar,
   delivered: Ledger,
   slack: Duration,
 ) -> Bool {
-  @incomplete.map(waiting => waiting.bracket)
-      == all.filter(bracket => fate(bracket, bookings, delivered, slack) is :incomplete)
-    and @unassigned.map(waiting => waiting.bracket)
-      == all.filter(bracket => fate(bracket, bookings, delivered, slack) is :unassigned)
+  @incomplete.map(waiting => waiting.set)
+      == all.filter(set => fate(set, bookings, delivered, slack) is :incomplete)
+    and @unassigned.map(waiting => waiting.set)
+      == all.filter(set => fate(set, bookings, delivered, slack) is :unassigned)
     and @deliveries.map(delivery => delivery.0)
-      == all.filter(bracket => fate(bracket, bookings, delivered, slack) is :deliver)
+      == all.filter(set => fate(set, bookings, delivered, slack) is :deliver)
 }
 
-spec fn are_numbers_of(numbers: Set<SetNumber>, all: [Bracket], delivered: Ledger) -> Bool {
-  every number, set in delivered.sets {
-    numbers.has(number) == (all.has(set.bracket) and not delivered.withdrawing.has(number))
+spec fn are_numbers_of(numbers: Set<SetNumber>, all: [ImageSet], delivered: Ledger) -> Bool {
+  every number, delivery in delivered.sets {
+    numbers.has(number) == (all.has(delivery.set) and not delivered.withdrawing.has(number))
   }
 }
 
@@ -92,8 +84,8 @@ spec fn Plan.rebooks_among(
   slack: Duration,
 ) -> Bool {
   (every number, _ in @withdrawals { delivered.sets.has(number) })
-    and every number, set in delivered.sets {
-      if numbers.has(number) and not still_fits(set, bookings, slack) {
+    and every number, delivery in delivered.sets {
+      if numbers.has(number) and not still_fits(delivery, bookings, slack) {
         @withdrawals.get(number) == :rebooked
       } else {
         not @withdrawals.has(number)

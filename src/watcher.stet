@@ -4,12 +4,12 @@ import file_watch { TreeWatch }
 import io
 import tasks
 import zone { Zone }
-import ./brackets
 import ./calendar { Calendar }
 import ./calendar_file { CalendarFile }
 import ./cameras { CameraBrackets }
 import ./editors
 import ./examinations { Examined }
+import ./grouping
 import ./inbox { Problem, Settling }
 import ./intake { Intake }
 import ./lists
@@ -165,7 +165,7 @@ fn Watcher.pass(self, look: Look, bookings: Calendar) -> List<Problem> {
   if taken.has_changed_state { @store.save(state) }
 
   var failures = look.unreadable + taken.failures + @calendar_problems()
-  grouped = brackets.group(state.catalog.all(), @settings.gap)
+  grouped = grouping.group(state.catalog.all(), @settings.gap)
   work = plan.make(grouped, bookings, state.ledger, @settings.slack)
   editors.withdraw(@store, edit state, work.withdrawals, edit failures)
   editors.deliver(@store, edit state, work.deliveries, local, edit failures)

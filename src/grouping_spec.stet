@@ -1,7 +1,7 @@
 // The terms that the claims about grouping use. A view is three images in a row that could be a
 // complete set, and its rivals are the views that share an image with it. The numbers here come
 // from NOTES.md, and not from the code's constants.
-part of brackets
+part of grouping
 
 import ./sequences
 
@@ -19,28 +19,28 @@ spec fn are_plain(all: [Image]) -> Bool {
   every image in all { image.record.exposure is not :placed(_) }
 }
 
-spec fn finds_the_views(found: [Bracket], ordered: [Image], gap: Duration) -> Bool {
+spec fn finds_the_views(found: [ImageSet], ordered: [Image], gap: Duration) -> Bool {
   has_only_views(found, gap) and every at in 0..ordered.size { is_served(found, ordered, at, gap) }
 }
 
-spec fn has_only_views(found: [Bracket], gap: Duration) -> Bool {
-  every bracket in found { bracket.images.size < 3 or is_view(bracket.images, 0, gap) }
+spec fn has_only_views(found: [ImageSet], gap: Duration) -> Bool {
+  every set in found { set.images.size < 3 or is_view(set.images, 0, gap) }
 }
 
 // A view that beats its rivals becomes a set. Any other is only broken up for a rival that does.
-spec fn is_served(found: [Bracket], ordered: [Image], at: Int, gap: Duration) -> Bool {
+spec fn is_served(found: [ImageSet], ordered: [Image], at: Int, gap: Duration) -> Bool {
   if not is_view(ordered, at, gap) or is_set(found, ordered, at) { return true }
   not beats_its_rivals(ordered, at, gap)
     and any rival in at - 2..at + 3 { is_set(found, ordered, rival) }
 }
 
-spec fn is_set(found: [Bracket], ordered: [Image], at: Int) -> Bool {
-  0 <= at <= ordered.size - 3 and any bracket in found { bracket.images == ordered[at..at + 3] }
+spec fn is_set(found: [ImageSet], ordered: [Image], at: Int) -> Bool {
+  0 <= at <= ordered.size - 3 and any set in found { set.images == ordered[at..at + 3] }
 }
 
 // Whether the three images from `at` on could be a complete set.
 spec fn is_view(ordered: [Image], at: Int, gap: Duration) -> Bool {
-  can_be_bracket(ordered, at, 3)
+  can_be_set(ordered, at, 3)
     and is_next_frame(ordered[at], ordered[at + 1], gap)
     and is_next_frame(ordered[at + 1], ordered[at + 2], gap)
 }
@@ -68,7 +68,7 @@ spec fn time_taken(ordered: [Image], at: Int) -> Duration {
   ordered[at + 2].record.time - ordered[at].record.time
 }
 
-spec fn can_be_bracket(ordered: [Image], at: Int, size: Int) -> Bool {
+spec fn can_be_set(ordered: [Image], at: Int, size: Int) -> Bool {
   1 <= size <= 3 and 0 <= at <= ordered.size - size and every i in at..at + size {
     every j in at..i {
       ordered[i].record.camera == ordered[j].record.camera
@@ -84,10 +84,10 @@ spec fn has_right_sizes(ordered: [Image], sizes: [Int], from: Size, gap: Duratio
   }
 }
 
-// A bracket of three is a view. Any other view that begins in a bracket is broken up, so it mustn't
-// beat its rivals, and either this bracket or the next has to be complete.
+// A set of three is a view. Any other view that begins in a set is broken up, so it mustn't
+// beat its rivals, and either this set or the next has to be complete.
 spec fn is_right_size(ordered: [Image], at: Int, size: Int, next: Int?, gap: Duration) -> Bool {
-  can_be_bracket(ordered, at, size)
+  can_be_set(ordered, at, size)
     and (size < 3 or is_view(ordered, at, gap))
     and every start in at..at + size {
       if is_view(ordered, start, gap) and (start > at or size < 3) {
@@ -114,8 +114,8 @@ spec fn is_run(run: [Image], gap: Duration) -> Bool {
   every i in 1..run.size { follows(run[i - 1], run[i], gap) }
 }
 
-spec fn are_longest_runs(found: [Bracket], gap: Duration) -> Bool {
-  (every bracket in found { is_run(bracket.images, gap) }) and every i in 1..found.size {
+spec fn are_longest_runs(found: [ImageSet], gap: Duration) -> Bool {
+  (every set in found { is_run(set.images, gap) }) and every i in 1..found.size {
     not follows(found[i - 1].images[found[i - 1].images.size - 1], found[i].images[0], gap)
   }
 }
@@ -124,44 +124,41 @@ spec fn index_of(image: Image) -> Int {
   if image.record.exposure is :placed(place) { place.index } else { 0 }
 }
 
-proof fn only_a_full_set_has_every_place(bracket: Bracket) {
-  claim if bracket.images[0].record.exposure is :placed(first) {
-    (bracket.images.size == first.sequence.size) == every exposure: Exposure {
-      if bracket.needs(exposure) { bracket.has(exposure) }
+proof fn only_a_full_set_has_every_place(set: ImageSet) {
+  claim if set.images[0].record.exposure is :placed(first) {
+    (set.images.size == first.sequence.size) == every exposure: Exposure {
+      if set.needs(exposure) { set.has(exposure) }
     }
   }
 
-  :placed(first) = bracket.images[0].record.exposure else return
+  :placed(first) = set.images[0].record.exposure else return
   size = first.sequence.size
   if every exposure: Exposure {
-    if bracket.needs(exposure) { bracket.has(exposure) }
+    if set.needs(exposure) { set.has(exposure) }
   } {
-    prove every index in 0..size { bracket.has(:placed(sequences.Place { ..first, index })) }
-    pigeonhole(range_list(0, size), index => index, bracket.images.map(image => index_of(image)))
+    prove every index in 0..size { set.has(:placed(sequences.Place { ..first, index })) }
+    pigeonhole(range_list(0, size), index => index, set.images.map(image => index_of(image)))
   }
 }
 
-proof fn reordering_keeps_the_images(one: [Bracket], other: [Bracket]) {
+proof fn reordering_keeps_the_images(one: [ImageSet], other: [ImageSet]) {
   require is_permutation(one, other)
-  claim is_permutation(
-    one.flat_map(bracket => bracket.images),
-    other.flat_map(bracket => bracket.images),
-  )
+  claim is_permutation(one.flat_map(set => set.images), other.flat_map(set => set.images))
 
   prove every image: Image {
-    one.flat_map(bracket => bracket.images).count_of(image)
-      == other.flat_map(bracket => bracket.images).count_of(image)
+    one.flat_map(set => set.images).count_of(image)
+      == other.flat_map(set => set.images).count_of(image)
   } by {
-    // Each count is a sum over the brackets, and a sum doesn't depend on their order.
+    // Each count is a sum over the sets, and a sum doesn't depend on their order.
     counts_add_up(one, image)
     counts_add_up(other, image)
-    permutation_sum(one, other, bracket => bracket.images.count_of(image))
+    permutation_sum(one, other, set => set.images.count_of(image))
   }
 }
 
-proof fn counts_add_up(all: [Bracket], image: Image) {
-  claim all.flat_map(bracket => bracket.images).count_of(image)
-    == all.sum(bracket => bracket.images.count_of(image))
+proof fn counts_add_up(all: [ImageSet], image: Image) {
+  claim all.flat_map(set => set.images).count_of(image)
+    == all.sum(set => set.images.count_of(image))
 
   if all.size > 0 { counts_add_up(all[..all.size - 1], image) }
 }

@@ -1,23 +1,23 @@
 // Groups the images whose records have a bracket line. Their places in it say where a set begins.
-part of brackets
+part of grouping
 
-fn group_by_place(take all: List<Image>, gap: Duration) -> List<Bracket> {
-  claim is_permutation(result.flat_map(bracket => bracket.images), all)
+fn group_by_place(take all: List<Image>, gap: Duration) -> List<ImageSet> {
+  claim is_permutation(result.flat_map(set => set.images), all)
 
   // Of the images in the order that they were shot, each begins a set unless it follows the last.
-  claim is_in_time_order(result.flat_map(bracket => bracket.images))
+  claim is_in_time_order(result.flat_map(set => set.images))
   claim are_longest_runs(result, gap)
 
   ordered = in_shooting_order(all)
-  var found = List<Bracket>(), at = 0
+  var found = List<ImageSet>(), at = 0
   while at < ordered.size {
-    invariant found.flat_map(bracket => bracket.images) == ordered[..at]
+    invariant found.flat_map(set => set.images) == ordered[..at]
     invariant are_longest_runs(found, gap)
     invariant if found.last() is some(last) and at < ordered.size {
       not follows(last.images[last.images.size - 1], ordered[at], gap)
     }
 
-    next = first_bracket(ordered[at..], gap)
+    next = first_set(ordered[at..], gap)
     at += next.images.size
     found.push(next)
   }
@@ -25,17 +25,17 @@ fn group_by_place(take all: List<Image>, gap: Duration) -> List<Bracket> {
   found
 }
 
-pub proof fn a_complete_run_was_shot_one_after_another(bracket: Bracket, at: Int, gap: Duration) {
-  require bracket.is_complete() and is_run(bracket.images, gap) and 1 <= at < bracket.images.size
+pub proof fn a_complete_run_was_shot_one_after_another(set: ImageSet, at: Int, gap: Duration) {
+  require set.is_complete() and is_run(set.images, gap) and 1 <= at < set.images.size
 
-  spec earlier = bracket.images[at - 1].record
-  spec later = bracket.images[at].record
+  spec earlier = set.images[at - 1].record
+  spec later = set.images[at].record
   claim counters.distance(earlier.counter, later.counter) == 1 and later.time - earlier.time <= gap
 
-  a_complete_set_has_its_whole_line_in_order(bracket)
+  a_complete_set_has_its_whole_line_in_order(set)
 }
 
-fn first_bracket(run: [Image], gap: Duration) -> Bracket {
+fn first_set(run: [Image], gap: Duration) -> ImageSet {
   require run.size > 0
   claim result.images.size <= run.size and result.images == run[..result.images.size]
   claim is_run(result.images, gap)
@@ -51,7 +51,7 @@ fn first_bracket(run: [Image], gap: Duration) -> Bracket {
     size += 1
   }
 
-  Bracket { images: run[..size] }
+  ImageSet { images: run[..size] }
 }
 
 // Whether an image belongs in the set of the one before it. Frames may be missing between them.

@@ -1,6 +1,6 @@
-// Groups images into sets, which the code calls brackets. The grouping depends only on which images
-// there are, and not on the order in which they arrived.
-part brackets_by_place, brackets_spec
+// Groups images into sets. The grouping depends only on which images there are, and not on the
+// order in which they arrived.
+part grouping_by_place, grouping_spec
 
 import bytes { Bytes }
 import ./counters
@@ -15,7 +15,7 @@ const full_size = 3
 const clock_rounding = 2s
 
 // The images of one view, in the order that they were shot. Some exposures may be missing.
-pub type Bracket { pub readonly images: List<Image> }
+pub type ImageSet { pub readonly images: List<Image> }
   claim 1 <= @images.size and @images.size <= full_size_for(@images[0].record.exposure)
   // allow(slow-guard): there are at most nine images.
   claim every i in 0..@images.size {
@@ -26,7 +26,7 @@ pub type Bracket { pub readonly images: List<Image> }
     }
   }
 
-pub Bracket is Bytes
+pub ImageSet is Bytes
 
 fn full_size_for(exposure: Exposure) -> Int {
   if exposure is :placed(place) { place.sequence.size } else { full_size }
@@ -38,11 +38,11 @@ fn can_precede(earlier: Exposure, later: Exposure) -> Bool {
   later is :placed(next) and first.sequence == next.sequence and first.index < next.index
 }
 
-pub fn Bracket.camera(self) -> Str { @images[0].record.camera }
-pub fn Bracket.format(self) -> Str { @images[0].format }
-pub fn Bracket.time(self) -> Moment { @images[0].record.time }
+pub fn ImageSet.camera(self) -> Str { @images[0].record.camera }
+pub fn ImageSet.format(self) -> Str { @images[0].format }
+pub fn ImageSet.time(self) -> Moment { @images[0].record.time }
 
-pub fn Bracket.is_complete(self) -> Bool {
+pub fn ImageSet.is_complete(self) -> Bool {
   claim result == every exposure: Exposure {
     if @needs(exposure) { @has(exposure) }
   }
@@ -55,11 +55,11 @@ pub fn Bracket.is_complete(self) -> Bool {
   @images.size == full_size_for(@images[0].record.exposure)
 }
 
-pub proof fn a_complete_set_has_its_whole_line_in_order(bracket: Bracket) {
-  require bracket.is_complete()
-  claim every image in bracket.images {
+pub proof fn a_complete_set_has_its_whole_line_in_order(set: ImageSet) {
+  require set.is_complete()
+  claim every image in set.images {
     if image.record.exposure is :placed(given) {
-      bracket.images.size == given.sequence.size and every at, other in bracket.images {
+      set.images.size == given.sequence.size and every at, other in set.images {
         other.record.exposure is :placed(place)
           and place.sequence == given.sequence
           and place.index == at
@@ -68,16 +68,16 @@ pub proof fn a_complete_set_has_its_whole_line_in_order(bracket: Bracket) {
   }
 }
 
-spec fn Bracket.has(self, exposure: Exposure) -> Bool {
+spec fn ImageSet.has(self, exposure: Exposure) -> Bool {
   any image in @images { image.record.exposure == exposure }
 }
 
-spec fn Bracket.needs(self, exposure: Exposure) -> Bool {
+spec fn ImageSet.needs(self, exposure: Exposure) -> Bool {
   @images[0].record.exposure.goes_with(exposure)
 }
 
 // The darkest come first.
-pub fn Bracket.lacking(self) -> List<Exposure> {
+pub fn ImageSet.lacking(self) -> List<Exposure> {
   claim every exposure: Exposure {
     result.has(exposure) == (@needs(exposure) and not @has(exposure))
   }
@@ -87,9 +87,9 @@ pub fn Bracket.lacking(self) -> List<Exposure> {
 }
 
 // `gap` is the longest pause between two frames of a set.
-pub fn group(all: [Image], gap: Duration) -> List<Bracket> {
-  // Each image is in exactly one bracket.
-  claim is_permutation(result.flat_map(bracket => bracket.images), all)
+pub fn group(all: [Image], gap: Duration) -> List<ImageSet> {
+  // Each image is in exactly one set.
+  claim is_permutation(result.flat_map(set => set.images), all)
 
   // The images that have a bracket line, and those that don't, are grouped among themselves.
   claim is_permutation(
@@ -102,18 +102,18 @@ pub fn group(all: [Image], gap: Duration) -> List<Bracket> {
   placed = group_by_place(all.filter(image => image.record.exposure is :placed(_)), gap)
   var found = timed + placed
   spec unsorted = found
-  found.sort_by(bracket => (bracket.camera(), bracket.format(), bracket.time()))
+  found.sort_by(set => (set.camera(), set.format(), set.time()))
   proof reordering_keeps_the_images(found, unsorted)
   found
 }
 
-fn group_by_timing(take all: List<Image>, gap: Duration) -> List<Bracket> {
+fn group_by_timing(take all: List<Image>, gap: Duration) -> List<ImageSet> {
   proved require are_plain(all)
-  claim is_permutation(result.flat_map(bracket => bracket.images), all)
+  claim is_permutation(result.flat_map(set => set.images), all)
 
   // Of the images in the order that they were shot, no view is left wholly in incomplete sets.
-  claim is_in_time_order(result.flat_map(bracket => bracket.images))
-  claim finds_the_views(result, result.flat_map(bracket => bracket.images), gap)
+  claim is_in_time_order(result.flat_map(set => set.images))
+  claim finds_the_views(result, result.flat_map(set => set.images), gap)
 
   split(in_shooting_order(all), gap)
 }
@@ -139,16 +139,16 @@ fn in_shooting_order(take all: List<Image>) -> List<Image> {
   all
 }
 
-fn split(ordered: [Image], gap: Duration) -> List<Bracket> {
+fn split(ordered: [Image], gap: Duration) -> List<ImageSet> {
   proved require are_plain(ordered)
-  claim result.flat_map(bracket => bracket.images) == ordered
+  claim result.flat_map(set => set.images) == ordered
   claim finds_the_views(result, ordered, gap)
 
-  sizes = bracket_sizes(ordered, gap)
-  var found = List<Bracket>(), at = 0
+  sizes = set_sizes(ordered, gap)
+  var found = List<ImageSet>(), at = 0
   while at < ordered.size {
-    // The brackets so far hold exactly the images before `at`.
-    invariant found.flat_map(bracket => bracket.images) == ordered[..at]
+    // The sets so far hold exactly the images before `at`.
+    invariant found.flat_map(set => set.images) == ordered[..at]
     invariant has_only_views(found, gap)
 
     // A view that has just been broken up is served by the complete set that comes next.
@@ -161,7 +161,7 @@ fn split(ordered: [Image], gap: Duration) -> List<Bracket> {
 
     spec before = found
     prove is_right_size(ordered, at, sizes[at], sizes.get(at + sizes[at]), gap)
-    found.push(Bracket { images: ordered[at..at + sizes[at]] })
+    found.push(ImageSet { images: ordered[at..at + sizes[at]] })
     prove every start in 0..ordered.size {
       if is_set(before, ordered, start) { is_set(found, ordered, start) }
     }
@@ -172,20 +172,20 @@ fn split(ordered: [Image], gap: Duration) -> List<Bracket> {
   found
 }
 
-// Returns the size of the bracket that would begin at each image. This works from the end, since
+// Returns the size of the set that would begin at each image. This works from the end, since
 // whether an attempt gives up its images depends on what becomes of its later rivals.
-fn bracket_sizes(ordered: [Image], gap: Duration) -> List<Int> {
+fn set_sizes(ordered: [Image], gap: Duration) -> List<Int> {
   claim has_right_sizes(ordered, result, 0, gap)
 
   var sizes = List.filled(ordered.size, 0)
-  for at in reverse 0..ordered.size { sizes[at] = bracket_size(ordered, at, sizes, gap) }
+  for at in reverse 0..ordered.size { sizes[at] = set_size(ordered, at, sizes, gap) }
 
   sizes
 }
 
 // Takes as many images from `at` on as could be one set, but leaves any that begins a better one.
 // `sizes` has the answers for the later images.
-fn bracket_size(ordered: [Image], at: Size, sizes: [Int], gap: Duration) -> Int {
+fn set_size(ordered: [Image], at: Size, sizes: [Int], gap: Duration) -> Int {
   require at < ordered.size and sizes.size == ordered.size
   proved require has_right_sizes(ordered, sizes, at + 1, gap)
   claim is_right_size(ordered, at, result, sizes.get(at + result), gap)

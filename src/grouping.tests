@@ -3,7 +3,7 @@ import ./samples { PlainExposure, placed, shot, shots, shots_in }
 
 fn counters_of(all: [Image]) -> Text {
   group(all, 10s)
-    .map(bracket => bracket.images.map(image => "{image.record.counter}").join(" "))
+    .map(set => set.images.map(image => "{image.record.counter}").join(" "))
     .join(" | ")
 }
 
@@ -68,8 +68,8 @@ test "cameras and formats are grouped separately" {
 }
 
 test "an incomplete set knows what it lacks" {
-  expect group(shots("d1@0 b3@2"), 10s).map(bracket => bracket.lacking()) == [[:normal]]
-  expect group(shots("n1@0"), 10s).map(bracket => bracket.lacking()) == [[:dark, :bright]]
+  expect group(shots("d1@0 b3@2"), 10s).map(set => set.lacking()) == [[:normal]]
+  expect group(shots("n1@0"), 10s).map(set => set.lacking()) == [[:dark, :bright]]
 }
 
 type FrameCount = Int where 1 <= it <= 3
@@ -96,7 +96,7 @@ test "a shuffled shoot is grouped as it was shot" (attempts: List<Attempt>, seed
   var card = views.flat_map(view => view)
   rng.shuffle(edit card)
   found = group(card, 10s)
-  expect found.size == views.size and found.all(bracket => views.has(bracket.images))
+  expect found.size == views.size and found.all(set => views.has(set.images))
 }
 
 type Pace = Int where 0 <= it <= 10
@@ -139,7 +139,7 @@ test "views are found at any pace, and with frames left out" (shoot: List<View>,
 
   var card = expected.flat_map(view => view)
   rng.shuffle(edit card)
-  expect group(card, 10s).map(bracket => bracket.images) == expected
+  expect group(card, 10s).map(set => set.images) == expected
 }
 
 const five = "0 -4 -2 +2 +4"
@@ -171,8 +171,8 @@ test "each line is grouped separately, and so are the frames that have none" {
 }
 
 test "a set lacks each place that it has no image for, darkest first" {
-  bracket = group(shots_in(five, "C3@0 D4@1"), 10s)[0]
-  expect bracket.lacking().map(exposure => exposure.name()) == [:dark2, :normal, :bright2]
+  set = group(shots_in(five, "C3@0 D4@1"), 10s)[0]
+  expect set.lacking().map(exposure => exposure.name()) == [:dark2, :normal, :bright2]
 }
 
 const lines = ["-1.3 0.7 2.7", five, "-4 -2 0 2 4", "0 -1 1 -2 2 -3 3", "9 8 7 6 5 4 3 2 1"]
@@ -207,8 +207,8 @@ test "with their lines, views are found however they're paced, cut short or left
   var card = expected.flat_map(view => view.0)
   rng.shuffle(edit card)
   found = group(card, 10s)
-  expect found.size == expected.size and found.map(bracket => bracket.time()).is_sorted()
-  expect found.all(bracket => expected.has((bracket.images, bracket.is_complete())))
+  expect found.size == expected.size and found.map(set => set.time()).is_sorted()
+  expect found.all(set => expected.has((set.images, set.is_complete())))
 }
 
 test "until its #0 comes, the retake of a lone frame looks like a camera that skips 0" {
