@@ -83,18 +83,20 @@ pub fn Catalog.is_occupied(self, frame: Frame) -> Bool { @by_frame.has(frame) }
 // Whether a correction has moved the frame's image away, and left it with none.
 pub fn Catalog.is_vacated(self, frame: Frame) -> Bool { @moved_from.has(frame) }
 
-pub fn Catalog.has_exactly(self, image: Image) -> Bool { @images.get(image.digest) == image }
+pub fn Catalog.has_now_in_same_format(self, image: Image) -> Bool {
+  @images.get(image.digest) == image
+}
 
-pub fn Catalog.has_in_other_format(self, image: Image) -> Bool {
+pub fn Catalog.has_contents_in_other_format(self, image: Image) -> Bool {
   @images.get(image.digest) is some(kept) and kept.format != image.format
 }
 
-pub fn Catalog.has_ever_taken(self, digest: Digest) -> Bool {
+pub fn Catalog.ever_had_in_any_frame(self, digest: Digest) -> Bool {
   @images.has(digest) or @replaced.any(((former, _)) => former == digest)
 }
 
 // Whether this image's frame has had these very bytes before.
-pub fn Catalog.has_had(self, image: Image) -> Bool {
+pub fn Catalog.once_had_in_same_frame(self, image: Image) -> Bool {
   if @former_formats.get(image.digest) is some(format) and format != image.format { return false }
   @former_images_of_shot(image.record).has(image.digest)
 }
@@ -169,7 +171,7 @@ pub fn Catalog.put(edit self, image: Image) {
     }
   }
 
-  comes_back = @has_had(image) and @by_frame.get(image.frame()) != image.digest
+  comes_back = @once_had_in_same_frame(image) and @by_frame.get(image.frame()) != image.digest
   if comes_back and not @rivals(image).is_empty() { @restored.add(image.digest) }
   _ = @former_formats.swap_remove(image.digest)
   if @images.get(image.digest) is some(kept) {

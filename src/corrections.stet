@@ -65,14 +65,17 @@ fn refuse_as_misfit(offer: Offer, bracket: Sequence, edit state: State) -> Refus
 
 // Returns false if it would change nothing, and fails if it was cut short.
 fn is_wanted(reader: Reader, upload: Upload, image: Image, known: Catalog) -> Bool {
-  claim if known.has_exactly(image) and not known.has_had(image) { succeeds and not result }
-  claim if succeeds and not known.has_exactly(image) { result }
+  claim if known.has_now_in_same_format(image) and not known.once_had_in_same_frame(image) {
+    succeeds and not result
+  }
+
+  claim if succeeds and not known.has_now_in_same_format(image) { result }
   claim if known.rivals(image).is_empty() { succeeds }
 
   // It may restore any image that its frame has had, even a part of the one on record.
-  if known.has_had(image) { return true }
+  if known.once_had_in_same_frame(image) { return true }
 
-  if not known.has_in_other_format(image) {
+  if not known.has_contents_in_other_format(image) {
     verdict = known.judge(image)
     if verdict is :duplicate { return false }
     if verdict is :other_contents(kept) and reader.compare(upload, kept.digest, known) is :part {

@@ -102,15 +102,16 @@ test "a shuffled shoot is grouped as it was shot" (attempts: List<Attempt>, seed
 type Pace = Int where 0 <= it <= 10
 type Rest = Int where 0 <= it <= 3
 
-// `paces` are the seconds between a view's frames. `lost` are the frames that are never uploaded.
-data View { paces: [Pace; 2], rest: Rest, lost: [PlainExposure; 2]? }
+// `paces` are the seconds between a view's frames. `left_out` are the frames that are never
+// uploaded.
+data View { paces: [Pace; 2], rest: Rest, left_out: [PlainExposure; 2]? }
 
 fn View.slowest_pace(self) -> Int { max(@paces[0], @paces[1]) }
 
 // Whole views can be told apart if moving on takes clearly longer than a frame does. The remains of
 // one need a pause that's over the gap.
 fn pause_between(one: View, next: View) -> Int {
-  if one.lost is not none or next.lost is not none { return 11 + one.rest }
+  if one.left_out is not none or next.left_out is not none { return 11 + one.rest }
   max(one.slowest_pace(), next.slowest_pace()) + 3 + one.rest
 }
 
@@ -125,7 +126,7 @@ test "views are found at any pace, and with frames left out" (shoot: List<View>,
     for position, exposure in order {
       counter = counter % 9999 + 1
       if position > 0 { second += view.paces[position - 1] }
-      if view.lost?.any(lost => lost.exposure() == exposure) != true {
+      if view.left_out?.any(plain => plain.exposure() == exposure) != true {
         uploaded.push(shot(exposure, counter, second))
       }
     }
@@ -178,7 +179,14 @@ test "a set lacks each place that it has no image for, darkest first" {
 const lines = ["-1.3 0.7 2.7", five, "-4 -2 0 2 4", "0 -1 1 -2 2 -3 3", "9 8 7 6 5 4 3 2 1"]
 type LineIndex = Int where 0 <= it < lines.size
 type PlaceIndex = Int where 0 <= it < 9
-data Burst { line: LineIndex, last: PlaceIndex?, lost: List<PlaceIndex>, pace: Pace, rest: Rest }
+
+data Burst {
+  line: LineIndex,
+  last: PlaceIndex?,
+  left_out: List<PlaceIndex>,
+  pace: Pace,
+  rest: Rest,
+}
 
 test "with their lines, views are found however they're paced, cut short or left out" (
   shoot: List<Burst>,
@@ -196,7 +204,7 @@ test "with their lines, views are found however they're paced, cut short or left
       second += burst.pace
       image = shot(placed(line, index), counter, second)
       is_telling = counter == 0 and number > 0 and shoot[number - 1].last == 0  // See below.
-      if is_telling or not burst.lost.any(lost => lost == index) { uploaded.push(image) }
+      if is_telling or not burst.left_out.any(place => place == index) { uploaded.push(image) }
       if burst.last == index { break }
     }
 

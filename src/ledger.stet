@@ -144,7 +144,7 @@ fn Ledger.predecessors(self, set: ImageSet) -> List<SetNumber> {
 }
 
 // Whether a set before one of these images was for a booking that has since left the calendar.
-pub fn Ledger.has_lost_booking(self, set: ImageSet, bookings: Calendar) -> Bool {
+pub fn Ledger.replaces_set_of_cleared_booking(self, set: ImageSet, bookings: Calendar) -> Bool {
   claim every _, delivery in @sets {
     if shares_image(set, delivery.set) and not bookings.has_booking(delivery.appointment.booking) {
       result

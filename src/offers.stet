@@ -101,7 +101,7 @@ pub proof fn what_is_new_gets_its_cameras_bracket(
     state.corrections.made(offer.upload.image) is none
       and if state.catalog.last_image(offer.frame()) is some(kept) { kept.digest == offer.digest }
   } else {
-    not state.catalog.has_ever_taken(offer.digest)
+    not state.catalog.ever_had_in_any_frame(offer.digest)
       and state.catalog.exposure_of(offer.frame()) is none
   }
 
@@ -119,7 +119,7 @@ pub proof fn other_contents_keep_their_frames_bracket(
 ) {
   require offer.upload.is_correction() and state.corrections.made(offer.upload.image) is none
   require offer.draft.line is none
-  require state.catalog.has_exactly(kept)
+  require state.catalog.has_now_in_same_format(kept)
     and kept.frame() == offer.frame()
     and kept.digest != offer.digest
   claim offer.given_bracket(options, state) == kept.bracket()

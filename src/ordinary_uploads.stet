@@ -112,7 +112,9 @@ fn check_history(
   }
 
   // A correction that replaced a lost image may be a part of it, and still mustn't be undone.
-  if known.is_occupied(frame) and known.has_had(image) { fail Refusal.replaced_image }
+  if known.is_occupied(frame) and known.once_had_in_same_frame(image) {
+    fail Refusal.replaced_image
+  }
 
   // An unrelated image that arrives together with a corrected record may be its rightful owner.
   former_owners = known.corrected_from(image)

@@ -44,7 +44,8 @@ pub fn note_use_of_record(reader: Reader, offer: Offer, known: Catalog, edit exa
 // of zeros could be the start of any image, so it doesn't count.
 fn is_copy_of_taken(reader: Reader, offer: Offer, known: Catalog) -> Bool {
   image = offer.try_image(none) else return false
-  if known.find(image.digest, image.frame())?.digest == image.digest or known.has_had(image) {
+  if known.find(image.digest, image.frame())?.digest == image.digest
+      or known.once_had_in_same_frame(image) {
     return true
   }
 

@@ -64,7 +64,7 @@ pub fn make(all: [ImageSet], bookings: Calendar, delivered: Ledger, slack: Durat
 
     // With its own booking cleared, the nearest appointment would be another house.
     is_orphaned = bookings.is_cleared_nearest(set.camera(), set.time(), slack)
-    reach = if delivered.has_lost_booking(set, bookings) { 0s } else { slack }
+    reach = if delivered.replaces_set_of_cleared_booking(set, bookings) { 0s } else { slack }
     found: Match = if is_orphaned {
       :unbooked
     } else {

@@ -46,7 +46,7 @@ spec fn fate(set: ImageSet, bookings: Calendar, delivered: Ledger, slack: Durati
 
   if stays { return :stay }
   if bookings.is_cleared_nearest(set.camera(), set.time(), slack) { return :unassigned }
-  reach = if delivered.has_lost_booking(set, bookings) { 0s } else { slack }
+  reach = if delivered.replaces_set_of_cleared_booking(set, bookings) { 0s } else { slack }
   if any chosen: Appointment { is_sure(set, chosen, bookings, reach) } {
     :deliver
   } else {

@@ -34,7 +34,7 @@ pub fn Reader.read_offer(self, upload: Upload, known: Catalog) -> Offer {
   }
 
   // This comes before any refusal, since even a replaced image's copy is needed for comparisons.
-  if known.has_ever_taken(offer.digest) and not @store.has_original(offer.digest) {
+  if known.ever_had_in_any_frame(offer.digest) and not @store.has_original(offer.digest) {
     @keep_copy(upload.image, offer.digest)
   }
 

@@ -43,7 +43,8 @@ pub State is Bytes {
     for path, image in old.corrections {
       // The earliest builds noted no displacements, so all that shows one is that its image has
       // gone.
-      is_replaced = old.replaced_corrections.has(path) or not old.catalog.has_exactly(image)
+      is_replaced =
+        old.replaced_corrections.has(path) or not old.catalog.has_now_in_same_format(image)
       has_given_bracket = old.given_corrections.has(path)
       corrections.note_made(path, Made { image, has_given_bracket, is_replaced })
     }
