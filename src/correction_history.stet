@@ -1,8 +1,8 @@
 // What's remembered of the corrections. Each is known by its image's path, and outlasts its files.
 import bytes { Bytes }
+import ./brackets { Bracket }
 import ./cameras { CameraBracket }
 import ./images { Digest, Image }
-import ./sequences { Sequence }
 
 pub type CorrectionHistory { by_path: Map<Text, Correction> = Map() }
 
@@ -23,7 +23,7 @@ pub data Made {
 // An upload that was refused because its exposure isn't in the bracket that it was given.
 pub data Misfit {
   camera: Text,
-  bracket: Sequence,
+  bracket: Bracket,
   // What the upload is if it's read with no bracket.
   plain: Image?,
   // The SHA-256 of its record's file. Older builds didn't keep it.

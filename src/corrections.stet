@@ -1,5 +1,6 @@
 // The rules for an upload in corrections/. It overrides what's on record, unless it was cut short.
 // It's made just once, however often its files are written.
+import ./brackets { Bracket }
 import ./cameras { CameraBrackets }
 import ./catalog { Catalog }
 import ./correction_history { Made }
@@ -8,7 +9,6 @@ import ./inbox { Upload }
 import ./offers { Offer }
 import ./reading { Reader }
 import ./refusals { Conflict, Refusal }
-import ./sequences { Sequence }
 import ./states { State }
 
 // Returns false if the correction had been made already.
@@ -58,7 +58,7 @@ fn is_on_record(reader: Reader, upload: Upload, options: CameraBrackets, state: 
 
 // This is remembered, since under a later --bracket it could override a newer correction. A refusal
 // for another reason leaves it there, as that may only be an interrupted copy of the same files.
-fn refuse_as_misfit(offer: Offer, bracket: Sequence, edit state: State) -> Refusal {
+fn refuse_as_misfit(offer: Offer, bracket: Bracket, edit state: State) -> Refusal {
   state.corrections.note_misfit(offer.upload.image, offer.misfit(bracket))
   :unfit_correction(bracket)
 }

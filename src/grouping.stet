@@ -29,13 +29,13 @@ pub type ImageSet { pub readonly images: List<Image> }
 pub ImageSet is Bytes
 
 fn full_size_for(exposure: Exposure) -> Int {
-  if exposure is :placed(place) { place.sequence.size } else { full_size }
+  if exposure is :placed(place) { place.bracket.size } else { full_size }
 }
 
-// A set has places of one sequence, in its order, or else different plain exposures in any order.
+// A set has places of one bracket, in its order, or else different plain exposures in any order.
 fn can_precede(earlier: Exposure, later: Exposure) -> Bool {
   :placed(first) = earlier else return later is not :placed(_) and later != earlier
-  later is :placed(next) and first.sequence == next.sequence and first.index < next.index
+  later is :placed(next) and first.bracket == next.bracket and first.index < next.index
 }
 
 pub fn ImageSet.camera(self) -> Str { @images[0].record.camera }
@@ -55,13 +55,13 @@ pub fn ImageSet.is_complete(self) -> Bool {
   @images.size == full_size_for(@images[0].record.exposure)
 }
 
-pub proof fn a_complete_set_has_its_whole_line_in_order(set: ImageSet) {
+pub proof fn a_complete_set_has_its_whole_bracket_in_order(set: ImageSet) {
   require set.is_complete()
   claim every image in set.images {
     if image.record.exposure is :placed(given) {
-      set.images.size == given.sequence.size and every at, other in set.images {
+      set.images.size == given.bracket.size and every at, other in set.images {
         other.record.exposure is :placed(place)
-          and place.sequence == given.sequence
+          and place.bracket == given.bracket
           and place.index == at
       }
     }
@@ -118,7 +118,7 @@ fn group_by_timing(take all: List<Image>, gap: Duration) -> List<ImageSet> {
   split(in_shooting_order(all), gap)
 }
 
-// Sorts each camera's images of each format and sequence by time, and then by counter.
+// Sorts each camera's images of each format and bracket by time, and then by counter.
 fn in_shooting_order(take all: List<Image>) -> List<Image> {
   claim is_permutation(result, old all) and is_in_time_order(result)
 
@@ -132,8 +132,8 @@ fn in_shooting_order(take all: List<Image>) -> List<Image> {
     record = image.record
     top = highest.get((record.camera, record.time)) else panic("every time was noted above")
     has_wrapped = counters.has_wrapped(record.counter, top)
-    sequence = record.exposure.sequence()
-    (record.camera[..], image.format[..], sequence, record.time, has_wrapped, record.counter)
+    bracket = record.exposure.bracket()
+    (record.camera[..], image.format[..], bracket, record.time, has_wrapped, record.counter)
   })
 
   all

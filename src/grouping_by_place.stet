@@ -32,7 +32,7 @@ pub proof fn a_complete_run_was_shot_one_after_another(set: ImageSet, at: Int, g
   spec later = set.images[at].record
   claim counters.distance(earlier.counter, later.counter) == 1 and later.time - earlier.time <= gap
 
-  a_complete_set_has_its_whole_line_in_order(set)
+  a_complete_set_has_its_whole_bracket_in_order(set)
 }
 
 fn first_set(run: [Image], gap: Duration) -> ImageSet {
@@ -61,7 +61,7 @@ fn joins(earlier: Image, later: Image, gap: Duration) -> Bool {
   frames = next.index - first.index
   earlier.record.camera == later.record.camera
     and earlier.format == later.format
-    and first.sequence == next.sequence
+    and first.bracket == next.bracket
     and frames >= 1
     and counters.is_later_by(earlier.record.counter, later.record.counter, frames)
     and later.record.time - earlier.record.time <= gap * frames

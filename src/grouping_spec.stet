@@ -3,7 +3,7 @@
 // from NOTES.md, and not from the code's constants.
 part of grouping
 
-import ./sequences
+import ./brackets
 
 spec fn is_in_time_order(ordered: [Image]) -> Bool {
   every i in 0..ordered.size {
@@ -12,7 +12,7 @@ spec fn is_in_time_order(ordered: [Image]) -> Bool {
 }
 
 spec fn time_key(image: Image) -> (Str, Str, [Stops], Moment) {
-  (image.record.camera, image.format, image.record.exposure.sequence(), image.record.time)
+  (image.record.camera, image.format, image.record.exposure.bracket(), image.record.time)
 }
 
 spec fn are_plain(all: [Image]) -> Bool {
@@ -102,7 +102,7 @@ spec fn follows(earlier: Image, later: Image, gap: Duration) -> Bool {
     and later.record.exposure is :placed(next)
     and earlier.record.camera == later.record.camera
     and earlier.format == later.format
-    and first.sequence == next.sequence
+    and first.bracket == next.bracket
     and any frames in 1..9 {
       next.index == first.index + frames
         and counters.is_later_by(earlier.record.counter, later.record.counter, frames)
@@ -126,17 +126,17 @@ spec fn index_of(image: Image) -> Int {
 
 proof fn only_a_full_set_has_every_place(set: ImageSet) {
   claim if set.images[0].record.exposure is :placed(first) {
-    (set.images.size == first.sequence.size) == every exposure: Exposure {
+    (set.images.size == first.bracket.size) == every exposure: Exposure {
       if set.needs(exposure) { set.has(exposure) }
     }
   }
 
   :placed(first) = set.images[0].record.exposure else return
-  size = first.sequence.size
+  size = first.bracket.size
   if every exposure: Exposure {
     if set.needs(exposure) { set.has(exposure) }
   } {
-    prove every index in 0..size { set.has(:placed(sequences.Place { ..first, index })) }
+    prove every index in 0..size { set.has(:placed(brackets.Place { ..first, index })) }
     pigeonhole(range_list(0, size), index => index, set.images.map(image => index_of(image)))
   }
 }

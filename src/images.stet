@@ -1,6 +1,6 @@
 // An image is known by its contents, and never by the name that it was uploaded under.
+import ./brackets { Bracket }
 import ./records { Counter, Record }
-import ./sequences { Sequence }
 
 // The SHA-256 of an image's bytes.
 pub type Digest = [u8; 32]
@@ -21,8 +21,8 @@ pub fn Image.displaces(self, other: Image) -> Bool {
   @digest == other.digest or (@record.is_same_shot(other.record) and @format == other.format)
 }
 
-pub fn Image.bracket(self) -> Sequence? {
-  if @record.exposure is :placed(place) { place.sequence } else { none }
+pub fn Image.bracket(self) -> Bracket? {
+  if @record.exposure is :placed(place) { place.bracket } else { none }
 }
 
 pub proof fn a_frame_is_one_shot_in_one_format(one: Image, other: Image) {

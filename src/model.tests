@@ -65,7 +65,7 @@ pub fn lacking(set: [Image]) -> List<Text> {
       .filter(name => not present.has(name))
   }
 
-  values = first.sequence.sorted()
+  values = first.bracket.sorted()
   var lacks = List<Text>()
   for rank, value in values {
     if set.any(image => image.record.exposure is :placed(place) and place.value() == value) {

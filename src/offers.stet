@@ -1,25 +1,25 @@
 // Chooses the bracket for a record that has no line. --bracket changes from run to run, so what
 // has come before has to be read as it was then.
+import ./brackets { Bracket }
 import ./cameras { CameraBrackets }
 import ./correction_history { Misfit }
 import ./images { Digest, Frame, Image }
 import ./inbox { Upload }
 import ./records { Draft }
-import ./sequences { Sequence }
 import ./states { State }
 
 // An upload whose files have been read.
 pub data Offer { upload: Upload, draft: Draft, digest: Digest, record_digest: Digest }
 
-pub fn Offer.image(self, given: Sequence?) -> Image {
+pub fn Offer.image(self, given: Bracket?) -> Image {
   Image { digest: @digest, format: @upload.format, record: @draft.record(given) }
 }
 
-pub fn Offer.try_image(self, given: Sequence?) -> Image? {
+pub fn Offer.try_image(self, given: Bracket?) -> Image? {
   @image(given) catch _ { return none }
 }
 
-pub fn Offer.misfit(self, bracket: Sequence) -> Misfit {
+pub fn Offer.misfit(self, bracket: Bracket) -> Misfit {
   Misfit { camera: @draft.camera, bracket, plain: @try_image(none), record_digest: @record_digest }
 }
 
@@ -42,8 +42,8 @@ pub fn Offer.frame(self) -> Frame {
   }
 }
 
-pub fn Offer.given_bracket(self, options: CameraBrackets, state: State) -> Sequence? {
-  if @draft.line is not none { return none }
+pub fn Offer.given_bracket(self, options: CameraBrackets, state: State) -> Bracket? {
+  if @draft.bracket is not none { return none }
   earlier = if @upload.is_correction() {
     @as_made_earlier(state) else @other_contents(state)
   } else {
@@ -76,9 +76,9 @@ fn Offer.as_on_record(self, state: State) -> Image? {
 }
 
 pub proof fn a_records_own_line_wins(offer: Offer, options: CameraBrackets, state: State) {
-  require offer.draft.line is not none
+  require offer.draft.bracket is not none
   claim offer.given_bracket(options, state) is none
-  claim if offer.try_image(none) is some(image) { image.bracket() == offer.draft.line }
+  claim if offer.try_image(none) is some(image) { image.bracket() == offer.draft.bracket }
 }
 
 pub proof fn only_its_own_cameras_option_counts(
@@ -96,7 +96,7 @@ pub proof fn what_is_new_gets_its_cameras_bracket(
   options: CameraBrackets,
   state: State,
 ) {
-  require offer.draft.line is none
+  require offer.draft.bracket is none
   require if offer.upload.is_correction() {
     state.corrections.made(offer.upload.image) is none
       and if state.catalog.last_image(offer.frame()) is some(kept) { kept.digest == offer.digest }
@@ -118,7 +118,7 @@ pub proof fn other_contents_keep_their_frames_bracket(
   state: State,
 ) {
   require offer.upload.is_correction() and state.corrections.made(offer.upload.image) is none
-  require offer.draft.line is none
+  require offer.draft.bracket is none
   require state.catalog.has_now_in_same_format(kept)
     and kept.frame() == offer.frame()
     and kept.digest != offer.digest
@@ -135,7 +135,7 @@ pub proof fn a_repeat_is_read_as_it_was_taken(
   options: CameraBrackets,
   state: State,
 ) {
-  require not offer.upload.is_correction() and offer.draft.line is none
+  require not offer.upload.is_correction() and offer.draft.bracket is none
   require state.catalog.has(kept) and offer.try_image(kept.bracket()) == kept
   require state.catalog.last_format(kept.digest) == kept.format
   require kept.bracket() is none or state.given_frames.has(kept.frame())

@@ -1,6 +1,6 @@
 // The text record that comes with each image.
 import zone { Zone }
-import ./sequences { BadSequence, Place, Sequence }
+import ./brackets { BadBracket, Place, Bracket }
 import ./stops { Stops }
 import ./times
 
@@ -9,7 +9,7 @@ pub type Exposure = dark | normal | bright | placed(Place)
 
 pub const plain_exposures: List<Exposure> = [:dark, :normal, :bright]
 
-pub fn Exposure.name(self) -> sequences.Name {
+pub fn Exposure.name(self) -> brackets.Name {
   match self {
     :dark => :dark
     :normal => :normal
@@ -25,13 +25,13 @@ pub fn Exposure.label(self) -> Text {
 }
 
 // This is empty if the record has no bracket line.
-pub fn Exposure.sequence(self) -> [Stops] {
-  if self is :placed(place) { place.sequence } else { [] }
+pub fn Exposure.bracket(self) -> [Stops] {
+  if self is :placed(place) { place.bracket } else { [] }
 }
 
 pub spec fn Exposure.goes_with(self, other: Exposure) -> Bool {
   :placed(place) = self else return other is :dark | :normal | :bright
-  other is :placed(beside) and beside.sequence == place.sequence
+  other is :placed(beside) and beside.bracket == place.bracket
 }
 
 // Returns the exposures of a complete set that has this one, darkest first.
@@ -39,9 +39,9 @@ pub fn Exposure.full_set(self) -> List<Exposure> {
   claim every other: Exposure { result.has(other) == @goes_with(other) }
 
   :placed(place) = self else return plain_exposures
-  places = List.filled_by(place.sequence.size, index => Place { ..place, index })
+  places = List.filled_by(place.bracket.size, index => Place { ..place, index })
   prove every other: Place {
-    if other.sequence == place.sequence { places[other.index] == other }
+    if other.bracket == place.bracket { places[other.index] == other }
   }
 
   places.sorted_by(other => other.value()).map(other => Exposure.placed(other))
@@ -75,7 +75,7 @@ pub type BadRecord =
   | missing(Field)
   | repeated(Field)
   | invalid(Field)
-  | bad_bracket(BadSequence)
+  | bad_bracket(BadBracket)
   | named_in_bracket
   | not_in_bracket
 
@@ -91,8 +91,9 @@ pub fn BadRecord.message(self) -> Text {
   }
 }
 
-// A record as it was written. What its exposure means depends on the bracket that it's read with.
-pub data Draft { camera: Text, counter: Counter, time: Moment, line: Sequence?, exposure: Text }
+// A record as it was written, so it only has a bracket if it has a bracket line. What its exposure
+// means depends on the bracket that it's read with.
+pub data Draft { camera: Text, counter: Counter, time: Moment, bracket: Bracket?, exposure: Text }
 
 // Reads lines of the form `key: value`. Any line that isn't one of the five fields is passed over.
 pub fn parse(contents: [u8], local: Zone) -> Draft {
@@ -102,19 +103,19 @@ pub fn parse(contents: [u8], local: Zone) -> Draft {
     camera: read_field(lines, :camera, parse_camera),
     counter: read_field(lines, :counter, value => Counter.of(try value.to_u64())),
     time: read_field(lines, :time, value => times.parse(value, local)),
-    line: find_field(lines, :bracket, parse_bracket),
+    bracket: find_field(lines, :bracket, parse_bracket),
     exposure: read_field(lines, :exposure, value => Text(value)),
   }
 }
 
 // `given` stands in for a bracket line, if the record has none.
-pub fn Draft.record(self, given: Sequence?) -> Record {
+pub fn Draft.record(self, given: Bracket?) -> Record {
   claim if succeeds {
     result.camera == @camera and result.counter == @counter and result.time == @time
   }
 
-  exposure: Exposure = if (@line else given) is some(sequence) {
-    :placed(parse_place(@exposure, sequence))
+  exposure: Exposure = if (@bracket else given) is some(bracket) {
+    :placed(parse_place(@exposure, bracket))
   } else {
     parse_exposure(@exposure) else fail BadRecord.invalid(:exposure)
   }
@@ -161,13 +162,13 @@ fn parse_name(text: Str) -> Exposure? {
 
 fn without_unit(text: Str) -> Text { text.lower_ascii().trim_suffix("ev").trim() }
 
-fn parse_bracket(text: Str) -> Sequence {
-  sequences.parse(text) catch e { fail BadRecord.bad_bracket(e) }
+fn parse_bracket(text: Str) -> Bracket {
+  brackets.parse(text) catch e { fail BadRecord.bad_bracket(e) }
 }
 
-fn parse_place(exposure: Str, sequence: Sequence) -> Place {
+fn parse_place(exposure: Str, bracket: Bracket) -> Place {
   if parse_name(exposure) is not none { fail BadRecord.named_in_bracket }
   value = stops.parse(without_unit(exposure)) else fail BadRecord.not_in_bracket
-  index = sequence.find(value) else fail BadRecord.not_in_bracket
-  Place { sequence, index }
+  index = bracket.find(value) else fail BadRecord.not_in_bracket
+  Place { bracket, index }
 }

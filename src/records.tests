@@ -2,7 +2,7 @@ import time
 
 const sample = "camera: r5-a\ncounter: 0042\ntime: 2027-01-08 10:15:02\nexposure: -2\n"
 
-fn parse_utc(text: Str, given: Sequence? = none) -> Record {
+fn parse_utc(text: Str, given: Bracket? = none) -> Record {
   parse(text, Zone.new_utc()).record(given)
 }
 
@@ -38,7 +38,7 @@ test "a faulty record says what's wrong with it" {
 test "a damaged record is read or refused" (position: u8, byte: u8) {
   var contents = concat([sample, each("", "bracket: 0, -4/3 -2 +2.5 +4")])
   contents[Int(position) % contents.size] = byte
-  given = each(none, some(sequences.parse("-2 0 +2")))
+  given = each(none, some(brackets.parse("-2 0 +2")))
   _ = parse(contents, Zone.new_utc()).record(given) catch e {
     expect e.message().starts_with("the record")
   }
@@ -50,7 +50,7 @@ fn with_bracket(exposure: Str, line: Str) -> Record {
 
 test "with a bracket line, the exposure gives its place, however either is spelled" {
   record = with_bracket(each("-2/3", "-0.67", "-0.7 EV"), each("-2.7 -0.7 1.3", "-8/3,-.65,+4/3"))
-  expect record.exposure == :placed(Place { sequence: [-2.7, -0.7, 1.3], index: 1 })
+  expect record.exposure == :placed(Place { bracket: [-2.7, -0.7, 1.3], index: 1 })
   expect record.exposure.label() == "normal (-0.7)"
 }
 
@@ -65,14 +65,14 @@ test "a record is refused if its bracket is faulty, or doesn't have its exposure
 
 test "a given bracket is read just as a line would be" {
   exposure = each("-2/3", "-0.67", "+1.3 EV")
-  given = sequences.parse("-2.7 -0.7 1.3")
+  given = brackets.parse("-2.7 -0.7 1.3")
   expect parse_utc(sample.replace("exposure: -2", "exposure: {exposure}"), given)
     == with_bracket(exposure, "-2.7 -0.7 1.3")
   expect parse_utc(sample, given) fails :not_in_bracket
 }
 
 test "a record's own line wins over a given bracket, even if it's faulty" {
-  given = sequences.parse("-2 0 +2")
+  given = brackets.parse("-2 0 +2")
   expect parse_utc("{sample}bracket: 0 -2 -4", given) == with_bracket("-2", "0 -2 -4")
   expect parse_utc("{sample}bracket: -1 0 +1", given) fails :not_in_bracket
   expect parse_utc("{sample}bracket:", given) fails :bad_bracket(:size)

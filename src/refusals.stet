@@ -1,9 +1,9 @@
 // Why an upload is no use as it is, and how problems.txt words that.
 import zone { Zone }
+import ./brackets { Bracket }
 import ./cameras { CameraBracket }
 import ./images { Image }
 import ./records { BadRecord }
-import ./sequences { Sequence }
 import ./times
 
 pub type Refusal =
@@ -11,7 +11,7 @@ pub type Refusal =
   | bad_record(BadRecord)
   | empty_image
   | unfit_option(CameraBracket)
-  | unfit_correction(Sequence)
+  | unfit_correction(Bracket)
   | replaced_correction
   | other_record(Conflict)
   | other_bracket(Conflict)
@@ -31,9 +31,9 @@ pub fn Refusal.message(self, local: Zone) -> Text {
     :bad_record(fault) => fault.message()
     :empty_image => "the image is empty"
     :unfit_option(option) =>
-      "the record's exposure must be one of --bracket's values, {sequences.format(option.bracket)}"
+      "the record's exposure must be one of --bracket's values, {brackets.format(option.bracket)}"
     :unfit_correction(bracket) => {
-      values = sequences.format(bracket)
+      values = brackets.format(bracket)
       "this correction doesn't fit the bracket {values}, so edit it or give it a new folder"
     }
     :replaced_correction => "this correction was made earlier, and has since been replaced, so a change needs a new folder"
@@ -52,7 +52,7 @@ pub fn Refusal.message(self, local: Zone) -> Text {
 fn Conflict.describe(self, local: Zone) -> Text {
   record = @kept.record
   bracket = if record.exposure is :placed(place) {
-    ", with the bracket {sequences.format(place.sequence)}"
+    ", with the bracket {brackets.format(place.bracket)}"
   } else if @offered.record.exposure is :placed(_) {
     ", with no bracket"
   } else {

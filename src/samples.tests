@@ -1,9 +1,9 @@
 // Images for the tests of several modules.
 import sha256
 import time
+import ./brackets { Place }
 import ./images { Image }
 import ./records { Counter, Exposure, Record, plain_exposures }
-import ./sequences { Place }
 
 // Returns the time that is this many seconds after 10:00 on the day of the shoot.
 pub fn at(second: Int) -> Moment {
@@ -24,8 +24,8 @@ pub type PlainExposure = dark | normal | bright
 pub fn PlainExposure.exposure(self) -> Exposure { plain_exposures[Int(self)] }
 
 pub fn placed(line: Str, index: Size) -> Exposure {
-  sequence = sequences.parse(line) catch _ { panic("that's a bracket line") }
-  :placed(Place { sequence, index })
+  bracket = brackets.parse(line) catch _ { panic("that's a bracket line") }
+  :placed(Place { bracket, index })
 }
 
 // Reads words such as d7@30, which is a dark frame with counter 7, shot 30 seconds after 10:00.

@@ -1,11 +1,11 @@
 // Helpers for the tests that run the real main on a simulated machine.
 import io
 import server/scenarios { main_host, read_file, run_command, write_file }
+import ./brackets { Name }
 import ./images { Image }
 import ./main
 import ./records { Exposure, Record }
 import ./samples { shots }
-import ./sequences { Name }
 
 pub const watching = "--inbox in --calendar bookings.csv --out out"
 pub const once = "{watching} --once"
@@ -47,7 +47,7 @@ pub fn upload_image(stem: Str, pixels: Str, record: Record) {
 
 fn exposure_lines(exposure: Exposure) -> Text {
   :placed(place) = exposure else return "exposure: {exposure}"
-  values = place.sequence.map(value => value.text())
+  values = place.bracket.map(value => value.text())
   "exposure: {values[place.index]}\nbracket: {values.join(" ")}"
 }
 

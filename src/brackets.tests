@@ -1,8 +1,8 @@
 import random
 
 fn names(text: Str) -> Text {
-  sequence = parse(text)
-  List.filled_by(sequence.size, index => Place { sequence, index }.name().name).join(" ")
+  bracket = parse(text)
+  List.filled_by(bracket.size, index => Place { bracket, index }.name().name).join(" ")
 }
 
 test "values are separated by spaces, commas or both, and keep their order" {
