@@ -34,12 +34,33 @@ pub fn Catalog.new() -> Catalog { Catalog {} }
 
 pub fn Catalog.all(self) -> List<Image> { @images.values() }
 
-pub spec fn Catalog.has(self, image: Image) -> Bool {
+// This and the next ask for both the image's contents and its record.
+pub spec fn Catalog.has_now_in_any_format(self, image: Image) -> Bool {
   @images.get(image.digest) is some(kept) and kept.record == image.record
 }
 
+pub fn Catalog.has_now_in_same_format(self, image: Image) -> Bool {
+  @images.get(image.digest) == image
+}
+
+pub fn Catalog.has_contents_in_other_format(self, image: Image) -> Bool {
+  @images.get(image.digest) is some(kept) and kept.format != image.format
+}
+
+// Whether this image's frame had these very bytes before they were displaced or their record was
+// corrected. It may have them now too.
+pub fn Catalog.once_had_in_same_frame(self, image: Image) -> Bool {
+  if @former_formats.get(image.digest) is some(format) and format != image.format { return false }
+  @former_images_of_shot(image.record).has(image.digest)
+}
+
+// That includes the images that it has now.
+pub fn Catalog.ever_had_in_any_frame(self, digest: Digest) -> Bool {
+  @images.has(digest) or @replaced.any(((former, _)) => former == digest)
+}
+
 pub spec fn Catalog.has_restored(self, image: Image) -> Bool {
-  @has(image) and @restored.has(image.digest)
+  @has_now_in_any_format(image) and @restored.has(image.digest)
 }
 
 pub spec fn Catalog.exposure_of(self, frame: Frame) -> Exposure? {
@@ -47,11 +68,11 @@ pub spec fn Catalog.exposure_of(self, frame: Frame) -> Exposure? {
 }
 
 spec fn Catalog.remembers(self, image: Image) -> Bool {
-  @has(image) or @replaced.has((image.digest, image.record))
+  @has_now_in_any_format(image) or @replaced.has((image.digest, image.record))
 }
 
 pub fn Catalog.judge(self, image: Image) -> Verdict {
-  claim (result is :duplicate) == @has(image)
+  claim (result is :duplicate) == @has_now_in_any_format(image)
   claim if @remembers(image) { result is not :new }
 
   if @images.get(image.digest) is some(kept) {
@@ -82,24 +103,6 @@ pub fn Catalog.is_occupied(self, frame: Frame) -> Bool { @by_frame.has(frame) }
 
 // Whether a correction has moved the frame's image away, and left it with none.
 pub fn Catalog.is_vacated(self, frame: Frame) -> Bool { @moved_from.has(frame) }
-
-pub fn Catalog.has_now_in_same_format(self, image: Image) -> Bool {
-  @images.get(image.digest) == image
-}
-
-pub fn Catalog.has_contents_in_other_format(self, image: Image) -> Bool {
-  @images.get(image.digest) is some(kept) and kept.format != image.format
-}
-
-pub fn Catalog.ever_had_in_any_frame(self, digest: Digest) -> Bool {
-  @images.has(digest) or @replaced.any(((former, _)) => former == digest)
-}
-
-// Whether this image's frame has had these very bytes before.
-pub fn Catalog.once_had_in_same_frame(self, image: Image) -> Bool {
-  if @former_formats.get(image.digest) is some(format) and format != image.format { return false }
-  @former_images_of_shot(image.record).has(image.digest)
-}
 
 pub fn Catalog.is_restored(self, frame: Frame) -> Bool {
   @by_frame.get(frame) is some(digest) and @restored.has(digest)
@@ -159,7 +162,7 @@ pub fn Catalog.displaced_by(self, image: Image) -> List<Image> {
 
 // Adds an image, in place of any that it contradicts.
 pub fn Catalog.put(edit self, image: Image) {
-  claim @has(image)
+  claim @has_now_in_any_format(image)
   claim every other: Image {
     if (old self).remembers(other) { @remembers(other) }
   }
@@ -167,7 +170,7 @@ pub fn Catalog.put(edit self, image: Image) {
   // A new image displaces nothing.
   claim if (old self).judge(image) is :new {
     every other: Image {
-      if (old self).has(other) { @has(other) }
+      if (old self).has_now_in_any_format(other) { @has_now_in_any_format(other) }
     }
   }
 

@@ -136,7 +136,7 @@ pub proof fn a_repeat_is_read_as_it_was_taken(
   state: State,
 ) {
   require not offer.upload.is_correction() and offer.draft.bracket is none
-  require state.catalog.has(kept) and offer.try_image(kept.bracket()) == kept
+  require state.catalog.has_now_in_any_format(kept) and offer.try_image(kept.bracket()) == kept
   require state.catalog.last_format(kept.digest) == kept.format
   require kept.bracket() is none or state.given_frames.has(kept.frame())
   claim offer.try_image(offer.given_bracket(options, state)) == kept

@@ -51,7 +51,9 @@ fn take_offer(
 
 fn add(reader: Reader, upload: Upload, image: Image, is_copied_over: Bool, edit state: State) {
   // A repeated card changes nothing.
-  claim if (old state).catalog.has(image) { succeeds and identical(state, old state) }
+  claim if (old state).catalog.has_now_in_any_format(image) {
+    succeeds and identical(state, old state)
+  }
 
   // It never displaces an image that has been restored.
   claim every kept: Image {
