@@ -2,22 +2,15 @@
 import codec
 import sha256
 import server/scenarios { write_file }
-import ./samples { at, shots, shots_in }
+import ./samples { shots, shots_in }
 import ./studio {
   are_lists_empty, delivered, in_studio, list, manifest, run_once, upload, upload_all, upload_image,
+  upload_spelled,
 }
 
 with scenarios
 
 fn checksum(pixels: Str) -> Text { "SHA-256 {codec.hex(sha256.sha256(pixels))}" }
-
-fn upload_spelled(folder: Str, counter: Int, second: Int, exposure: Str, line: Str) {
-  write_file("in/{folder}/IMG_{counter}.JPG", "A{counter}")
-  write_file(
-    "in/{folder}/IMG_{counter}.txt",
-    "camera: A\ncounter: {counter}\ntime: {at(second)}\nexposure: {exposure}\nbracket: {line}\n",
-  )
-}
 
 test "five frames across a wrap are listed until the late ones come, and then delivered whole" {
   in_studio(() => {

@@ -1,11 +1,11 @@
 // Tests what the real main makes of --bracket.
 import server/scenarios {
-  CommandResult, becomes_true, power_loss, read_file, run_command, start_command, write_file,
+  CommandResult, becomes_true, power_loss, run_command, start_command, write_file,
 }
-import ./samples { at, shots_in }
+import ./samples { shots_in }
 import ./studio {
   are_lists_empty, delivered, files_below, in_studio, list, manifest, once, remove_bracket_lines,
-  remove_folder, run_once, upload_all, watching,
+  remove_folder, run_once, upload_all, upload_spelled, watching,
 }
 
 with scenarios
@@ -13,12 +13,7 @@ with scenarios
 // Uploads frames that were shot a second apart, with records that have no bracket line.
 fn shoot(folder: Str, first: Int, exposures: Str, camera: Str = "A") {
   for index, exposure in exposures.words().list() {
-    counter = first + index
-    write_file("in/{folder}/IMG_{counter}.JPG", "{camera}{counter}")
-    write_file(
-      "in/{folder}/IMG_{counter}.txt",
-      "camera: {camera}\ncounter: {counter}\ntime: {at(counter)}\nexposure: {exposure}\n",
-    )
+    upload_spelled(folder, first + index, first + index, exposure, none, camera)
   }
 }
 
@@ -414,15 +409,9 @@ fn Arrival.line(self) -> Str? {
 // The frames are far apart, so each has its own line in incomplete.txt.
 fn Arrival.upload(self, number: Int) {
   folder = if @is_correction { "corrections/{number}" } else { "{number}" }
-  shoot(folder, 100 * @frame, frame_stops[@frame])
+  upload_spelled(folder, 100 * @frame, 100 * @frame, frame_stops[@frame], @line())
   if @has_mended_image() {
     write_file("in/{folder}/IMG_{100 * @frame}.JPG", "mended {@frame}.")
-  }
-
-  if @line() is some(line) {
-    path = "in/{folder}/IMG_{100 * @frame}.txt"
-    record = read_file(path) else panic("it was just written")
-    write_file(path, "{record}bracket: {line}")
   }
 }
 

@@ -3,11 +3,9 @@ import file_details
 import io
 import tasks
 import server/scenarios { main_host, remove_file, start_command, wait, write_file }
-import ./studio { bookings, delivered, in_studio, run_once, upload, watching }
+import ./studio { bookings, delivered, first_set, in_studio, run_once, upload, watching }
 
 with scenarios
-
-const first_set = "maya/elm/set-000001: A1 A2 A3"
 
 // Cut here, the calendar is still well formed, but gives elm to an editor called ma.
 const inside_maya = bookings.cut_text("maya").0.size + 2

@@ -4,13 +4,12 @@ import server/scenarios { main_host, read_file, remove_file, run_command, write_
 import ./samples { PlainExposure, shots, shots_in }
 import ./store { Store }
 import ./studio {
-  are_lists_empty, bookings, delivered, files_below, in_studio, list, named, once, remove_folder,
-  run_once, upload, upload_all, upload_image,
+  are_lists_empty, bookings, card, card_at_oak, delivered, in_studio, list, named, once,
+  read_folder, remove_folder, run_once, upload, upload_all, upload_image, upload_pixels,
+  write_folder,
 }
 
 with scenarios
-
-const card = "d1@0 n2@1 b3@2"
 
 test "a repeated card that's cut short doesn't bring back a corrected record" {
   in_studio(() => {
@@ -61,8 +60,7 @@ test "a card that comes again doesn't undo a correction to one of its two format
     write_file("in/one/IMG_3.JPG", "A")
     write_file("in/one/IMG_3.NEF", "raw")
     _ = run_once()
-    upload("corrections", "b3@2")
-    write_file("in/corrections/IMG_3.JPG", "A")
+    upload_pixels("corrections", "b3@2", "A")
     expect run_once() == "delivered editors/maya/elm/set-000001\n"
 
     upload("again", "n3@2")
@@ -75,27 +73,25 @@ test "a part doesn't replace a whole image just because another was cut to the s
     upload("one", "{card} d4@60")
     write_file("in/one/IMG_4.JPG", "A")
     _ = run_once()
-    upload("corrections", "b3@2")
-    write_file("in/corrections/IMG_3.JPG", "A")
+    upload_pixels("corrections", "b3@2", "A")
     expect_no_work()
   })
 }
 
 // Takes the inbox away, and then puts back a copy of it.
 fn restore_inbox(meanwhile: fn()) {
-  backup = files_below("in").map(path => (path, read_file(path) else panic("it was listed")))
+  backup = read_folder("in")
   remove_folder("in")
   write_file("in/.keep", "")
   meanwhile()
-  for (path, contents) in backup { write_file(path, contents) }
+  write_folder("in", backup)
 }
 
 test "an inbox that's restored from a copy doesn't bring back the older of two corrections" {
   in_studio(() => {
     upload("one", card)
     for attempt in ["first try", "better"] {
-      upload("corrections/{attempt}", "b3@2")
-      write_file("in/corrections/{attempt}/IMG_3.JPG", attempt)
+      upload_pixels("corrections/{attempt}", "b3@2", attempt)
       _ = run_once()
     }
 
@@ -188,29 +184,25 @@ test "a correction mends an image that first came under another extension" {
   })
 }
 
-// Uploads these bytes as the card's normal frame, and returns the log.
-fn offer(folder: Str, pixels: Str, word: Str = "n2@1") -> Text {
-  upload(folder, word)
-  write_file("in/{folder}/IMG_2.JPG", pixels)
-  run_once()
-}
-
 test "a correction restores a good image that a copy with junk replaced" {
   longer = each("A2 junk", "A2\0\0")
   in_studio(() => {
     upload("one", card)
     _ = run_once()
-    _ = offer("second", longer)
+    upload_pixels("second", "n2@1", longer)
+    _ = run_once()
     expect delivered() == ["maya/elm/set-000002: A1 {longer} A3"]
 
-    expect offer("corrections/one", "A2")
+    upload_pixels("corrections/one", "n2@1", "A2")
+    expect run_once()
       == "withdrew editors/maya/elm/set-000002\ndelivered editors/maya/elm/set-000003\n"
     expect read_file("out/editors/maya/elm/set-000003/set.txt")?.lines().last()
       == "replaces: set-000002"
     expect read_file("out/problems.txt") == ""
 
     upload("third", "d4@10500 n5@10501 b6@10502")
-    expect offer("third", longer) == "delivered editors/raj/oak/set-000004\n"
+    upload_pixels("third", "n2@1", longer)
+    expect run_once() == "delivered editors/raj/oak/set-000004\n"
     expect delivered() == ["maya/elm/set-000003: A1 A2 A3", "raj/oak/set-000004: A4 A5 A6"]
     expect read_file("out/problems.txt")?.lines().map(line => line.cut(':').0)
       == ["third/IMG_2.JPG"]
@@ -223,12 +215,17 @@ test "a restored image outlasts the longer copy, whichever record each comes wit
   in_studio(() => {
     upload("one", card)
     _ = run_once()
-    _ = offer("second", "A2 junk")
-    expect offer("corrections/image", "A2") != ""
-    _ = offer("corrections/record", "A2", corrected)
-    expect offer("third", "A2 junk", repeated) == ""
+    upload_pixels("second", "n2@1", "A2 junk")
+    _ = run_once()
+    upload_pixels("corrections/image", "n2@1", "A2")
+    expect run_once() != ""
+    upload_pixels("corrections/record", corrected, "A2")
+    _ = run_once()
+    upload_pixels("third", repeated, "A2 junk")
+    expect run_once() == ""
 
-    _ = offer("corrections/record again", "A2")
+    upload_pixels("corrections/record again", "n2@1", "A2")
+    _ = run_once()
     expect delivered() is [only] and only.ends_with(": A1 A2 A3")
   })
 }
@@ -241,8 +238,6 @@ fn correct_card(folder: Str, words: Str, is_mended: Bool = false) {
     upload_image("in/corrections/{folder}/IMG_{counter}", pixels, image.record)
   }
 }
-
-const card_at_oak = "d1@10800 n2@10801 b3@10802"
 
 test "after a correction in two steps, the new set waits for the old one's withdrawal, and names it" {
   is_one_run = each(false, true)
@@ -390,7 +385,8 @@ test "once a correction has been replaced, nothing that's written under its name
       folder = if writing.folder is some(name) { "corrections/{name}" } else { "{number}" }
       written = (drawn_pixels[writing.pixels], drawn_words[writing.word])
       before = on_record()
-      _ = offer(folder, written.0, written.1)
+      upload_pixels(folder, written.1, written.0)
+      _ = run_once()
       now = on_record()
       remove_folder("in/{number}")  // If it was refused, a later correction would let it in.
 

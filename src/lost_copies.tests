@@ -4,12 +4,13 @@ import sha256
 import server/scenarios {
   becomes_true, power_loss, read_file, remove_file, run_command, start_command, wait, write_file,
 }
-import ./studio { delivered, in_studio, once, remove_folder, run_once, upload, watching }
+import ./studio {
+  card, delivered, first_set, in_studio, once, remove_folder, run_once, upload, upload_pixels,
+  watching,
+}
 
 with scenarios
 
-const card = "d1@0 n2@1 b3@2"
-const first_set = "maya/elm/set-000001: A1 A2 A3"
 const originals = "out/.exposures/originals"
 
 fn copy_of(pixels: Str) -> Text { "{originals}/{codec.hex(sha256.sha256(pixels))}" }
@@ -68,11 +69,6 @@ test "whatever fails as copies are restored, they outlast their uploads and a po
   })
 }
 
-fn upload_normal_frame(folder: Str, pixels: Str) {
-  upload(folder, "n2@1")
-  write_file("in/{folder}/IMG_2.JPG", pixels)
-}
-
 fn deliver_and_lose_normal_frame() {
   upload("one", card)
   _ = run_once()
@@ -84,7 +80,7 @@ test "a correction replaces an image whose copy is lost, so the set that's owed 
     take_and_lose_two_frames()
     upload("late", "d1@0 b3@2")
     expect run_command(once).exit_code == 1
-    upload_normal_frame("corrections", "mended")
+    upload_pixels("corrections", "n2@1", "mended")
     _ = run_once()
     expect delivered() == ["maya/elm/set-000001: A1 mended A3"]
     expect read_file("out/problems.txt") == ""
@@ -95,7 +91,7 @@ test "an upload from anywhere else doesn't replace an image whose copy is lost" 
   pixels = each("mended", "A", "A2 and more")
   in_studio(() => {
     deliver_and_lose_normal_frame()
-    upload_normal_frame("again", pixels)
+    upload_pixels("again", "n2@1", pixels)
     expect run_command(once).exit_code == 1 and delivered() == [first_set]
     expect read_file("out/problems.txt")?.starts_with("again/IMG_2.JPG: ") == true
   })
@@ -105,12 +101,12 @@ test "a lost image that was replaced only comes back as a correction, even over 
   pixels = each("mended", "A", "A2 and more")
   in_studio(() => {
     deliver_and_lose_normal_frame()
-    upload_normal_frame("corrections/one", pixels)
+    upload_pixels("corrections/one", "n2@1", pixels)
     _ = run_once()
     upload("again", card)
     expect run_once() == "" and delivered() == ["maya/elm/set-000002: A1 {pixels} A3"]
 
-    upload_normal_frame("corrections/two", "A2")
+    upload_pixels("corrections/two", "n2@1", "A2")
     _ = run_once()
     expect delivered() == ["maya/elm/set-000003: A1 A2 A3"]
   })
@@ -120,7 +116,7 @@ test "a lost image that was replaced holds up neither the next correction nor an
   in_studio(() => {
     deliver_and_lose_normal_frame()
     for pixels in ["mended", "better"] {
-      upload_normal_frame("corrections/{pixels}", pixels)
+      upload_pixels("corrections/{pixels}", "n2@1", pixels)
       _ = run_once()
     }
 

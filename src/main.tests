@@ -3,7 +3,8 @@ import server/scenarios {
   CommandResult, read_file, remove_file, run_command, start_command, wait, write_file,
 }
 import ./studio {
-  once, bookings, delivered, files_below, in_studio, remove_folder, run_once, upload, watching,
+  bookings, delivered, files_below, in_studio, once, remove_folder, run_once, upload, upload_pixels,
+  watching,
 }
 
 with scenarios
@@ -196,10 +197,10 @@ test "a correction overrides a delivered image, whose set is then replaced" {
 }
 
 test "an upload that lost to a wrong record is taken once that's corrected" {
-  card = each("a card", "the card")  // These are listed before and after corrections/.
+  folder = each("a card", "the card")  // These are listed before and after corrections/.
   in_studio(() => {
-    upload(card, "d1@0 n2@0 b3@0")
-    write_file("in/{card}/IMG_2.txt", read_file("in/{card}/IMG_3.txt") else panic("it's there"))
+    upload(folder, "d1@0 n2@0 b3@0")
+    write_file("in/{folder}/IMG_2.txt", read_file("in/{folder}/IMG_3.txt") else panic("it's there"))
     expect run_once() == "" and read_file("out/problems.txt")?.contains("IMG_3.JPG") == true
 
     upload("corrections", "n2@0")
@@ -212,14 +213,12 @@ test "a correction that was cut short doesn't replace the whole image, or a late
   in_studio(() => {
     upload("one", "d1@0 n2@1 b3@2")
     _ = run_once()
-    upload("corrections/short", "b3@2")
-    write_file("in/corrections/short/IMG_3.JPG", "A")
+    upload_pixels("corrections/short", "b3@2", "A")
     expect run_once() == "" and delivered() == ["maya/elm/set-000001: A1 A2 A3"]
     expect read_file("out/problems.txt")
       == "corrections/short/IMG_3.JPG: this is only a part of A #3, bright, 2027-01-08 10:00:02\n"
 
-    upload("corrections", "b3@2")
-    write_file("in/corrections/IMG_3.JPG", "better")
+    upload_pixels("corrections", "b3@2", "better")
     _ = run_once()
     expect run_once() == "" and delivered() == ["maya/elm/set-000002: A1 A2 better"]
   })
@@ -230,8 +229,7 @@ test "the old card doesn't bring back an image whose contents and time were both
     upload("one", "d1@0 n2@1 b3@2")
     _ = run_once()
     for word in ["b3@2", "b3@3"] {
-      upload("corrections", word)
-      write_file("in/corrections/IMG_3.JPG", "better")
+      upload_pixels("corrections", word, "better")
       _ = run_once()
     }
 

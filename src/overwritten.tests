@@ -1,11 +1,11 @@
 // Tests that an image which is copied over a taken one never gets that one's record.
-import server/scenarios { read_file, remove_file, write_file }
-import ./studio { delivered, files_below, in_studio, named, remove_folder, run_once, upload }
+import server/scenarios { remove_file, write_file }
+import ./studio {
+  card, card_at_oak, delivered, in_studio, named, read_folder, remove_folder, run_once, upload,
+  write_folder,
+}
 
 with scenarios
-
-const card = "d1@0 n2@1 b3@2"
-const card_at_oak = "d1@10800 n2@10801 b3@10802"
 
 fn overwrite_card() {
   for counter in 1..=3 { write_file("in/card/IMG_{counter}.JPG", "other{counter}") }
@@ -38,16 +38,6 @@ type Event =
   | restore_card(is_seen_gone: Bool)
   | upload_card_again
   | give_bracket
-
-fn files_of(folder: Str) -> List<(Text, Text)> {
-  files_below("in/{folder}").map(path => {
-    (Text(path.trim_prefix("in/{folder}/")), read_file(path) else panic("it was listed"))
-  })
-}
-
-fn write_all(folder: Str, files: [(Text, Text)]) {
-  for (name, contents) in files { write_file("in/{folder}/{name}", contents) }
-}
 
 // A correction to the card's one image, as the last one left it.
 data Corrected { counter: Int = 1, second: Int = 0, format: Text = "JPG", pixels: Text = "A1" }
@@ -84,7 +74,7 @@ test "whatever happens next, an image that was copied over a taken one stays ref
 
     var refused: List<Text> = ["card/IMG_1.JPG"]
     for number, event in events {
-      files = files_of("card")
+      files = read_folder("in/card")
       match event {
         :overwrite(index) => write_file("in/card/IMG_1.JPG", other_images[index])
         :correct(correction) => corrected.send("corrections/{number}", correction)
@@ -95,10 +85,10 @@ test "whatever happens next, an image that was copied over a taken one stays ref
             _ = run_once()
           }
 
-          write_all("card", files)
+          write_folder("in/card", files)
         }
         :upload_card_again => {
-          write_all("again {number}", files)
+          write_folder("in/again {number}", files)
           refused.push("again {number}/IMG_1.JPG")
         }
         :give_bracket => {}

@@ -2,7 +2,7 @@
 import server/scenarios { power_loss, read_file, run_command }
 import ./samples { shots_in }
 import ./studio {
-  bookings, delivered, files_below, in_studio, once, remove_folder, run_once, upload, upload_all,
+  delivered, files_below, in_studio, once, remove_folder, run_once, upload, upload_all,
 }
 
 with scenarios
@@ -70,17 +70,17 @@ test "whatever fails in the first run, the next one delivers the set" {
 
 // Three views and an abandoned attempt. They're so close together that a part of the card often
 // looks like a different set.
-const card = "d9996@0 n9997@0 b9998@1 d9999@4 n1@4 b2@4 d3@7 d4@9 n5@9 b6@10"
+const crowded_card = "d9996@0 n9997@0 b9998@1 d9999@4 n1@4 b2@4 d3@7 d4@9 n5@9 b6@10"
 
 type FrameIndex = Int where 0 <= it < 10
 
 test "however a card arrives, its sets end up right" (batches: [List<FrameIndex>; 3]) {
   set_time_limit(120s)
   in_studio(() => {
-    frames = card.words().list()
+    frames = crowded_card.words().list()
     parts = batches.map(batch => batch.map(index => frames[index]).join(" "))
     var earlier = List<Text>()
-    for number, part in parts + [card] {
+    for number, part in parts + [crowded_card] {
       upload("part {number}", part)
       _ = run_once()
       current = delivered()
@@ -92,7 +92,7 @@ test "however a card arrives, its sets end up right" (batches: [List<FrameIndex>
 
     expect earlier.map(set => images_of(set)).sorted()
       == ["A4 A5 A6", "A9996 A9997 A9998", "A9999 A1 A2"]
-    upload("again", card)
+    upload("again", crowded_card)
     expect run_once() == ""
   })
 }

@@ -3,7 +3,7 @@ import server/scenarios { remove_file, start_command, wait, write_file }
 import ./samples { shots_in }
 import ./studio {
   delivered, in_studio, list, named, once, remove_bracket_lines, run_once, upload, upload_all,
-  watching,
+  upload_pixels, watching,
 }
 
 with scenarios
@@ -103,8 +103,7 @@ test "an older build's state keeps all that it remembered of uploads that have l
     remove_bracket_lines("in/corrections/1")
     upload("corrections/4", "n3@2")
     upload("corrections/5", "d9@960")
-    upload("again", "d9@900")
-    write_file("in/again/IMG_9.JPG", "other")
+    upload_pixels("again", "d9@900", "other")
     expect run_once() == ""
     expect named() == ["corrections/1/IMG_2.JPG", "corrections/4/IMG_3.JPG", "again/IMG_9.JPG"]
 

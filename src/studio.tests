@@ -5,7 +5,7 @@ import ./brackets { Name }
 import ./images { Image }
 import ./main
 import ./records { Exposure, Record }
-import ./samples { shots }
+import ./samples { at, placed, shots }
 
 pub const watching = "--inbox in --calendar bookings.csv --out out"
 pub const once = "{watching} --once"
@@ -17,6 +17,11 @@ pub const bookings = """
   fir,b,2027-01-08 10:00,2027-01-08 11:00,raj
   """
 
+// One view that was shot at elm, the same with oak's times, and its line of `delivered()`.
+pub const card = "d1@0 n2@1 b3@2"
+pub const card_at_oak = "d1@10800 n2@10801 b3@10802"
+pub const first_set = "maya/elm/set-000001: A1 A2 A3"
+
 pub fn in_studio(scene: fn()) {
   scenarios.run(
     main.main,
@@ -26,35 +31,65 @@ pub fn in_studio(scene: fn()) {
   )
 }
 
-pub fn upload(card: Str, words: Str, camera: Str = "A") { upload_all(card, shots(words, camera)) }
+pub fn upload(folder: Str, words: Str, camera: Str = "A") {
+  upload_all(folder, shots(words, camera))
+}
 
 // Each image's contents are its camera and counter, such as A7.
-pub fn upload_all(card: Str, all: [Image]) {
+pub fn upload_all(folder: Str, all: [Image]) {
   for image in all {
     counter = image.record.counter
-    upload_image("in/{card}/IMG_{counter}", "{image.record.camera}{counter}", image.record)
+    upload_image("in/{folder}/IMG_{counter}", "{image.record.camera}{counter}", image.record)
   }
 }
 
-pub fn upload_image(stem: Str, pixels: Str, record: Record) {
-  write_file("{stem}.JPG", pixels)
-  write_file(
-    "{stem}.txt",
-    "camera: {record.camera}\ncounter: {record.counter}\n"
-      + "time: {record.time}\n{exposure_lines(record.exposure)}\n",
-  )
+// Uploads one frame, with these contents in place of the usual ones.
+pub fn upload_pixels(folder: Str, word: Str, pixels: Str) {
+  record = shots(word)[0].record
+  upload_image("in/{folder}/IMG_{record.counter}", pixels, record)
 }
 
-fn exposure_lines(exposure: Exposure) -> Text {
-  :placed(place) = exposure else return "exposure: {exposure}"
-  values = place.bracket.map(value => value.text())
-  "exposure: {values[place.index]}\nbracket: {values.join(" ")}"
+pub fn upload_image(stem: Str, pixels: Str, record: Record) {
+  var exposure = "{record.exposure}", line: Text? = none
+  if record.exposure is :placed(place) {
+    exposure = place.value().text()
+    line = place.bracket.map(value => value.text()).join(" ")
+  }
+
+  write_file("{stem}.JPG", pixels)
+  write_file("{stem}.txt", record_text(record.camera, record.counter, record.time, exposure, line))
+}
+
+// The record has its exposure and any bracket line just as they're spelled here.
+pub fn upload_spelled(
+  folder: Str,
+  counter: Int,
+  second: Int,
+  exposure: Str,
+  line: Str?,
+  camera: Str = "A",
+) {
+  stem = "in/{folder}/IMG_{counter}"
+  write_file("{stem}.JPG", "{camera}{counter}")
+  write_file("{stem}.txt", record_text(camera, counter, at(second), exposure, line))
+}
+
+pub fn record_text(
+  camera: Str,
+  counter: Int,
+  time: Moment,
+  exposure: Str,
+  line: Str? = none,
+) -> Text {
+  text = "camera: {camera}\ncounter: {counter}\ntime: {time}\nexposure: {exposure}\n"
+  if line is some(values) { "{text}bracket: {values}\n" } else { text }
 }
 
 pub fn remove_bracket_lines(folder: Str) {
-  for path in files_below(folder).filter(path => path.ends_with(".txt")) {
-    record = read_file(path) else panic("it was listed")
-    write_file(path, record.cut_text("bracket:").0)
+  for name, contents in read_folder(folder) {
+    if name.ends_with(".txt") {
+      write_file("{folder}/{name}", contents.cut_text("bracket:").0)
+    }
   }
 }
 
@@ -68,6 +103,17 @@ pub fn run_once(options: Str = "") -> Text {
 pub fn files_below(folder: Str) -> List<Text> {
   all = main_host().edit_disk(disk => disk.files.keys())
   all.filter(path => path.starts_with("{folder}/")).sorted()
+}
+
+// Returns each file's contents, by its path below the folder.
+pub fn read_folder(folder: Str) -> Map<Text, Text> {
+  Map.of(files_below(folder), path => {
+    (Text(path.trim_prefix("{folder}/")), read_file(path) else panic("it was listed"))
+  })
+}
+
+pub fn write_folder(folder: Str, files: Map<Text, Text>) {
+  for name, contents in files { write_file("{folder}/{name}", contents) }
 }
 
 pub fn remove_folder(folder: Path) {

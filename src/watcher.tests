@@ -3,27 +3,22 @@ import server/scenarios {
   HostProcess, becomes_true, consistently, read_file, run_command, set_disk_fault, start_command,
   wait, write_file,
 }
-import ./main
-import ./studio { bookings, delivered, once, remove_folder, upload, watching }
+import ./samples { at }
+import ./studio {
+  bookings, delivered, first_set, in_studio, once, record_text, remove_folder, upload, watching,
+}
 
 with scenarios
 
 fn while_watching(scene: fn(HostProcess)) {
-  scenarios.run(
-    main.main,
-    autostart: false,
-    files: [("bookings.csv", bookings), ("in/.keep", "")],
-    () => {
-      process = start_command(watching)
-      wait(10s)
-      scene(process)
-      expect process.exit_code() is none
-      process.signal(:term)
-    },
-  )
+  in_studio(() => {
+    process = start_command(watching)
+    wait(10s)
+    scene(process)
+    expect process.exit_code() is none
+    process.signal(:term)
+  })
 }
-
-const first_set = "maya/elm/set-000001: A1 A2 A3"
 
 test "a set is delivered soon after its last image has settled, and not before" {
   while_watching(_ => {
@@ -41,8 +36,7 @@ test "an image waits for its record to settle too" {
   while_watching(process => {
     upload("one", "d1@0 n2@1 b3@2")
     for stops in ["0", "0.", "0.7"] {
-      record = "camera: a\ncounter: 3\ntime: 2027-01-08 10:00:02\nexposure: {stops}"
-      write_file("in/one/IMG_3.txt", record)
+      write_file("in/one/IMG_3.txt", record_text("a", 3, at(2), stops))
       wait(4s)
     }
 
@@ -70,9 +64,9 @@ test "cards that are uploaded at the same time, one of them twice, give each set
   while_watching(process => {
     _ = tasks.map_index(
       3,
-      card => for word in ["b3@2", "d1@0", "n2@1"] {
-        upload("card {card}", word, if card == 2 { "B" } else { "A" })
-        wait(3s * (card + 1))
+      number => for word in ["b3@2", "d1@0", "n2@1"] {
+        upload("card {number}", word, if number == 2 { "B" } else { "A" })
+        wait(3s * (number + 1))
       },
     )
     wait(10s)
