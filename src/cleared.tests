@@ -1,10 +1,10 @@
 // Tests what the real main does with a set whose booking has left the calendar.
 import server/scenarios {
-  power_loss, read_file, remove_file, run_command, set_disk_fault, start_command, wait, write_file,
+  power_loss, remove_file, run_command, set_disk_fault, start_command, wait, write_file,
 }
 import ./model { Booking, Diary, Tick, tick_seconds }
 import ./studio {
-  delivered, files_below, in_studio, once, remove_folder, run_once, upload, watching,
+  delivered, files_below, in_studio, list, once, remove_folder, run_once, upload, watching,
 }
 
 with scenarios
@@ -12,7 +12,7 @@ with scenarios
 const elm = "elm,A,2027-01-08 10:00,2027-01-08 11:00,maya\n"
 const oak = "oak,A,2027-01-08 11:20,2027-01-08 12:20,li\n"
 
-const unassigned = "2027-01-08 10:55:00 A jpg #1 #2 #3 (no booking)\n"
+const unassigned = "2027-01-08 10:55:00 A jpg #1 #2 #3 (no booking)"
 
 fn book(rows: Str) {
   write_file("bookings.csv", "booking,camera,start,end,editor\n{rows}")
@@ -24,19 +24,18 @@ test "a set that's completed after its booking was cleared waits until its time 
     book(elm + oak)
     upload("card", "d1@3300 n2@3301")
     expect run_once() == ""
-    expect read_file("out/incomplete.txt")
-      == "2027-01-08 10:55:00 A jpg #1 #2 (elm): lacks bright\n"
+    expect list("incomplete") == ["2027-01-08 10:55:00 A jpg #1 #2 (elm): lacks bright"]
 
     book(oak)
     upload("late", "b3@3302")
     expect run_once() == ""
-    expect read_file("out/incomplete.txt") == "" and read_file("out/unassigned.txt") == unassigned
+    expect list("incomplete").is_empty() and list("unassigned") == [unassigned]
 
     book(elm.replace("elm", booking) + oak)
     _ = run_once()
     expect delivered() == ["maya/{booking}/set-000001: A1 A2 A3"]
     expect files_below("out/editors").size == 4
-    expect read_file("out/incomplete.txt") == "" and read_file("out/unassigned.txt") == ""
+    expect list("incomplete").is_empty() and list("unassigned").is_empty()
   })
 }
 
@@ -48,8 +47,7 @@ test "an incomplete set isn't listed for the next house once its booking is clea
       _ = run_once()
     }
 
-    expect read_file("out/incomplete.txt")
-      == "2027-01-08 10:55:00 A jpg #1 #2 (no booking): lacks bright\n"
+    expect list("incomplete") == ["2027-01-08 10:55:00 A jpg #1 #2 (no booking): lacks bright"]
   })
 }
 
@@ -128,7 +126,7 @@ test "a booking that was read counts in later runs, even if no pass could use it
 
     book(oak)
     upload("card", "d1@3300 n2@3301 b3@3302")
-    expect run_once() == "" and read_file("out/unassigned.txt") == unassigned
+    expect run_once() == "" and list("unassigned") == [unassigned]
   })
 }
 
@@ -144,7 +142,7 @@ test "whatever fails as the calendar changes, no booking is forgotten" {
 
     book("ash,A,2027-01-08 11:05,2027-01-08 11:15,raj\n")
     upload("card", "d1@3300 n2@3301 b3@3302 d4@4800 n5@4801 b6@4802")
-    expect run_once() == "" and read_file("out/unassigned.txt")?.count("(no booking)") == 2
+    expect run_once() == "" and list("unassigned").count(line => line.contains("(no booking)")) == 2
   })
 }
 

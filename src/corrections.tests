@@ -1,10 +1,10 @@
 // Tests that a correction lasts, whatever is uploaded after it.
 import sha256
-import server/scenarios { main_host, read_file, remove_file, run_command, write_file }
+import server/scenarios { main_host, remove_file, run_command, write_file }
 import ./samples { PlainExposure, shots, shots_in }
 import ./store { Store }
 import ./studio {
-  are_lists_empty, bookings, card, card_at_oak, delivered, in_studio, list, named, once,
+  are_lists_empty, bookings, card, card_at_oak, delivered, in_studio, list, manifest, named, once,
   read_folder, remove_folder, run_once, upload, upload_all, upload_image, upload_pixels,
   write_folder,
 }
@@ -21,8 +21,8 @@ test "a repeated card that's cut short doesn't bring back a corrected record" {
     upload("again", card)
     write_file("in/again/IMG_3.JPG", "A")
     expect run_once() == "" and delivered() == ["maya/elm/set-000002: A1 A2 A3"]
-    expect read_file("out/problems.txt")
-      == "again/IMG_3.JPG: this is only a part of an image that came earlier\n"
+    expect list("problems")
+      == ["again/IMG_3.JPG: this is only a part of an image that came earlier"]
   })
 }
 
@@ -49,8 +49,8 @@ test "the rest of an image doesn't undo a correction to its record" {
 
     upload("again", "n3@2")
     expect run_once() == ""
-    expect read_file("out/problems.txt")
-      == "again/IMG_3.JPG: this record came earlier, and has since been corrected\n"
+    expect list("problems")
+      == ["again/IMG_3.JPG: this record came earlier, and has since been corrected"]
   })
 }
 
@@ -126,8 +126,8 @@ fn take_and_correct(changes: [(FrameIndex, Change)]) {
 }
 
 fn expect_no_work() {
-  incomplete = read_file("out/incomplete.txt")
-  expect run_once() == "" and read_file("out/incomplete.txt") == incomplete
+  incomplete = list("incomplete")
+  expect run_once() == "" and list("incomplete") == incomplete
 }
 
 type Repeat = whole | cut_short | zero_filled | cut_short_correction | overwritten
@@ -196,16 +196,14 @@ test "a correction restores a good image that a copy with junk replaced" {
     upload_pixels("corrections/one", "n2@1", "A2")
     expect run_once()
       == "withdrew editors/maya/elm/set-000002\ndelivered editors/maya/elm/set-000003\n"
-    expect read_file("out/editors/maya/elm/set-000003/set.txt")?.lines().last()
-      == "replaces: set-000002"
-    expect read_file("out/problems.txt") == ""
+    expect manifest(3).last() == "replaces: set-000002"
+    expect list("problems").is_empty()
 
     upload("third", "d4@10500 n5@10501 b6@10502")
     upload_pixels("third", "n2@1", longer)
     expect run_once() == "delivered editors/raj/oak/set-000004\n"
     expect delivered() == ["maya/elm/set-000003: A1 A2 A3", "raj/oak/set-000004: A4 A5 A6"]
-    expect read_file("out/problems.txt")?.lines().map(line => line.cut(':').0)
-      == ["third/IMG_2.JPG"]
+    expect named() == ["third/IMG_2.JPG"]
   })
 }
 

@@ -8,7 +8,7 @@ import ./main
 import ./model { Diary, Model }
 import ./records { Record }
 import ./samples { PlainExposure, placed, shots, shots_in }
-import ./studio { delivered, files_below, remove_folder, run_once, upload_image }
+import ./studio { delivered, files_below, list, remove_folder, run_once, upload_image }
 
 with scenarios
 
@@ -209,15 +209,14 @@ fn History.check_output(self) {
   })
 
   expect delivered() == in_place.sorted()
-  expect listed("incomplete.txt") == @model.incomplete.map(set => summary(set)).sorted()
-  expect listed("unassigned.txt") == @model.unassigned.map(set => summary(set)).sorted()
+  expect listed("incomplete") == @model.incomplete.map(set => summary(set)).sorted()
+  expect listed("unassigned") == @model.unassigned.map(set => summary(set)).sorted()
 }
 
 // Returns a list's lines without their times and bookings.
 fn listed(name: Str) -> List<Text> {
-  text = read_file("out/{name}") else panic("every pass saves the lists")
   time_size = "2027-01-08 10:00:00 ".size
-  text.lines().map(line => line[time_size..].cut_text(" (").0 + (line.cut(')').1 else "")).sorted()
+  list(name).map(line => line[time_size..].cut_text(" (").0 + (line.cut(')').1 else "")).sorted()
 }
 
 fn summary(set: [Image]) -> Text {

@@ -5,8 +5,8 @@ import server/scenarios {
   becomes_true, power_loss, read_file, remove_file, run_command, start_command, wait, write_file,
 }
 import ./studio {
-  card, delivered, first_set, in_studio, once, remove_folder, run_once, upload, upload_pixels,
-  watching,
+  card, delivered, first_set, in_studio, list, named, once, remove_folder, run_once, upload,
+  upload_pixels, watching,
 }
 
 with scenarios
@@ -27,7 +27,7 @@ test "uploading images again restores their copies, and delivers the set that's 
     take_and_lose_two_frames()
     upload(folder, card)
     _ = run_once()
-    expect delivered() == [first_set] and read_file("out/problems.txt") == ""
+    expect delivered() == [first_set] and list("problems").is_empty()
   })
 }
 
@@ -83,7 +83,7 @@ test "a correction replaces an image whose copy is lost, so the set that's owed 
     upload_pixels("corrections", "n2@1", "mended")
     _ = run_once()
     expect delivered() == ["maya/elm/set-000001: A1 mended A3"]
-    expect read_file("out/problems.txt") == ""
+    expect list("problems").is_empty()
   })
 }
 
@@ -93,7 +93,7 @@ test "an upload from anywhere else doesn't replace an image whose copy is lost" 
     deliver_and_lose_normal_frame()
     upload_pixels("again", "n2@1", pixels)
     expect run_command(once).exit_code == 1 and delivered() == [first_set]
-    expect read_file("out/problems.txt")?.starts_with("again/IMG_2.JPG: ") == true
+    expect named() == ["again/IMG_2.JPG"]
   })
 }
 
@@ -122,6 +122,6 @@ test "a lost image that was replaced holds up neither the next correction nor an
 
     write_file("in/one/IMG_2.NEF", "raw")
     expect run_once() == "" and delivered() == ["maya/elm/set-000003: A1 better A3"]
-    expect read_file(copy_of("raw")) == "raw" and read_file("out/problems.txt") == ""
+    expect read_file(copy_of("raw")) == "raw" and list("problems").is_empty()
   })
 }

@@ -3,8 +3,8 @@ import server/scenarios {
   CommandResult, read_file, remove_file, run_command, start_command, wait, write_file,
 }
 import ./studio {
-  bookings, delivered, files_below, in_studio, once, remove_folder, run_once, upload, upload_pixels,
-  watching,
+  are_lists_empty, bookings, delivered, files_below, in_studio, list, manifest, named, once,
+  remove_folder, run_once, upload, upload_pixels, watching,
 }
 
 with scenarios
@@ -47,7 +47,7 @@ test "checksums beside the images make no set, and aren't listed" {
 
     expect run_once() == "delivered editors/maya/elm/set-000001\n"
     expect delivered() == ["maya/elm/set-000001: A1 A2 A3"]
-    expect ["incomplete", "unassigned", "problems"].all(list => read_file("out/{list}.txt") == "")
+    expect are_lists_empty()
   })
 }
 
@@ -74,8 +74,7 @@ test "a late image withdraws the old set before its replacement appears" {
     expect delivered() == ["maya/elm/set-000002: A1 A2 A3"]
     expect read_file("out/editors/maya/elm/set-000001.WITHDRAWN.txt")
       == "Stop work on set-000001. It's withdrawn, because its images have changed or been regrouped.\n"
-    expect read_file("out/editors/maya/elm/set-000002/set.txt")?.lines().last()
-      == "replaces: set-000001"
+    expect manifest(2).last() == "replaces: set-000001"
     expect read_file("out/withdrawn/set-000001/merged.psd") == "an hour's work"
   })
 }
@@ -132,20 +131,19 @@ test "whatever isn't delivered is listed, until it is" {
     upload("one", "d1@0 b3@2 d4@60 d5@7200 n6@7201 b7@7202")
     write_file("in/one/odd\nname.JPG", "pixels")
     _ = run_once()
-    expect read_file("out/incomplete.txt") == """
-      2027-01-08 10:01:00 A jpg #4 (elm): lacks normal and bright
-      2027-01-08 10:00:00 A jpg #1 #3 (elm): lacks normal
-
-      """
-    expect read_file("out/unassigned.txt") == "2027-01-08 12:00:00 A jpg #5 #6 #7 (no booking)\n"
-    expect read_file("out/problems.txt") == "one/odd\u{fffd}name.JPG: this image has no record\n"
+    expect list("incomplete") == [
+      "2027-01-08 10:01:00 A jpg #4 (elm): lacks normal and bright",
+      "2027-01-08 10:00:00 A jpg #1 #3 (elm): lacks normal",
+    ]
+    expect list("unassigned") == ["2027-01-08 12:00:00 A jpg #5 #6 #7 (no booking)"]
+    expect list("problems") == ["one/odd\u{fffd}name.JPG: this image has no record"]
 
     upload("one", "n2@1")
     write_file("bookings.csv", "{bookings}\nash,a,2027-01-08 12:00,2027-01-08 12:30,raj")
     remove_file("in/one/odd\nname.JPG")
     _ = run_once()
-    expect delivered().size == 2 and read_file("out/incomplete.txt")?.lines().size == 1
-    expect read_file("out/unassigned.txt") == "" and read_file("out/problems.txt") == ""
+    expect delivered().size == 2 and list("incomplete").size == 1
+    expect list("unassigned").is_empty() and list("problems").is_empty()
   })
 }
 
@@ -154,7 +152,7 @@ test "a set that's in doubt is listed with the bookings that it could be for" {
     write_file("bookings.csv", "{bookings}\nash,a,2027-01-08 11:20,2027-01-08 12:00,raj")
     upload("one", "d1@4200 n2@4201 b3@4202")
     expect run_once() == ""
-    expect read_file("out/unassigned.txt") == "2027-01-08 11:10:00 A jpg #1 #2 #3 (elm or ash)\n"
+    expect list("unassigned") == ["2027-01-08 11:10:00 A jpg #1 #2 #3 (elm or ash)"]
   })
 }
 
@@ -181,8 +179,8 @@ test "a correction overrides a record, and the old card doesn't undo it" {
     _ = run_once()
     upload("again", "d1@0 n2@1 n3@2")
     expect run_once() == "" and delivered() == ["maya/elm/set-000001: A1 A2 A3"]
-    expect read_file("out/problems.txt")
-      == "again/IMG_3.JPG: this image came earlier as A #3, bright, 2027-01-08 10:00:02\n"
+    expect list("problems")
+      == ["again/IMG_3.JPG: this image came earlier as A #3, bright, 2027-01-08 10:00:02"]
   })
 }
 
@@ -201,11 +199,11 @@ test "an upload that lost to a wrong record is taken once that's corrected" {
   in_studio(() => {
     upload(folder, "d1@0 n2@0 b3@0")
     write_file("in/{folder}/IMG_2.txt", read_file("in/{folder}/IMG_3.txt") else panic("it's there"))
-    expect run_once() == "" and read_file("out/problems.txt")?.contains("IMG_3.JPG") == true
+    expect run_once() == "" and named() == ["{folder}/IMG_3.JPG"]
 
     upload("corrections", "n2@0")
     _ = run_once()
-    expect delivered() == ["maya/elm/set-000001: A1 A2 A3"] and read_file("out/problems.txt") == ""
+    expect delivered() == ["maya/elm/set-000001: A1 A2 A3"] and list("problems").is_empty()
   })
 }
 
@@ -215,8 +213,8 @@ test "a correction that was cut short doesn't replace the whole image, or a late
     _ = run_once()
     upload_pixels("corrections/short", "b3@2", "A")
     expect run_once() == "" and delivered() == ["maya/elm/set-000001: A1 A2 A3"]
-    expect read_file("out/problems.txt")
-      == "corrections/short/IMG_3.JPG: this is only a part of A #3, bright, 2027-01-08 10:00:02\n"
+    expect list("problems")
+      == ["corrections/short/IMG_3.JPG: this is only a part of A #3, bright, 2027-01-08 10:00:02"]
 
     upload_pixels("corrections", "b3@2", "better")
     _ = run_once()
@@ -235,8 +233,8 @@ test "the old card doesn't bring back an image whose contents and time were both
 
     upload("again", "d1@0 n2@1 b3@2")
     expect run_once() == "" and delivered() == ["maya/elm/set-000003: A1 A2 better"]
-    expect read_file("out/problems.txt")
-      == "again/IMG_3.JPG: this image came earlier, and has since been replaced\n"
+    expect list("problems")
+      == ["again/IMG_3.JPG: this image came earlier, and has since been replaced"]
   })
 }
 
@@ -268,8 +266,7 @@ test "a set names the one that it replaces, even if all three images were cut sh
     _ = run_once()
     upload("one", "d11@0 n12@1 b13@2")
     _ = run_once()
-    expect read_file("out/editors/maya/elm/set-000002/set.txt")?.lines().last()
-      == "replaces: set-000001"
+    expect manifest(2).last() == "replaces: set-000001"
   })
 }
 
@@ -282,7 +279,7 @@ test "a set that's corrected after its booking was cleared doesn't go to the nex
     write_file("bookings.csv", "{bookings.lines()[0]}\n{next_house}")
     upload("corrections", "b3@3003")
     expect run_once() == "withdrew editors/maya/elm/set-000001\n" and run_once() == ""
-    expect read_file("out/unassigned.txt") == "2027-01-08 10:50:00 A jpg #1 #2 #3 (no booking)\n"
+    expect list("unassigned") == ["2027-01-08 10:50:00 A jpg #1 #2 #3 (no booking)"]
 
     write_file("bookings.csv", "{bookings}\n{next_house}")
     expect run_once() == "delivered editors/maya/elm/set-000002\n"
@@ -295,7 +292,7 @@ test "--gap is the longest pause within a set, and is 10s unless it's given" {
     upload("one", "d1@0 n2@0 b3@{longest} d4@600 n5@600 b6@{601 + longest}")
     _ = run_once(option)
     expect delivered() == ["maya/elm/set-000001: A1 A2 A3"]
-    expect read_file("out/incomplete.txt")?.lines().map(line => line.cut('#').1)
+    expect list("incomplete").map(line => line.cut('#').1)
       == ["6 (elm): lacks dark and normal", "4 #5 (elm): lacks bright"]
   })
 }
@@ -309,7 +306,7 @@ test "--slack is how early or late a set may be, and is 30m unless it's given" {
 
     _ = run_once(option)
     expect delivered() == ["maya/elm/set-000001: A11 A12 A13", "maya/elm/set-000002: A21 A22 A23"]
-    expect read_file("out/unassigned.txt")?.count("(no booking)") == 2
+    expect list("unassigned").count(line => line.contains("(no booking)")) == 2
   })
 }
 

@@ -130,9 +130,12 @@ pub fn delivered() -> List<Text> {
   })
 }
 
+// Returns the lines of a text file in the output folder, and checks that each ends with a newline.
 pub fn list(name: Str) -> List<Text> {
   text = read_file("out/{name}.txt") else panic("every pass saves the lists")
-  text.lines().map(line => Text(line))
+  lines = text.lines().map(line => Text(line))
+  expect lines.map(line => "{line}\n").join("") == text
+  lines
 }
 
 pub fn are_lists_empty() -> Bool {

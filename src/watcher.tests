@@ -1,11 +1,12 @@
 // These tests leave the real main running on a simulated machine.
 import server/scenarios {
-  HostProcess, becomes_true, consistently, read_file, run_command, set_disk_fault, start_command,
-  wait, write_file,
+  HostProcess, becomes_true, consistently, run_command, set_disk_fault, start_command, wait,
+  write_file,
 }
 import ./samples { at }
 import ./studio {
-  bookings, delivered, first_set, in_studio, once, record_text, remove_folder, upload, watching,
+  bookings, delivered, first_set, in_studio, list, once, record_text, remove_folder, upload,
+  watching,
 }
 
 with scenarios
@@ -80,13 +81,13 @@ test "a faulty calendar is reported once and changes nothing, and a good one is 
     write_file("bookings.csv", "")
     upload("one", "d1@0 n2@1 b3@2")
     wait(3m)
-    problem = "using the last good calendar: the calendar is faulty: there's no booking column\n"
-    expect delivered() == [first_set] and read_file("out/problems.txt") == problem
-    expect process.stderr().count(problem) == 1
+    problem = "using the last good calendar: the calendar is faulty: there's no booking column"
+    expect delivered() == [first_set] and list("problems") == [problem]
+    expect process.stderr().count("{problem}\n") == 1
 
     write_file("bookings.csv", bookings.replace("maya", "raj"))
     expect becomes_true(10s, () => delivered() == ["raj/elm/set-000002: A1 A2 A3"])
-    expect becomes_true(1s, () => read_file("out/problems.txt") == "")
+    expect becomes_true(1s, () => list("problems").is_empty())
   })
 }
 
