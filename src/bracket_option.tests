@@ -416,13 +416,13 @@ fn Arrival.upload(self, number: Int) {
 }
 
 // A plain model of which bracket each image has, written from the ticket and NOTES.md.
-data Archive {
+data BracketModel {
   lines: Map<Int, Text> = Map(),
   is_mended: Map<Int, Bool> = Map(),
   waiting: List<Arrival> = [],
 }
 
-fn Archive.take_in(edit self, given: Str) {
+fn BracketModel.take_in(edit self, given: Str) {
   for arrival in replace(edit @waiting, []).sorted_by(arrival => not arrival.is_correction) {
     has_other_contents = @is_mended.get(arrival.frame) == (not arrival.has_mended_image())
     kept = if has_other_contents { @lines.get(arrival.frame) } else { none }
@@ -437,7 +437,7 @@ fn Archive.take_in(edit self, given: Str) {
 }
 
 // A frame's bracket shows in the values that it's said to lack.
-fn Archive.check_list(self) {
+fn BracketModel.check_list(self) {
   expect list("incomplete").size == @lines.size
   for frame, line in @lines {
     expect list("incomplete").filter(entry => entry.contains("#{100 * frame} ")) is [entry]
@@ -451,17 +451,17 @@ test "options, lines, corrections and repeats may come in any mix" (
 ) {
   set_time_limit(120s)
   in_studio(() => {
-    var archive = Archive {}
+    var model = BracketModel {}
     for number, (week, arrival, rewrites_inbox) in rounds {
       if rewrites_inbox {
         for earlier in 0..number { rounds[earlier].1.upload(earlier) }
       }
 
       arrival.upload(number)
-      archive.waiting.push(arrival)
-      archive.take_in(weeks[week])
+      model.waiting.push(arrival)
+      model.take_in(weeks[week])
       _ = run_with(weeks[week])
-      archive.check_list()
+      model.check_list()
     }
   })
 }

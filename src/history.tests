@@ -73,15 +73,19 @@ data Lines {
 }
 
 // The model of intake. It remembers no verdicts, but judges the whole inbox at every pass.
-data Archive { current: List<Photo> = [], ever_taken: List<Photo> = [], inbox: List<Photo> = [] }
+data IntakeModel {
+  current: List<Photo> = [],
+  ever_taken: List<Photo> = [],
+  inbox: List<Photo> = [],
+}
 
-fn Archive.put(edit self, photo: Photo) {
+fn IntakeModel.put(edit self, photo: Photo) {
   @current.retain(kept => not kept.contradicts(photo))
   @current.push(photo)
   @ever_taken.push(photo)
 }
 
-fn Archive.take_inbox(edit self) {
+fn IntakeModel.take_inbox(edit self) {
   for photo in copy @inbox {
     was_taken = @ever_taken.any(earlier => photo.repeats(earlier))
     if not (was_taken or @current.any(kept => kept.contradicts(photo))) { @put(photo) }
@@ -89,7 +93,7 @@ fn Archive.take_inbox(edit self) {
 }
 
 // Returns a set's contents as `delivered()` shows them.
-fn Archive.pixels_of(self, set: [Image]) -> Text {
+fn IntakeModel.pixels_of(self, set: [Image]) -> Text {
   photos = @current.filter(photo => set.has(photo.image()))
   photos.sorted_by(photo => Int(photo.record.exposure.name())).map(photo => photo.pixels).join(" ")
 }
@@ -98,7 +102,7 @@ data History {
   diary: Diary,
   // Each photo of the shoot, with the corrections that it has had so far.
   corrected: List<Photo>,
-  archive: Archive = Archive {},
+  intake: IntakeModel = IntakeModel {},
   model: Model = Model {},
   // The folder that each current set was delivered in, such as maya/elm/set-000001.
   folders: Map<List<Image>, Text> = Map(),
@@ -109,7 +113,7 @@ data History {
 fn History.prepare(edit self, number: Int, round: Round, lines: Lines) {
   if round.clears_inbox {
     for path in files_below("in").filter(path => path != "in/.keep") { remove_file(path) }
-    @archive.inbox.clear()
+    @intake.inbox.clear()
   }
 
   if round.maya_takes_her_sets {
@@ -120,7 +124,7 @@ fn History.prepare(edit self, number: Int, round: Round, lines: Lines) {
   for index, photo in shoot(lines.are_on_card) {
     if round.missing.any(missing => missing == index) { continue }
     upload_image("in/card {number}/{index}", photo.pixels, photo.record)
-    @archive.inbox.push(photo)
+    @intake.inbox.push(photo)
   }
 
   if lines.are_on_repair is some(has_lines) {
@@ -142,7 +146,7 @@ fn History.send_correction(edit self, name: Str, photo: Photo) {
   upload_image("in/corrections/{name}", photo.pixels, photo.record)
 
   // Other contents keep their frame's bracket, which an exposure that's only a name doesn't fit.
-  last = @archive.ever_taken.last_where(other => other.record.is_same_shot(photo.record))
+  last = @intake.ever_taken.last_where(other => other.record.is_same_shot(photo.record))
   if last is some(had)
       and had.pixels != photo.pixels
       and had.record.exposure is :placed(_)
@@ -150,13 +154,13 @@ fn History.send_correction(edit self, name: Str, photo: Photo) {
     return
   }
 
-  for kept in @archive.current {
+  for kept in @intake.current {
     if kept != photo and kept.contradicts(photo) {
       @model.displace(kept.image(), by: photo.image())
     }
   }
 
-  @archive.put(photo)
+  @intake.put(photo)
 }
 
 fn History.correct(edit self, number: Int, index: PhotoIndex, change: Change, lines: Lines) {
@@ -175,8 +179,8 @@ fn History.correct(edit self, number: Int, index: PhotoIndex, change: Change, li
 
 // Runs the program and the model once each. Only the grouping is the program's own.
 fn History.check_pass(edit self) {
-  @archive.take_inbox()
-  grouped = grouping.group(@archive.current.map(photo => photo.image()), 10s)
+  @intake.take_inbox()
+  grouped = grouping.group(@intake.current.map(photo => photo.image()), 10s)
   @model.read_diary(@diary)
   next = @model.next(grouped.map(set => set.images), @diary)
   log = run_once().lines().map(line => Text(line))
@@ -205,7 +209,7 @@ fn History.check_pass(edit self) {
 
 fn History.check_output(self) {
   in_place = @folders.filter_map((set, folder) => {
-    if @taken_away.has(folder) { none } else { "{folder}: {@archive.pixels_of(set)}" }
+    if @taken_away.has(folder) { none } else { "{folder}: {@intake.pixels_of(set)}" }
   })
 
   expect delivered() == in_place.sorted()
