@@ -3,7 +3,7 @@ import file_details
 import io
 import tasks
 import server/scenarios { main_host, remove_file, start_command, wait, write_file }
-import ./studio { bookings, delivered, first_set, in_studio, run_once, upload, watching }
+import ./studio { bookings, delivered, first_set, in_studio, once, run_once, upload, watching }
 
 with scenarios
 
@@ -63,6 +63,27 @@ test "the watcher waits at the start for a calendar that stops in the middle of 
     wait(10s)
     expect delivered() == [first_set]
     process.signal(:term)
+  })
+}
+
+test "a calendar that's half saved as the program starts withdraws nothing" {
+  command = each(once, watching)
+  in_studio(() => {
+    upload("one", "d1@0 n2@1 b3@2")
+    _ = run_once()
+    upload("one", "d4@60 n5@61 b6@62")
+    write_file("bookings.csv", bookings.cut_text("maya").0 + "ma")
+    process = start_command(command)
+    wait(3s)
+    write_file("bookings.csv", bookings)
+    wait(10s)
+    if command == once {
+      expect process.stderr() == "exposures: the calendar: it's still being saved\n"
+      expect process.exit_code() == 1
+    } else {
+      expect process.stderr() == "delivered editors/maya/elm/set-000002\n"
+      process.signal(:term)
+    }
   })
 }
 

@@ -4,7 +4,8 @@ import server/scenarios {
 }
 import ./model { Booking, Diary, Tick, tick_seconds }
 import ./studio {
-  delivered, files_below, in_studio, list, once, remove_folder, run_once, upload, watching,
+  bookings, delivered, files_below, in_studio, list, once, remove_folder, run_once, upload,
+  watching,
 }
 
 with scenarios
@@ -36,6 +37,22 @@ test "a set that's completed after its booking was cleared waits until its time 
     expect delivered() == ["maya/{booking}/set-000001: A1 A2 A3"]
     expect files_below("out/editors").size == 4
     expect list("incomplete").is_empty() and list("unassigned").is_empty()
+  })
+}
+
+test "a set that's corrected after its booking was cleared doesn't go to the next house" {
+  in_studio(() => {
+    next_house = "ash,a,2027-01-08 11:10,2027-01-08 12:00,raj"
+    write_file("bookings.csv", "{bookings}\n{next_house}")
+    upload("one", "d1@3000 n2@3001 b3@3002")
+    _ = run_once()
+    write_file("bookings.csv", "{bookings.lines()[0]}\n{next_house}")
+    upload("corrections", "b3@3003")
+    expect run_once() == "withdrew editors/maya/elm/set-000001\n" and run_once() == ""
+    expect list("unassigned") == ["2027-01-08 10:50:00 A jpg #1 #2 #3 (no booking)"]
+
+    write_file("bookings.csv", "{bookings}\n{next_house}")
+    expect run_once() == "delivered editors/maya/elm/set-000002\n"
   })
 }
 

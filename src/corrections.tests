@@ -1,15 +1,81 @@
-// Tests that a correction lasts, whatever is uploaded after it.
+// Tests that a correction overrides what came earlier, and lasts whatever is uploaded after it.
 import sha256
-import server/scenarios { main_host, remove_file, run_command, write_file }
+import server/scenarios { main_host, read_file, remove_file, write_file }
 import ./samples { PlainExposure, shots, shots_in }
 import ./store { Store }
 import ./studio {
-  are_lists_empty, bookings, card, card_at_oak, delivered, in_studio, list, manifest, named, once,
-  read_folder, remove_folder, run_once, upload, upload_all, upload_image, upload_pixels,
-  write_folder,
+  are_lists_empty, bookings, card, delivered, in_studio, list, manifest, named, read_folder,
+  remove_folder, run_once, upload, upload_all, upload_image, upload_pixels, write_folder,
 }
 
 with scenarios
+
+test "a correction overrides a record, and the old card doesn't undo it" {
+  in_studio(() => {
+    upload("one", "d1@0 n2@1 n3@2")
+    expect run_once() == ""
+    upload("corrections", "b3@2")
+    _ = run_once()
+    upload("again", "d1@0 n2@1 n3@2")
+    expect run_once() == "" and delivered() == ["maya/elm/set-000001: A1 A2 A3"]
+    expect list("problems")
+      == ["again/IMG_3.JPG: this image came earlier as A #3, bright, 2027-01-08 10:00:02"]
+  })
+}
+
+test "a correction overrides a delivered image, whose set is then replaced" {
+  in_studio(() => {
+    upload("one", "d1@0 n2@1 b3@2")
+    write_file("in/one/IMG_3.JPG", "damaged")
+    _ = run_once()
+    upload("corrections", "b3@2")
+    expect run_once().starts_with("withdrew") and delivered() == ["maya/elm/set-000002: A1 A2 A3"]
+  })
+}
+
+test "an upload that was refused for a wrong record is taken once that's corrected" {
+  folder = each("a card", "the card")  // These are listed before and after corrections/.
+  in_studio(() => {
+    upload(folder, "d1@0 n2@0 b3@0")
+    write_file("in/{folder}/IMG_2.txt", read_file("in/{folder}/IMG_3.txt") else panic("it's there"))
+    expect run_once() == "" and named() == ["{folder}/IMG_3.JPG"]
+
+    upload("corrections", "n2@0")
+    _ = run_once()
+    expect delivered() == ["maya/elm/set-000001: A1 A2 A3"] and list("problems").is_empty()
+  })
+}
+
+test "a correction that was cut short doesn't replace the whole image, or a later correction" {
+  in_studio(() => {
+    upload("one", "d1@0 n2@1 b3@2")
+    _ = run_once()
+    upload_pixels("corrections/short", "b3@2", "A")
+    expect run_once() == "" and delivered() == ["maya/elm/set-000001: A1 A2 A3"]
+    expect list("problems")
+      == ["corrections/short/IMG_3.JPG: this is only a part of A #3, bright, 2027-01-08 10:00:02"]
+
+    upload_pixels("corrections", "b3@2", "better")
+    _ = run_once()
+    expect run_once() == "" and delivered() == ["maya/elm/set-000002: A1 A2 better"]
+  })
+}
+
+test "the old card doesn't bring back an image whose contents and time were both corrected" {
+  in_studio(() => {
+    upload("one", "d1@0 n2@1 b3@2")
+    _ = run_once()
+    for word in ["b3@2", "b3@3"] {
+      upload_pixels("corrections", word, "better")
+      _ = run_once()
+    }
+
+    upload("again", "d1@0 n2@1 b3@2")
+    expect run_once() == "" and delivered() == ["maya/elm/set-000003: A1 A2 better"]
+    expect list("problems")
+      == ["again/IMG_3.JPG: this image came earlier, and has since been replaced"]
+  })
+}
 
 test "a repeated card that's cut short doesn't bring back a corrected record" {
   in_studio(() => {
@@ -23,18 +89,6 @@ test "a repeated card that's cut short doesn't bring back a corrected record" {
     expect run_once() == "" and delivered() == ["maya/elm/set-000002: A1 A2 A3"]
     expect list("problems")
       == ["again/IMG_3.JPG: this is only a part of an image that came earlier"]
-  })
-}
-
-test "an image that's copied over the last card's doesn't take its corrected record" {
-  in_studio(() => {
-    upload("one", card)
-    _ = run_once()
-    upload("corrections", "b3@3")
-    _ = run_once()
-
-    write_file("in/one/IMG_3.JPG", "another house")
-    expect run_once() == "" and delivered() == ["maya/elm/set-000002: A1 A2 A3"]
   })
 }
 
@@ -225,88 +279,6 @@ test "a restored image outlasts the longer copy, whichever record each comes wit
     upload_pixels("corrections/record again", "n2@1", "A2")
     _ = run_once()
     expect delivered() is [only] and only.ends_with(": A1 A2 A3")
-  })
-}
-
-// Puts the card in this folder of corrections/, with its images mended or not.
-fn correct_card(folder: Str, words: Str, is_mended: Bool = false) {
-  for image in shots(words) {
-    counter = image.record.counter
-    pixels = if is_mended { "mended{counter}" } else { "A{counter}" }
-    upload_image("in/corrections/{folder}/IMG_{counter}", pixels, image.record)
-  }
-}
-
-test "after a correction in two steps, the new set waits for the old one's withdrawal, and names it" {
-  is_one_run = each(false, true)
-  in_studio(() => {
-    upload("one", card)
-    _ = run_once()
-    write_file("out/withdrawn", "a file that's in the way")
-    correct_card("1", card, is_mended: true)
-    if not is_one_run { expect run_command(once).exit_code == 1 }
-    correct_card("2", card_at_oak, is_mended: true)
-    expect run_command(once).exit_code == 1 and delivered() == ["maya/elm/set-000001: A1 A2 A3"]
-
-    remove_file("out/withdrawn")
-    expect run_once()
-      == "withdrew editors/maya/elm/set-000001\ndelivered editors/raj/oak/set-000002\n"
-    expect list("editors/raj/oak/set-000002/set").last() == "replaces: set-000001"
-  })
-}
-
-type Step = mended | completed | delayed | renumbered
-type StepIndex = Int where 0 <= it < 4
-
-test "however many steps lie between two sets, the later one is the earlier one's replacement" (
-  steps: [Step; 4],
-  is_run_after: [Bool; 4],
-  moves_at: StepIndex,
-  is_elm_cleared: Bool,
-) {
-  set_time_limit(120s)
-  in_studio(() => {
-    upload("one", card)
-    _ = run_once()
-    write_file("out/withdrawn", "a file that's in the way")
-    if is_elm_cleared {
-      write_file("bookings.csv", bookings.replace("elm,a", "ash,c"))
-    }
-
-    // One of the steps moves the card to a quarter of an hour before oak.
-    var photos = shots(card).map(image => ("A{image.record.counter}", image.record))
-    for number, step in steps {
-      is_completion = step is :completed and number != moves_at
-      for edit photo in photos {
-        match step {
-          _ if number == moves_at => photo.1.time += 165m
-          :mended => photo.0 = "{number}-{photo.0}"
-          :completed => photo.0 += "+"
-          :delayed => photo.1.time += 1m
-          :renumbered => photo.1.counter += 10
-        }
-
-        folder = if is_completion { "{number}" } else { "corrections/{number}" }
-        upload_image("in/{folder}/IMG_{photo.1.counter}", photo.0, photo.1)
-      }
-
-      // A run takes corrections first, so a completion needs one before the next step.
-      if is_run_after[number] or is_completion {
-        expect run_command(once).exit_code == 1
-        expect delivered() == ["maya/elm/set-000001: A1 A2 A3"]
-      }
-    }
-
-    remove_file("out/withdrawn")
-    expect run_once().starts_with("withdrew editors/maya/elm/set-000001\n")
-    if is_elm_cleared {
-      expect delivered().is_empty() and list("unassigned").size == 1
-      write_file("bookings.csv", bookings)
-      _ = run_once()
-    }
-
-    expect delivered() == ["raj/oak/set-000002: {photos.map(photo => photo.0).join(" ")}"]
-    expect list("editors/raj/oak/set-000002/set")[5..] == ["replaces: set-000001"]
   })
 }
 

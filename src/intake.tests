@@ -1,16 +1,20 @@
+// Tests intake alone, on a fake disk. corrections.tests and overwritten.tests try its rules through
+// the real main.
 import file_details
 import sha256
 import system { FakeDisk }
 import zone { Zone }
 import ./inbox { Settling }
+import ./samples { at }
 import ./store { Store }
+import ./studio { record_text }
 
 with Fs, Disk, FileInfo, FileControl = FakeDisk.new()
 
 fn upload(name: Str, pixels: Str, counter: Int) {
   folder = io.Folder.open_or_create("in")
   folder.save("{name}.jpg", pixels)
-  folder.save("{name}.txt", "camera: a\ncounter: {counter}\ntime: 2027-01-08 10:00\nexposure: 0")
+  folder.save("{name}.txt", record_text("a", counter, at(0), "0"))
 }
 
 // Runs an intake from the saved state. `meanwhile` comes between the listing and the reading.
@@ -289,21 +293,4 @@ test "each upload is taken or else named, however little room there is" (
   outcome = take_all()
   named = (outcome.failures + outcome.problems).map(problem => problem.subject)
   for index, pixels in contents { expect kept().has(pixels) != named.has("{index}.jpg") }
-}
-
-test "a state that's damaged or lost isn't taken for an empty one" {
-  opened = Store.open("out")
-  io.make_folders("out/editors")
-  expect opened.load() fails store.Unusable.state_lost
-  io.save("out/.exposures/state", "nonsense")
-  expect opened.load() fails store.Unusable.state_damaged
-}
-
-test "one flipped bit in the state is noticed" (position: u16) {
-  upload("1", "kitchen", 1)
-  _ = take_all()
-  var saved = io.read("out/.exposures/state")
-  saved[Int(position) % saved.size] ^= 8
-  io.save("out/.exposures/state", saved)
-  expect Store.open("out").load() fails store.Unusable.state_damaged
 }

@@ -1,10 +1,7 @@
-// These tests run the real main on a simulated machine.
-import server/scenarios {
-  CommandResult, read_file, remove_file, run_command, start_command, wait, write_file,
-}
+// Tests the real main's daily work, and its options. Each other subject has a file of its own.
+import server/scenarios { CommandResult, read_file, remove_file, run_command, write_file }
 import ./studio {
-  are_lists_empty, bookings, delivered, files_below, in_studio, list, manifest, named, once,
-  remove_folder, run_once, upload, upload_pixels, watching,
+  are_lists_empty, bookings, delivered, files_below, in_studio, list, once, run_once, upload,
 }
 
 with scenarios
@@ -62,50 +59,6 @@ test "a set is completed after its first images have left the inbox" {
   })
 }
 
-test "a late image withdraws the old set before its replacement appears" {
-  in_studio(() => {
-    upload("one", "n2@1 b3@2 d4@8")
-    _ = run_once()
-    write_file("out/editors/maya/elm/set-000001/merged.psd", "an hour's work")
-
-    upload("one", "d1@0")
-    expect run_once()
-      == "withdrew editors/maya/elm/set-000001\ndelivered editors/maya/elm/set-000002\n"
-    expect delivered() == ["maya/elm/set-000002: A1 A2 A3"]
-    expect read_file("out/editors/maya/elm/set-000001.WITHDRAWN.txt")
-      == "Stop work on set-000001. It's withdrawn, because its images have changed or been regrouped.\n"
-    expect manifest(2).last() == "replaces: set-000001"
-    expect read_file("out/withdrawn/set-000001/merged.psd") == "an hour's work"
-  })
-}
-
-test "an editor who has taken a set away is still told that it's withdrawn" {
-  in_studio(() => {
-    upload("one", "d1@0 n2@1 b3@2")
-    _ = run_once()
-    remove_folder("out/editors/maya")
-    write_file("bookings.csv", bookings.replace("maya", "raj"))
-    _ = run_once()
-    expect files_below("out/editors/maya") == ["out/editors/maya/elm/set-000001.WITHDRAWN.txt"]
-    expect delivered() == ["raj/elm/set-000002: A1 A2 A3"]
-  })
-}
-
-test "a withdrawal that fails holds up its replacement, and nothing else" {
-  in_studio(() => {
-    upload("one", "n2@1 b3@2 d4@8")
-    _ = run_once()
-    write_file("out/withdrawn", "a file that's in the way")
-    upload("one", "d1@0 d7@60 n8@61 b9@62")
-    expect run_command(once).exit_code == 1
-    expect delivered() == ["maya/elm/set-000001: A4 A2 A3", "maya/elm/set-000002: A7 A8 A9"]
-
-    remove_file("out/withdrawn")
-    _ = run_once()
-    expect delivered() == ["maya/elm/set-000002: A7 A8 A9", "maya/elm/set-000003: A1 A2 A3"]
-  })
-}
-
 test "a delivery that fails is made later, or goes to another editor without a notice" {
   in_studio(() => {
     upload("one", "d1@0 n2@1")
@@ -153,136 +106,6 @@ test "a set that's in doubt is listed with the bookings that it could be for" {
     upload("one", "d1@4200 n2@4201 b3@4202")
     expect run_once() == ""
     expect list("unassigned") == ["2027-01-08 11:10:00 A jpg #1 #2 #3 (elm or ash)"]
-  })
-}
-
-test "a notice that can't be written holds up the replacement, even if the set has been taken" {
-  in_studio(() => {
-    upload("one", "d1@0 n2@1 b3@2")
-    _ = run_once()
-    remove_folder("out/editors/maya")
-    write_file("out/editors/maya", "a file that's in the way")
-    write_file("bookings.csv", bookings.replace("maya", "raj"))
-    expect run_command(once).exit_code == 1 and delivered().is_empty()
-
-    remove_file("out/editors/maya")
-    expect run_once()
-      == "withdrew editors/maya/elm/set-000001\ndelivered editors/raj/elm/set-000002\n"
-  })
-}
-
-test "a correction overrides a record, and the old card doesn't undo it" {
-  in_studio(() => {
-    upload("one", "d1@0 n2@1 n3@2")
-    expect run_once() == ""
-    upload("corrections", "b3@2")
-    _ = run_once()
-    upload("again", "d1@0 n2@1 n3@2")
-    expect run_once() == "" and delivered() == ["maya/elm/set-000001: A1 A2 A3"]
-    expect list("problems")
-      == ["again/IMG_3.JPG: this image came earlier as A #3, bright, 2027-01-08 10:00:02"]
-  })
-}
-
-test "a correction overrides a delivered image, whose set is then replaced" {
-  in_studio(() => {
-    upload("one", "d1@0 n2@1 b3@2")
-    write_file("in/one/IMG_3.JPG", "damaged")
-    _ = run_once()
-    upload("corrections", "b3@2")
-    expect run_once().starts_with("withdrew") and delivered() == ["maya/elm/set-000002: A1 A2 A3"]
-  })
-}
-
-test "an upload that lost to a wrong record is taken once that's corrected" {
-  folder = each("a card", "the card")  // These are listed before and after corrections/.
-  in_studio(() => {
-    upload(folder, "d1@0 n2@0 b3@0")
-    write_file("in/{folder}/IMG_2.txt", read_file("in/{folder}/IMG_3.txt") else panic("it's there"))
-    expect run_once() == "" and named() == ["{folder}/IMG_3.JPG"]
-
-    upload("corrections", "n2@0")
-    _ = run_once()
-    expect delivered() == ["maya/elm/set-000001: A1 A2 A3"] and list("problems").is_empty()
-  })
-}
-
-test "a correction that was cut short doesn't replace the whole image, or a later correction" {
-  in_studio(() => {
-    upload("one", "d1@0 n2@1 b3@2")
-    _ = run_once()
-    upload_pixels("corrections/short", "b3@2", "A")
-    expect run_once() == "" and delivered() == ["maya/elm/set-000001: A1 A2 A3"]
-    expect list("problems")
-      == ["corrections/short/IMG_3.JPG: this is only a part of A #3, bright, 2027-01-08 10:00:02"]
-
-    upload_pixels("corrections", "b3@2", "better")
-    _ = run_once()
-    expect run_once() == "" and delivered() == ["maya/elm/set-000002: A1 A2 better"]
-  })
-}
-
-test "the old card doesn't bring back an image whose contents and time were both corrected" {
-  in_studio(() => {
-    upload("one", "d1@0 n2@1 b3@2")
-    _ = run_once()
-    for word in ["b3@2", "b3@3"] {
-      upload_pixels("corrections", word, "better")
-      _ = run_once()
-    }
-
-    upload("again", "d1@0 n2@1 b3@2")
-    expect run_once() == "" and delivered() == ["maya/elm/set-000003: A1 A2 better"]
-    expect list("problems")
-      == ["again/IMG_3.JPG: this image came earlier, and has since been replaced"]
-  })
-}
-
-test "a calendar that's half saved as the program starts withdraws nothing" {
-  command = each(once, watching)
-  in_studio(() => {
-    upload("one", "d1@0 n2@1 b3@2")
-    _ = run_once()
-    upload("one", "d4@60 n5@61 b6@62")
-    write_file("bookings.csv", bookings.cut_text("maya").0 + "ma")
-    process = start_command(command)
-    wait(3s)
-    write_file("bookings.csv", bookings)
-    wait(10s)
-    if command == once {
-      expect process.stderr() == "exposures: the calendar: it's still being saved\n"
-      expect process.exit_code() == 1
-    } else {
-      expect process.stderr() == "delivered editors/maya/elm/set-000002\n"
-      process.signal(:term)
-    }
-  })
-}
-
-test "a set names the one that it replaces, even if all three images were cut short" {
-  in_studio(() => {
-    upload("one", "d11@0 n12@1 b13@2")
-    for at, start in ["A", "A1", "A\0"] { write_file("in/one/IMG_{11 + at}.JPG", start) }
-    _ = run_once()
-    upload("one", "d11@0 n12@1 b13@2")
-    _ = run_once()
-    expect manifest(2).last() == "replaces: set-000001"
-  })
-}
-
-test "a set that's corrected after its booking was cleared doesn't go to the next house" {
-  in_studio(() => {
-    next_house = "ash,a,2027-01-08 11:10,2027-01-08 12:00,raj"
-    write_file("bookings.csv", "{bookings}\n{next_house}")
-    upload("one", "d1@3000 n2@3001 b3@3002")
-    _ = run_once()
-    write_file("bookings.csv", "{bookings.lines()[0]}\n{next_house}")
-    upload("corrections", "b3@3003")
-    expect run_once() == "withdrew editors/maya/elm/set-000001\n" and run_once() == ""
-    expect list("unassigned") == ["2027-01-08 10:50:00 A jpg #1 #2 #3 (no booking)"]
-
-    write_file("bookings.csv", "{bookings}\n{next_house}")
-    expect run_once() == "delivered editors/maya/elm/set-000002\n"
   })
 }
 

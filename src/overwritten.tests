@@ -11,6 +11,18 @@ fn overwrite_card() {
   for counter in 1..=3 { write_file("in/card/IMG_{counter}.JPG", "other{counter}") }
 }
 
+test "an image that's copied over the last card's doesn't take its corrected record" {
+  in_studio(() => {
+    upload("one", card)
+    _ = run_once()
+    upload("corrections", "b3@3")
+    _ = run_once()
+
+    write_file("in/one/IMG_3.JPG", "another house")
+    expect run_once() == "" and delivered() == ["maya/elm/set-000002: A1 A2 A3"]
+  })
+}
+
 test "images that were copied over a card's stay refused, whenever its times are corrected" {
   is_copied_first = each(false, true)
   in_studio(() => {

@@ -1,5 +1,5 @@
 // Tests what the real main makes of an output folder that it has used before.
-import server/scenarios { remove_file, start_command, wait, write_file }
+import server/scenarios { remove_file, run_command, start_command, wait, write_file }
 import ./samples { shots_in }
 import ./studio {
   delivered, in_studio, list, named, once, remove_bracket_lines, run_once, upload, upload_all,
@@ -25,6 +25,28 @@ test "it doesn't start with a damaged state" {
     wait(10s)
     expect process.exit_code() == 2
     expect process.stderr() == "exposures: the output folder's .exposures/{file} is damaged\n"
+  })
+}
+
+const damaged = "exposures: the output folder's .exposures/state is damaged\n"
+
+test "a state that's damaged or lost isn't taken for an empty one" {
+  in_studio(() => {
+    write_file("out/editors/.keep", "")
+    expect run_command(once).stderr.contains("has editors/, but no .exposures/state")
+    write_file("out/.exposures/state", "nonsense")
+    expect run_command(once).stderr == damaged
+  })
+}
+
+test "one flipped bit in the state is noticed" (position: u16) {
+  in_studio(() => {
+    upload("one", "n1@0")
+    _ = run_once()
+    var saved = scenarios.read_file_bytes("out/.exposures/state") else panic("a run saves it")
+    saved[Int(position) % saved.size] ^= 8
+    write_file("out/.exposures/state", saved)
+    expect run_command(once).stderr == damaged
   })
 }
 
