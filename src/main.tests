@@ -1,7 +1,8 @@
 // Tests the real main's daily work, and its options. Each other subject has a file of its own.
 import server/scenarios { CommandResult, read_file, remove_file, run_command, write_file }
 import ./studio {
-  are_lists_empty, bookings, delivered, files_below, in_studio, list, once, run_once, upload,
+  are_lists_empty, bookings, delivered, files_below, first_set, in_studio, list, manifest, named,
+  once, read_folder, run_once, upload, upload_pixels,
 }
 
 with scenarios
@@ -106,6 +107,54 @@ test "a set that's in doubt is listed with the bookings that it could be for" {
     upload("one", "d1@4200 n2@4201 b3@4202")
     expect run_once() == ""
     expect list("unassigned") == ["2027-01-08 11:10:00 A jpg #1 #2 #3 (elm or ash)"]
+  })
+}
+
+test "a set follows a late image and a new editor, and a faulty calendar between changes nothing" {
+  in_studio(() => {
+    upload("card", "n2@901 b3@902 d4@908")
+    write_file("in/card/IMG_9.JPG", "A9")
+    write_file("in/card/IMG_1.JPG.part", "A")
+    _ = run_once()
+    expect delivered() == ["maya/elm/set-000001: A4 A2 A3"] and named() == ["card/IMG_9.JPG"]
+
+    upload("again", "d1@900 n2@901 b3@902 d4@908")
+    expect run_once().starts_with("withdrew editors/maya/elm/set-000001\n")
+    expect delivered() == ["maya/elm/set-000002: A1 A2 A3"] and named() == ["card/IMG_9.JPG"]
+    expect manifest(2).last() == "replaces: set-000001"
+    expect list("incomplete") == ["2027-01-08 10:15:08 A jpg #4 (elm): lacks normal and bright"]
+
+    // A watcher that can't start leaves even problems.txt as it was.
+    before = read_folder("out/editors")
+    write_file("bookings.csv", bookings.replace("11:00", "09:00"))
+    upload_pixels("card", "n10@1800", "")
+    result = run_command(once)
+    expect result.exit_code == 2 and result.stderr.contains("faulty")
+    expect read_folder("out/editors") == before and named() == ["card/IMG_9.JPG"]
+
+    write_file("bookings.csv", bookings.replace("maya", "raj"))
+    expect run_once()
+      == "withdrew editors/maya/elm/set-000002\ndelivered editors/raj/elm/set-000003\n"
+    expect list("editors/raj/elm/set-000003/set").last() == "replaces: set-000002"
+    expect named() == ["card/IMG_9.JPG", "card/IMG_10.JPG"]
+  })
+}
+
+test "each format makes a set, and sets that tie or are past the slack wait" {
+  in_studio(() => {
+    write_file("bookings.csv", bookings.replace("13:00", "11:20").replace("14:00", "12:20"))
+    upload("card", "d1@900 n2@920 b3@940 d4@4200 n5@4201 b6@4202 d7@9300 n8@9301 b9@9302")
+    for counter in 1..=3 { write_file("in/card/IMG_{counter}.NEF", "raw{counter}") }
+    expect run_once("--gap 20s --slack 15m")
+      == "delivered editors/maya/elm/set-000001\ndelivered editors/maya/elm/set-000002\n"
+    raw = read_folder("out/editors/maya/elm/set-000002")
+    expect ["dark", "normal", "bright"].filter_map(name => raw.get("{name}.nef"))
+      == ["raw1", "raw2", "raw3"]
+    expect delivered()[0] == first_set and list("incomplete").is_empty() and named().is_empty()
+    expect list("unassigned") == [
+      "2027-01-08 12:35:00 A jpg #7 #8 #9 (no booking)",
+      "2027-01-08 11:10:00 A jpg #4 #5 #6 (elm or oak)",
+    ]
   })
 }
 

@@ -1,8 +1,8 @@
 // Tests that an image which is copied over a taken one never gets that one's record.
 import server/scenarios { remove_file, write_file }
 import ./studio {
-  card, card_at_oak, delivered, in_studio, named, read_folder, remove_folder, run_once, upload,
-  write_folder,
+  are_lists_empty, card, card_at_oak, delivered, first_set, in_studio, list, named, read_folder,
+  remove_folder, run_once, upload, upload_pixels, write_folder,
 }
 
 with scenarios
@@ -130,6 +130,27 @@ test "those images are taken as a correction, or once their own records have com
     expect delivered()
       == ["maya/elm/set-000003: other1 other2 other3", "raj/oak/set-000002: A1 A2 A3"]
     expect named().is_empty()
+  })
+}
+
+test "from another folder they're still refused, and a correction brings in just its own" {
+  in_studio(() => {
+    upload("card", card)
+    _ = run_once()
+    expect delivered() == [first_set] and are_lists_empty()
+
+    upload("corrections/1", card_at_oak)
+    overwrite_card()
+    expect run_once()
+      == "withdrew editors/maya/elm/set-000001\ndelivered editors/raj/oak/set-000002\n"
+    expect named() == ["card/IMG_1.JPG", "card/IMG_2.JPG", "card/IMG_3.JPG"]
+
+    upload_pixels("again", "d1@0", "other1")
+    upload_pixels("again", "n2@1", "other2")
+    upload_pixels("corrections/2", "b3@2", "other3")
+    expect run_once() == "" and delivered() == ["raj/oak/set-000002: A1 A2 A3"]
+    expect list("incomplete") == ["2027-01-08 10:00:02 A jpg #3 (elm): lacks dark and normal"]
+    expect named() == ["again/IMG_1.JPG", "again/IMG_2.JPG", "card/IMG_1.JPG", "card/IMG_2.JPG"]
   })
 }
 
