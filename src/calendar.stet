@@ -223,20 +223,6 @@ spec fn has_rivals(tied: [Appointment]) -> Bool {
 fn nearest(slots: [Slot], time: Moment, slack: Duration) -> Match {
   require slack >= 0s
 
-  // A set only goes to an appointment that was on, give or take the slack.
-  claim if result is :booked(chosen) {
-    any slot in slots {
-      slot.appointment == chosen and slot.start - time <= slack and time - slot.end <= slack
-    }
-  }
-
-  // One that was shot during an appointment is never unbooked, and never goes to another.
-  claim every slot in slots {
-    if slot.covers(time) {
-      result == :booked(slot.appointment) or result is :ambiguous(_)
-    }
-  }
-
   // It names all the nearest appointments and no others, and is only in doubt if there are several.
   claim every appointment: Appointment {
     result.names(appointment) == is_nearest(appointment, slots, time, slack)

@@ -16,11 +16,6 @@ pub fn Image.frame(self) -> Frame {
   Frame { camera: @record.camera, format: @format, time: @record.time, counter: @record.counter }
 }
 
-// Whether the catalog has room for only one of the two.
-pub fn Image.displaces(self, other: Image) -> Bool {
-  @digest == other.digest or (@record.is_same_shot(other.record) and @format == other.format)
-}
-
 pub fn Image.bracket(self) -> Bracket? {
   if @record.exposure is :placed(place) { place.bracket } else { none }
 }
