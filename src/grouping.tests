@@ -203,8 +203,11 @@ test "with their lines, views are found however they're paced, cut short or left
       counter = if counter == 9999 { Int(skips_zero) } else { counter + 1 }
       second += burst.pace
       image = shot(placed(line, index), counter, second)
-      is_telling = counter == 0 and number > 0 and shoot[number - 1].last == 0  // See below.
-      if is_telling or not burst.left_out.any(place => place == index) { uploaded.push(image) }
+
+      // After an attempt of one frame, #0 is never left out. Without it the records would be those
+      // of a single view from a camera that skips 0. The next test gives the answer for that case.
+      shows_retake = counter == 0 and number > 0 and shoot[number - 1].last == 0
+      if shows_retake or not burst.left_out.any(place => place == index) { uploaded.push(image) }
       if burst.last == index { break }
     }
 

@@ -114,9 +114,14 @@ pub fn Ledger.pass_on(edit self, displaced: Image, heir: Image) {
   if not numbers.is_empty() { @inherited.get_or_insert(heir.digest, Set()).extend(numbers) }
 }
 
-// A replacement may have better copies of all the old set's images, and so share only their frames.
+// Whether a set that this image's set would replace is being withdrawn.
 fn Ledger.is_being_withdrawn(self, image: Image) -> Bool {
-  @sets_before(image).any(number => @withdrawing.has(number)) or @withdrawing.any((number, _) => {
+  // Only this finds a set that the image has inherited, or was in before its record was corrected.
+  if @sets_before(image).any(number => @withdrawing.has(number)) { return true }
+
+  // A replacement may have better copies of all the old set's images, and so share only their
+  // frames. The earliest builds didn't keep `latest_by_frame`, so their sets have to be searched.
+  @withdrawing.any((number, _) => {
     @delivery(number).set.images.any(other => other.frame() == image.frame())
   })
 }

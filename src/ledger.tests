@@ -4,6 +4,10 @@ const elm = Appointment { booking: "elm", editor: "maya" }
 
 fn set_of(all: [Image]) -> ImageSet { grouping.group(all, 10s)[0] }
 
+fn better_copies(all: [Image]) -> List<Image> {
+  all.map(image => Image { ..image, digest: [u8(image.record.counter); 32] })
+}
+
 fn Ledger.deliver(edit self, set: ImageSet) -> Delivery? {
   delivery = try @draft(set, elm)
   @add(delivery)
@@ -20,9 +24,8 @@ test "a set is delivered once" {
 test "a replacement waits until the withdrawal is finished, and other sets don't" {
   var ledger = Ledger.new()
   first = shots("n2@1 b3@2 d4@5")
-  better_copies = first.map(image => Image { ..image, digest: [u8(image.record.counter); 32] })
   shares_images = each(true, false)
-  replacement = set_of(if shares_images { shots("d1@0 n2@1 b3@2") } else { better_copies })
+  replacement = set_of(if shares_images { shots("d1@0 n2@1 b3@2") } else { better_copies(first) })
 
   _ = ledger.deliver(set_of(first))
   ledger.begin_withdrawal(1, :regrouped)
@@ -33,6 +36,15 @@ test "a replacement waits until the withdrawal is finished, and other sets don't
   expect ledger.deliver(replacement) is some(delivery)
     and delivery.number == 3
     and delivery.replaces == [1]
+}
+
+test "better copies wait for the withdrawal of a set whose frames an early build didn't index" {
+  var ledger = Ledger.new()
+  first = shots("d1@0 n2@1 b3@2")
+  _ = ledger.deliver(set_of(first))
+  ledger.latest_by_frame = Map()
+  ledger.begin_withdrawal(1, :regrouped)
+  expect ledger.deliver(set_of(better_copies(first))) is none
 }
 
 type Change = nothing | contents | time

@@ -145,7 +145,9 @@ pub fn parse_camera(text: Str) -> Text? {
   if text.is_empty() { none } else { text.upper_ascii() }
 }
 
-// Reads an exposure's name, or its compensation in stops, such as -2, +0.7 EV or -2/3.
+// Reads an exposure's name, or its compensation in stops, such as -2, +0.7 EV or -2/3. With no
+// bracket only the sign counts, so any finite number will do. `stops.parse` is for finding a value
+// in a bracket, and would round -0.04 to normal, and refuse 25 or 1e1.
 fn parse_exposure(text: Str) -> Exposure? {
   if parse_name(text) is some(named) { return named }
   bare = without_unit(text)

@@ -25,6 +25,10 @@ test "the sign of the compensation decides the exposure" {
   for text in ["", "ev", "nan", "inf", "1/0", "1/x", "dim"] { expect parse_exposure(text) is none }
 }
 
+test "with no bracket, the compensation is neither rounded nor limited" {
+  expect parse_exposure("-0.04") == :dark and parse_exposure(each("25", "1e1")) == :bright
+}
+
 test "a faulty record says what's wrong with it" {
   expect parse_utc("") fails :missing(:camera)
   expect parse_utc(sample.replace("r5-a", "")) fails :invalid(:camera)
