@@ -41,8 +41,8 @@ pub State is Bytes {
   fn upgrade(take old: StateV1) -> State {
     var corrections = CorrectionHistory.new()
     for path, image in old.corrections {
-      // The earliest builds noted no displacements, so all that shows one is that its image has
-      // gone.
+      // Builds from before `replaced_corrections` noted no displacements, so there one only shows
+      // in that the image has gone.
       is_replaced =
         old.replaced_corrections.has(path) or not old.catalog.has_now_in_same_format(image)
       has_given_bracket = old.given_corrections.has(path)
