@@ -13,7 +13,7 @@
 10. A set whose records give a bracket is delivered only with each of its exposures exactly once, shot one after another in the line's order. A darker image never has a brighter name.
 11. `--bracket` never overrides a record's own line, and never affects another camera.
 12. Giving, changing or dropping `--bracket` doesn't by itself change the bracket of any image that's already been taken.
-13. Once a watcher has started, and whenever it can write problems.txt, that names each settled upload that isn't safely taken.
+13. Whenever a watcher that has started can write problems.txt, the list names each settled upload that isn't safely taken.
 
 ## Other rules
 
@@ -67,8 +67,8 @@
 - A correction's name is its image's path. It's made once, however often its files are written again, and whatever `--bracket` says by then. To go back to it, or to give it another bracket, use a new name.
 - Of two corrections to one image, the one that's taken last wins. A correction counts as replaced once any upload under another name has displaced its image or changed its record, even if that's later undone. An identical correction doesn't replace it.
 - A correction that didn't fit only counts as edited if the bytes of its image or its record change, and not if it's touched or restored from a backup.
-- A correction may restore any image that its frame has had, even a part of the one on record. Any other part of an image that the frame has had is refused. If the frame itself was corrected, undo that first. A restored image is only replaced by another correction, and a longer copy from anywhere else is listed as a problem.
-- An image that a correction has displaced only comes back to its frame as a correction, whatever bracket line it comes with. So does a corrected record that comes with the rest of its image. But a displaced image that comes with another time is taken, even outside corrections/.
+- A correction may restore any image that its frame has had, even a part of the one on record. Any other correction that's only a part is listed as a problem. If the frame itself was corrected, undo that first. A restored image is only replaced by another correction, and a longer copy from anywhere else is listed as a problem.
+- An image that a correction has displaced only comes back to its frame as a correction, whatever bracket line it comes with. So does a corrected record that comes with the rest of its image. A part of a displaced image that its frame never had is always refused. But a displaced image that comes with another time is taken, even outside corrections/.
 
 ### The watcher's copies
 - Uploading an image again restores its lost copy in .exposures/originals, but a file that has just stayed in the inbox has to be touched. Until then, an upload from outside corrections/ that has to be compared with it is listed as failed.
